@@ -1,0 +1,15 @@
+# Notes
+
+## Open questions about the spec
+- **What's an entry?** Here it's one range. Each range has to share a prefix of at least a byte, so
+  no table can have fewer than 256. A smaller budget is refused, since it couldn't be kept.
+- **Which order?** Keys are compared byte by byte, unsigned, and a prefix comes before the keys that
+  extend it. Encoded keys are whole bytes and are compared in just the same way, with no bit count.
+
+## What must always hold
+1. Any two keys compare the same way after encoding as before, even if one is a prefix of the other.
+2. Every key comes back exactly from its encoding, however unlike the sample it is.
+3. A table never has more entries than its budget.
+4. A search with translated bounds finds the same keys as the original search, no more and no fewer.
+5. Bytes that aren't the encoding of a key are refused, and never crash the program.
+6. A table that's saved and loaded encodes every key as it did before.

@@ -1,0 +1,3 @@
+// A trained key compressor whose output sorts in the same order as its input.
+
+pub module
