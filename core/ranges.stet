@@ -1,0 +1,61 @@
+// Divides the space of all byte strings into ranges whose keys share a prefix.
+//
+// A division is given by its starts, in order. Each range runs from its start up to the next one,
+// and the last has no end. The empty key is in no range, since it needs no code.
+
+// Every single byte starts a range, or some range's keys would have no prefix in common.
+pub const min_count = 256
+
+// Returns the first key after all those that start with the prefix, or none if they never end.
+pub fn prefix_end(prefix: [u8]) -> List<u8>? {
+  last = try prefix.find_last_where(byte => byte != 0xff)
+  var end = copy prefix[..last + 1]
+  end[last] += 1
+  end
+}
+
+// Returns the size of the longest prefix that's shared by all the keys from start up to end.
+pub fn shared_size(start: [u8], end: [u8]?) -> Size {
+  var size: Size = 0
+  if end is some(next) {
+    size = start.common_prefix(next).size
+
+    // The byte at which they differ is shared too if the range stops just as it changes, as the
+    // range from "cat" up to "cb" does.
+    if size == start.size or next.size != size + 1 or next[size] != Int(start[size]) + 1 {
+      return size
+    }
+
+    size += 1
+  }
+
+  // Nothing limits the rest from above, but a key can't have a greater byte than 0xff.
+  while size < start.size and start[size] == 0xff { size += 1 }
+  size
+}
+
+// Returns the prefix that's shared by the keys of a range.
+pub fn prefix_of(starts: [List<u8>], range: Size) -> [u8] {
+  end: [u8]? = if range + 1 < starts.size { starts[range + 1][..] } else { none }
+  starts[range][..shared_size(starts[range], end)]
+}
+
+// Returns the starts of at most `budget` ranges, in which as many of the prefixes as fit have
+// ranges of their own. Earlier prefixes are preferred.
+pub fn divide(prefixes: [List<u8>], budget: Int) -> List<List<u8>> {
+  require budget >= min_count
+
+  var starts = Set<List<u8>>()
+  for byte in 0..min_count { starts.add([u8(byte)]) }
+  for prefix in prefixes {
+    // A prefix's keys are cut off on both sides, but neighbors can share a cut.
+    end = prefix_end(prefix) else copy prefix
+    added = Int(not starts.has(prefix)) + Int(end != prefix and not starts.has(end))
+    if not prefix.is_empty() and starts.size + added <= budget {
+      starts.add(prefix)
+      starts.add(end)
+    }
+  }
+
+  starts.keys().sorted()
+}

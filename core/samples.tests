@@ -1,0 +1,27 @@
+// Keys for the tests of several modules.
+
+// Keys that are made of a few bytes often share prefixes. These are the bytes at which something
+// special happens: the padding, the two ends of the order, and their neighbors.
+pub table Letter | byte: u8 {
+  zero           | 0
+  one            | 1
+  a              | 'a'
+  b              | 'b'
+  almost_last    | 0xfe
+  last           | 0xff
+}
+
+pub fn spell(letters: [Letter]) -> List<u8> { letters.map(letter => letter.byte) }
+
+pub fn keys_of(texts: [Str]) -> List<List<u8>> { texts.map(text => copy text.bytes) }
+
+// Returns every key of up to that many letters, in order.
+pub fn all_keys(max_size: Size) -> List<List<u8>> {
+  var keys: List<List<u8>> = [[]], done = 0
+  while keys[done].size < max_size {
+    for letter in Letter.all { keys.push(keys[done] + [letter.byte]) }
+    done += 1
+  }
+
+  keys.sorted()
+}
