@@ -6,6 +6,10 @@
 // Every single byte starts a range, or some range's keys would have no prefix in common.
 pub const min_count = 256
 
+// A range's number and the size of its prefix are packed into 20 and 8 bits for lookups.
+pub const max_count = 1 << 20
+pub const max_start_size = 255
+
 // Returns the first key after all those that start with the prefix, or none if they never end.
 pub fn prefix_end(prefix: [u8]) -> List<u8>? {
   last = try prefix.find_last_where(byte => byte != 0xff)

@@ -1,0 +1,103 @@
+import ./samples { Letter, all_keys, keys_of, spell }
+
+fn Coder.encode(self, key: [u8]) -> List<u8> {
+  var out = List<u8>()
+  @encode_into(key, edit out)
+  out
+}
+
+fn Coder.decode(self, encoded: [u8]) -> List<u8> {
+  var out = List<u8>()
+  @decode_into(encoded, edit out)
+  out
+}
+
+// Weights that are powers of two give codes of all lengths, which training seldom would.
+fn coder_for(starts: [List<u8>], powers: [u8]) -> (Coder, List<Length>) {
+  lengths = codes.lengths_for(List.filled_by(starts.size + 1, i => {
+    if powers.is_empty() { Size(1) } else { Size(1 << (powers[i % powers.size] % 40)) }
+  }))
+
+  (Coder(starts, lengths) else panic("the lengths are a tree's"), lengths)
+}
+
+// Follows the format a bit at a time.
+fn plain_encode(starts: [List<u8>], lengths: [Length], key: [u8]) -> List<u8> {
+  all_bits = codes.assign(lengths) else panic("the lengths are a tree's")
+  var out = List<u8>(), position = 0, rest = key
+  while not rest.is_empty() {
+    symbol = starts.count(start => start <= rest)
+    for i in 0..Int(lengths[symbol]) {
+      if (all_bits[symbol] >> (31 - i)) & 1 == 1 {
+        out.grow_to(position / 8 + 1, 0)
+        out[position / 8] |= u8(0x80) >> (position % 8)
+      }
+
+      position += 1
+    }
+
+    rest = rest[ranges.prefix_of(starts, symbol - 1).size..]
+  }
+
+  out
+}
+
+test "the format, worked by hand" {
+  // The end of a key and the byte 0 share the place of one 8-bit code.
+  lengths = List.filled_by(257, i => Length(if i < 2 { 9 } else { 8 }))
+  coder = Coder(ranges.divide([], 256), lengths) else panic("the lengths are a tree's")
+  expect coder.encode("") == []
+  expect coder.encode("ab") == ['a', 'b']
+  expect coder.encode([0]) == [0, 0b1000_0000]
+  expect coder.encode([0, 0xff]) == [0, 0b1111_1111, 0b1000_0000]
+  expect coder.encode([0, 2]) == [0, 0b1000_0001]
+  expect coder.decode([0, 0b1000_0001]) == [0, 2]
+}
+
+test "any ranges and codes keep short keys in order" (words: List<List<Letter>>, powers: List<u8>) {
+  starts = ranges.divide(words.map(word => spell(word.first_items(3))), 1000)
+  (coder, _) = coder_for(starts, powers)
+  keys = all_keys(3)
+  encoded = keys.map(key => coder.encode(key))
+  for i in 1..keys.size { expect encoded[i - 1] < encoded[i] }
+  for i, key in keys { expect coder.decode(encoded[i]) == key }
+}
+
+test "encoding matches a plain version" (words: List<List<Letter>>, powers: List<u8>, tail: [u8]) {
+  prefixes = words.first_items(8).map(word => spell(word.first_items(40)))
+  starts = ranges.divide(prefixes, 1000)
+  (coder, lengths) = coder_for(starts, powers)
+  key = prefixes.flatten() + tail.first_items(40)
+  expect coder.encode(key) == plain_encode(starts, lengths, key)
+  expect coder.decode(coder.encode(key)) == key
+}
+
+test "keys of every size, with the longest codes" {
+  starts = ranges.divide(keys_of(["aaaa"]), 1000)
+
+  // The end of a key and the first 24 bytes have 32, 32, 31… 9 bits, in the place of one 8-bit
+  // code.
+  lengths = List.filled_by(starts.size + 1, i => {
+    Length(if i < 25 { min(32, 33 - i) } else if i < 238 { 8 } else { 7 })
+  })
+
+  coder = Coder(starts, lengths) else panic("the lengths are a tree's")
+  for size in 0..150 {
+    for key in [List.filled(size, u8(0)), List.filled_by(size, i => u8(i % 7)) + "aaaaa".bytes] {
+      expect coder.encode(key) == plain_encode(starts, lengths, key)
+      expect coder.decode(coder.encode(key)) == key
+    }
+  }
+}
+
+test "what's already in the output is left alone" {
+  (coder, _) = coder_for(ranges.divide([], 256), [])
+  var out: List<u8> = [7, 0]
+  coder.encode_into("", edit out)
+  expect out == [7, 0]
+  coder.encode_into("hat", edit out)
+  expect out == [7, 0] + coder.encode("hat")
+  out = [7, 0]
+  coder.decode_into(coder.encode("hat"), edit out)
+  expect out == [7, 0, 'h', 'a', 't']
+}
