@@ -1,0 +1,81 @@
+import ./core/samples { Letter, all_keys, spell }
+
+fn train_on(keys: [List<u8>], budget: Int) -> Table { train(keys.map(key => key[..]), budget) }
+
+fn address(n: Int) -> List<u8> {
+  copy "https://example.com/{["books", "music", "tools"][n % 3]}/item-{n * 7}".bytes
+}
+
+fn shop_table() -> Table { train_on(List.filled_by(60, n => address(n)), 400) }
+
+fn expect_kept(table: Table, sorted_keys: [List<u8>]) {
+  encoded = sorted_keys.map(key => table.encode(key))
+  for i, key in sorted_keys {
+    expect table.decode(encoded[i]) == key
+    expect encoded[i].size <= 4 * key.size and encoded[i].last() != 0
+    if i > 0 {
+      expect (encoded[i - 1] < encoded[i]) == (sorted_keys[i - 1] < key)
+    }
+  }
+}
+
+test "all short keys keep their order and come back" (sample: List<List<Letter>>, spare: u8) {
+  keys = sample.first_items(20).map(word => spell(word.first_items(20)))
+  table = train_on(keys.repeat(4), min_budget + Int(spare))
+  expect table.entry_count() <= min_budget + Int(spare)
+  expect_kept(table, (all_keys(3) + keys).sorted())
+}
+
+test "keys unlike the sample keep their order and come back" (keys: List<List<u8>>, cut: u8) {
+  // The same keys after part of a familiar one leave the trained ranges at every point.
+  familiar = address(5).first_items(cut % 32)
+  expect_kept(shop_table(), (keys + keys.map(key => familiar + key)).sorted())
+}
+
+test "a key sorts before the keys that extend it, even by zeros" {
+  key = address(4) + List.filled(20, u8(0))
+  for table in [shop_table(), train([]), train_on([List.filled(200, u8(0))], 300)] {
+    expect_kept(table, List.filled_by(key.size + 1, size => copy key[..size]))
+    expect_kept(table, List.filled_by(70, size => List.filled(size, u8(0))))
+    expect_kept(table, List.filled_by(70, size => List.filled(size, u8(0xff))))
+  }
+}
+
+test "keys like the sample get shorter" {
+  key = address(1000)
+  expect shop_table().encode(key).size <= key.size * 3 / 4
+}
+
+test "a budget that can't cover every byte is refused" {
+  expect train([], 255) fails BudgetTooSmall { budget: 255 }
+  expect train([], -1) fails BudgetTooSmall { budget: -1 }
+  expect train([], 256).entry_count() == 256
+  expect train([], Int.max_value()).entry_count() == 256
+  expect "{BudgetTooSmall { budget: 9 }}"
+    == "a table needs at least 256 entries, but the budget is 9"
+}
+
+test "zeros after an encoding are ignored" {
+  table = shop_table()
+  expect table.decode(table.encode(address(9)) + [0, 0, 0, 0, 0, 0, 0, 0, 0]) == address(9)
+  expect table.decode([0, 0]) == []
+}
+
+test "only encodings are decoded" {
+  table = shop_table()
+  expect table.decode([0, 0, 0, 0, 0, 1]) fails NotAKey {}
+  for first in 0..256 {
+    for second in [1, 0x55, 0x80, 0xff] {
+      bytes = [u8(first), u8(second)]
+      key = table.decode(bytes) catch _ { continue }
+      expect table.encode(key) == bytes
+    }
+  }
+}
+
+test "any bytes can be given to the trusted decoder" (bytes: [u8]) {
+  table = train([])
+  var key = List<u8>()
+  table.decode_trusted_into(bytes, edit key)
+  expect key == (table.decode(bytes) catch _ { return })
+}
