@@ -43,7 +43,7 @@ test "a key sorts before the keys that extend it, even by zeros" {
 
 test "keys like the sample get shorter" {
   key = address(1000)
-  expect shop_table().encode(key).size <= key.size * 3 / 4
+  expect shop_table().encode(key).size <= key.size / 4
 }
 
 test "a budget that can't cover every byte is refused" {
