@@ -4,6 +4,7 @@
 // and without any zero bytes at its end. The code that's all zeros belongs to no range. It stands
 // for the end of the key, so padding sorts before anything that a longer key could have there.
 
+import hint
 import ./codes { Length }
 import ./finder { Finder }
 import ./ranges
@@ -13,6 +14,9 @@ data Symbol { bits: u32, length: Length, prefix_at: u32, prefix_size: u8 }
 
 // Decoding looks up this many bits at once, and searches among the codes that start with them.
 const lookup_bits = 14
+
+// Encoded bytes are gathered on the stack, this many at a time.
+const buffer_size = 56
 
 pub type Coder {
   finder: Finder,
@@ -44,20 +48,27 @@ pub fn Coder.new(starts: [List<u8>], lengths: [Length]) -> Coder? {
 }
 
 pub fn Coder.encode_into(self, key: [u8], edit out: List<u8>) {
-  start = out.size
+  // Every step stores a whole word, and moves on by the bytes that it filled, with no branch.
+  var buffer = [u8(0); buffer_size + 8], filled = 0
   var pending = u64(0), pending_bits = 0
+  start = out.size
   @finder.split(key, range => {
     symbol = @symbols[range + 1]
     pending |= (u64(symbol.bits) << 32) >> pending_bits
     pending_bits += symbol.length
-    if pending_bits >= 32 {
-      out.put_be32(u32(pending >> 32))
-      pending <<%= 32
-      pending_bits -= 32
+    buffer.store_be64(filled, pending)
+    filled += pending_bits >> 3
+    pending <<%= pending_bits & ~7
+    pending_bits &= 7
+    if filled > buffer_size {
+      hint.cold_path()
+      out.extend(buffer[..filled])
+      filled = 0
     }
   })
 
-  out.put_be64(pending)
+  buffer.store_be64(filled, pending)
+  out.extend(buffer[..filled + Int(pending != 0)])
   out.truncate(start + without_padding(out[start..]).size)
 }
 
