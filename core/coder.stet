@@ -15,16 +15,20 @@ data Symbol { bits: u32, length: Length, prefix_at: u32, prefix_size: u8 }
 // Decoding looks up this many bits at once, and searches among the codes that start with them.
 const lookup_bits = 14
 
-// Encoded bytes are gathered on the stack, this many at a time.
-const buffer_size = 56
+// Bytes are gathered on the stack, and moved to the output once there are more than this.
+const buffer_size = 96
+
+// Prefixes are copied in blocks of a fixed size, which is quicker than copying just enough.
+const block_size = 32
 
 pub type Coder {
   finder: Finder,
   // The end of a key, and then each range.
   symbols: List<Symbol>,
   prefixes: List<u8>,
-  // For each value of the first lookup_bits bits, the first symbol that they could be part of.
-  first_symbols: List<u32>,
+  // For each value of the first lookup_bits bits, the first symbol that they could be part of,
+  // above 8 bits for the length of its code. Having that here saves waiting for the symbol.
+  lookup: List<u32>,
 }
 
 // The first length is for the end of a key. Returns none if no alphabetic code has these lengths.
@@ -40,11 +44,18 @@ pub fn Coder.new(starts: [List<u8>], lengths: [Length]) -> Coder? {
     prefixes.extend(prefix)
   }
 
-  first_symbols = List.filled_by((1 << lookup_bits) + 1, high => {
-    u32(all_bits.partition_point(bits => bits <= high << (32 - lookup_bits)) - 1)
-  })
+  prefixes.grow_by(block_size, 0)
 
-  Coder { finder: Finder(starts), symbols, prefixes, first_symbols }
+  var lookup = List<u32>(), first = 0
+  for high in 0..=1 << lookup_bits {
+    while first + 1 < symbols.size and all_bits[first + 1] <= high << (32 - lookup_bits) {
+      first += 1
+    }
+
+    lookup.push(u32((first << 8) + lengths[first]))
+  }
+
+  Coder { finder: Finder(starts), symbols, prefixes, lookup }
 }
 
 pub fn Coder.encode_into(self, key: [u8], edit out: List<u8>) {
@@ -77,20 +88,41 @@ pub fn Coder.decode_into(self, encoded: [u8], edit out: List<u8>) {
   bytes = without_padding(encoded)
   last = bytes.last() else return
   end = 8 * bytes.size - last.trailing_zeros()
+  var buffer = [u8(0); buffer_size + block_size], filled = 0
+  tail = finder.tail_of(bytes)
   var at = 0
   while at < end {
-    window = bytes[at / 8..].load_le64_padded().swap_bytes() <<% (at % 8)
-    symbol = @symbol_at(u32(window >> 32))
-    out.extend(@prefixes[symbol.prefix_at..][..symbol.prefix_size])
-    at += symbol.length
+    window = if (at >> 3) + 8 <= bytes.size {
+      bytes.load_be64(at >> 3) <<% (at & 7)
+    } else {
+      tail <<% (64 - 8 * bytes.size + at)
+    }
+
+    (symbol, length) = @symbol_at(u32(window >> 32))
+    at += length
+    prefix = @prefixes[symbol.prefix_at..]
+    if filled > buffer_size or symbol.prefix_size > block_size {
+      out.extend(buffer[..filled])
+      out.extend(prefix[..symbol.prefix_size])
+      filled = 0
+    } else {
+      buffer[filled..filled + block_size].copy_from(prefix[..block_size])
+      filled += symbol.prefix_size
+    }
   }
+
+  out.extend(buffer[..filled])
 }
 
-// Returns the symbol whose code these bits start with.
-fn Coder.symbol_at(self, bits: u32) -> Symbol {
+// Returns the symbol whose code these bits start with, and that code's length.
+inline fn Coder.symbol_at(self, bits: u32) -> (Symbol, Int) {
   high = Int(bits >> (32 - lookup_bits))
-  candidates = @symbols[@first_symbols[high]..@first_symbols[high + 1] + 1]
-  candidates[candidates.partition_point(symbol => symbol.bits <= bits) - 1]
+  (first, length) = (Int(@lookup[high] >> 8), Int(@lookup[high] & 0xff))
+  if length <= lookup_bits { return (@symbols[first], length) }
+
+  candidates = @symbols[first..(@lookup[high + 1] >> 8) + 1]
+  symbol = candidates[candidates.partition_point(candidate => candidate.bits <= bits) - 1]
+  (symbol, symbol.length)
 }
 
 pub fn without_padding(encoded: [u8]) -> [u8] {

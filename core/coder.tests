@@ -101,3 +101,14 @@ test "what's already in the output is left alone" {
   coder.decode_into(coder.encode("hat"), edit out)
   expect out == [7, 0, 'h', 'a', 't']
 }
+
+test "prefixes around the size of a block, at every place in the buffer" {
+  for size in [block_size - 1, block_size, block_size + 1, ranges.max_start_size] {
+    prefix = List.filled_by(size, i => u8(i))
+    (coder, _) = coder_for(ranges.divide([prefix], 1000), [])
+    for lead in 0..buffer_size + 3 {
+      key = List.filled(lead, u8('x')) + prefix + prefix + ['y']
+      expect coder.decode(coder.encode(key)) == key
+    }
+  }
+}
