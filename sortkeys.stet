@@ -69,3 +69,51 @@ pub fn Table.decode(self, encoded: [u8]) -> List<u8> fails NotAKey {
 pub fn Table.decode_trusted_into(self, encoded: [u8], edit out: List<u8>) {
   @coder.decode_into(encoded, edit out)
 }
+
+// One end of a range search, as a key that isn't encoded.
+pub type Bound = unbounded | including([u8]) | excluding([u8])
+
+// The encoded keys from `start` up to `end`, which is left out. To search an index, seek the first
+// key that isn't below `start`, and go on while `has` is true.
+pub data Span { start: List<u8>, end: List<u8>? }
+
+pub fn Span.has(self, encoded: [u8]) -> Bool {
+  @start <= encoded and if @end is some(end) { encoded < end } else { true }
+}
+
+// Returns the span of the keys between two bounds. It has no keys if they're the wrong way round.
+pub fn Table.span_between(self, low: Bound, high: Bound) -> Span {
+  @encode_span(plain_span_between(low, high))
+}
+
+// Returns the span of the keys that start with a prefix. Their encodings needn't start with the
+// prefix's, so this is the only way to search for them.
+pub fn Table.span_with_prefix(self, prefix: [u8]) -> Span {
+  @encode_span(plain_span_with_prefix(prefix))
+}
+
+// Encoding keeps the order of all keys, so it keeps each one's place beside the ends of a span.
+fn Table.encode_span(self, plain: Span) -> Span {
+  Span { start: @encode(plain.start), end: plain.end.map(end => @encode(end)) }
+}
+
+// The very next key after any key is that key followed by a zero.
+fn plain_span_between(low: Bound, high: Bound) -> Span {
+  start: List<u8> = match low {
+    :unbounded => []
+    :including(key) => copy key
+    :excluding(key) => key + [0]
+  }
+
+  end: List<u8>? = match high {
+    :unbounded => none
+    :including(key) => key + [0]
+    :excluding(key) => copy key
+  }
+
+  Span { start, end }
+}
+
+fn plain_span_with_prefix(prefix: [u8]) -> Span {
+  Span { start: copy prefix, end: ranges.prefix_end(prefix) }
+}

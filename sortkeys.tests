@@ -79,3 +79,58 @@ test "any bytes can be given to the trusted decoder" (bytes: [u8]) {
   table.decode_trusted_into(bytes, edit key)
   expect key == (table.decode(bytes) catch _ { return })
 }
+
+type Kind = unbounded | including | excluding
+
+fn Kind.at(self, key: [u8]) -> Bound {
+  match self {
+    :unbounded => :unbounded
+    :including => :including(key)
+    :excluding => :excluding(key)
+  }
+}
+
+fn letters_table() -> Table { train_on(all_keys(3).filter(key => key.has('a')), 300) }
+
+test "translated bounds find the same keys" {
+  table = letters_table()
+  keys = all_keys(3)
+  encoded = keys.map(key => table.encode(key))
+  (low_kind, high_kind) = (each(Kind.all), each(Kind.all))
+  for low in all_keys(1) + [['a', 0], ['a', 0xff]] {
+    for high in all_keys(2) {
+      span = table.span_between(low_kind.at(low), high_kind.at(high))
+      for i, key in keys {
+        is_above = low_kind == :unbounded or low < key or (low == key and low_kind == :including)
+        is_below =
+          high_kind == :unbounded or key < high or (key == high and high_kind == :including)
+        expect span.has(encoded[i]) == (is_above and is_below)
+      }
+    }
+  }
+}
+
+test "a prefix search finds the keys with that prefix, padded or not" {
+  table = letters_table()
+  keys = all_keys(3)
+  encoded = keys.map(key => table.encode(key))
+  for prefix in keys {
+    span = table.span_with_prefix(prefix)
+    for i, key in keys {
+      expect span.has(encoded[i]) == key.starts_with(prefix)
+      expect span.has(encoded[i] + [0, 0, 0]) == key.starts_with(prefix)
+    }
+  }
+}
+
+test "a prefix search can stop partway through a trained prefix" {
+  table = shop_table()
+  keys = List.filled_by(30, n => address(n))
+  for size in 0..=address(4).size {
+    prefix = copy address(4)[..size]
+    span = table.span_with_prefix(prefix)
+    for key in keys {
+      expect span.has(table.encode(key)) == key.starts_with(prefix)
+    }
+  }
+}
