@@ -7,6 +7,7 @@
 pub module
 
 import ./core/coder { Coder }
+import ./core/plans { Plan }
 import ./core/ranges
 import ./core/training
 
@@ -27,8 +28,14 @@ pub NotAKey is Shown {
   fn text(self) -> Text { "these bytes aren't a key that was encoded by this table" }
 }
 
+pub data NotATable {}
+
+pub NotATable is Shown {
+  fn text(self) -> Text { "these bytes aren't a saved table, or they've been damaged" }
+}
+
 // Encoded keys can only be compared if the same table encoded them.
-pub type Table { plan: training.Plan, coder: Coder }
+pub type Table { plan: Plan, coder: Coder }
 
 // Returns a table of at most `budget` entries that suits keys like those in the sample. The sample
 // can be in any order, and a key that's repeated counts for more.
@@ -41,6 +48,15 @@ pub fn train(sample: [[u8]], budget: Int = 4096) -> Table fails BudgetTooSmall {
 
 // Returns how many ranges the table has.
 pub fn Table.entry_count(self) -> Size { @plan.starts.size }
+
+// Returns bytes to keep beside the encoded keys, which are of no use without their table.
+pub fn Table.to_bytes(self) -> List<u8> { @plan.to_bytes() }
+
+pub fn Table.from_bytes(saved: [u8]) -> Table fails NotATable {
+  plan = Plan.from_bytes(saved) else fail NotATable {}
+  coder = Coder(plan.starts, plan.lengths) else fail NotATable {}
+  Table { plan, coder }
+}
 
 // Returns bytes that compare with any other key's just as the two keys do. There are at most four
 // for each byte of the key, and the last is never zero.

@@ -1,3 +1,5 @@
+import codec
+
 import ./core/samples { Letter, all_keys, spell }
 
 fn train_on(keys: [List<u8>], budget: Int) -> Table { train(keys.map(key => key[..]), budget) }
@@ -133,4 +135,66 @@ test "a prefix search can stop partway through a trained prefix" {
       expect span.has(table.encode(key)) == key.starts_with(prefix)
     }
   }
+}
+
+test "a table that's saved and loaded encodes as it did" (keys: List<List<u8>>) {
+  table = shop_table()
+  loaded = Table.from_bytes(table.to_bytes())
+  expect loaded.entry_count() == table.entry_count()
+  for key in keys + [address(3), address(999)] { expect loaded.encode(key) == table.encode(key) }
+}
+
+test "the longest prefixes can be saved" {
+  key = List.filled(255, u8('a'))
+  table = train_on([key].repeat(9), 4096)
+  expect table.plan.starts.has(key)
+  expect Table.from_bytes(table.to_bytes()).plan == table.plan
+}
+
+test "a saved table that's cut short or changed anywhere is refused" {
+  saved = train([]).to_bytes()
+  for at in 0..saved.size {
+    expect Table.from_bytes(saved[..at]) fails NotATable {}
+    var changed = copy saved
+    changed[at] ^= 1
+    expect Table.from_bytes(changed) fails NotATable {}
+  }
+}
+
+type Flaw =
+  | no_ranges
+  | swapped
+  | repeated
+  | missing_byte
+  | empty_start
+  | long_start
+  | few_lengths
+  | no_tree
+
+test "an unsound table is refused even if its checksum is right" {
+  var plan = copy train_on([copy "ab".bytes].repeat(9), 258).plan
+  at = plan.starts.find(copy "ab".bytes) else panic("it's all that there was to learn")
+  match each(Flaw.all) {
+    :no_ranges => plan = Plan { starts: [], lengths: [1] }
+    :swapped => plan.starts.swap(at, at + 1)
+    :repeated => plan.starts[at + 1] = plan.starts[at]
+    :missing_byte => plan.starts[at + 2] = copy "ad".bytes
+    :empty_start => plan.starts[0] = []
+    :long_start => plan.starts[at].grow_to(256, 0)
+    :few_lengths => plan.lengths = [1, 1]
+    :no_tree => plan.lengths[at] += 1
+  }
+
+  expect Table.from_bytes(plan.to_bytes()) fails NotATable {}
+}
+
+// Indexes outlive the program that wrote them, so neither this file nor these bytes may change.
+const saved_shop_table: [u8] = embed "golden/shop.table"
+
+test "a table that the first version saved still encodes the same" {
+  table = Table.from_bytes(saved_shop_table)
+  expect table.encode("https://example.com/books/item-42") == [0xa0, 0x72, 0x80]
+  expect codec.hex(table.encode("https://example.org"))
+    == "d4dcdcda9b700070f19bd44dd9b535e303769dae35"
+  expect table.encode("\0é") == [0x00, 0x3e, 0x2f, 0x56]
 }

@@ -44,6 +44,17 @@ pub fn prefix_of(starts: [List<u8>], range: Size) -> [u8] {
   starts[range][..shared_size(starts[range], end)]
 }
 
+// Whether the starts are in order, fit the limits, and leave no range without a prefix.
+pub fn is_division(starts: [List<u8>]) -> Bool {
+  for i, start in starts {
+    if not (1 <= start.size <= max_start_size) or (i > 0 and start <= starts[i - 1]) {
+      return false
+    }
+  }
+
+  starts.size <= max_count and starts.count(start => start.size == 1) == min_count
+}
+
 // Returns the starts of at most `budget` ranges, in which as many of the prefixes as fit have
 // ranges of their own. Earlier prefixes are preferred.
 pub fn divide(prefixes: [List<u8>], budget: Int) -> List<List<u8>> {

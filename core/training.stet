@@ -7,6 +7,7 @@
 
 import ./codes { Length }
 import ./finder { Finder }
+import ./plans { Plan }
 import ./ranges
 
 // These were chosen by the benchmark, which measures keys that aren't in the sample.
@@ -17,9 +18,6 @@ const step_cost = 1.0
 
 // This many of a prefix's uses are put down to chance, and aren't expected of other keys.
 const chance_uses = 1
-
-// The first length is for the end of a key, and the others are for the ranges.
-pub data Plan { starts: List<List<u8>>, lengths: List<Length> }
 
 pub fn plan(sample: [[u8]], budget: Int) -> Plan {
   require budget >= ranges.min_count

@@ -1,0 +1,33 @@
+// A plan is all that decides how keys are encoded, so it's all that's saved of a table.
+
+import bytes { Bytes }
+import crc
+
+import ./codes { Length }
+import ./ranges
+
+// The first length is for the end of a key, and the others are for the ranges.
+pub data Plan { starts: List<List<u8>>, lengths: List<Length> }
+
+Plan is Bytes
+
+// It ends with a checksum, since a damaged plan could still be a valid one, and an index that used
+// it would then quietly fail to find its keys.
+pub fn Plan.to_bytes(self) -> List<u8> {
+  var saved = bytes.encode(self)
+  saved.put_le32(crc.crc32(0, saved))
+  saved
+}
+
+// Returns none unless the checksum is right, the ranges are sound, and each has a length.
+pub fn Plan.from_bytes(saved: [u8]) -> Plan? {
+  checksum = try saved.le32(saved.size - 4)
+  body = saved[..saved.size - 4]
+  if crc.crc32(0, body) != checksum { return none }
+  plan = try bytes.try_decode<Plan>(body)
+  if ranges.is_division(plan.starts) and plan.lengths.size == plan.starts.size + 1 {
+    plan
+  } else {
+    none
+  }
+}
