@@ -40,6 +40,9 @@ pub type Table { plan: Plan, coder: Coder }
 // Returns a table of at most `budget` entries that suits keys like those in the sample. The sample
 // can be in any order, and a key that's repeated counts for more.
 pub fn train(sample: [[u8]], budget: Int = 4096) -> Table fails BudgetTooSmall {
+  claim fails == (budget < 256)
+  claim if succeeds { result.entry_count() <= budget }
+
   if budget < min_budget { fail BudgetTooSmall { budget } }
   plan = training.plan(sample, min(budget, ranges.max_count))
   coder = Coder(plan.starts, plan.lengths) else panic("training gives the depths of a tree")

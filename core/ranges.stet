@@ -60,9 +60,18 @@ pub fn is_division(starts: [List<u8>]) -> Bool {
 pub fn divide(prefixes: [List<u8>], budget: Int) -> List<List<u8>> {
   require budget >= min_count
 
+  claim result.size <= budget
+
   var starts = Set<List<u8>>()
-  for byte in 0..min_count { starts.add([u8(byte)]) }
+  for byte in 0..min_count {
+    invariant starts.size <= byte
+
+    starts.add([u8(byte)])
+  }
+
   for prefix in prefixes {
+    invariant starts.size <= budget
+
     // A prefix's keys are cut off on both sides, but neighbors can share a cut.
     end = prefix_end(prefix) else copy prefix
     added = Int(not starts.has(prefix)) + Int(end != prefix and not starts.has(end))

@@ -22,6 +22,8 @@ const chance_uses = 1
 pub fn plan(sample: [[u8]], budget: Int) -> Plan {
   require budget >= ranges.min_count
 
+  claim result.starts.size <= budget
+
   var starts = ranges.divide([], budget)
   var survey = Survey(starts, sample)
   var best = Plan { starts, lengths: survey.lengths() }
