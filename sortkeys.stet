@@ -116,8 +116,39 @@ fn Table.encode_span(self, plain: Span) -> Span {
   Span { start: @encode(plain.start), end: plain.end.map(end => @encode(end)) }
 }
 
+spec fn is_between(key: [u8], low: Bound, high: Bound) -> Bool {
+  is_above = match low {
+    :unbounded => true
+    :including(limit) => not key.less(limit)
+    :excluding(limit) => limit.less(key)
+  }
+
+  is_above and match high {
+    :unbounded => true
+    :including(limit) => not limit.less(key)
+    :excluding(limit) => key.less(limit)
+  }
+}
+
+proof fn nothing_comes_between(limit: [u8], key: [u8]) {
+  claim key.less(limit + [0]) == not limit.less(key)
+
+  agreed = key.common_prefix(limit).size
+  less_past(key, limit, agreed)
+  less_past(limit, key, agreed)
+  less_past(key, limit + [0], agreed)
+  if agreed == limit.size and key.size > agreed and key[agreed] == 0 {
+    less_past(key, limit + [0], agreed + 1)
+  }
+}
+
 // The very next key after any key is that key followed by a zero.
 fn plain_span_between(low: Bound, high: Bound) -> Span {
+  claim every key: [u8] { result.has(key) == is_between(key, low, high) } by {
+    if low is :excluding(limit) { nothing_comes_between(limit, key) }
+    if high is :including(limit) { nothing_comes_between(limit, key) }
+  }
+
   start: List<u8> = match low {
     :unbounded => []
     :including(key) => copy key
@@ -134,5 +165,9 @@ fn plain_span_between(low: Bound, high: Bound) -> Span {
 }
 
 fn plain_span_with_prefix(prefix: [u8]) -> Span {
+  claim every key: [u8] { result.has(key) == key.starts_with(prefix) } by {
+    ranges.prefix_end_is_exact(prefix, key)
+  }
+
   Span { start: copy prefix, end: ranges.prefix_end(prefix) }
 }

@@ -22,6 +22,18 @@ pub fn lengths_for(weights: [Size]) -> List<Length> {
 // Returns the codes that have these lengths, each in the high bits of its number. It's none unless
 // they're the depths of a binary tree's leaves, from left to right.
 pub fn assign(lengths: [Length]) -> List<u32>? {
+  // The first code is all zeros, and all that starts with a code sorts before the next one.
+  claim if result is some(bits) {
+    bits.size == lengths.size
+      and bits[0] == 0
+      and every i in 1..bits.size { Int(bits[i - 1]) + span(lengths[i - 1]) == bits[i] }
+  }
+
+  // No code has a bit set past its length.
+  claim if result is some(bits) {
+    every i in 0..bits.size { Int(bits[i]) % span(lengths[i]) == 0 }
+  }
+
   var codes = List<u32>(), next = 0
   for length in lengths {
     width = span(length)

@@ -10,12 +10,35 @@ pub const min_count = 256
 pub const max_count = 1 << 20
 pub const max_start_size = 255
 
+// Whether a key is in the range from start up to end.
+pub spec fn is_within(key: [u8], start: [u8], end: [u8]?) -> Bool {
+  not key.less(start) and if end is some(limit) { key.less(limit) } else { true }
+}
+
 // Returns the first key after all those that start with the prefix, or none if they never end.
 pub fn prefix_end(prefix: [u8]) -> List<u8>? {
   last = try prefix.find_last_where(byte => byte != 0xff)
   var end = copy prefix[..last + 1]
   end[last] += 1
   end
+}
+
+pub proof fn prefix_end_is_exact(prefix: [u8], key: [u8]) {
+  claim key.starts_with(prefix) == is_within(key, prefix, prefix_end(prefix))
+
+  agreed = key.common_prefix(prefix).size
+  less_past(key, prefix, agreed)
+  if prefix_end(prefix) is some(end) { less_past(key, end, key.common_prefix(end).size) }
+}
+
+// So consuming a range's prefix never loses any of a key.
+pub proof fn prefix_is_shared(start: [u8], end: [u8]?, key: [u8]) {
+  require is_within(key, start, end)
+
+  claim key.starts_with(start[..shared_size(start, end)])
+
+  less_past(key, start, key.common_prefix(start).size)
+  if end is some(limit) { less_past(key, limit, key.common_prefix(limit).size) }
 }
 
 // Returns the size of the longest prefix that's shared by all the keys from start up to end.
