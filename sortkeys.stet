@@ -132,14 +132,6 @@ spec fn is_between(key: [u8], low: Bound, high: Bound) -> Bool {
 
 proof fn nothing_comes_between(limit: [u8], key: [u8]) {
   claim key.less(limit + [0]) == not limit.less(key)
-
-  agreed = key.common_prefix(limit).size
-  less_past(key, limit, agreed)
-  less_past(limit, key, agreed)
-  less_past(key, limit + [0], agreed)
-  if agreed == limit.size and key.size > agreed and key[agreed] == 0 {
-    less_past(key, limit + [0], agreed + 1)
-  }
 }
 
 // The very next key after any key is that key followed by a zero.

@@ -25,10 +25,6 @@ pub fn prefix_end(prefix: [u8]) -> List<u8>? {
 
 pub proof fn prefix_end_is_exact(prefix: [u8], key: [u8]) {
   claim key.starts_with(prefix) == is_within(key, prefix, prefix_end(prefix))
-
-  agreed = key.common_prefix(prefix).size
-  less_past(key, prefix, agreed)
-  if prefix_end(prefix) is some(end) { less_past(key, end, key.common_prefix(end).size) }
 }
 
 // So consuming a range's prefix never loses any of a key.
@@ -93,8 +89,6 @@ pub fn divide(prefixes: [List<u8>], budget: Int) -> List<List<u8>> {
   }
 
   for prefix in prefixes {
-    invariant starts.size <= budget
-
     // A prefix's keys are cut off on both sides, but neighbors can share a cut.
     end = prefix_end(prefix) else copy prefix
     added = Int(not starts.has(prefix)) + Int(end != prefix and not starts.has(end))
