@@ -4,7 +4,6 @@
 // and without any zero bytes at its end. The code that's all zeros belongs to no range. It stands
 // for the end of the key, so padding sorts before anything that a longer key could have there.
 
-import hint
 import ./codes { Length }
 import ./finder { Finder }
 import ./ranges
@@ -72,7 +71,6 @@ pub fn Coder.encode_into(self, key: [u8], edit out: List<u8>) {
     pending <<%= pending_bits & ~7
     pending_bits &= 7
     if filled > buffer_size {
-      hint.cold_path()
       out.extend(buffer[..filled])
       filled = 0
     }
