@@ -54,6 +54,18 @@ fn measure(name: Str, all_keys: [[u8]], budget: Int) {
       + "{table.entry_count()} entries, train {training.ms()} ms, "
       + "encode {encoding} ns, decode {decoding} ns, trusted {trusting} ns"
   )
+
+  // What a lookup costs in the simplest ordered index, with the encoding counted in.
+  sorted = all_keys[cut..].sorted()
+  plain_index = Packed.of(sorted, (key, edit out) => out.extend(key))
+  encoded_index = Packed.of(sorted, (key, edit out) => table.encode_into(key, edit out))
+  plain_lookup = keys.time((key, edit _) => plain_index.must_have(key))
+  encoded_lookup = keys.time((key, edit out) => {
+    table.encode_into(key, edit out)
+    encoded_index.must_have(out)
+  })
+
+  Console.print("  a binary search takes {plain_lookup} ns, or {encoded_lookup} ns with encoding")
 }
 
 // Keys that lie end to end, so that fetching them costs little beside what's being timed.
@@ -67,6 +79,20 @@ fn Packed.of(keys: [[u8]], write: fn([u8], edit List<u8>)) -> Packed {
   }
 
   packed
+}
+
+fn Packed.get(self, i: Size) -> [u8] {
+  @bytes[if i == 0 { 0 } else { @ends[i - 1] }..@ends[i]]
+}
+
+fn Packed.must_have(self, key: [u8]) {
+  var low = 0, high = @ends.size
+  while low < high {
+    middle = (low + high) / 2
+    if @get(middle) < key { low = middle + 1 } else { high = middle }
+  }
+
+  if @get(low) != key { panic("a key wasn't found") }
 }
 
 fn Packed.mean_size(self) -> Text { (F64(@bytes.size) / F64(@ends.size)).to_fixed(2) }
