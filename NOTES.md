@@ -13,3 +13,10 @@
 4. A search with translated bounds finds the same keys as the original search, no more and no fewer.
 5. Bytes that aren't the encoding of a key are refused, and never crash the program.
 6. A table that's saved and loaded encodes every key as it did before.
+
+## Other rules
+- The same sample and budget always give the same table, within one version. A later version may
+  train differently, so an index has to save its table and not train it again.
+- A prefix has to come at least twice in the sample to be learned.
+- The empty key is encoded as no bytes.
+- A span whose bounds are the wrong way round has no keys, and isn't an error.

@@ -1,2 +1,85 @@
 # sortkeys
-A trained key compressor whose output sorts in the same order as its input.
+A trained key compressor whose output sorts in the same order as its input, so an ordered index can
+hold and compare its keys without unpacking them. It works on any bytes.
+
+From a sample, it divides all byte strings into ranges that share a prefix, and gives the ranges
+alphabetic prefix codes, with shorter codes for busier ones. Encoding repeatedly finds the range of
+what's left of a key, writes its code and consumes its prefix.
+
+## Using it
+Add this folder to your program with `stet add DIR keys/sortkeys`.
+
+```stet
+import keys/sortkeys
+
+fn main() {
+  keys = List.filled_by(1000, n => "customers/europe/{n}/orders")
+  table = sortkeys.train(keys.map(key => key.bytes), budget: 1024)
+
+  a = table.encode("customers/europe/17/orders")
+  b = table.encode("customers/europe/17/orders/2")
+  Console.print("{a.size} bytes, in order: {a < b}")  // 2 bytes, in order: true
+  Console.print(table.decode(b).utf8_lossy())  // customers/europe/17/orders/2
+
+  // To scan an index, seek span.start, and go on while span.has(encoded_key).
+  span = table.span_with_prefix("customers/europe/1")
+  Console.print("{span.has(a)}")  // true
+}
+```
+
+| Call | What it does |
+|-|-|
+| `train(sample, budget = 4096)` | Returns a table of at most `budget` entries. It fails if that's under 256. |
+| `encode(key)` | Returns the key's encoding. `encode_into(key, edit out)` appends it to a buffer. |
+| `decode(encoded)` | Returns the key. It fails if no key has that encoding. |
+| `decode_trusted_into(encoded, edit out)` | Appends the key without that check, about five times as fast. |
+| `span_between(low, high)` | Translates a range search. Each bound is `:including(key)`, `:excluding(key)` or `:unbounded`. |
+| `span_with_prefix(prefix)` | Translates a prefix search. |
+| `to_bytes()`, `Table.from_bytes(saved)` | Save and load a table, with a checksum. |
+| `entry_count()` | Says how many ranges the table has. |
+
+demo/main.stet is a small index to start from. Build it with `stet build demo/main.stet -o tmp/demo`.
+
+- **Keep the table with the index.** Encodings from different tables can't be compared. They have no
+  checksum either, so a damaged one may be the encoding of another key.
+- **A prefix's encoding isn't a prefix of its keys' encodings.** Use `span_with_prefix`.
+- **An encoding never ends in a zero byte,** so you can pad them all with zeros to one width. They
+  still sort, decode and fall in spans as they did.
+- **Keys unlike the sample grow,** to at most four times their size.
+- **A table takes 320 KB of memory,** and about 100 bytes more for each entry. It has at most 2^20
+  entries, whatever the budget, and prefixes of at most 255 bytes. Keys can be of any size.
+
+## Size and speed
+These are means for a million made-up keys of each kind, on one 2.5 GHz core. Each table has 4,096
+entries, and was trained in under half a second on 20,000 keys that weren't measured. A lookup is a
+binary search of all the keys, and its second time includes encoding the key that it looks for.
+
+| Keys | Bytes | Encoded | Encode | Decode | Trusted | Lookup, plain | Lookup, encoded |
+|-|-:|-:|-:|-:|-:|-:|-:|
+| URLs | 55.4 | 12.4 | 340 ns | 470 ns | 90 ns | 780 ns | 930 ns |
+| E-mail addresses | 30.3 | 6.9 | 190 ns | 280 ns | 60 ns | 670 ns | 750 ns |
+| Row keys | 47.1 | 7.0 | 230 ns | 350 ns | 60 ns | 780 ns | 740 ns |
+| Random UUIDs, as text | 36.0 | 20.0 | 410 ns | 640 ns | 150 ns | 670 ns | 1,080 ns |
+
+The real paths of a Linux system's files went from 63.4 bytes to 11.7. A larger budget usually gives
+shorter keys and slower encoding. To try your own keys, put one on each line of a file, build with
+`stet build bench/main.stet -o tmp/bench`, and run `tmp/bench 4096 FILE`.
+
+## What's proved
+- A trained table never has more entries than its budget, and training only refuses a budget under 256.
+- Every key in a range starts with the prefix that's worked out for that range.
+- When codes are made from their lengths, the first is all zeros, they're in order, and none is a
+  prefix of another.
+- Before it's encoded, a span has exactly the keys between its bounds, or with its prefix.
+
+## What's only tested
+- **Keys keep their order and decode exactly, and so encoded spans find the right keys.** The proofs
+  above are parts of the reason, but finding a key's range and packing the bits are tuned code with no
+  proof. They're compared with plain versions, and tried on every short key of six awkward bytes, on
+  generated tables and keys, on a million made-up keys and on keys of ten million bytes.
+- The codes are the shortest that can be in order, as compared with a search of every tree. They're
+  evened out if one would take more than 32 bits.
+- A loaded table encodes as the saved one did, and damaged or unsound tables are refused.
+- No input causes a panic. Indexes and sums that aren't proved safe are checked at run time.
+
+`decode` checks its answer on every call, by encoding it again.

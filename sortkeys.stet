@@ -38,7 +38,8 @@ pub NotATable is Shown {
 pub type Table { plan: Plan, coder: Coder }
 
 // Returns a table of at most `budget` entries that suits keys like those in the sample. The sample
-// can be in any order, and a key that's repeated counts for more.
+// can be in any order, and a key that's repeated counts for more. Whatever the budget, a table has
+// at most 2^20 entries.
 pub fn train(sample: [[u8]], budget: Int = 4096) -> Table fails BudgetTooSmall {
   claim fails == (budget < 256)
   claim if succeeds { result.entry_count() <= budget }

@@ -146,7 +146,7 @@ inline fn word_at(key: [u8], at: Size, tail: u64) -> u64 {
   }
 }
 
-// Returns a key's last eight bytes as a number, so that nothing has to be read past its end.
+// Returns the last eight bytes as a number, so that nothing has to be read past its end.
 pub inline fn tail_of(key: [u8]) -> u64 {
   if key.size >= 8 { return key.load_be64(key.size - 8) }
   if key.is_empty() { 0 } else { key.load_le64_padded().swap_bytes() >> (64 - 8 * key.size) }

@@ -6,7 +6,7 @@
 // Every single byte starts a range, or some range's keys would have no prefix in common.
 pub const min_count = 256
 
-// A range's number and the size of its prefix are packed into 20 and 8 bits for lookups.
+// Lookups keep a prefix's size in a byte, and its position among all the prefixes in 32 bits.
 pub const max_count = 1 << 20
 pub const max_start_size = 255
 
