@@ -32,7 +32,7 @@ fn main() {
 | `train(sample, budget = 4096)` | Returns a table of at most `budget` entries. It fails if that's under 256. |
 | `encode(key)` | Returns the key's encoding. `encode_into(key, edit out)` appends it to a buffer. |
 | `decode(encoded)` | Returns the key. It fails if no key has that encoding. |
-| `decode_trusted_into(encoded, edit out)` | Appends the key without that check, about five times as fast. |
+| `decode_trusted_into(encoded, edit out)` | Appends the key without that check, four to six times as fast. |
 | `span_between(low, high)` | Translates a range search. Each bound is `:including(key)`, `:excluding(key)` or `:unbounded`. |
 | `span_with_prefix(prefix)` | Translates a prefix search. |
 | `to_bytes()`, `Table.from_bytes(saved)` | Save and load a table, with a checksum. |
@@ -46,8 +46,8 @@ demo/main.stet is a small index to start from. Build it with `stet build demo/ma
 - **An encoding never ends in a zero byte,** so you can pad them all with zeros to one width. They
   still sort, decode and fall in spans as they did.
 - **Keys unlike the sample grow,** to at most four times their size.
-- **A table takes 320 KB of memory,** and about 100 bytes more for each entry. It has at most 2^20
-  entries, whatever the budget, and prefixes of at most 255 bytes. Keys can be of any size.
+- **The smallest table takes 350 KB of memory,** and one of 4,096 entries about 1 MB. It has at most
+  2^20 entries, whatever the budget, and prefixes of at most 255 bytes. Keys can be of any size.
 
 ## Size and speed
 These are means for a million made-up keys of each kind, on one 2.5 GHz core. Each table has 4,096

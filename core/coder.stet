@@ -46,6 +46,7 @@ pub fn Coder.new(starts: [List<u8>], lengths: [Length]) -> Coder? {
   prefixes.grow_by(block_size, 0)
 
   var lookup = List<u32>(), first = 0
+  lookup.reserve_exact((1 << lookup_bits) + 1)
   for high in 0..=1 << lookup_bits {
     while first + 1 < symbols.size and all_bits[first + 1] <= high << (32 - lookup_bits) {
       first += 1
