@@ -25,6 +25,19 @@ pub fn keys(kind: Kind, count: Size) -> List<Text> {
   })
 }
 
+// Returns keys that are unlike one kind's: those of the next kind, the same in capitals, and noise.
+pub fn strangers(kind: Kind, count: Size) -> List<List<u8>> {
+  var rng = random.new(3)
+  (own, others) = (keys(kind, count), keys(Kind.all[(Int(kind) + 1) % Kind.all.size], count))
+  List.filled_by(count, i => {
+    match i % 3 {
+      0 => copy others[i].bytes
+      1 => own[i].bytes.upper_ascii()
+      else => rng.bytes(rng.between(20, 60))
+    }
+  })
+}
+
 const sections: List<Text> = ["products", "articles", "users/profile", "search", "static/images"]
 const providers: List<Text> = ["com.example.mail", "org.example", "net.example.post", "edu.example"]
 
