@@ -75,13 +75,8 @@ pub fn Table.encode_into(self, key: [u8], edit out: List<u8>) { @coder.encode_in
 
 // Returns the key that has this encoding, which may be followed by zeros.
 pub fn Table.decode(self, encoded: [u8]) -> List<u8> fails NotAKey {
-  var key = List<u8>()
-  @decode_trusted_into(encoded, edit key)
-
-  // Not every series of codes is an encoding, as a range also limits what can follow its prefix.
-  // Accepting the others would give a key that doesn't sort where its bytes do.
-  if @encode(key) != coder.without_padding(encoded) { fail NotAKey {} }
-  key
+  // Accepting bytes that no key has would give a key that doesn't sort where they do.
+  @coder.decode(encoded) else fail NotAKey {}
 }
 
 // Appends what `decode` would return, in a fraction of the time, for bytes that are known to be an

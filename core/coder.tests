@@ -1,14 +1,10 @@
+import ./symbols { block_size }
 import ./samples { Letter, all_keys, keys_of, spell }
+import ./ranges
 
 fn Coder.encode(self, key: [u8]) -> List<u8> {
   var out = List<u8>()
   @encode_into(key, edit out)
-  out
-}
-
-fn Coder.decode(self, encoded: [u8]) -> List<u8> {
-  var out = List<u8>()
-  @decode_into(encoded, edit out)
   out
 }
 
@@ -40,6 +36,72 @@ fn plain_encode(starts: [List<u8>], lengths: [Length], key: [u8]) -> List<u8> {
   }
 
   out
+}
+
+// Returns the codes of any series of symbols, and their prefixes.
+fn plain_series(starts: [List<u8>], lengths: [Length], series: [Int]) -> (List<u8>, List<u8>) {
+  all_bits = codes.assign(lengths) else panic("the lengths are a tree's")
+  var bytes = List<u8>(), position = 0, key = List<u8>()
+  for symbol in series {
+    for i in 0..Int(lengths[symbol]) {
+      if (all_bits[symbol] >> (31 - i)) & 1 == 1 {
+        bytes.grow_to(position / 8 + 1, 0)
+        bytes[position / 8] |= u8(0x80) >> (position % 8)
+      }
+
+      position += 1
+    }
+
+    if symbol > 0 { key.extend(ranges.prefix_of(starts, symbol - 1)) }
+  }
+
+  (bytes, key)
+}
+
+test "codes are only decoded if their key has them" (words: List<List<Letter>>, powers: List<u8>) {
+  starts = ranges.divide(words.first_items(4).map(word => spell(word.first_items(5))), 1000)
+  (coder, lengths) = coder_for(starts, powers)
+
+  // These are the end of a key, and the ranges that are next to a learned start.
+  var chosen: List<Int> = [0, 1, starts.size]
+  for i, start in starts {
+    if start.size > 1 { chosen.extend([i, i + 1]) }
+  }
+
+  chosen.dedup()
+  for first in chosen {
+    for second in chosen {
+      for third in [0, 1, chosen[(first + second) % chosen.size]] {
+        (bytes, key) = plain_series(starts, lengths, [first, second, third])
+        is_encoding = plain_encode(starts, lengths, key) == bytes
+        expect coder.decode(bytes) == if is_encoding { key } else { none }
+        var trusted = List<u8>()
+        coder.decode_into(bytes, edit trusted)
+        expect trusted == key
+      }
+    }
+  }
+}
+
+test "limits that need more than 32 bits are still exact" {
+  prefix = copy "Keys which differ late in a long prefix".bytes
+  starts = ranges.divide([prefix], 1000)
+  (coder, lengths) = coder_for(starts, [])
+  for size in 1..=prefix.size {
+    for change in [0xff, 0, 1] {
+      var rest = copy prefix[1..size]
+      if rest.last() is some(last) { rest[size - 2] = last +% u8(change) }
+      rest_symbols = rest.map(byte => starts.count(start => start <= [byte]))
+
+      // Both the range before the prefix and the one after it stand for just its first byte.
+      before = starts.count(start => start <= prefix[..1])
+      for first in [before, before + 2] {
+        (bytes, key) = plain_series(starts, lengths, [first] + rest_symbols)
+        is_encoding = plain_encode(starts, lengths, key) == bytes
+        expect coder.decode(bytes) == if is_encoding { key } else { none }
+      }
+    }
+  }
 }
 
 test "the format, worked by hand" {
@@ -106,7 +168,7 @@ test "prefixes around the size of a block, at every place in the buffer" {
   for size in [block_size - 1, block_size, block_size + 1, ranges.max_start_size] {
     prefix = List.filled_by(size, i => u8(i))
     (coder, _) = coder_for(ranges.divide([prefix], 1000), [])
-    for lead in 0..buffer_size + 3 {
+    for lead in 0..decoder.buffer_size + 3 {
       key = List.filled(lead, u8('x')) + prefix + prefix + ['y']
       expect coder.decode(coder.encode(key)) == key
     }

@@ -1,0 +1,46 @@
+// The ranges and their codes, packed together for the encoder and the decoder.
+
+import ./codes { Length }
+import ./ranges
+
+// A range's code, in the high bits of `bits`, and where its start is kept.
+pub data Symbol { bits: u32, start_at: u32, length: Length, start_size: u8, prefix_size: u8 }
+
+// Prefixes are copied in blocks of a fixed size, which is quicker than copying just enough.
+pub const block_size = 32
+
+pub type Symbols {
+  // The end of a key, whose start is empty, and then each range.
+  pub readonly all: List<Symbol>,
+  // The starts, end to end, and then a block of padding.
+  pub readonly bytes: List<u8>,
+}
+
+// The first length is for the end of a key. Returns none if no alphabetic code has these lengths.
+pub fn Symbols.new(starts: [List<u8>], lengths: [Length]) -> Symbols? {
+  require lengths.size == starts.size + 1
+
+  all_bits = try codes.assign(lengths)
+  var all = List<Symbol>(), bytes = List<u8>()
+  all.reserve_exact(lengths.size)
+  bytes.reserve_exact(starts.sum(start => start.size) + block_size)
+  for i, bits in all_bits {
+    start: [u8] = if i == 0 { [] } else { starts[i - 1] }
+    all.push(Symbol {
+      bits,
+      start_at: u32(bytes.size),
+      length: lengths[i],
+      start_size: u8(start.size),
+      prefix_size: if i == 0 { 0 } else { u8(ranges.prefix_of(starts, i - 1).size) },
+    })
+
+    bytes.extend(start)
+  }
+
+  bytes.grow_by(block_size, 0)
+  Symbols { all, bytes }
+}
+
+pub fn Symbols.start(self, symbol: Symbol) -> [u8] {
+  @bytes[symbol.start_at..][..symbol.start_size]
+}
