@@ -16,7 +16,7 @@ pub fn Coder.new(starts: [List<u8>], lengths: [Length]) -> Coder? {
   require lengths.size == starts.size + 1
 
   symbols = try Symbols(starts, lengths)
-  encoder = Encoder(starts)
+  encoder = Encoder(starts, symbols)
   Coder { decoder: Decoder(symbols, encoder), symbols, encoder }
 }
 

@@ -1,11 +1,19 @@
+import random
+
 import ./symbols { block_size }
 import ./samples { Letter, all_keys, keys_of, spell }
+import ./finder { Finder }
 import ./ranges
 
 fn Coder.encode(self, key: [u8]) -> List<u8> {
   var out = List<u8>()
   @encode_into(key, edit out)
   out
+}
+
+// Only a large table is searched, so this makes a small one take that way too.
+fn Coder.searching(self, starts: [List<u8>]) -> Coder {
+  Coder { ..self, encoder: :searching(Finder(starts)) }
 }
 
 // Weights that are powers of two give codes of all lengths, which training seldom would.
@@ -131,6 +139,63 @@ test "encoding matches a plain version" (words: List<List<Letter>>, powers: List
   (coder, lengths) = coder_for(starts, powers)
   key = prefixes.flatten() + tail.first_items(40)
   expect coder.encode(key) == plain_encode(starts, lengths, key)
+  expect coder.searching(starts).encode(key) == coder.encode(key)
+  expect coder.decode(coder.encode(key)) == key
+}
+
+// Tries keys that stop at each byte of each prefix, or leave it there by a byte that's just above
+// or below it or is foreign, and then go on into a prefix again.
+fn expect_plain_near(prefixes: [List<u8>], powers: [u8]) {
+  starts = ranges.divide(prefixes, 1000)
+  (coder, lengths) = coder_for(starts, powers)
+  expect coder.encoder is :machine(_)
+  for prefix in prefixes {
+    for size, byte in prefix {
+      front = prefix[..size]
+      for key in [
+        copy front,
+        front + prefix,
+        front + [byte +% 1] + prefix[size + 1..],
+        front + [byte -% 1] + prefix[size + 1..],
+        front + ['#'] + prefix + ['~', '#'] + front,
+      ] {
+        expect coder.encode(key) == plain_encode(starts, lengths, key)
+      }
+    }
+  }
+}
+
+test "keys that leave a prefix anywhere" (
+  stem: List<Letter>,
+  branches: List<(u8, List<Letter>)>,
+  powers: List<u8>,
+) {
+  prefixes = branches.first_items(3)
+    .map(((cut, letters)) => { spell(stem.first_items(cut % 24) + letters.first_items(12)) })
+  expect_plain_near(prefixes, powers)
+}
+
+test "runs of every size, and runs that overlap themselves" {
+  powers: List<u8> = each([], [0, 20, 3, 0, 0, 9, 30])
+  text = "the quick brown fox jumps over the lazy dog".bytes
+  for size in [7, 8, 9, 10, 11, 16, 17, 18, 19, 26, 27, 28, 36] {
+    expect_plain_near([copy text[..size]], powers)
+  }
+
+  expect_plain_near(keys_of(["abababababababab", "babababababababb", "ab"]), powers)
+  for byte in [u8(0), 0xff] {
+    expect_plain_near([List.filled(30, byte), [byte, byte]], powers)
+  }
+}
+
+test "a table that's too large for an automaton is searched" {
+  var rng = random.new(1)
+  prefixes = List.filled_by(1000, _ => rng.bytes(7))
+  starts = ranges.divide(prefixes, 4096)
+  (coder, lengths) = coder_for(starts, [])
+  key = prefixes[..40].flatten() + rng.bytes(40)
+  expect coder.encoder is :searching(_)
+  expect coder.encode(key) == plain_encode(starts, lengths, key)
   expect coder.decode(coder.encode(key)) == key
 }
 
@@ -143,7 +208,8 @@ test "keys of every size, with the longest codes" {
     Length(if i < 25 { min(32, 33 - i) } else if i < 238 { 8 } else { 7 })
   })
 
-  coder = Coder(starts, lengths) else panic("the lengths are a tree's")
+  built = Coder(starts, lengths) else panic("the lengths are a tree's")
+  coder = if each(false, true) { built.searching(starts) } else { built }
   for size in 0..150 {
     for key in [List.filled(size, u8(0)), List.filled_by(size, i => u8(i % 7)) + "aaaaa".bytes] {
       expect coder.encode(key) == plain_encode(starts, lengths, key)

@@ -48,12 +48,12 @@ fn entry_for(symbols: Symbols, encoder: Encoder, i: Size, edit scratch: List<u8>
   // The end of a key is never written, and a very long code leaves too few bits in the window.
   if i == 0 or symbol.length > window_bits - 32 { return never_sure }
 
-  start = symbols.start(symbol)
+  start = symbols.start(i)
   (first, has_more) = leading_bits(symbols, encoder, start[symbol.prefix_size..], edit scratch)
   low = Int(first) + Int(has_more)
   var end = u32.max_value()
-  if symbols.all.get(i + 1) is some(next)
-      and symbols.start(next).strip_prefix(start[..symbol.prefix_size]) is some(limit) {
+  if i + 1 < symbols.all.size
+      and symbols.start(i + 1).strip_prefix(start[..symbol.prefix_size]) is some(limit) {
     end = leading_bits(symbols, encoder, limit, edit scratch).0
   }
 

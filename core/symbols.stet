@@ -14,6 +14,8 @@ pub type Symbols {
   pub readonly all: List<Symbol>,
   // The starts, end to end, and then a block of padding.
   pub readonly bytes: List<u8>,
+  // The symbol whose start is each single byte.
+  pub readonly singles: [u32; 256],
 }
 
 // The first length is for the end of a key. Returns none if no alphabetic code has these lengths.
@@ -21,7 +23,7 @@ pub fn Symbols.new(starts: [List<u8>], lengths: [Length]) -> Symbols? {
   require lengths.size == starts.size + 1
 
   all_bits = try codes.assign(lengths)
-  var all = List<Symbol>(), bytes = List<u8>()
+  var all = List<Symbol>(), bytes = List<u8>(), singles = [u32(0); 256]
   all.reserve_exact(lengths.size)
   bytes.reserve_exact(starts.sum(start => start.size) + block_size)
   for i, bits in all_bits {
@@ -35,12 +37,11 @@ pub fn Symbols.new(starts: [List<u8>], lengths: [Length]) -> Symbols? {
     })
 
     bytes.extend(start)
+    if start is [byte] { singles[byte] = u32(i) }
   }
 
   bytes.grow_by(block_size, 0)
-  Symbols { all, bytes }
+  Symbols { all, bytes, singles }
 }
 
-pub fn Symbols.start(self, symbol: Symbol) -> [u8] {
-  @bytes[symbol.start_at..][..symbol.start_size]
-}
+pub fn Symbols.start(self, i: Size) -> [u8] { @bytes[@all[i].start_at..][..@all[i].start_size] }
