@@ -23,7 +23,7 @@ pub type Finder {
   sizes: List<u8>,
   // For each word, its range, or the position and the size of its node.
   targets: List<Target>,
-} where sizes.size == words.size and targets.size == words.size
+} where root.size == (1 << 16) + 1 and sizes.size == words.size and targets.size == words.size
 
 data Target { at: u32, count: u32 = 0 }
 
@@ -96,23 +96,27 @@ fn index_root(slots: [Slot]) -> List<u32> {
 
 // Repeatedly finds the range of what's left of the key, visits it, and consumes its prefix.
 pub inline fn Finder.split(self, key: [u8], visit: fn(Size)) {
-  root = @root[..(1 << 16) + 1]
-  tail = tail_of(key)
   var at: Size = 0
   while at < key.size {
-    word = word_at(key, at, tail)
-    high = Int(word >> 48)
-    var slot = search(@words, root[high], Int(root[high + 1]) - root[high] + 1, word)
-    var depth = at
-    while @sizes[slot] == 0 {
-      depth += stride
-      node = @targets[slot]
-      slot = search(@words, node.at, node.count, word_at(key, depth, tail))
-    }
-
-    at += @sizes[slot]
-    visit(@targets[slot].at)
+    (range, size) = @find(key, at)
+    at += size
+    visit(range)
   }
+}
+
+// Returns the range of the key's bytes from `at` on, and the size of its prefix.
+pub inline fn Finder.find(self, key: [u8], at: Size) -> (Size, u8) {
+  word = word_at(key, at)
+  high = Int(word >> 48)
+  var slot = search(@words, @root[high], Int(@root[high + 1]) - @root[high] + 1, word)
+  var depth = at
+  while @sizes[slot] == 0 {
+    depth += stride
+    node = @targets[slot]
+    slot = search(@words, node.at, node.count, word_at(key, depth))
+  }
+
+  (@targets[slot].at, @sizes[slot])
 }
 
 // Returns the position of the last of `count` words that isn't above this one.
@@ -134,21 +138,21 @@ inline fn search(words: [u64], first: Int, count: Int, word: u64) -> Int {
 
 // A word has up to seven bytes, padded with zeros, and then their count, or 8 if more follow. So
 // words sort as their keys do, and two keys only tie if they're equal or both go on.
-fn word_of(key: [u8]) -> u64 { word_at(key, 0, tail_of(key)) }
+fn word_of(key: [u8]) -> u64 { word_at(key, 0) }
 
-inline fn word_at(key: [u8], at: Size, tail: u64) -> u64 {
+inline fn word_at(key: [u8], at: Size) -> u64 {
   require at < key.size
 
   left = key.size - at
   if left > stride {
     (key.load_be64(at) & ~0xff) | 8
   } else {
-    (tail <<% (64 - 8 * left)) | u64(left)
+    (tail_of(key) <<% (64 - 8 * left)) | u64(left)
   }
 }
 
 // Returns the last eight bytes as a number, so that nothing has to be read past its end.
-pub inline fn tail_of(key: [u8]) -> u64 {
+inline fn tail_of(key: [u8]) -> u64 {
   if key.size >= 8 { return key.load_be64(key.size - 8) }
   if key.is_empty() { 0 } else { key.load_le64_padded().swap_bytes() >> (64 - 8 * key.size) }
 }

@@ -81,22 +81,45 @@ pub fn divide(prefixes: [List<u8>], budget: Int) -> List<List<u8>> {
 
   claim result.size <= budget
 
-  var starts = Set<List<u8>>()
+  var divider = Divider(budget)
+  for prefix in prefixes { divider.add(prefix) }
+  divider.starts()
+}
+
+// Makes a division one prefix at a time.
+pub type Divider { pub readonly budget: Int, cuts: Set<List<u8>> }
+  claim @cuts.size <= @budget
+
+pub fn Divider.new(budget: Int) -> Divider {
+  require budget >= min_count
+
+  claim result.budget == budget
+
+  var cuts = Set<List<u8>>()
   for byte in 0..min_count {
-    invariant starts.size <= byte
+    invariant cuts.size <= byte
 
-    starts.add([u8(byte)])
+    cuts.add([u8(byte)])
   }
 
-  for prefix in prefixes {
-    // A prefix's keys are cut off on both sides, but neighbors can share a cut.
-    end = prefix_end(prefix) else copy prefix
-    added = Int(not starts.has(prefix)) + Int(end != prefix and not starts.has(end))
-    if not prefix.is_empty() and starts.size + added <= budget {
-      starts.add(prefix)
-      starts.add(end)
-    }
-  }
+  Divider { budget, cuts }
+}
 
-  starts.keys().sorted()
+// Gives a prefix ranges of its own, if they fit.
+pub fn Divider.add(edit self, prefix: [u8]) {
+  // A prefix's keys are cut off on both sides, but neighbors can share a cut.
+  end = prefix_end(prefix) else copy prefix
+  added = Int(not @cuts.has(prefix)) + Int(end != prefix and not @cuts.has(end))
+  if not prefix.is_empty() and @cuts.size + added <= @budget {
+    @cuts.add(prefix)
+    @cuts.add(end)
+  }
+}
+
+pub fn Divider.is_full(self) -> Bool { @cuts.size == @budget }
+
+pub fn Divider.starts(self) -> List<List<u8>> {
+  claim result.size <= @budget
+
+  @cuts.keys().sorted_by(start => start[..])
 }

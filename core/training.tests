@@ -1,4 +1,5 @@
-import ./samples { keys_of }
+import ../bench/workloads { Kind }
+import ./samples { Letter, keys_of, spell }
 
 fn plan_for(keys: [List<u8>], budget: Int) -> Plan { plan(keys.map(key => key[..]), budget) }
 
@@ -44,4 +45,76 @@ test "a very long key gives prefixes that fit" {
     expect starts.any(start => start.size >= 128)
     expect starts.all(start => start.size <= ranges.max_start_size)
   }
+}
+
+// Trains with no shortcuts. Each round splits every key again, and sorts every candidate.
+fn plain_plan(sample: [List<u8>], budget: Int) -> Plan {
+  var starts = ranges.divide([], budget)
+  var best = Plan { starts, lengths: [] }, best_cost = F64.infinity()
+  for _ in 0..=rounds {
+    all_steps = sample.map(key => plain_steps(starts, key))
+    var uses = List.filled(starts.size, 0)
+    for range in all_steps.flatten() { uses[range] += 1 }
+    lengths = codes.lengths_for([Size(0)] + uses.map(count => Size(4 * count + 1)))
+    bits = all_steps.flatten().sum(range => Int(lengths[range + 1]))
+    cost = F64(bits) + step_cost * F64(uses.sum())
+    if cost < best_cost { (best, best_cost) = (Plan { starts, lengths }, cost) }
+
+    next = ranges.divide(plain_best_prefixes(starts, all_steps), budget)
+    if next == starts { break }
+    starts = next
+  }
+
+  best
+}
+
+fn plain_steps(starts: [List<u8>], key: [u8]) -> List<Size> {
+  var found = List<Size>(), rest = key
+  while not rest.is_empty() {
+    range = starts.partition_point(start => start <= rest) - 1
+    found.push(range)
+    rest = rest[ranges.prefix_of(starts, range).size..]
+  }
+
+  found
+}
+
+fn plain_best_prefixes(starts: [List<u8>], all_steps: [List<Size>]) -> List<List<u8>> {
+  prefixes = List.filled_by(starts.size, range => ranges.prefix_of(starts, range))
+  var uses = Map.of(prefixes, prefix => (prefix, 0)), pairs = Map<([u8], [u8]), Int>(), total = 0
+  for steps in all_steps {
+    for i, range in steps {
+      uses.increment(prefixes[range])
+      if i > 0 { pairs.increment((prefixes[steps[i - 1]], prefixes[range])) }
+      total += 1
+    }
+  }
+
+  var savings = List<(List<u8>, F64)>()
+  for prefix, count in uses {
+    if prefix.size == 1 or count <= chance_uses { continue }
+    first = plain_steps(starts, prefix[..prefix.size - 1])[0]
+    parts = [first] + plain_steps(starts, prefix[prefixes[first].size..])
+    part_uses = parts.map(range => uses[prefixes[range]] + count)
+    savings.push((copy prefix, saving_of(count, part_uses, total + count * (parts.size - 1))))
+  }
+
+  for (first, second), count in pairs {
+    if count <= chance_uses or first.size + second.size > ranges.max_start_size { continue }
+    savings.push((first + second, saving_of(count, [uses[first], uses[second]], total)))
+  }
+
+  savings.filter(pair => pair.1 > 0.0).sorted_by(pair => -pair.1).map(pair => pair.0)
+}
+
+test "training matches a plain version" (words: List<List<Letter>>, picks: List<u8>, spare: u8) {
+  pieces = words.first_items(8).map(word => spell(word.first_items(10))) + [[]]
+  keys = picks.first_items(30).map(n => pieces[n % pieces.size] + pieces[n / 16 % pieces.size])
+  budget = ranges.min_count + Int(spare) % 64
+  expect plan_for(keys, budget) == plain_plan(keys, budget)
+}
+
+test "training matches a plain version on the benchmark's keys" {
+  keys = workloads.keys(each(Kind.all), 150).map(text => copy text.bytes)
+  expect plan_for(keys, 500) == plain_plan(keys, 500)
 }
