@@ -1,120 +1,94 @@
-// A state machine that encodes a key with one lookup for each byte, and seldom has to branch.
+// A state machine that encodes a key with one transition for each byte, and seldom has to branch.
 //
 // A state stands for the bytes that are pending: those that have been read but whose range isn't
 // known yet, because some starts go on past them. A transition writes the codes of all the ranges
 // that its byte settles, which is usually none or one, and leads to the state for what's left over.
 //
-// Three things are left out of the table, to keep it small enough for the cache. Each has a number
-// above the states', so that the encoder finds them all with one comparison.
-// - A run is a stretch where only one byte leads on toward any start. It's compared all at once.
-// - A foreign byte is in no longer start, so it's always a range by itself, and its code fits a
-//   transition. Neighboring ones share a column, which has only the pending bytes' codes.
-// - A transition is stuck if its codes don't fit, or what's left over ends inside a run. The
-//   encoder then searches for the range of the pending bytes.
+// Two kinds of transition lead to a trap, which is a state with no way out. So the encoder can take
+// several transitions blindly, and only then see whether it has to go back and take care.
+// - A foreign byte is in no longer start, so it's always a range by itself, and its code fits an
+//   output. Neighboring ones share a column, which has only the pending bytes' codes.
+// - A transition is stuck if its codes don't fit an output. It then only names the first symbol,
+//   and the bytes after that one's prefix are read again.
 
 import arrays
 import ./symbols { Symbol, Symbols }
 
-pub const foreign: u16 = 0xffff
+pub const foreign: u16 = 0
+pub const stuck: u16 = 1
 
-// This is added to the number of the state whose transition is stuck.
-pub const stuck: u16 = 0x8000
+// The state in which no bytes are pending. The traps come before it, and the others after.
+pub const root: u16 = 2
 
-// A transition's codes are kept above six bits for their length.
-pub const max_code_bits = 26
+// An output is some codes, above a byte for their length.
+const max_output_bits = 24
 
-// A larger table would take over 6 MB, and miss the cache as often as a search does.
-const max_cells = 1 << 20
+// States and outputs are numbered in 16 bits.
+const max_count = 1 << 16
 
-// Leaving the table for a run costs nearly as much as this many transitions.
-const min_run = 8
+// A larger table would take over 4 MB, and miss the cache as often as a search does.
+const max_transitions = 1 << 20
 
-// A run is compared as two words, which may overlap.
-const max_run = 16
-
-// The `depth` pending bytes, and the symbols from `from` up to `to`, whose starts go on past them.
-pub data Pending { from: u32, to: u32, depth: u8 }
-
-// The run's bytes begin with `first` and end with `last`, and lead to a state.
-pub data Run { first: u64, last: u64, size: RunSize, state: u16 }
-
-pub type RunSize = u8 where min_run <= it <= max_run
+pub data Transition { next: u16, output: u16 = 0 }
 
 pub data Automaton {
-  state_count: u16,
-  // Where each byte's column is in `nexts` and `codes`. The one at 0 is for the end of a key.
+  // Where each byte's column is in `transitions`. The one at 0 is for the end of a key.
   columns: [u32; 256],
-  nexts: List<u16>,
-  codes: List<u32>,
-  // The code of each foreign byte, kept as a transition's is.
-  foreign_codes: [u32; 256],
-  runs: List<Run>,
-  // For each state, and then each run.
-  pendings: List<Pending>,
-} where codes.size == nexts.size and columns.all(column => column + state_count <= nexts.size)
+  transitions: List<Transition>,
+  // Each symbol's code by itself, and then series of codes. The first is empty.
+  outputs: List<u32>,
+  // The code of each foreign byte, or nothing for any other.
+  foreign_outputs: [u32; 256],
+  // How many bytes are pending in each state.
+  depths: List<u8>,
+}
+  where depths.size > root
+    and depths.size <= transitions.size
+    and columns.all(column => column + depths.size <= transitions.size)
+    and transitions.all(step => step.next < depths.size and step.output < outputs.size)
 
-// Returns none if the table would be too large.
-pub fn Automaton.new(symbols: Symbols) -> Automaton? {
+// The `depth` pending bytes, and the symbols from `from` up to `to`, whose starts go on past them.
+pub data State { from: u32, to: u32, depth: u8, number: u16 = 0 }
+
+// Returns an automaton and its states, or none if its table would be too large.
+pub fn build(symbols: Symbols) -> (Automaton, List<State>)? {
+  if symbols.all.size > max_count { return none }
   alphabet = Alphabet.of(symbols)
-  graph = try Graph.of(symbols, min(max_cells / alphabet.columns.size, Int(stuck) / 2))
-  count = graph.states.size
-  var pendings = graph.states
-    .map(state => (state.place(symbols), state))
-    .sorted_by(pair => pair.0)
-    .map(pair => pair.1)
-  for (entry, _) in graph.runs { pendings.push(entry) }
-
+  states = try states_of(symbols, min(max_transitions / alphabet.columns.size, max_count) - root)
+  count = states.size + root
   var builder = Builder {
     count,
-    numbers: Map(),
     columns: arrays.map(alphabet.column_of, column => u32(column * count)),
-    nexts: List.filled(count * alphabet.columns.size, u16(0)),
-    codes: List.filled(count * alphabet.columns.size, u32(0)),
+    transitions: List.filled(count * alphabet.columns.size, Transition { next: foreign }),
+    outputs: List.filled_by(symbols.all.size, i => if i == 0 {
+      0
+    } else {
+      output_of(symbols.all[i])
+    }),
   }
 
-  for number, pending in pendings { builder.numbers[pending.id()] = u16(number) }
-  for pending in graph.states { builder.fill(symbols, alphabet, pending) }
-  runs = graph.runs.map(((entry, exit)) => run_of(symbols, entry, exit, builder.number_of(exit)))
-  foreign_codes = arrays.map(symbols.singles, i => step_for(symbols.all[i]).packed())
-
-  Builder { columns, nexts, codes, .. } = take builder
-  Automaton { state_count: u16(count), columns, nexts, codes, foreign_codes, runs, pendings }
-}
-
-fn Pending.id(self) -> Int { (Int(@from) << 8) + @depth }
-
-fn Pending.bytes(self, symbols: Symbols) -> [u8] { symbols.start(@from)[..@depth] }
-
-// Returns how much of the space of codes these symbols take, which is about how busy they are.
-fn Pending.weight(self, symbols: Symbols) -> Int {
-  last = symbols.all[@to - 1]
-  Int(last.bits) - symbols.all[@from].bits + (1 << (32 - Int(last.length)))
-}
-
-// Returns a state's place in the columns. Those that are likely to read the same byte go together,
-// with the busiest first, so that the transitions that are used share few lines of the cache.
-fn Pending.place(self, symbols: Symbols) -> Int {
-  if @depth == 0 { return Int.min_value() }
-  var rest = copy self, likeliest = u8(0), most = 0, choices = 0
-  while rest.from < rest.to {
-    (from, byte) = (rest.from, symbols.start(rest.from)[rest.depth])
-    _ = rest.pass(symbols, byte)
-    weight = Pending { ..self, from, to: rest.from }.weight(symbols)
-    if weight > most { (likeliest, most) = (byte, weight) }
-    choices += 1
+  var depths = List.filled(count, u8(0))
+  for state in states {
+    builder.fill(symbols, alphabet, states, state)
+    depths[state.number] = state.depth
   }
 
-  (Int(choices <= 2) << 41) + (Int(likeliest) << 33) - @weight(symbols)
+  builder.outputs.shrink_to_fit()
+  Builder { columns, transitions, outputs, .. } = take builder
+  var foreign_outputs = [u32(0); 256]
+  for byte, column in alphabet.column_of {
+    if alphabet.columns[column].is_foreign {
+      foreign_outputs[byte] = outputs[symbols.singles[byte]]
+    }
+  }
+
+  (Automaton { columns, transitions, outputs, foreign_outputs, depths }, states)
 }
 
-fn run_of(symbols: Symbols, entry: Pending, exit: Pending, state: u16) -> Run {
-  bytes = exit.bytes(symbols)[entry.depth..]
-  Run {
-    first: bytes.load_be64(0),
-    last: bytes.load_be64(bytes.size - 8),
-    size: u8(bytes.size),
-    state,
-  }
+// Returns the output that has just this symbol's code, or nothing if that's too long.
+fn output_of(symbol: Symbol) -> u32 {
+  if symbol.length > max_output_bits { return 0 }
+  ((symbol.bits >> (32 - Int(symbol.length))) << 8) | symbol.length
 }
 
 // A column is for one byte, or for the foreign ones from `byte` up.
@@ -125,7 +99,7 @@ data Alphabet { columns: List<Column>, column_of: [Size; 256] }
 fn Alphabet.of(symbols: Symbols) -> Alphabet {
   var has_column = [false; 256]
   for i, symbol in symbols.all {
-    if symbol.start_size < 2 and symbol.length <= max_code_bits { continue }
+    if symbol.start_size < 2 and symbol.length <= max_output_bits { continue }
     for byte in symbols.start(i) { has_column[byte] = true }
   }
 
@@ -142,118 +116,112 @@ fn Alphabet.of(symbols: Symbols) -> Alphabet {
   Alphabet { columns, column_of }
 }
 
-// The states, with the shallowest first, and where each run begins and ends.
-data Graph { states: List<Pending>, runs: List<(Pending, Pending)> }
-
-// Returns none if there would be more than max_states.
-fn Graph.of(symbols: Symbols, max_states: Int) -> Graph? {
-  var states: List<Pending> = [Pending { from: 1, to: u32(symbols.all.size), depth: 0 }]
-  var runs = List<(Pending, Pending)>(), done = 0
-  while done < states.size {
-    var rest = copy states[done]
-    done += 1
+// Returns the states, breadth first, or none if there would be more than max_states.
+fn states_of(symbols: Symbols, max_states: Int) -> List<State>? {
+  var states: List<State> = [State { from: 1, to: u32(symbols.all.size), depth: 0 }]
+  var places = List<Int>()
+  while states.get(places.size) is some(found) {
+    state = copy found
+    var rest = copy state, likeliest = u8(0), most = 0, choices = 0
     while rest.from < rest.to {
-      next = rest.pass(symbols, symbols.start(rest.from)[rest.depth])
-      if next.from == next.to { continue }
-      if states.size == max_states { return none }
-      exit = next.run_exit(symbols)
-      if exit != next { runs.push((next, exit)) }
-      states.push(exit)
+      (from, byte) = (rest.from, symbols.byte(rest.from, rest.depth))
+      longer = rest.pass(symbols, byte)
+      if longer.from < longer.to { states.push(longer) }
+      weight = symbols.weight(from, rest.from)
+      if weight > most { (likeliest, most) = (byte, weight) }
+      choices += 1
     }
+
+    if states.size > max_states { return none }
+
+    // States that are likely to read the same byte are numbered together, with the busiest first,
+    // so that the transitions that are used share few lines of the cache.
+    kind = (Int(choices <= 2) << 8) + likeliest
+    places.push(
+      if state.depth == 0 { 0 } else { ((kind + 1) << 33) - symbols.weight(state.from, state.to) }
+    )
   }
 
-  states.sort_by_int(state => state.depth)
-  Graph { states, runs }
+  var order = List.filled_by(states.size, i => i)
+  order.sort_by_int(i => places[i])
+  for rank, i in order { states[i].number = u16(root + rank) }
+  states
 }
 
 // Drops the starts whose next byte is this one, and returns those of them that go on past it.
-fn Pending.pass(edit self, symbols: Symbols, byte: u8) -> Pending {
-  var from = @from
-  while @from < @to and symbols.start(@from)[@depth] == byte {
-    if symbols.all[@from].start_size == @depth + 1 { from += 1 }
-    @from += 1
-  }
-
-  Pending { from, to: @from, depth: @depth + 1 }
+fn State.pass(edit self, symbols: Symbols, byte: u8) -> State {
+  from = @from + u32(symbols.all[@from].start_size == @depth + 1)
+  while @from < @to and symbols.byte(@from, @depth) == byte { @from += 1 }
+  State { from, to: @from, depth: @depth + 1 }
 }
-
-// Returns what's pending after the run that begins here, or the same if there's none.
-fn Pending.run_exit(self, symbols: Symbols) -> Pending {
-  first = symbols.start(@from)
-  shared = first[..first.size - 1].common_prefix(symbols.start(@to - 1)).size
-  end = min(shared, Int(@depth) + max_run)
-  if end - @depth >= min_run { Pending { ..self, depth: u8(end) } } else { self }
-}
-
-// Codes that are to be written, in the low `length` bits, and what comes after them.
-data Step { bits: u32 = 0, length: Int = 0, next: u16 }
-
-fn Step.packed(self) -> u32 { (@bits << 6) | u32(@length) }
 
 data Builder {
   count: Size,
-  numbers: Map<Int, u16>,
   columns: [u32; 256],
-  nexts: List<u16>,
-  codes: List<u32>,
-}
-
-fn Builder.number_of(self, pending: Pending) -> u16 {
-  @numbers.get(pending.id()) else panic("every state and run has a number")
+  transitions: List<Transition>,
+  outputs: List<u32>,
+  // How many of the states are led to by the transitions so far.
+  reached: Size = 1,
 }
 
 // Fills in a state's transitions. They rely on those of the shallower states.
-fn Builder.fill(edit self, symbols: Symbols, alphabet: Alphabet, pending: Pending) {
-  state = @number_of(pending)
-
+fn Builder.fill(edit self, symbols: Symbols, alphabet: Alphabet, states: [State], state: State) {
   // The columns go up through the starts, and a byte that no start has here is in the last range
   // that was passed.
-  var rest = copy pending, settled = @settle(symbols, pending, pending.from - 1)
+  var rest = copy state, settled = @settle(symbols, state, state.from - 1)
   for i, column in alphabet.columns {
     offset = i * @count
-    var step = if state == 0 { Step { next: foreign } } else { @follow(settled, offset) }
-    if not column.is_foreign {
-      if state == 0 { rest.from = u32(symbols.singles[column.byte]) }
-      before = rest.from
+    if state.depth == 0 {
+      if column.is_foreign { continue }
+      rest.from = symbols.singles[column.byte]
+    }
+
+    first = rest.from
+    var step: Transition? = none
+    if not column.is_foreign
+        and first < rest.to
+        and symbols.byte(first, rest.depth) == column.byte {
       longer = rest.pass(symbols, column.byte)
-      if rest.from != before {
-        settled = @settle(symbols, pending, rest.from - 1)
-        step = if longer.from < longer.to {
-          Step { next: @number_of(longer) }
-        } else if symbols.all[before].prefix_size > pending.depth {
-          step_for(symbols.all[before])
-        } else {
-          @follow(settled, offset)
-        }
+      settled = @settle(symbols, state, rest.from - 1)
+      if longer.from < longer.to {
+        step = Transition { next: states[@reached].number }
+        @reached += 1
+      } else if symbols.all[first].prefix_size > state.depth {
+        step = settled
       }
     }
 
-    @nexts[offset + state] = if step.next == stuck { stuck + state } else { step.next }
-    @codes[offset + state] = step.packed()
+    @transitions[offset + state.number] = step else @follow(settled, offset, rest.from - 1)
   }
 }
 
-// Returns the step that writes this symbol, and then reads the pending bytes past its prefix.
-fn Builder.settle(self, symbols: Symbols, pending: Pending, symbol: Size) -> Step {
-  var step = step_for(symbols.all[symbol])
-  bytes = pending.bytes(symbols)
-  for byte in bytes[min(Int(symbols.all[symbol].prefix_size), bytes.size)..] {
-    step = @follow(step, @columns[byte])
+// Returns the transition that writes this symbol, and then reads the pending bytes past its prefix.
+fn Builder.settle(edit self, symbols: Symbols, state: State, symbol: Size) -> Transition {
+  Symbol { length, prefix_size, .. } = symbols.all[symbol]
+  var step = Transition {
+    next: if length > max_output_bits { stuck } else { root },
+    output: u16(symbol),
+  }
+
+  for depth in Int(prefix_size)..state.depth {
+    step = @follow(step, @columns[symbols.byte(state.from, depth)], symbol)
   }
 
   step
 }
 
-fn step_for(symbol: Symbol) -> Step {
-  if symbol.length > max_code_bits { return Step { next: stuck } }
-  Step { bits: symbol.bits >> (32 - Int(symbol.length)), length: symbol.length, next: 0 }
-}
+// Returns a transition that does what `step` does, beginning with `symbol`, and then reads a
+// column.
+inline fn Builder.follow(edit self, step: Transition, column: Size, symbol: Size) -> Transition {
+  gave_up = Transition { next: stuck, output: u16(symbol) }
+  if step.next < root { return gave_up }
+  later = @transitions[column + step.next]
+  if later.next == stuck { return gave_up }
+  if later.output == 0 { return Transition { next: later.next, output: step.output } }
 
-// Returns a step that goes on from this one by a column's transition.
-inline fn Builder.follow(self, step: Step, column: Size) -> Step {
-  if step.next >= @count { return Step { next: stuck } }
-  (next, code) = (@nexts[column + step.next], @codes[column + step.next])
-  length = Int(code & 63)
-  if stuck <= next < foreign or step.length + length > max_code_bits { return Step { next: stuck } }
-  Step { bits: (step.bits << length) | (code >> 6), length: step.length + length, next }
+  (first, second) = (@outputs[step.output], @outputs[later.output])
+  length = (first & 0xff) + (second & 0xff)
+  if length > max_output_bits or @outputs.size == max_count { return gave_up }
+  @outputs.push(((first & ~0xff) << Int(second & 0xff)) | (second & ~0xff) | length)
+  Transition { next: later.next, output: u16(@outputs.size - 1) }
 }

@@ -1,5 +1,7 @@
 import random
 
+import ../bench/workloads { Kind }
+import ./training
 import ./symbols { block_size }
 import ./samples { Letter, all_keys, keys_of, spell }
 import ./finder { Finder }
@@ -148,7 +150,7 @@ test "encoding matches a plain version" (words: List<List<Letter>>, powers: List
 fn expect_plain_near(prefixes: [List<u8>], powers: [u8]) {
   starts = ranges.divide(prefixes, 1000)
   (coder, lengths) = coder_for(starts, powers)
-  expect coder.encoder is :machine(_)
+  expect coder.encoder is :machine(_, _)
   for prefix in prefixes {
     for size, byte in prefix {
       front = prefix[..size]
@@ -175,7 +177,7 @@ test "keys that leave a prefix anywhere" (
   expect_plain_near(prefixes, powers)
 }
 
-test "runs of every size, and runs that overlap themselves" {
+test "long prefixes of every size, and some that overlap themselves" {
   powers: List<u8> = each([], [0, 20, 3, 0, 0, 9, 30])
   text = "the quick brown fox jumps over the lazy dog".bytes
   for size in [7, 8, 9, 10, 11, 16, 17, 18, 19, 26, 27, 28, 36] {
@@ -185,6 +187,19 @@ test "runs of every size, and runs that overlap themselves" {
   expect_plain_near(keys_of(["abababababababab", "babababababababb", "ab"]), powers)
   for byte in [u8(0), 0xff] {
     expect_plain_near([List.filled(30, byte), [byte, byte]], powers)
+  }
+}
+
+test "trained tables match a plain version on the benchmark's keys, and on strangers" {
+  kind = each(Kind.all)
+  texts = workloads.keys(kind, 400)
+  keys = texts.map(text => text.bytes)
+  plan = training.plan(keys[..300], 700)
+  coder = Coder(plan.starts, plan.lengths) else panic("the lengths are a tree's")
+  others = keys[300..].map(key => copy key) + workloads.strangers(kind, 60)
+  for key in others + [others[80..120].flatten() + others[..20].flatten()] {
+    expect coder.encode(key) == plain_encode(plan.starts, plan.lengths, key)
+    expect coder.decode(coder.encode(key)) == key
   }
 }
 

@@ -1,7 +1,8 @@
 // Turns keys into bits, by an automaton if the table is small enough for one, or else by searching.
 
-import ./automaton { Automaton, Pending, foreign, stuck }
+import ./automaton { Automaton, root, stuck }
 import ./finder { Finder }
+import ./heads { Heads }
 import ./symbols { Symbol, Symbols }
 
 // Bytes are gathered on the stack, and moved to the output once there are more than this.
@@ -11,15 +12,22 @@ const buffer_size = 96
 // first byte. It has some after it too, for the codes that are added before it's emptied.
 type Buffer = [u8; 8 + buffer_size + 24]
 
-pub type Encoder = machine(Automaton) | searching(Finder)
+// This many transitions are taken between one store and the next.
+const stride = 8
+
+// A store writes a word that ends with a whole byte, so it's only sure to have this many bits.
+const max_stored_bits = 57
+
+pub type Encoder = machine(Automaton, Heads) | searching(Finder)
 
 pub fn Encoder.new(starts: [List<u8>], symbols: Symbols) -> Encoder {
-  if Automaton(symbols) is some(machine) { :machine(machine) } else { :searching(Finder(starts)) }
+  (machine, states) = automaton.build(symbols) else return :searching(Finder(starts))
+  :machine(machine, Heads(symbols, states))
 }
 
 pub fn Encoder.encode_into(self, symbols: Symbols, key: [u8], edit out: List<u8>) {
   match self {
-    :machine(machine) => encode_by_automaton(machine, symbols, key, edit out)
+    :machine(machine, heads) => encode_by_automaton(machine, heads, symbols, key, edit out)
     :searching(finder) => encode_by_search(finder, symbols, key, edit out)
   }
 }
@@ -34,97 +42,142 @@ simd fn encode_by_search(finder: Finder, symbols: Symbols, key: [u8], edit out: 
   writer.finish(buffer, edit out)
 }
 
-simd fn encode_by_automaton(machine: Automaton, symbols: Symbols, key: [u8], edit out: List<u8>) {
-  var buffer: Buffer = [0; 8 + buffer_size + 24], writer = Writer {}
-  var at: Size = 0, state: Size = 0
-  count = Int(machine.state_count)
+// How far an automaton has got through a key.
+data Progress { at: Size = 0, state: u16 = root, writer: Writer = Writer {} }
+
+simd fn encode_by_automaton(
+  machine: Automaton,
+  heads: Heads,
+  symbols: Symbols,
+  key: [u8],
+  edit out: List<u8>,
+) {
+  var buffer: Buffer = [0; 8 + buffer_size + 24]
+  (at, state) = heads.skip(symbols, key)
+    else return encode_rest(machine, symbols, key, Progress {}, edit buffer, edit out)
+  var progress = Progress { at, state }
+  if progress.hurry(machine, key, edit buffer) {
+    progress.writer.finish(buffer, edit out)
+  } else {
+    encode_rest(machine, symbols, key, progress, edit buffer, edit out)
+  }
+}
+
+// Finishes a key that's long or unlike the sample.
+simd fn encode_rest(
+  machine: Automaton,
+  symbols: Symbols,
+  key: [u8],
+  so_far: Progress,
+  edit buffer: Buffer,
+  edit out: List<u8>,
+) {
+  var progress = copy so_far
+  while not progress.hurry(machine, key, edit buffer) {
+    progress.writer.make_room(edit buffer, edit out)
+    if progress.take_care(machine, symbols, key, edit buffer) { break }
+    progress.writer.make_room(edit buffer, edit out)
+  }
+
+  progress.writer.finish(buffer, edit out)
+}
+
+// Goes on a stride at a time, and returns true if that ends the key. It stops before a stride that
+// meets a trap or has too many bits, or when the buffer is full.
+inline fn Progress.hurry(edit self, machine: Automaton, key: [u8], edit buffer: Buffer) -> Bool {
+  require @state < machine.depths.size, @at <= key.size
+
+  while not @writer.is_full() {
+    var leap = Leap { state: @state, recent: @writer.recent }
+    if @at + stride > key.size {
+      for byte in key[@at..] { leap.step(machine, machine.columns[byte]) }
+      if leap.state < root { return false }
+      leap.step(machine, 0)
+      if leap.state == stuck or leap.length() > max_stored_bits { return false }
+      @writer.land(leap, edit buffer)
+      return true
+    }
+
+    leap.read_four(machine, key[@at..@at + 4])
+    leap.read_four(machine, key[@at + 4..@at + 8])
+    if leap.state < root or leap.length() > max_stored_bits { return false }
+    @writer.land(leap, edit buffer)
+    (@at, @state) = (@at + stride, leap.state)
+  }
+
+  false
+}
+
+// Some transitions that have been taken blindly. The low byte of `sum` adds up their lengths.
+data Leap { state: u16, recent: u64, sum: u32 = 0 }
+
+inline fn Leap.step(edit self, machine: Automaton, column: u32) {
+  transition = machine.transitions[Int(column) + @state]
+  output = machine.outputs[transition.output]
+  @state = transition.next
+  @sum +%= output
+  @recent = (@recent <<% Int(output & 63)) | (output >> 8)
+}
+
+inline fn Leap.read_four(edit self, machine: Automaton, bytes: [u8]) {
+  @step(machine, machine.columns[bytes[0]])
+  @step(machine, machine.columns[bytes[1]])
+  @step(machine, machine.columns[bytes[2]])
+  @step(machine, machine.columns[bytes[3]])
+}
+
+inline fn Leap.length(self) -> u8 { u8.wrap(@sum) }
+
+// Goes on a byte at a time for a while, since a key with one odd part is likely to have more.
+// Returns true if that ends the key.
+inline fn Progress.take_care(
+  edit self,
+  machine: Automaton,
+  symbols: Symbols,
+  key: [u8],
+  edit buffer: Buffer,
+) -> Bool {
+  require @state < machine.depths.size
+
+  end = min(key.size, @at + 8 * stride)
   loop {
-    // Nearly all the work is here. Two transitions' codes always fit in the word that's stored.
-    while at < key.size and state < count and not writer.is_full() {
-      state = step(machine, state, key[at], edit writer)
-      at += 1
-      if state >= count or at >= key.size { break }
-      state = step(machine, state, key[at], edit writer)
-      at += 1
-      writer.store(edit buffer)
+    var at = @at, state = @state
+    while at < end and not @writer.is_full() {
+      transition = machine.transitions[Int(machine.columns[key[at]]) + state]
+      if transition.next == stuck { break }
+      @writer.add(machine.outputs[transition.output])
+      @writer.add(machine.foreign_outputs[key[at]])
+      @writer.store(edit buffer)
+      (at, state) = (at + 1, max(transition.next, root))
     }
 
-    writer.store(edit buffer)
-    if state == foreign {
-      // A key with one foreign byte is likely to have more, so this loop doesn't branch on them.
-      writer.add(machine.foreign_codes[key[at - 1]])
-      writer.store(edit buffer)
-      state = 0
-      while at < key.size and state < count and not writer.is_full() {
-        next = step(machine, state, key[at], edit writer)
-        is_foreign = -Int(next == foreign)
-        writer.add(machine.foreign_codes[key[at]] & u32.wrap(is_foreign))
-        writer.store(edit buffer)
-        (at, state) = (at + 1, Int(next) & ~is_foreign)
-      }
+    (@at, @state) = (at, state)
+    if @writer.is_full() or end <= at < key.size { return false }
+    last =
+      machine.transitions[Int(if at < key.size { machine.columns[key[at]] } else { 0 }) + state]
+    if last.next != stuck {
+      @writer.add(machine.outputs[last.output])
+      @writer.store(edit buffer)
+      return true
     }
 
-    if state < count and at == key.size and machine.nexts[state] == foreign {
-      writer.add(machine.codes[state])
-      writer.store(edit buffer)
-      break
-    }
-
-    writer.make_room(edit buffer, edit out)
-    if state < count and at < key.size { continue }
-
-    // What's pending now needs either a run or a search.
-    var found: Int? = none
-    if state >= stuck {
-      (at, state) = (at - 1, state - stuck)
-    } else if state >= count and at + machine.runs[state - count].size <= key.size {
-      run = machine.runs[state - count]
-      (first, last) = (key.load_be64(at), key.load_be64(at + run.size - 8))
-      if (first ^ run.first) | (last ^ run.last) == 0 {
-        (at, state) = (at + run.size, run.state)
-        continue
-      }
-
-      // A key that leaves a run is above all of its starts, or below them all.
-      pending = machine.pendings[state]
-      is_above = (first > run.first) | ((first == run.first) & (last > run.last))
-      found = Int(if is_above { pending.to } else { pending.from }) - 1
-    }
-
-    pending = machine.pendings[state]
-    at -= pending.depth
-    symbol = symbols.all[found else search(symbols, pending, key[at..])]
-    writer.write(symbol, edit buffer)
-    (at, state) = (at + symbol.prefix_size, 0)
+    symbol = symbols.all[last.output]
+    @writer.write(symbol, edit buffer)
+    (@at, @state) = (at - machine.depths[state] + symbol.prefix_size, root)
   }
-
-  writer.finish(buffer, edit out)
-}
-
-inline fn step(machine: Automaton, state: Size, byte: u8, edit writer: Writer) -> u16 {
-  column = machine.columns[byte]
-  writer.add(machine.codes[column..][state])
-  machine.nexts[column..][state]
-}
-
-// Returns the symbol for a key that starts with the pending bytes.
-fn search(symbols: Symbols, pending: Pending, key: [u8]) -> Int {
-  var low = Int(pending.from), high = Int(pending.to)
-  rest = key[pending.depth..]
-  while low < high {
-    middle = (low + high) >> 1
-    if symbols.start(middle)[pending.depth..] <= rest { low = middle + 1 } else { high = middle }
-  }
-
-  low - 1
 }
 
 // The latest bits, and seven more than the count of those in the buffer.
 data Writer { recent: u64 = 0, end: Size = 7 }
 
-inline fn Writer.add(edit self, code: u32) {
-  @recent = (@recent <<% Int(code & 63)) | (code >> 6)
-  @end += code & 63
+inline fn Writer.add(edit self, output: u32) {
+  @recent = (@recent <<% Int(output & 63)) | (output >> 8)
+  @end += output & 63
+}
+
+inline fn Writer.land(edit self, leap: Leap, edit buffer: Buffer) {
+  (@recent, @end) = (leap.recent, @end + leap.length())
+  @store(edit buffer)
 }
 
 inline fn Writer.write(edit self, symbol: Symbol, edit buffer: Buffer) {
@@ -150,5 +203,10 @@ inline fn Writer.make_room(edit self, edit buffer: Buffer, edit out: List<u8>) {
 // Only the last code's own zeros can end the bits, since every code that's written has a one.
 inline fn Writer.finish(self, buffer: Buffer, edit out: List<u8>) {
   if @recent == 0 { return }
-  out.extend(buffer[8..8 + ((@end - @recent.trailing_zeros()) >> 3)])
+  size = (@end - @recent.trailing_zeros()) >> 3
+
+  // Sizes are hard to predict, so the copy is rounded up, as an allocation would be anyway.
+  total = out.size + size
+  out.extend(buffer[8..8 + ((size + 15) & ~15)])
+  out.truncate(total)
 }

@@ -45,3 +45,10 @@ pub fn Symbols.new(starts: [List<u8>], lengths: [Length]) -> Symbols? {
 }
 
 pub fn Symbols.start(self, i: Size) -> [u8] { @bytes[@all[i].start_at..][..@all[i].start_size] }
+
+pub inline fn Symbols.byte(self, i: Size, depth: Size) -> u8 { @bytes[@all[i].start_at + depth] }
+
+// Returns how much of the space of codes some symbols take, which is about how busy they are.
+pub fn Symbols.weight(self, from: Size, to: Size) -> Int {
+  (if to < @all.size { Int(@all[to].bits) } else { 1 << 32 }) - @all[from].bits
+}
