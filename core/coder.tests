@@ -93,7 +93,7 @@ test "codes are only decoded if their key has them" (words: List<List<Letter>>, 
   }
 }
 
-test "limits that need more than 32 bits are still exact" {
+test "limits that need more than the checked bits are still exact" {
   prefix = copy "Keys which differ late in a long prefix".bytes
   starts = ranges.divide([prefix], 1000)
   (coder, lengths) = coder_for(starts, [])

@@ -7,60 +7,84 @@
 import ./encoder { Encoder }
 import ./symbols { Symbols, block_size }
 
-// Decoding looks up this many bits at once, and searches among the codes that start with them.
+// Codes of up to this many bits are looked up. Longer ones are searched for.
 const lookup_bits = 14
 
-// A word that's loaded from the byte where a code starts has at least this many bits from there on.
-const window_bits = 57
+// This many bits after a code are checked. A word that's loaded from the byte where a code starts
+// has at least 57 bits from there on, which is enough for two lookups and then a check.
+const checked_bits = 29
 
 // Bytes are gathered on the stack, and moved to the output once there are more than this.
-internal const buffer_size = 96
+internal const buffer_size = 80
 
-// A symbol's prefix, and the `count` values from `low` up, of the 32 bits after its code, for which
+type Buffer = [u8; buffer_size + block_size]
+
+// A symbol's prefix, and the `count` values from `low` up, of the bits after its code, for which
 // the rest of the key is surely in its range. A value just outside them may need more bits to tell.
 data Entry { prefix_at: u32, prefix_size: u8, low: u32 = 0, count: u32 = 0 }
 
 pub type Decoder {
-  // For each value of the first lookup_bits bits, the first symbol that they could be part of, and
-  // the length of its code. Each step waits for the last one's length, so that table is kept small.
-  firsts: List<u32>,
+  // For each value of the first lookup_bits bits, the symbol that they start with, and the length
+  // of its code. Both are 0 if the code, the prefix or the symbol's number is too long for a quick
+  // step. Each step waits for the last one's length, so that table is kept small.
+  indexes: List<u16>,
   lengths: List<u8>,
   entries: List<Entry>,
-} where firsts.size == (1 << lookup_bits) + 1 and lengths.size == firsts.size
+  // The space of codes is cut into equal parts, and this has the symbol at the start of each.
+  firsts: List<u32>,
+  // The size of the symbols' bytes.
+  prefixes_size: Size,
+}
+  where indexes.size == 1 << lookup_bits
+    and lengths.size == indexes.size
+    and indexes.all(index => index < entries.size)
+    and entries.all(entry => Int(entry.prefix_at) + block_size <= prefixes_size)
+    and lengths.all(length => length <= lookup_bits)
 
 pub fn Decoder.new(symbols: Symbols, encoder: Encoder) -> Decoder {
   all = symbols.all
+  var indexes = List.filled(1 << lookup_bits, u16(0))
+  var lengths = List.filled(1 << lookup_bits, u8(0))
+  for i, symbol in all.first_items(1 << 16) {
+    if symbol.length > lookup_bits or symbol.prefix_size > block_size { continue }
+    from = Int(symbol.bits >> (32 - lookup_bits))
+    to = from + (1 << (lookup_bits - Int(symbol.length)))
+    indexes[from..to].fill(u16(i))
+    lengths[from..to].fill(symbol.length)
+  }
+
   var first = 0
-  firsts = List.filled_by((1 << lookup_bits) + 1, high => {
-    while first + 1 < all.size and all[first + 1].bits <= high << (32 - lookup_bits) { first += 1 }
+  part_count = all.size / 2
+  firsts = List.filled_by(part_count + 1, part => {
+    while first + 1 < all.size and all[first + 1].bits * part_count <= part << 32 { first += 1 }
     u32(first)
   })
 
   var scratch = List<u8>()
   entries = List.filled_by(all.size, i => entry_for(symbols, encoder, i, edit scratch))
-  Decoder { lengths: firsts.map(i => u8(all[i].length)), firsts, entries }
+  Decoder { indexes, lengths, entries, firsts, prefixes_size: symbols.bytes.size }
 }
 
 fn entry_for(symbols: Symbols, encoder: Encoder, i: Size, edit scratch: List<u8>) -> Entry {
   symbol = symbols.all[i]
   never_sure = Entry { prefix_at: symbol.start_at, prefix_size: symbol.prefix_size }
 
-  // The end of a key is never written, and a very long code leaves too few bits in the window.
-  if i == 0 or symbol.length > window_bits - 32 { return never_sure }
+  // The end of a key is never written.
+  if i == 0 { return never_sure }
 
   start = symbols.start(i)
   (first, has_more) = leading_bits(symbols, encoder, start[symbol.prefix_size..], edit scratch)
-  low = Int(first) + Int(has_more)
-  var end = u32.max_value()
+  low = first + u32(has_more)
+  var end = u32(1 << checked_bits)
   if i + 1 < symbols.all.size
       and symbols.start(i + 1).strip_prefix(start[..symbol.prefix_size]) is some(limit) {
     end = leading_bits(symbols, encoder, limit, edit scratch).0
   }
 
-  if low < end { Entry { ..never_sure, low: u32(low), count: end - u32(low) } } else { never_sure }
+  if low < end { Entry { ..never_sure, low, count: end - low } } else { never_sure }
 }
 
-// Returns the first 32 bits of a key's encoding, and whether any later ones are set.
+// Returns the first checked_bits bits of a key's encoding, and whether any later ones are set.
 fn leading_bits(
   symbols: Symbols,
   encoder: Encoder,
@@ -69,7 +93,8 @@ fn leading_bits(
 ) -> (u32, Bool) {
   scratch.clear()
   encoder.encode_into(symbols, key, edit scratch)
-  (u32.wrap(scratch.load_le64_padded()).swap_bytes(), scratch.size > 4)
+  word = scratch.load_le64_padded().swap_bytes()
+  (u32(word >> (64 - checked_bits)), word <<% checked_bits != 0 or scratch.size > 8)
 }
 
 // Appends the prefixes that the bits stand for. Any bits stand for something. Returns true if they
@@ -83,64 +108,99 @@ pub inline fn Decoder.decode_into(
   bytes = without_padding(encoded)
   last = bytes.last() else return true
   end = 8 * bytes.size - last.trailing_zeros()
-  padded = bytes.load_le64_padded().le_bytes()
-  source = if bytes.size >= 8 { bytes } else { padded[..] }
 
-  var buffer = [u8(0); buffer_size + block_size], filled: Size = 0
-  var at: Size = 0, is_sure = true
-  while at < end {
+  // Many encodings are about a word long, so this picks their source without a branch.
+  first = first_word(bytes)
+  padded = first.be_bytes()
+  source = [padded[..], bytes][Int(bytes.size >= 8)][..max(bytes.size, 8)]
+  prefixes = symbols.bytes[..@prefixes_size]
+
+  var buffer: Buffer = [0; buffer_size + block_size]
+  var reader = Reader { ahead: first }
+  var is_sure = true
+  while reader.at < end {
     // This loop takes the usual steps, and makes no calls, so that its values stay in registers.
     // It looks up each code in what's left of the last window, so as not to wait for a load.
-    var ahead = window_at(source, at)
-    while at < end and filled <= buffer_size {
-      high = Int(ahead >> (64 - lookup_bits))
-      length = Int(@lengths[high])
-      if length > lookup_bits { break }
-      ahead = window_at(source, at) <<% length
-      entry = @entries[@firsts[high]]
-      if not entry.surely_allows(ahead) or entry.prefix_size > block_size { break }
-      filled += copy_block(symbols.bytes, entry, edit buffer[filled..])
-      at += length
+    while reader.at < end and reader.filled <= buffer_size {
+      if not reader.step(self, prefixes, window_at(source, reader.at), edit buffer) { break }
+      if reader.at >= end or reader.filled > buffer_size { break }
+      if not reader.step(self, prefixes, reader.ahead, edit buffer) { break }
     }
 
-    if at >= end { break }
-    window = window_at(source, at)
-    index = @find_code(symbols, window)
-    (entry, length) = (@entries[index], symbols.all[index].length)
-    is_sure &= entry.surely_allows(window <<% length)
-    at += length
-    if filled <= buffer_size and entry.prefix_size <= block_size {
-      filled += copy_block(symbols.bytes, entry, edit buffer[filled..])
+    if reader.at >= end { break }
+    index = @find_code(symbols, u32(window_at(source, reader.at) >> 32))
+    entry = @entries[index]
+    reader.at += symbols.all[index].length
+    reader.ahead = if reader.at < end { window_at(source, reader.at) } else { 0 }
+    is_sure &= entry.surely_allows(reader.ahead)
+    if reader.filled <= buffer_size and entry.prefix_size <= block_size {
+      reader.copy_prefix(entry, prefixes, edit buffer)
     } else {
-      out.extend(buffer[..filled])
-      out.extend(symbols.bytes[entry.prefix_at..][..entry.prefix_size])
-      filled = 0
+      out.extend(buffer[..reader.filled])
+      out.extend(prefixes[entry.prefix_at..][..entry.prefix_size])
+      reader.filled = 0
     }
   }
 
-  out.extend(buffer[..filled])
+  // Sizes are hard to predict, so those of a wide range are all copied in the same way.
+  size = out.size + reader.filled
+  if 16 < reader.filled <= 64 {
+    out.extend(buffer[..64])
+  } else {
+    out.extend(buffer[..reader.filled])
+  }
+
+  out.truncate(size)
   is_sure
 }
 
-// Returns the bits from this one on, of which at least window_bits are the encoding's or padding.
+// How many bits have been read, the bits that come next, and how many bytes are in the buffer.
+data Reader { at: Size = 0, ahead: u64 = 0, filled: Size = 0 }
+
+// Decodes the code that the window starts with, unless it's unusual or its check fails.
+inline fn Reader.step(
+  edit self,
+  decoder: Decoder,
+  prefixes: [u8],
+  window: u64,
+  edit buffer: Buffer,
+) -> Bool {
+  high = Int(@ahead >> (64 - lookup_bits))
+  (entry, length) = (decoder.entries[decoder.indexes[high]], Int(decoder.lengths[high]))
+  @ahead = window <<% length
+  if not entry.surely_allows(@ahead) { return false }
+  @copy_prefix(entry, prefixes, edit buffer)
+  @at += length
+  true
+}
+
+inline fn Reader.copy_prefix(edit self, entry: Entry, prefixes: [u8], edit buffer: Buffer) {
+  from = Int(entry.prefix_at)
+  buffer[@filled..@filled + block_size].copy_from(prefixes[from..from + block_size])
+  @filled += entry.prefix_size
+}
+
+// Returns the first eight bytes, padded with zeros.
+inline fn first_word(bytes: [u8]) -> u64 {
+  if bytes.size < 4 { return bytes.load_le64_padded().swap_bytes() }
+  second = min(4, bytes.size - 4)
+  (u64(bytes.load_be32(0)) << 32) | (u64(bytes.load_be32(second)) << (32 - 8 * second))
+}
+
+// Returns the bits from this one on, of which at least 57 are the encoding's or padding.
 inline fn window_at(source: [u8], at: Size) -> u64 {
   word_at = min(at >> 3, source.size - 8)
   source.load_be64(word_at) <<% (at - 8 * word_at)
 }
 
-inline fn Entry.surely_allows(self, ahead: u64) -> Bool { u32(ahead >> 32) -% @low < @count }
-
-// Copies a block that starts with the entry's prefix, and returns the size of that prefix.
-inline fn copy_block(prefixes: [u8], entry: Entry, edit to: [u8]) -> u8 {
-  from = Int(entry.prefix_at)
-  to[..block_size].copy_from(prefixes[from..from + block_size])
-  entry.prefix_size
+inline fn Entry.surely_allows(self, ahead: u64) -> Bool {
+  u32(ahead >> (64 - checked_bits)) -% @low < @count
 }
 
-// Returns the symbol whose code the window starts with.
-inline fn Decoder.find_code(self, symbols: Symbols, window: u64) -> Int {
-  (bits, high) = (u32(window >> 32), Int(window >> (64 - lookup_bits)))
-  (first, last) = (Int(@firsts[high]), Int(@firsts[high + 1]))
+// Returns the symbol whose code these bits start with.
+inline fn Decoder.find_code(self, symbols: Symbols, bits: u32) -> Int {
+  part = (Int(bits) * (@firsts.size - 1)) >> 32
+  (first, last) = (Int(@firsts[part]), Int(@firsts[part + 1]))
   first + symbols.all[first + 1..last + 1].partition_point(later => later.bits <= bits)
 }
 

@@ -7,7 +7,7 @@ import ./ranges
 pub data Symbol { bits: u32, start_at: u32, length: Length, start_size: u8, prefix_size: u8 }
 
 // Prefixes are copied in blocks of a fixed size, which is quicker than copying just enough.
-pub const block_size = 32
+pub const block_size = 48
 
 pub type Symbols {
   // The end of a key, whose start is empty, and then each range.
