@@ -83,14 +83,10 @@ fn slot_for(word: u64, starts: [List<u8>], range: Size) -> Slot {
 }
 
 fn index_root(slots: [Slot]) -> List<u32> {
-  var root = List<u32>(), at = 0
+  var root = List<u32>()
   root.reserve_exact((1 << 16) + 1)
-  for high in 0..1 << 16 {
-    while at + 1 < slots.size and slots[at + 1].word <= u64(high) << 48 { at += 1 }
-    root.push(u32(at))
-  }
-
-  root.push(u32(slots.size - 1))
+  for at, next in slots[1..] { root.grow_to(Int((next.word - 1) >> 48) + 1, u32(at)) }
+  root.grow_to((1 << 16) + 1, u32(slots.size - 1))
   root
 }
 

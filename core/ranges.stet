@@ -109,8 +109,10 @@ pub fn Divider.new(budget: Int) -> Divider {
 pub fn Divider.add(edit self, prefix: [u8]) {
   // A prefix's keys are cut off on both sides, but neighbors can share a cut.
   end = prefix_end(prefix) else copy prefix
-  added = Int(not @cuts.has(prefix)) + Int(end != prefix and not @cuts.has(end))
-  if not prefix.is_empty() and @cuts.size + added <= @budget {
+  fits = @cuts.size + 2 <= @budget
+    or @cuts.size + Int(not @cuts.has(prefix)) + Int(end != prefix and not @cuts.has(end))
+      <= @budget
+  if fits and not prefix.is_empty() {
     @cuts.add(prefix)
     @cuts.add(end)
   }

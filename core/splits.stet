@@ -3,18 +3,20 @@
 // Most ranges last from one round of training to the next. So each step is kept, and the next round
 // only searches where a step's range has changed, until it's back in line with the old steps.
 
-import parallel
-
 import ./finder { Finder }
 import ./ranges
 
 // Work is shared among the cores in this many parts. The answers don't depend on it.
 pub const part_count = 4
 
-// What a split needs to know of a range.
-pub data Range { prefix_id: u32, prefix_size: u8 }
+pub type Split {
+  parts: List<Part>,
+  // Until the first update, the steps are just the bytes, so only their pairs are kept.
+  byte_pairs: List<BytePair>?,
+  pub readonly range_uses: List<Size>,
+}
 
-pub type Split { parts: List<Part>, pub readonly range_uses: List<Size> = [] }
+data BytePair { count: Size = 0, position: Size = 0 }
 
 // Some of the sample's keys, which are those from `from` up to `to`.
 data Part {
@@ -22,7 +24,7 @@ data Part {
   to: Size,
   // The ranges of each key and then a mark for its end, which is the count of ranges.
   // The next round writes its own in `spare`.
-  steps: List<u32>,
+  steps: List<u32> = [],
   spare: List<u32> = [],
   range_uses: List<Size> = [],
   // Each step's position, above the id of its prefix. They're grouped by the prefix of the step
@@ -32,61 +34,87 @@ data Part {
 }
 
 // The size of an old range's prefix, and the new range that has all its keys and that prefix.
-data Move { size: u8, to: u32? }
+pub data Move { size: u8, to: u32? }
 
 // There's an id for each range at most, and one for the end of a key.
 const id_bits = 21
 
-// Starts with the smallest division, whose ranges are the bytes. It has to be updated before use.
+// Starts with the smallest division, whose ranges are the bytes.
 pub fn Split.new(sample: [[u8]]) -> Split {
-  parts = parallel.filled_by(part_count, part => {
-    (from, to) = (sample.size * part / part_count, sample.size * (part + 1) / part_count)
-    var steps = List<u32>()
-    steps.reserve_exact(sample[from..to].sum(key => key.size + 1))
-    for key in sample[from..to] {
-      for byte in key { steps.push(byte) }
-      steps.push(ranges.min_count)
+  var uses = [Size(0); 256], pairs = List.filled(1 << 16, BytePair {}), position = 0
+  for key in sample {
+    for byte in key { uses[byte] += 1 }
+    for i in 1..key.size {
+      edit pair = pairs[key.load_be16(i - 1)]
+      if pair.count == 0 { pair.position = position + i }
+      pair.count += 1
     }
 
-    Part { from, to, steps }
+    position += key.size
+  }
+
+  parts = List.filled_by(part_count, part => {
+    Part { from: sample.size * part / part_count, to: sample.size * (part + 1) / part_count }
   })
 
-  Split { parts }
+  Split { parts, byte_pairs: pairs, range_uses: copy uses[..] }
 }
 
 // Splits the sample by new starts, in place of the old ones.
-pub fn Split.update(
-  edit self,
-  sample: [[u8]],
-  old_starts: [List<u8>],
-  starts: [List<u8>],
-  all: [Range],
-  finder: Finder,
-) {
-  moves = moves_between(old_starts, starts, all)
-  prefix_ids = all.map(range => range.prefix_id) + [u32(all.size)]
+pub fn Split.update(edit self, sample: [[u8]], moves: [Move], prefix_ids: [u32], finder: Finder) {
+  count = prefix_ids.size
+  ids = prefix_ids + [u32(count)]
+  @byte_pairs = none
   @parts.parallel_each((_, edit part) => {
-    part.split(sample[part.from..part.to], moves, finder, all.size)
-    part.group(prefix_ids)
+    keys = sample[part.from..part.to]
+    if part.steps.is_empty() {
+      part.split(keys, finder, count)
+    } else {
+      part.split_again(keys, moves, finder, count)
+    }
+
+    part.group(ids)
   })
 
-  @range_uses = List.filled_by(all.size, range => Size(@parts.sum(part => part.range_uses[range])))
+  @range_uses = List.filled_by(count, range => Size(@parts.sum(part => part.range_uses[range])))
 }
 
-fn moves_between(old_starts: [List<u8>], starts: [List<u8>], all: [Range]) -> List<Move> {
+// Returns what becomes of each old range, given the sizes of the new ones' prefixes.
+pub fn moves_between(old_starts: [List<u8>], starts: [List<u8>], sizes: [u8]) -> List<Move> {
   var range = 0
   List.filled_by(old_starts.size, i => {
     while range + 1 < starts.size and starts[range + 1] <= old_starts[i] { range += 1 }
     is_whole = range + 1 == starts.size
       or (i + 1 < old_starts.size and old_starts[i + 1] <= starts[range + 1])
     size = u8(ranges.prefix_of(old_starts, i).size)
-    Move { size, to: if is_whole and all[range].prefix_size == size { u32(range) } else { none } }
+    Move { size, to: if is_whole and sizes[range] == size { u32(range) } else { none } }
   })
 }
 
-simd fn Part.split(edit self, keys: [[u8]], moves: [Move], finder: Finder, range_count: Size) {
+simd fn Part.split(edit self, keys: [[u8]], finder: Finder, range_count: Size) {
+  var steps = List<u32>(), uses = List.filled(range_count, Size(0))
+  for key in keys {
+    finder.split(key, range => {
+      steps.push(u32(range))
+      uses[range] += 1
+    })
+
+    steps.push(u32(range_count))
+  }
+
+  (@steps, @range_uses) = (steps, uses)
+}
+
+simd fn Part.split_again(
+  edit self,
+  keys: [[u8]],
+  moves: [Move],
+  finder: Finder,
+  range_count: Size,
+) {
   var steps = @spare.take(), uses = List.filled(range_count, Size(0)), passed = 0
   steps.clear()
+  steps.reserve_exact(@steps.size)
   old_steps = @steps[..]
   for key in keys {
     var at: Size = 0
@@ -161,6 +189,16 @@ pub inline fn Split.each_follower(
   edit tally: Tally,
   visit: fn(Follower),
 ) {
+  if @byte_pairs is some(pairs) {
+    for next, pair in pairs.chunk(id, 256) {
+      if pair.count > min_count {
+        visit(Follower { id: u32(next), count: pair.count, position: pair.position })
+      }
+    }
+
+    return
+  }
+
   edit counts = tally.counts[..]
   edit ids = tally.ids[..]
   edit positions = tally.positions[..]

@@ -11,7 +11,7 @@ import ./codes { Length }
 import ./finder { Finder }
 import ./plans { Plan }
 import ./ranges { Divider }
-import ./splits { Range, Split }
+import ./splits { Split }
 
 // These were chosen by the benchmark, which measures keys that aren't in the sample.
 const rounds = 16
@@ -72,17 +72,22 @@ fn Survey.new(
   old_starts: [List<u8>],
   edit split: Split,
 ) -> Survey {
-  var prefixes = List<Prefix>(), prefix_ids = List<u32>(), ids = Map<[u8], u32>()
-  for range in 0..starts.size {
-    bytes = ranges.prefix_of(starts, range)
-    id = ids.get_or_insert(bytes, u32(prefixes.size))
-    if id == prefixes.size { prefixes.push(Prefix { bytes }) }
-    prefix_ids.push(id)
+  (finder, (prefix_ids, sizes, moves)) = parallel.both_complete(
+    () => Finder(starts),
+    () => {
+      found = List.filled_by(starts.size, range => u8(ranges.prefix_of(starts, range).size))
+      (number_prefixes(starts, found), found, splits.moves_between(old_starts, starts, found))
+    },
+  )
+
+  var prefixes = List<Prefix>()
+  for range, id in prefix_ids {
+    if id == prefixes.size {
+      prefixes.push(Prefix { bytes: starts[range][..sizes[range]] })
+    }
   }
 
-  finder = Finder(starts)
-  all = prefix_ids.map(id => Range { prefix_id: id, prefix_size: u8(prefixes[id].bytes.size) })
-  split.update(sample, old_starts, starts, all, finder)
+  if starts != old_starts { split.update(sample, moves, prefix_ids, finder) }
   for range, count in split.range_uses { prefixes[prefix_ids[range]].uses += count }
   Survey {
     finder,
@@ -92,6 +97,25 @@ fn Survey.new(
     prefix_ids,
   }
 }
+
+// Returns an id for each range's prefix, given their sizes. Each new prefix gets the next id.
+fn number_prefixes(starts: [List<u8>], sizes: [u8]) -> List<u32> {
+  // A prefix's keys are all together, so it can only come again while the ranges start with it.
+  // `open` has the ids of those that still do, by their sizes.
+  var open = List<u32>(), count = u32(0)
+  List.filled_by(starts.size, range => {
+    if range > 0 {
+      open.truncate(starts[range].common_prefix(starts[range - 1]).size + 1)
+    }
+
+    size = Int(sizes[range])
+    open.grow_to(size + 1, no_id)
+    if open[size] == no_id { (open[size], count) = (count, count + 1) }
+    open[size]
+  })
+}
+
+const no_id = u32.max_value()
 
 // A range that the sample never used counts as a quarter of a use, since other keys will need it.
 // The end of a key is never written, so its code can be as long as suits the others.
@@ -115,13 +139,13 @@ fn Survey.next_starts(self, split: Split, budget: Int) -> List<List<u8>> {
 
   claim result.size <= budget
 
-  var candidates = parallel.filled_by(splits.part_count, part => @candidates(split, part)).flatten()
-  var divider = Divider(budget), bytes = List<u8>()
+  parts = parallel.filled_by(splits.part_count, part => by_class(@candidates(split, part)))
+  var divider = Divider(budget), bytes = List<u8>(), taken = [Size(0); splits.part_count]
 
-  // Most of the candidates are never reached, so they're sorted a batch at a time.
-  while not divider.is_full() and not candidates.is_empty() {
-    for best in take_best(edit candidates, budget) {
-      if divider.is_full() { break }
+  // Most of the candidates are never reached, so they're only sorted a class at a time.
+  var batch = List<Candidate>()
+  while not divider.is_full() and take_class(parts, edit taken, edit batch) {
+    for best in batch {
       bytes.clear()
       bytes.extend(@prefixes[best.first].bytes)
       if best.second is some(second) { bytes.extend(@prefixes[second].bytes) }
@@ -132,28 +156,32 @@ fn Survey.next_starts(self, split: Split, budget: Int) -> List<List<u8>> {
   divider.starts()
 }
 
-// Returns a class of savings, from the top bits of the float. Greater savings have greater classes.
-fn Candidate.class(self) -> Int { Int(@saving.bits() >> 48) }
+// Returns a class of savings, from the top bits of the float. Greater savings have lower classes.
+fn Candidate.class(self) -> Int { 0xffff - Int(@saving.bits() >> 47) }
 
-// Removes at least `count` of the best candidates, or all that there are, and returns them in
-// order.
-fn take_best(edit candidates: List<Candidate>, count: Int) -> List<Candidate> {
-  var classes = candidates.map(candidate => candidate.class())
-  low = classes.min() else return []
-  var sizes = List.filled((classes.max() else low) - low + 1, 0)
-  for class in classes { sizes[class - low] += 1 }
+fn by_class(take candidates: List<Candidate>) -> List<Candidate> {
+  candidates.sort_by_int(candidate => candidate.class())
+  candidates
+}
 
-  var cut = sizes.size, taken = 0
-  while cut > 0 and taken < count {
-    cut -= 1
-    taken += sizes[cut]
+// Fills the batch with the best class that hasn't been taken from the parts, with its best first.
+// Returns false if there's none.
+fn take_class(parts: [List<Candidate>], edit taken: [Size], edit batch: List<Candidate>) -> Bool {
+  var class = Int.max_value()
+  for i, part in parts {
+    if part.get(taken[i]) is some(next) { class = min(class, next.class()) }
   }
 
-  var best = candidates.filter(candidate => candidate.class() >= low + cut)
-  candidates.retain(candidate => candidate.class() < low + cut)
-  best.sort_by_int(candidate => candidate.rank)
-  best.sort_by_int(candidate => -Int(candidate.saving.bits()))
-  best
+  batch.clear()
+  for i, part in parts {
+    while part.get(taken[i]) is some(next) and next.class() == class {
+      batch.push(next)
+      taken[i] += 1
+    }
+  }
+
+  batch.sort_with((a, b) => a.saving > b.saving or (a.saving == b.saving and a.rank < b.rank))
+  not batch.is_empty()
 }
 
 // Returns one part of the candidates that seem worth their entries.
