@@ -20,6 +20,9 @@ pub const stuck: u16 = 1
 // The state in which no bytes are pending. The traps come before it, and the others after.
 pub const root: u16 = 2
 
+// The first column is for the end of a key.
+pub const end_column: u32 = 0
+
 // An output is some codes, above a byte for their length.
 const max_output_bits = 24
 
@@ -32,7 +35,7 @@ const max_transitions = 1 << 20
 pub data Transition { next: u16, output: u16 = 0 }
 
 pub data Automaton {
-  // Where each byte's column is in `transitions`. The one at 0 is for the end of a key.
+  // Where each byte's column is in `transitions`.
   columns: [u32; 256],
   transitions: List<Transition>,
   // Each symbol's code by itself, and then series of codes. The first is empty.

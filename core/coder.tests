@@ -13,7 +13,11 @@ fn Coder.encode(self, key: [u8]) -> List<u8> {
   out
 }
 
-// Only a large table is searched, so this makes a small one take that way too.
+// A table chooses its way of encoding, so these make it take one or the other.
+fn Coder.with_automaton(self) -> Coder {
+  Coder { ..self, encoder: Encoder.with_automaton(@symbols) else panic("the table is small") }
+}
+
 fn Coder.searching(self, starts: [List<u8>]) -> Coder {
   Coder { ..self, encoder: :searching(Finder(starts)) }
 }
@@ -149,8 +153,8 @@ test "encoding matches a plain version" (words: List<List<Letter>>, powers: List
 // or below it or is foreign, and then go on into a prefix again.
 fn expect_plain_near(prefixes: [List<u8>], powers: [u8]) {
   starts = ranges.divide(prefixes, 1000)
-  (coder, lengths) = coder_for(starts, powers)
-  expect coder.encoder is :machine(_, _)
+  (built, lengths) = coder_for(starts, powers)
+  coder = built.with_automaton()
   for prefix in prefixes {
     for size, byte in prefix {
       front = prefix[..size]
@@ -196,6 +200,7 @@ test "trained tables match a plain version on the benchmark's keys, and on stran
   keys = texts.map(text => text.bytes)
   plan = training.plan(keys[..300], 700)
   coder = Coder(plan.starts, plan.lengths) else panic("the lengths are a tree's")
+  expect coder.encoder is :machine(_, _)
   others = keys[300..].map(key => copy key) + workloads.strangers(kind, 60)
   for key in others + [others[80..120].flatten() + others[..20].flatten()] {
     expect coder.encode(key) == plain_encode(plan.starts, plan.lengths, key)
@@ -212,6 +217,16 @@ test "a table that's too large for an automaton is searched" {
   expect coder.encoder is :searching(_)
   expect coder.encode(key) == plain_encode(starts, lengths, key)
   expect coder.decode(coder.encode(key)) == key
+}
+
+test "a table of very long prefixes is searched, though an automaton would agree" {
+  prefix = List.filled(ranges.max_start_size, u8('a'))
+  plan = training.plan([prefix[..]].repeat(200), 300)
+  coder = Coder(plan.starts, plan.lengths) else panic("the lengths are a tree's")
+  key = prefix + prefix[1..] + ['b'] + prefix[..100]
+  expect coder.encoder is :searching(_)
+  expect coder.encode(key) == plain_encode(plan.starts, plan.lengths, key)
+  expect coder.with_automaton().encode(key) == coder.encode(key)
 }
 
 test "keys of every size, with the longest codes" {

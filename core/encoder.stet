@@ -1,6 +1,6 @@
-// Turns keys into bits, by an automaton if the table is small enough for one, or else by searching.
+// Turns keys into bits, by an automaton if that suits the table, or else by searching.
 
-import ./automaton { Automaton, root, stuck }
+import ./automaton { Automaton, end_column, root, stuck }
 import ./finder { Finder }
 import ./heads { Heads }
 import ./symbols { Symbol, Symbols }
@@ -18,10 +18,24 @@ const stride = 8
 // A store writes a word that ends with a whole byte, so it's only sure to have this many bits.
 const max_stored_bits = 57
 
+// A search takes longer to start than an automaton, but reads seven bytes at a time. So it's the
+// quicker one if prefixes are mostly this long.
+const long_prefix = 24
+
 pub type Encoder = machine(Automaton, Heads) | searching(Finder)
 
 pub fn Encoder.new(starts: [List<u8>], symbols: Symbols) -> Encoder {
-  (machine, states) = automaton.build(symbols) else return :searching(Finder(starts))
+  machine = if symbols.mean_prefix_size() < long_prefix {
+    Encoder.with_automaton(symbols)
+  } else {
+    none
+  }
+
+  machine else :searching(Finder(starts))
+}
+
+internal fn Encoder.with_automaton(symbols: Symbols) -> Encoder? {
+  (machine, states) = try automaton.build(symbols)
   :machine(machine, Heads(symbols, states))
 }
 
@@ -52,10 +66,23 @@ simd fn encode_by_automaton(
   key: [u8],
   edit out: List<u8>,
 ) {
+  (at, state) =
+    heads.skip(symbols, key) else return encode_from_root(machine, symbols, key, edit out)
+  encode_from(machine, symbols, key, Progress { at, state }, edit out)
+}
+
+simd fn encode_from_root(machine: Automaton, symbols: Symbols, key: [u8], edit out: List<u8>) {
+  encode_from(machine, symbols, key, Progress {}, edit out)
+}
+
+inline fn encode_from(
+  machine: Automaton,
+  symbols: Symbols,
+  key: [u8],
+  take progress: Progress,
+  edit out: List<u8>,
+) {
   var buffer: Buffer = [0; 8 + buffer_size + 24]
-  (at, state) = heads.skip(symbols, key)
-    else return encode_rest(machine, symbols, key, Progress {}, edit buffer, edit out)
-  var progress = Progress { at, state }
   if progress.hurry(machine, key, edit buffer) {
     progress.writer.finish(buffer, edit out)
   } else {
@@ -73,10 +100,11 @@ simd fn encode_rest(
   edit out: List<u8>,
 ) {
   var progress = copy so_far
-  while not progress.hurry(machine, key, edit buffer) {
+  loop {
     progress.writer.make_room(edit buffer, edit out)
     if progress.take_care(machine, symbols, key, edit buffer) { break }
     progress.writer.make_room(edit buffer, edit out)
+    if progress.hurry(machine, key, edit buffer) { break }
   }
 
   progress.writer.finish(buffer, edit out)
@@ -92,14 +120,15 @@ inline fn Progress.hurry(edit self, machine: Automaton, key: [u8], edit buffer: 
     if @at + stride > key.size {
       for byte in key[@at..] { leap.step(machine, machine.columns[byte]) }
       if leap.state < root { return false }
-      leap.step(machine, 0)
+      leap.step(machine, end_column)
       if leap.state == stuck or leap.length() > max_stored_bits { return false }
       @writer.land(leap, edit buffer)
       return true
     }
 
+    // The compiler wouldn't unroll a loop here.
     leap.read_four(machine, key[@at..@at + 4])
-    leap.read_four(machine, key[@at + 4..@at + 8])
+    leap.read_four(machine, key[@at + 4..@at + stride])
     if leap.state < root or leap.length() > max_stored_bits { return false }
     @writer.land(leap, edit buffer)
     (@at, @state) = (@at + stride, leap.state)
@@ -153,8 +182,8 @@ inline fn Progress.take_care(
 
     (@at, @state) = (at, state)
     if @writer.is_full() or end <= at < key.size { return false }
-    last =
-      machine.transitions[Int(if at < key.size { machine.columns[key[at]] } else { 0 }) + state]
+    column = if at < key.size { machine.columns[key[at]] } else { end_column }
+    last = machine.transitions[Int(column) + state]
     if last.next != stuck {
       @writer.add(machine.outputs[last.output])
       @writer.store(edit buffer)

@@ -124,11 +124,11 @@ inline fn search(words: [u64], first: Int, count: Int, word: u64) -> Int {
     left -= half
   }
 
-  // Two sums take half as long as one, since neither waits for the other.
+  // Two sums take half as long as one, since neither waits for the other. As loops, they'd be
+  // vectorized, and their answer would come later.
   near = words[at..at + window]
-  var low = at, high = 0
-  for i in 1..window / 2 { low += Int(near[i] <= word) }
-  for i in window / 2..window { high += Int(near[i] <= word) }
+  low = at + Int(near[1] <= word) + Int(near[2] <= word) + Int(near[3] <= word)
+  high = Int(near[4] <= word) + Int(near[5] <= word) + Int(near[6] <= word) + Int(near[7] <= word)
   low + high
 }
 

@@ -52,3 +52,8 @@ pub inline fn Symbols.byte(self, i: Size, depth: Size) -> u8 { @bytes[@all[i].st
 pub fn Symbols.weight(self, from: Size, to: Size) -> Int {
   (if to < @all.size { Int(@all[to].bits) } else { 1 << 32 }) - @all[from].bits
 }
+
+// Returns about how many bytes a step of encoding consumes, going by the weights.
+pub fn Symbols.mean_prefix_size(self) -> Int {
+  @all.sum(symbol => Int(symbol.prefix_size) << (32 - Int(symbol.length))) >> 32
+}
