@@ -35,7 +35,7 @@ pub NotATable is Shown {
 }
 
 // Encoded keys can only be compared if the same table encoded them.
-pub type Table { plan: Plan, coder: Coder }
+pub type Table { coder: Coder }
 
 // Returns a table of at most `budget` entries that suits keys like those in the sample. The sample
 // can be in any order, and a key that's repeated counts for more. Whatever the budget, a table has
@@ -47,19 +47,19 @@ pub fn train(sample: [[u8]], budget: Int = 4096) -> Table fails BudgetTooSmall {
   if budget < min_budget { fail BudgetTooSmall { budget } }
   plan = training.plan(sample, min(budget, ranges.max_count))
   coder = Coder(plan.starts, plan.lengths) else panic("training gives the depths of a tree")
-  Table { plan, coder }
+  Table { coder }
 }
 
 // Returns how many ranges the table has.
-pub fn Table.entry_count(self) -> Size { @plan.starts.size }
+pub fn Table.entry_count(self) -> Size { @coder.range_count() }
 
 // Returns bytes to keep beside the encoded keys, which are of no use without their table.
-pub fn Table.to_bytes(self) -> List<u8> { @plan.to_bytes() }
+pub fn Table.to_bytes(self) -> List<u8> { @coder.plan().to_bytes() }
 
 pub fn Table.from_bytes(saved: [u8]) -> Table fails NotATable {
   plan = Plan.from_bytes(saved) else fail NotATable {}
   coder = Coder(plan.starts, plan.lengths) else fail NotATable {}
-  Table { plan, coder }
+  Table { coder }
 }
 
 // Returns bytes that compare with any other key's just as the two keys do. There are at most four

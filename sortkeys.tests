@@ -147,8 +147,8 @@ test "a table that's saved and loaded encodes as it did" (keys: List<List<u8>>) 
 test "the longest prefixes can be saved" {
   key = List.filled(255, u8('a'))
   table = train_on([key].repeat(9), 4096)
-  expect table.plan.starts.has(key)
-  expect Table.from_bytes(table.to_bytes()).plan == table.plan
+  expect table.coder.plan().starts.has(key)
+  expect Table.from_bytes(table.to_bytes()).coder.plan() == table.coder.plan()
 }
 
 test "a saved table that's cut short or changed anywhere is refused" {
@@ -172,7 +172,7 @@ type Flaw =
   | no_tree
 
 test "an unsound table is refused even if its checksum is right" {
-  var plan = copy train_on([copy "ab".bytes].repeat(9), 258).plan
+  var plan = train_on([copy "ab".bytes].repeat(9), 258).coder.plan()
   at = plan.starts.find(copy "ab".bytes) else panic("it's all that there was to learn")
   match each(Flaw.all) {
     :no_ranges => plan = Plan { starts: [], lengths: [1] }
@@ -193,6 +193,7 @@ const saved_shop_table: [u8] = embed "golden/shop.table"
 
 test "a table that the first version saved still encodes the same" {
   table = Table.from_bytes(saved_shop_table)
+  expect table.to_bytes() == saved_shop_table
   expect table.encode("https://example.com/books/item-42") == [0xa0, 0x72, 0x80]
   expect codec.hex(table.encode("https://example.org"))
     == "d4dcdcda9b700070f19bd44dd9b535e303769dae35"

@@ -7,6 +7,7 @@
 import ./codes { Length }
 import ./decoder { Decoder }
 import ./encoder { Encoder }
+import ./plans { Plan }
 import ./symbols { Symbols }
 
 pub type Coder { symbols: Symbols, encoder: Encoder, decoder: Decoder }
@@ -15,9 +16,21 @@ pub type Coder { symbols: Symbols, encoder: Encoder, decoder: Decoder }
 pub fn Coder.new(starts: [List<u8>], lengths: [Length]) -> Coder? {
   require lengths.size == starts.size + 1
 
+  claim if result is some(coder) { coder.range_count() == starts.size }
+
   symbols = try Symbols(starts, lengths)
   encoder = Encoder(starts, symbols)
   Coder { decoder: Decoder(symbols, encoder), symbols, encoder }
+}
+
+pub fn Coder.range_count(self) -> Size { @symbols.all.size - 1 }
+
+// Returns the plan that this was made from. The symbols have all of it, in far less memory.
+pub fn Coder.plan(self) -> Plan {
+  Plan {
+    starts: List.filled_by(@range_count(), range => copy @symbols.start(range + 1)),
+    lengths: @symbols.all.map(symbol => symbol.length),
+  }
 }
 
 pub fn Coder.encode_into(self, key: [u8], edit out: List<u8>) {

@@ -143,6 +143,7 @@ test "encoding matches a plain version" (words: List<List<Letter>>, powers: List
   prefixes = words.first_items(8).map(word => spell(word.first_items(40)))
   starts = ranges.divide(prefixes, 1000)
   (coder, lengths) = coder_for(starts, powers)
+  expect coder.plan() == Plan { starts, lengths }
   key = prefixes.flatten() + tail.first_items(40)
   expect coder.encode(key) == plain_encode(starts, lengths, key)
   expect coder.searching(starts).encode(key) == coder.encode(key)

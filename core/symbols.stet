@@ -22,6 +22,8 @@ pub type Symbols {
 pub fn Symbols.new(starts: [List<u8>], lengths: [Length]) -> Symbols? {
   require lengths.size == starts.size + 1
 
+  claim if result is some(symbols) { symbols.all.size == lengths.size }
+
   all_bits = try codes.assign(lengths)
   var all = List<Symbol>(), bytes = List<u8>(), singles = [u32(0); 256]
   all.reserve_exact(lengths.size)
