@@ -11,7 +11,6 @@
 // - A transition is stuck if its codes don't fit an output. It then only names the first symbol,
 //   and the bytes after that one's prefix are read again.
 
-import arrays
 import ./symbols { Symbol, Symbols }
 
 pub const foreign: u16 = 0
@@ -61,7 +60,7 @@ pub fn build(symbols: Symbols) -> (Automaton, List<State>)? {
   count = states.size + root
   var builder = Builder {
     count,
-    columns: arrays.map(alphabet.column_of, column => u32(column * count)),
+    columns: alphabet.offsets(count),
     transitions: List.filled(count * alphabet.columns.size, Transition { next: foreign }),
     outputs: List.filled_by(symbols.all.size, i => if i == 0 {
       0
@@ -117,6 +116,13 @@ fn Alphabet.of(symbols: Symbols) -> Alphabet {
   }
 
   Alphabet { columns, column_of }
+}
+
+// Returns where each byte's column is, if they all have this size.
+fn Alphabet.offsets(self, size: Size) -> [u32; 256] {
+  var offsets = [u32(0); 256]
+  for byte, column in @column_of { offsets[byte] = u32(column * size) }
+  offsets
 }
 
 // Returns the states, breadth first, or none if there would be more than max_states.

@@ -209,6 +209,17 @@ test "trained tables match a plain version on the benchmark's keys, and on stran
   }
 }
 
+test "an automaton that runs out of numbers for its outputs still agrees" {
+  pairs = List.filled_by(300, n => copy [u8(n / 256), u8(n % 256)][..])
+  starts = ranges.divide(pairs + pairs.map(pair => pair + [7]), 4096)
+  (coder, lengths) = coder_for(starts, [])
+  expect coder.encoder is :machine(machine, _) and machine.outputs.size == 1 << 16
+  for pair in pairs {
+    key = pair + [5] + pair + [200] + pair
+    expect coder.encode(key) == plain_encode(starts, lengths, key)
+  }
+}
+
 test "a table that's too large for an automaton is searched" {
   var rng = random.new(1)
   prefixes = List.filled_by(1000, _ => rng.bytes(7))

@@ -79,10 +79,10 @@ inline fn encode_from(
   machine: Automaton,
   symbols: Symbols,
   key: [u8],
-  take progress: Progress,
+  start: Progress,
   edit out: List<u8>,
 ) {
-  var buffer: Buffer = [0; 8 + buffer_size + 24]
+  var buffer: Buffer = [0; 8 + buffer_size + 24], progress = copy start
   if progress.hurry(machine, key, edit buffer) {
     progress.writer.finish(buffer, edit out)
   } else {
