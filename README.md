@@ -32,7 +32,7 @@ fn main() {
 | `train(sample, budget = 4096)` | Returns a table of at most `budget` entries. It fails if that's under 256. |
 | `encode(key)` | Returns the key's encoding. `encode_into(key, edit out)` appends it to a buffer. |
 | `decode(encoded)` | Returns the key. It fails if no key has that encoding. |
-| `decode_trusted_into(encoded, edit out)` | Appends the key without that check, four to six times as fast. |
+| `decode_trusted_into(encoded, edit out)` | Appends the key to a buffer, and never fails. It's a little faster. |
 | `span_between(low, high)` | Translates a range search. Each bound is `:including(key)`, `:excluding(key)` or `:unbounded`. |
 | `span_with_prefix(prefix)` | Translates a prefix search. |
 | `to_bytes()`, `Table.from_bytes(saved)` | Save and load a table, with a checksum. |
@@ -46,24 +46,28 @@ demo/main.stet is a small index to start from. Build it with `stet build demo/ma
 - **An encoding never ends in a zero byte,** so you can pad them all with zeros to one width. They
   still sort, decode and fall in spans as they did.
 - **Keys unlike the sample grow,** to at most four times their size.
-- **The smallest table takes 350 KB of memory,** and one of 4,096 entries about 1 MB. It has at most
-  2^20 entries, whatever the budget, and prefixes of at most 255 bytes. Keys can be of any size.
+- **The smallest table takes 75 KB of memory.** Those measured below take 0.3 to 1.5 MB, and one of
+  4,096 entries with long and varied prefixes can take about 5 MB. A table has at most 2^20 entries,
+  whatever the budget, and prefixes of at most 255 bytes. Keys can be of any size.
+- **Training uses several cores,** and gives the same table on any number of them.
 
 ## Size and speed
-These are means for a million made-up keys of each kind, on one 2.5 GHz core. Each table has 4,096
-entries, and was trained in under half a second on 20,000 keys that weren't measured. A lookup is a
-binary search of all the keys, and its second time includes encoding the key that it looks for.
+These are means for a million made-up keys of each kind, on one 2.1 GHz core. Each table has 4,096
+entries, was trained in under 0.1 s (on four cores) on 20,000 keys that weren't measured, and loads
+in 1 to 5 ms. A lookup is a binary search of all the keys, and its second time includes encoding the
+key that it looks for.
 
 | Keys | Bytes | Encoded | Encode | Decode | Trusted | Lookup, plain | Lookup, encoded |
 |-|-:|-:|-:|-:|-:|-:|-:|
-| URLs | 55.4 | 12.4 | 340 ns | 470 ns | 90 ns | 780 ns | 930 ns |
-| E-mail addresses | 30.3 | 6.9 | 190 ns | 280 ns | 60 ns | 670 ns | 750 ns |
-| Row keys | 47.1 | 7.0 | 230 ns | 350 ns | 60 ns | 780 ns | 740 ns |
-| Random UUIDs, as text | 36.0 | 20.0 | 410 ns | 640 ns | 150 ns | 670 ns | 1,080 ns |
+| URLs | 55.4 | 12.4 | 150 ns | 90 ns | 80 ns | 840 ns | 1,000 ns |
+| E-mail addresses | 30.3 | 6.9 | 60 ns | 55 ns | 45 ns | 740 ns | 690 ns |
+| Row keys | 47.1 | 7.0 | 80 ns | 50 ns | 40 ns | 780 ns | 690 ns |
+| Random UUIDs, as text | 36.0 | 20.0 | 90 ns | 110 ns | 105 ns | 680 ns | 830 ns |
 
 The real paths of a Linux system's files went from 63.4 bytes to 11.7. A larger budget usually gives
 shorter keys and slower encoding. To try your own keys, put one on each line of a file, build with
-`stet build bench/main.stet -o tmp/bench`, and run `tmp/bench 4096 FILE`.
+`stet build bench/main.stet -o tmp/bench`, and run `tmp/bench 4096 FILE`. bench/load.stet times the
+whole work of four indexes, from training to decoding, which takes about 2.9 s.
 
 ## What's proved
 - A trained table never has more entries than its budget, and training only refuses a budget under 256.
@@ -77,9 +81,11 @@ shorter keys and slower encoding. To try your own keys, put one on each line of 
   above are parts of the reason, but finding a key's range and packing the bits are tuned code with no
   proof. They're compared with plain versions, and tried on every short key of six awkward bytes, on
   generated tables and keys, on a million made-up keys and on keys of ten million bytes.
+- Training gives the same tables as a plain trainer with no shortcuts.
 - The codes are the shortest that can be in order, as compared with a search of every tree. They're
   evened out if one would take more than 32 bits.
 - A loaded table encodes as the saved one did, and damaged or unsound tables are refused.
 - No input causes a panic. Indexes and sums that aren't proved safe are checked at run time.
 
-`decode` checks its answer on every call, by encoding it again.
+`decode` checks its answer on every call. It looks at whether the bits after each code are allowed
+in that code's range, and encodes the key again if they don't settle that.

@@ -79,7 +79,7 @@ pub fn Table.decode(self, encoded: [u8]) -> List<u8> fails NotAKey {
   @coder.decode(encoded) else fail NotAKey {}
 }
 
-// Appends what `decode` would return, in a fraction of the time, for bytes that are known to be an
+// Appends what `decode` would return, a little sooner, for bytes that are known to be an
 // encoding. Other bytes give a meaningless key.
 pub fn Table.decode_trusted_into(self, encoded: [u8], edit out: List<u8>) {
   @coder.decode_into(encoded, edit out)

@@ -71,6 +71,7 @@ simd fn encode_by_automaton(
   encode_from(machine, symbols, key, Progress { at, state }, edit out)
 }
 
+// This is apart from its caller, so that an unknown head is a branch and not a choice of values.
 simd fn encode_from_root(machine: Automaton, symbols: Symbols, key: [u8], edit out: List<u8>) {
   encode_from(machine, symbols, key, Progress {}, edit out)
 }
