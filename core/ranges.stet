@@ -3,6 +3,8 @@
 // A division is given by its starts, in order. Each range runs from its start up to the next one,
 // and the last has no end. The empty key is in no range, since it needs no code.
 
+part proofs/ranges
+
 // Every single byte starts a range, or some range's keys would have no prefix in common.
 pub const min_count = 256
 
@@ -13,6 +15,38 @@ pub const max_start_size = 255
 // Whether a key is in the range from start up to end.
 pub spec fn is_within(key: [u8], start: [u8], end: [u8]?) -> Bool {
   not key.less(start) and if end is some(limit) { key.less(limit) } else { true }
+}
+
+pub spec fn is_ascending(starts: [List<u8>]) -> Bool {
+  opaque
+
+  every j in 0..starts.size {
+    every i in 0..j { starts[i].less(starts[j]) }
+  }
+}
+
+spec fn has_single(starts: [List<u8>], byte: Int) -> Bool {
+  opaque
+
+  0 <= byte < 256 and starts.has([u8(byte)])
+}
+
+spec fn has_every_byte(starts: [List<u8>]) -> Bool {
+  opaque
+
+  every byte in 0..256 { has_single(starts, byte) }
+}
+
+// Whether the starts are in order, fit the limits, and include every single byte.
+pub spec fn is_sound(starts: [List<u8>]) -> Bool {
+  opaque
+
+  claim if result { starts.size <= 1 << 20 }
+
+  starts.size <= 1 << 20
+    and (every start in starts { 1 <= start.size <= 255 })
+    and is_ascending(starts)
+    and has_every_byte(starts)
 }
 
 // Returns the first key after all those that start with the prefix, or none if they never end.
@@ -35,6 +69,16 @@ pub proof fn prefix_is_shared(start: [u8], end: [u8]?, key: [u8]) {
 
   less_past(key, start, key.common_prefix(start).size)
   if end is some(limit) { less_past(key, limit, key.common_prefix(limit).size) }
+}
+
+// So every step of encoding consumes some of the key.
+pub proof fn prefix_is_never_empty(starts: [List<u8>], range: Size) {
+  require is_sound(starts), range < starts.size
+
+  claim 1 <= prefix_of(starts, range).size <= starts[range].size
+
+  if starts[range][0] < 0xff { ends_by_next_byte(starts, range) }
+  if range + 1 < starts.size { prove starts[range].less(starts[range + 1]) }
 }
 
 // Returns the size of the longest prefix that's shared by all the keys from start up to end.
@@ -65,12 +109,19 @@ pub fn prefix_of(starts: [List<u8>], range: Size) -> [u8] {
 
 // Whether the starts are in order, fit the limits, and leave no range without a prefix.
 pub fn is_division(starts: [List<u8>]) -> Bool {
+  claim result == is_sound(starts)
+
   for i, start in starts {
+    invariant every j in 0..i { 1 <= starts[j].size <= 255 }
+    invariant every j in 1..i { starts[j - 1].less(starts[j]) }
+
     if not (1 <= start.size <= max_start_size) or (i > 0 and start <= starts[i - 1]) {
       return false
     }
   }
 
+  proof neighbors_ascend(starts)
+  proof singles_are_counted(starts)
   starts.size <= max_count and starts.count(start => start.size == 1) == min_count
 }
 
@@ -80,6 +131,7 @@ pub fn divide(prefixes: [List<u8>], budget: Int) -> List<List<u8>> {
   require budget >= min_count
 
   claim result.size <= budget
+  claim if budget <= max_count { is_sound(result) }
 
   var divider = Divider(budget)
   for prefix in prefixes { divider.add(prefix) }
@@ -89,6 +141,8 @@ pub fn divide(prefixes: [List<u8>], budget: Int) -> List<List<u8>> {
 // Makes a division one prefix at a time.
 pub type Divider { pub readonly budget: Int, cuts: Set<List<u8>> }
   claim @cuts.size <= @budget
+  claim every cut in @cuts { 1 <= cut.size <= max_start_size }
+  claim every byte in 0..256 { @cuts.has([u8(byte)]) }
 
 pub fn Divider.new(budget: Int) -> Divider {
   require budget >= min_count
@@ -98,6 +152,8 @@ pub fn Divider.new(budget: Int) -> Divider {
   var cuts = Set<List<u8>>()
   for byte in 0..min_count {
     invariant cuts.size <= byte
+    invariant every earlier in 0..byte { cuts.has([u8(earlier)]) }
+    invariant every cut in cuts { cut.size == 1 }
 
     cuts.add([u8(byte)])
   }
@@ -107,6 +163,8 @@ pub fn Divider.new(budget: Int) -> Divider {
 
 // Gives a prefix ranges of its own, if they fit.
 pub fn Divider.add(edit self, prefix: [u8]) {
+  require prefix.size <= max_start_size
+
   // A prefix's keys are cut off on both sides, but neighbors can share a cut.
   end = prefix_end(prefix) else copy prefix
   fits = @cuts.size + 2 <= @budget
@@ -122,6 +180,10 @@ pub fn Divider.is_full(self) -> Bool { @cuts.size == @budget }
 
 pub fn Divider.starts(self) -> List<List<u8>> {
   claim result.size <= @budget
+  claim if @budget <= max_count { is_sound(result) }
 
-  @cuts.keys().sorted_by(start => start[..])
+  starts = @cuts.keys().sorted_by(start => start[..])
+  prove is_ascending(starts)
+  prove has_every_byte(starts)
+  starts
 }

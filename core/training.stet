@@ -23,14 +23,17 @@ const step_cost = 1.0
 const chance_uses = 1
 
 pub fn plan(sample: [[u8]], budget: Int) -> Plan {
-  require budget >= ranges.min_count
+  require ranges.min_count <= budget <= ranges.max_count
 
   claim result.starts.size <= budget
+  claim ranges.is_sound(result.starts)
 
   var starts = ranges.divide([], budget)
   var best = Plan { starts, lengths: [] }, best_cost = F64.infinity()
   var split = Split(sample), previous = copy starts
   for round in 0..=rounds {
+    invariant ranges.is_sound(starts) and ranges.is_sound(best.starts)
+
     survey = Survey(starts, sample, previous, edit split)
     (next, lengths) = parallel.both_complete(
       () => if round < rounds { survey.next_starts(split, budget) } else { copy starts },
@@ -133,9 +136,9 @@ data Candidate { saving: F64, rank: Int, first: u32, second: u32? }
 
 // Returns the starts for as many of the best prefixes, old and new, as fit in the budget.
 fn Survey.next_starts(self, split: Split, budget: Int) -> List<List<u8>> {
-  require budget >= ranges.min_count
+  require ranges.min_count <= budget <= ranges.max_count
 
-  claim result.size <= budget
+  claim result.size <= budget and ranges.is_sound(result)
 
   parts = parallel.filled_by(splits.part_count, part => by_class(@candidates(split, part)))
   var divider = Divider(budget), bytes = List<u8>(), taken = [Size(0); splits.part_count]

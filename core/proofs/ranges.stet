@@ -1,0 +1,91 @@
+part of ranges
+
+proof fn neighbors_ascend(starts: [List<u8>]) {
+  require every j in 1..starts.size { starts[j - 1].less(starts[j]) }
+
+  claim is_ascending(starts)
+
+  prove every j in 0..starts.size {
+    every i in 0..j { starts[i].less(starts[j]) }
+  } by {
+    pair_ascends(starts, i, j)
+  }
+}
+
+proof fn pair_ascends(starts: [List<u8>], i: Int, j: Int) {
+  require 0 <= i < j < starts.size, every k in 1..starts.size { starts[k - 1].less(starts[k]) }
+  decreases j
+
+  claim starts[i].less(starts[j])
+
+  if i < j - 1 { pair_ascends(starts, i, j - 1) }
+}
+
+// No start comes twice, so there are only 256 single bytes if none is missing.
+proof fn singles_are_counted(starts: [List<u8>]) {
+  require is_ascending(starts)
+
+  claim has_every_byte(starts) == (starts.count(start => start.size == 1) == 256)
+
+  singles_below(starts, 256)
+  count_same(starts, start => start.size == 1, start => start.size == 1 and start[0] < 256)
+}
+
+proof fn singles_below(starts: [List<u8>], limit: Int) {
+  require is_ascending(starts), 0 <= limit <= 256
+  decreases limit
+
+  spec count = starts.count(start => start.size == 1 and start[0] < limit)
+  claim count <= limit
+  claim (count == limit) == every byte in 0..limit { has_single(starts, byte) }
+
+  if limit == 0 { return }
+  singles_below(starts, limit - 1)
+  one_more_single(starts, u8(limit - 1))
+}
+
+proof fn one_more_single(starts: [List<u8>], byte: u8) {
+  require is_ascending(starts)
+
+  claim starts.count(start => start.size == 1 and start[0] < byte + 1)
+    == starts.count(start => start.size == 1 and start[0] < byte) + Int(has_single(starts, byte))
+
+  if starts.find_where(start => start == [byte]) is some(at) {
+    prove every i, start in starts { i == at or start != [byte] }
+    count_differs_at(
+      starts,
+      at,
+      start => start.size == 1 and start[0] < byte + 1,
+      start => start.size == 1 and start[0] < byte,
+    )
+  } else {
+    count_same(
+      starts,
+      start => start.size == 1 and start[0] < byte + 1,
+      start => start.size == 1 and start[0] < byte,
+    )
+  }
+}
+
+// The next single byte starts a range, so this one can't go past it.
+proof fn ends_by_next_byte(starts: [List<u8>], range: Int) {
+  require is_sound(starts),
+    0 <= range < starts.size,
+    starts[range].size > 0,
+    starts[range][0] < 0xff
+
+  spec next = [u8(starts[range][0] + 1)]
+  claim range + 1 < starts.size and not next.less(starts[range + 1])
+
+  has_byte(starts, starts[range][0] + 1)
+  prove starts[range].less(next)
+  if starts.find_where(start => start == next) is some(at) { prove at > range }
+}
+
+pub proof fn has_byte(starts: [List<u8>], byte: Int) {
+  require is_sound(starts), 0 <= byte < 256
+
+  claim starts.has([u8(byte)])
+
+  prove has_single(starts, byte)
+}
