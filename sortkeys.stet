@@ -7,6 +7,7 @@
 pub module
 
 import ./core/coder { Coder }
+import ./core/format { Format }
 import ./core/plans { Plan }
 import ./core/ranges
 import ./core/training
@@ -37,6 +38,8 @@ pub NotATable is Shown {
 // Encoded keys can only be compared if the same table encoded them.
 pub type Table { coder: Coder }
 
+spec fn Table.format(self) -> Format { @coder.format() }
+
 // Returns a table of at most `budget` entries that suits keys like those in the sample. The sample
 // can be in any order, and a key that's repeated counts for more. Whatever the budget, a table has
 // at most 2^20 entries.
@@ -54,9 +57,18 @@ pub fn train(sample: [[u8]], budget: Int = 4096) -> Table fails BudgetTooSmall {
 pub fn Table.entry_count(self) -> Size { @coder.range_count() }
 
 // Returns bytes to keep beside the encoded keys, which are of no use without their table.
-pub fn Table.to_bytes(self) -> List<u8> { @coder.plan().to_bytes() }
+pub fn Table.to_bytes(self) -> List<u8> {
+  claim result == @format().plan.to_bytes()
+
+  @coder.plan().to_bytes()
+}
 
 pub fn Table.from_bytes(saved: [u8]) -> Table fails NotATable {
+  // Every sound plan is loaded as it is, and nothing else is.
+  // - That a plan's bytes read back as that plan is only tested.
+  claim succeeds == (Plan.from_bytes(saved) is some(plan) and Format { plan }.is_sound())
+  claim if succeeds { Plan.from_bytes(saved) == result.format().plan }
+
   plan = Plan.from_bytes(saved) else fail NotATable {}
   coder = Coder(plan.starts, plan.lengths) else fail NotATable {}
   Table { coder }

@@ -7,7 +7,9 @@
 import ./codes { Length }
 import ./decoder { Decoder }
 import ./encoder { Encoder }
+import ./format { Format }
 import ./plans { Plan }
+import ./ranges
 import ./symbols { Symbols }
 
 pub type Coder { symbols: Symbols, encoder: Encoder, decoder: Decoder }
@@ -15,7 +17,10 @@ pub type Coder { symbols: Symbols, encoder: Encoder, decoder: Decoder }
 // The first length is for the end of a key. Returns none if no alphabetic code has these lengths.
 pub fn Coder.new(starts: [List<u8>], lengths: [Length]) -> Coder? {
   require lengths.size == starts.size + 1
+  proved require ranges.is_sound(starts)
 
+  claim (result is not none) == codes.is_tree(lengths)
+  claim if result is some(coder) { coder.format().plan == Plan { starts, lengths } }
   claim if result is some(coder) { coder.range_count() == starts.size }
 
   symbols = try Symbols(starts, lengths)
@@ -23,10 +28,18 @@ pub fn Coder.new(starts: [List<u8>], lengths: [Length]) -> Coder? {
   Coder { decoder: Decoder(symbols, encoder), symbols, encoder }
 }
 
+pub spec fn Coder.format(self) -> Format { @symbols.format }
+
 pub fn Coder.range_count(self) -> Size { @symbols.all.size - 1 }
 
 // Returns the plan that this was made from. The symbols have all of it, in far less memory.
 pub fn Coder.plan(self) -> Plan {
+  claim result == @format().plan
+
+  prove every i in 0..@symbols.all.size { @symbols.all[i].length == @format().plan.lengths[i] } by {
+    @symbols.unpack(i)
+  }
+
   Plan {
     starts: List.filled_by(@range_count(), range => copy @symbols.start(range + 1)),
     lengths: @symbols.all.map(symbol => symbol.length),

@@ -5,7 +5,6 @@ import ./training
 import ./symbols { block_size }
 import ./samples { Letter, all_keys, keys_of, spell }
 import ./finder { Finder }
-import ./ranges
 
 fn Coder.encode(self, key: [u8]) -> List<u8> {
   var out = List<u8>()

@@ -19,9 +19,46 @@ pub fn lengths_for(weights: [Size]) -> List<Length> {
   }
 }
 
+// The code that has the length at `i`, if each code comes as soon as it can after the last.
+pub spec fn code_at(lengths: [Length], i: Int) -> Int {
+  opaque
+
+  decreases i
+
+  claim result >= 0
+
+  if 0 < i <= lengths.size {
+    code_at(lengths, i - 1) + (1 << (32 - Int(lengths[i - 1])))
+  } else {
+    0
+  }
+}
+
+// Whether these are the depths of a binary tree's leaves, from left to right.
+pub spec fn is_tree(lengths: [Length]) -> Bool {
+  opaque
+
+  code_at(lengths, lengths.size) == 1 << 32
+    and every i in 0..lengths.size { code_at(lengths, i) % (1 << (32 - Int(lengths[i]))) == 0 }
+}
+
+pub proof fn codes_ascend(lengths: [Length], i: Int, j: Int) {
+  require 0 <= i < j <= lengths.size
+  decreases j
+
+  claim code_at(lengths, i) + (1 << (32 - Int(lengths[i]))) <= code_at(lengths, j)
+
+  if i < j - 1 { codes_ascend(lengths, i, j - 1) }
+}
+
 // Returns the codes that have these lengths, each in the high bits of its number. It's none unless
 // they're the depths of a binary tree's leaves, from left to right.
 pub fn assign(lengths: [Length]) -> List<u32>? {
+  claim (result is not none) == is_tree(lengths)
+  claim if result is some(bits) {
+    every i in 0..bits.size { bits[i] == code_at(lengths, i) }
+  }
+
   // The first code is all zeros, and all that starts with a code sorts before the next one.
   claim if result is some(bits) {
     bits.size == lengths.size
@@ -35,7 +72,12 @@ pub fn assign(lengths: [Length]) -> List<u32>? {
   }
 
   var codes = List<u32>(), next = 0
-  for length in lengths {
+  for i, length in lengths {
+    invariant next == code_at(lengths, i) and codes.size == i
+    invariant every j in 0..i { codes[j] == code_at(lengths, j) }
+    invariant every j in 0..i { code_at(lengths, j) % (1 << (32 - Int(lengths[j]))) == 0 }
+
+    proof codes_ascend(lengths, i, lengths.size)
     width = span(length)
     if next % width != 0 or next + width > 1 << max_length { return none }
     codes.push(u32(next))

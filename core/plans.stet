@@ -11,6 +11,11 @@ pub data Plan { starts: List<List<u8>>, lengths: List<Length> }
 
 Plan is Bytes
 
+// Whether the ranges are sound, and each has a length.
+pub spec fn Plan.has_sound_ranges(self) -> Bool {
+  ranges.is_sound(@starts) and @lengths.size == @starts.size + 1
+}
+
 // It ends with a checksum, since a damaged plan could still be a valid one, and an index that used
 // it would then quietly fail to find its keys.
 pub fn Plan.to_bytes(self) -> List<u8> {
@@ -21,6 +26,8 @@ pub fn Plan.to_bytes(self) -> List<u8> {
 
 // Returns none unless the checksum is right, the ranges are sound, and each has a length.
 pub fn Plan.from_bytes(saved: [u8]) -> Plan? {
+  claim if result is some(plan) { plan.has_sound_ranges() }
+
   checksum = try saved.le32(saved.size - 4)
   body = saved[..saved.size - 4]
   if crc.crc32(0, body) != checksum { return none }

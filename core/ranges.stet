@@ -103,6 +103,11 @@ pub fn shared_size(start: [u8], end: [u8]?) -> Size {
 
 // Returns the prefix that's shared by the keys of a range.
 pub fn prefix_of(starts: [List<u8>], range: Size) -> [u8] {
+  require range < starts.size
+
+  claim never panics
+  claim terminates
+
   end: [u8]? = if range + 1 < starts.size { starts[range + 1][..] } else { none }
   starts[range][..shared_size(starts[range], end)]
 }

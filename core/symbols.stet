@@ -1,6 +1,8 @@
 // The ranges and their codes, packed together for the encoder and the decoder.
 
 import ./codes { Length }
+import ./format { Format }
+import ./plans { Plan }
 import ./ranges
 
 // A range's code, in the high bits of `bits`, and where its start is kept.
@@ -16,20 +18,72 @@ pub type Symbols {
   pub readonly bytes: List<u8>,
   // The symbol whose start is each single byte.
   pub readonly singles: [u32; 256],
+  pub readonly format: ProofOnly<Format>,
+}
+  claim @format.is_sound() and @all.size == @format.count()
+  claim are_packed(@format, @all, @bytes)
+  claim are_singles(@format, @singles, @all.size)
+
+// Whether a symbol has what the format gives the one at `i`.
+pub spec fn Symbol.is_packed(self, format: Format, i: Int, bytes: [u8]) -> Bool {
+  @bits == format.number(i)
+    and @length == format.length(i)
+    and @prefix_size == format.prefix_size(i)
+    and @start_size == format.start(i).size
+    and @start_at + @start_size <= bytes.size
+    and bytes[@start_at..@start_at + @start_size] == format.start(i)
+}
+
+spec fn are_packed(format: Format, all: [Symbol], bytes: [u8]) -> Bool {
+  opaque
+
+  every i in 0..all.size { all[i].is_packed(format, i, bytes) }
+}
+
+spec fn are_singles(format: Format, singles: [u32; 256], count: Int) -> Bool {
+  opaque
+
+  every i in 0..count {
+    if format.start(i).size == 1 { singles[format.start(i)[0]] == i }
+  }
+}
+
+pub proof fn Symbols.unpack(self, i: Int) {
+  require 0 <= i < @all.size
+
+  claim @all[i].is_packed(@format, i, @bytes)
+  claim if @format.start(i).size == 1 { @singles[@format.start(i)[0]] == i }
+}
+
+proof fn stay_packed(format: Format, all: [Symbol], bytes: [u8], longer: [u8]) {
+  require are_packed(format, all, bytes), longer.starts_with(bytes)
+
+  claim are_packed(format, all, longer)
 }
 
 // The first length is for the end of a key. Returns none if no alphabetic code has these lengths.
 pub fn Symbols.new(starts: [List<u8>], lengths: [Length]) -> Symbols? {
   require lengths.size == starts.size + 1
+  proved require ranges.is_sound(starts)
 
+  claim (result is not none) == codes.is_tree(lengths)
   claim if result is some(symbols) { symbols.all.size == lengths.size }
+  claim if result is some(symbols) { symbols.format.plan == Plan { starts, lengths } }
 
   all_bits = try codes.assign(lengths)
+  spec format = Format { plan: Plan { starts, lengths } }
+  prove format.count() == lengths.size
   var all = List<Symbol>(), bytes = List<u8>(), singles = [u32(0); 256]
   all.reserve_exact(lengths.size)
   bytes.reserve_exact(starts.sum(start => start.size) + block_size)
   for i, bits in all_bits {
+    invariant all.size == i and are_packed(format, all, bytes)
+    invariant are_singles(format, singles, i)
+
     start: [u8] = if i == 0 { [] } else { starts[i - 1] }
+    prove start == format.start(i)
+    proof stay_packed(format, all, bytes, bytes + start)
+    prove every j in 0..i { format.start(j) != start } by { format.starts_ascend(j, i) }
     all.push(Symbol {
       bits,
       start_at: u32(bytes.size),
@@ -39,14 +93,21 @@ pub fn Symbols.new(starts: [List<u8>], lengths: [Length]) -> Symbols? {
     })
 
     bytes.extend(start)
+    prove all[i].is_packed(format, i, bytes)
     if start is [byte] { singles[byte] = u32(i) }
   }
 
+  spec unpadded = bytes
   bytes.grow_by(block_size, 0)
-  Symbols { all, bytes, singles }
+  proof stay_packed(format, all, unpadded, bytes)
+  Symbols { all, bytes, singles, format: proof_only(format) }
 }
 
-pub fn Symbols.start(self, i: Size) -> [u8] { @bytes[@all[i].start_at..][..@all[i].start_size] }
+pub fn Symbols.start(self, i: Size) -> [u8] {
+  claim result == @format.start(i) by { @unpack(i) }
+
+  @bytes[@all[i].start_at..][..@all[i].start_size]
+}
 
 pub inline fn Symbols.byte(self, i: Size, depth: Size) -> u8 { @bytes[@all[i].start_at + depth] }
 
