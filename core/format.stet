@@ -3,6 +3,9 @@
 import ./codes
 import ./plans { Plan }
 import ./ranges
+import ./streams { bit, is_below, spells }
+
+part proofs/format
 
 // What a plan means. Its symbols are the end of a key, and then each range.
 pub spec data Format { plan: Plan }
@@ -61,10 +64,59 @@ pub spec fn Format.number(self, symbol: Int) -> u32 {
   u32(codes.code_at(@plan.lengths, symbol))
 }
 
-pub proof fn Format.starts_ascend(self, low: Int, high: Int) {
-  require 0 <= low < high < @count()
+// A symbol's code, highest bit first.
+pub spec fn Format.code(self, symbol: Int) -> [Bool] {
+  opaque
 
-  claim @start(low).less(@start(high))
+  claim result.size == @length(symbol)
 
-  prove ranges.is_ascending(@plan.starts)
+  range_list(0, @length(symbol)).map(at => has_bit(@number(symbol), 31 - at))
+}
+
+// The last symbol whose start isn't above the key.
+pub spec fn Format.symbol_of(self, key: [u8]) -> Int {
+  opaque
+
+  @plan.starts.find_where(start => key.less(start)) else @plan.starts.size
+}
+
+// Repeatedly finds the range of what's left of the key, writes its code and consumes its prefix.
+pub spec fn Format.bits(self, key: [u8]) -> [Bool] {
+  opaque
+
+  decreases key.size
+
+  claim result.size <= 32 * key.size
+
+  symbol = @symbol_of(key)
+  size = @prefix_size(symbol)
+  if 0 < size <= key.size { @code(symbol) + @bits(key[size..]) } else { [] }
+}
+
+// Whether the bytes are the key's encoding, followed by any number of zeros.
+pub spec fn Format.encodes(self, key: [u8], bytes: [u8]) -> Bool { spells(bytes, 0, @bits(key)) }
+
+pub proof fn Format.keeps_order(self, a: [u8], b: [u8], encoded_a: [u8], encoded_b: [u8]) {
+  require @is_sound(), @encodes(a, encoded_a), @encodes(b, encoded_b)
+
+  claim if a.less(b) { encoded_a.less(encoded_b) }
+  claim if b.less(a) { encoded_b.less(encoded_a) }
+
+  if a.less(b) {
+    streams.bytes_sort_as_bits(encoded_a, encoded_b, @bits(a), @bits(b), @difference(a, b))
+  }
+
+  if b.less(a) {
+    streams.bytes_sort_as_bits(encoded_b, encoded_a, @bits(b), @bits(a), @difference(b, a))
+  }
+}
+
+pub proof fn Format.limits_growth(self, key: [u8], encoded: [u8]) {
+  require @encodes(key, encoded), encoded.last() != 0
+
+  claim encoded.size <= 4 * key.size
+
+  if encoded.size > 0 {
+    streams.spells_at(encoded, 0, @bits(key), streams.last_one(encoded))
+  }
 }

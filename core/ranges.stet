@@ -67,8 +67,8 @@ pub proof fn prefix_is_shared(start: [u8], end: [u8]?, key: [u8]) {
 
   claim key.starts_with(start[..shared_size(start, end)])
 
-  less_past(key, start, key.common_prefix(start).size)
-  if end is some(limit) { less_past(key, limit, key.common_prefix(limit).size) }
+  less_past(key, start, common_size(key, start))
+  if end is some(limit) { less_past(key, limit, common_size(key, limit)) }
 }
 
 // So every step of encoding consumes some of the key.

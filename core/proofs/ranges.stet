@@ -89,3 +89,30 @@ pub proof fn has_byte(starts: [List<u8>], byte: Int) {
 
   prove has_single(starts, byte)
 }
+
+pub proof fn range_has_prefix(starts: [List<u8>], range: Size, key: [u8]) {
+  require range < starts.size, not key.less(starts[range])
+  require range + 1 == starts.size or key.less(starts[range + 1])
+
+  claim key.starts_with(prefix_of(starts, range))
+  claim starts[range].starts_with(prefix_of(starts, range))
+
+  if range + 1 < starts.size {
+    prefix_is_shared(starts[range], starts[range + 1][..], key)
+  } else {
+    prefix_is_shared(starts[range], none, key)
+  }
+}
+
+// How many bytes two keys begin with in common.
+pub spec fn common_size(a: [u8], b: [u8]) -> Int {
+  opaque
+
+  decreases a.size
+
+  claim 0 <= result <= min(a.size, b.size)
+    and a[..result] == b[..result]
+    and (result == min(a.size, b.size) or a[result] != b[result])
+
+  if a.size > 0 and b.size > 0 and a[0] == b[0] { 1 + common_size(a[1..], b[1..]) } else { 0 }
+}

@@ -1,0 +1,170 @@
+part of format
+
+pub proof fn Format.starts_ascend(self, low: Int, high: Int) {
+  require 0 <= low < high < @count()
+
+  claim @start(low).less(@start(high))
+
+  prove ranges.is_ascending(@plan.starts)
+}
+
+pub proof fn Format.symbol_is_found(self, key: [u8]) {
+  require @is_sound()
+
+  spec symbol = @symbol_of(key)
+  claim 0 <= symbol < @count() and not key.less(@start(symbol))
+  claim symbol + 1 == @count() or key.less(@start(symbol + 1))
+}
+
+pub proof fn Format.compare(self, key: [u8], symbol: Int) {
+  require 0 <= symbol < @count()
+
+  claim 0 <= @symbol_of(key) < @count()
+  claim key.less(@start(symbol)) == (@symbol_of(key) < symbol)
+
+  found = @symbol_of(key)
+  @symbol_is_found(key)
+  if symbol < found { @starts_ascend(symbol, found) }
+  if found + 1 < symbol { @starts_ascend(found + 1, symbol) }
+}
+
+// The symbol whose start is just this byte.
+pub spec fn Format.single(self, byte: u8) -> Int {
+  opaque
+
+  require @is_sound()
+
+  claim 0 < result < @count() and @start(result) == [byte]
+
+  ranges.has_byte(@plan.starts, byte)
+  1 + (@plan.starts.find_where(start => start == [byte]) else 0)
+}
+
+// A key that isn't empty is in a range, has its prefix, and begins with its code.
+pub proof fn Format.first_step(self, key: [u8]) {
+  require @is_sound(), key.size > 0
+
+  spec symbol = @symbol_of(key)
+  claim 0 < symbol < @count()
+    and key.starts_with(@prefix(symbol))
+    and @bits(key) == @code(symbol) + @bits(key[@prefix_size(symbol)..])
+
+  @compare(key, @single(key[0]))
+  @symbol_is_found(key)
+  prove symbol > 0
+  ranges.range_has_prefix(@plan.starts, symbol - 1, key)
+  prove key.starts_with(@prefix(symbol))
+}
+
+pub proof fn Format.number_fits(self, symbol: Int) {
+  require 0 <= symbol < @count()
+
+  spec width = 1 << (32 - @length(symbol))
+  claim Int(@number(symbol)) % width == 0 and @number(0) == 0
+  claim @number(symbol) + width
+    == if symbol + 1 < @count() { Int(@number(symbol + 1)) } else { 1 << 32 }
+
+  prove codes.is_tree(@plan.lengths)
+}
+
+pub proof fn Format.numbers_ascend(self, low: Int, high: Int) {
+  require 0 <= low < high < @count()
+
+  claim @number(low) + (1 << (32 - @length(low))) <= @number(high)
+
+  codes.codes_ascend(@plan.lengths, low, high)
+}
+
+pub proof fn Format.code_bit(self, symbol: Int, at: Int) {
+  require 0 <= at < @length(symbol)
+
+  claim @code(symbol)[at] == has_bit(@number(symbol), 31 - at)
+}
+
+proof fn differ_within_codes(low: u32, high: u32, low_spare: Int, high_spare: Int, k: Int) {
+  require 0 <= low_spare < 32, 0 <= high_spare < 32, 0 <= k < 32
+  require low + (1 << low_spare) <= high, Int(high) % (1 << high_spare) == 0
+  require has_bit(high, k), u64(low) >> (k + 1) == u64(high) >> (k + 1)
+
+  claim k >= low_spare by bits
+  claim k >= high_spare by bits
+}
+
+// Where two codes first differ, whatever follows them.
+spec fn Format.code_difference(
+  self,
+  low: Int,
+  high: Int,
+  after_low: [Bool],
+  after_high: [Bool],
+) -> Int {
+  opaque
+
+  require 0 <= low < high < @count()
+
+  claim 0 <= result < @length(high)
+  claim is_below(@code(low) + after_low, @code(high) + after_high, result)
+
+  @numbers_ascend(low, high)
+  @number_fits(high)
+  k = streams.top_difference(@number(low), @number(high), 32)
+  differ_within_codes(@number(low), @number(high), 32 - @length(low), 32 - @length(high), k)
+  @code_bit(low, 31 - k)
+  @code_bit(high, 31 - k)
+  prove every at in 0..31 - k {
+    bit(@code(low) + after_low, at) == bit(@code(high) + after_high, at)
+  } by {
+    @code_bit(low, at)
+    @code_bit(high, at)
+    streams.agree_above(@number(low), @number(high), k + 1, 31 - at)
+  }
+
+  31 - k
+}
+
+// Where a range's code has its first one. Only the end of a key has none.
+pub spec fn Format.first_one(self, symbol: Int, after: [Bool]) -> Int {
+  opaque
+
+  require 0 < symbol < @count()
+
+  claim 0 <= result < @length(symbol) and @code(symbol)[result]
+  claim is_below([], @code(symbol) + after, result)
+
+  at = @code_difference(0, symbol, [], after)
+  @number_fits(0)
+  prove every before in 0..at { not bit(@code(symbol) + after, before) } by {
+    streams.agree_before(@code(0) + [], @code(symbol) + after, at, before)
+    if before < @length(0) { @code_bit(0, before) }
+  }
+
+  at
+}
+
+// Where the bits of two keys first differ.
+pub spec fn Format.difference(self, low: [u8], high: [u8]) -> Int {
+  opaque
+
+  require @is_sound(), low.less(high)
+  decreases low.size
+
+  claim is_below(@bits(low), @bits(high), result)
+
+  @first_step(high)
+  symbol = @symbol_of(high)
+  size = @prefix_size(symbol)
+  if low.size == 0 { return @first_one(symbol, @bits(high[size..])) }
+
+  @first_step(low)
+  other = @symbol_of(low)
+  if other != symbol {
+    @compare(low, other)
+    @compare(high, other)
+    return @code_difference(other, symbol, @bits(low[@prefix_size(other)..]), @bits(high[size..]))
+  }
+
+  less_past(low, high, size)
+  later = @difference(low[size..], high[size..])
+  streams.stays_below(@code(symbol), @bits(low[size..]), @bits(high[size..]), later)
+  @length(symbol) + later
+}

@@ -1,0 +1,134 @@
+part of streams
+
+pub proof fn spells_at(bytes: [u8], from: Int, bits: [Bool], at: Int) {
+  require spells(bytes, from, bits), from <= at
+
+  claim byte_bit(bytes, at) == bit(bits, at - from)
+}
+
+pub proof fn agree_before(low: [Bool], high: [Bool], at: Int, before: Int) {
+  require is_below(low, high, at), before < at
+
+  claim bit(low, before) == bit(high, before)
+}
+
+pub proof fn stays_below(front: [Bool], low: [Bool], high: [Bool], at: Int) {
+  require is_below(low, high, at)
+
+  claim is_below(front + low, front + high, front.size + at)
+
+  prove every before in 0..front.size + at {
+    bit(front + low, before) == bit(front + high, before)
+  } by {
+    agree_before(low, high, at, before - front.size)
+  }
+}
+
+// The highest bit below `limit` at which two numbers differ.
+pub spec fn top_difference(low: u64, high: u64, limit: Int) -> Int {
+  opaque
+
+  require 0 <= limit < 64, low < high, low >> limit == high >> limit
+  decreases limit
+
+  claim 0 <= result < limit and not has_bit(low, result) and has_bit(high, result)
+  claim low >> (result + 1) == high >> (result + 1)
+
+  if low >> (limit - 1) == high >> (limit - 1) {
+    top_difference(low, high, limit - 1)
+  } else {
+    limit - 1
+  }
+}
+
+pub proof fn agree_above(a: u64, b: u64, limit: Int, k: Int) {
+  require 0 <= limit <= k < 64, a >> limit == b >> limit
+
+  claim has_bit(a, k) == has_bit(b, k) by bits
+}
+
+pub spec fn byte_at(bytes: [u8], i: Int) -> u8 {
+  if 0 <= i < bytes.size { bytes[i] } else { 0 }
+}
+
+pub proof fn bit_of_byte(bytes: [u8], i: Int, k: Int) {
+  require 0 <= i, 0 <= k < 8
+
+  claim byte_bit(bytes, 8 * i + 7 - k) == has_bit(byte_at(bytes, i), k)
+}
+
+// The first bit at which the bytes at `i` differ.
+spec fn byte_difference(low: [u8], high: [u8], i: Int) -> Int {
+  opaque
+
+  require 0 <= i, byte_at(low, i) < byte_at(high, i)
+
+  claim 8 * i <= result < 8 * i + 8 and not byte_bit(low, result) and byte_bit(high, result)
+  claim every at in 8 * i..result { byte_bit(low, at) == byte_bit(high, at) }
+
+  k = top_difference(byte_at(low, i), byte_at(high, i), 8)
+  bit_of_byte(low, i, k)
+  bit_of_byte(high, i, k)
+  prove every at in 8 * i..8 * i + 7 - k { byte_bit(low, at) == byte_bit(high, at) } by {
+    bit_of_byte(low, i, 8 * i + 7 - at)
+    bit_of_byte(high, i, 8 * i + 7 - at)
+    agree_above(byte_at(low, i), byte_at(high, i), k + 1, 8 * i + 7 - at)
+  }
+
+  8 * i + 7 - k
+}
+
+// Bytes sort as the bits that they spell do, however many zeros they end with.
+pub proof fn bytes_sort_as_bits(a: [u8], b: [u8], low: [Bool], high: [Bool], at: Int) {
+  require spells(a, 0, low), spells(b, 0, high), is_below(low, high, at)
+
+  claim a.less(b)
+
+  prove at >= 0
+  prove every before in 0..at { byte_bit(a, before) == byte_bit(b, before) } by {
+    spells_at(a, 0, low, before)
+    spells_at(b, 0, high, before)
+    agree_before(low, high, at, before)
+  }
+
+  spells_at(a, 0, low, at)
+  spells_at(b, 0, high, at)
+  first_difference_decides(a, b, at, 0)
+}
+
+proof fn first_difference_decides(a: [u8], b: [u8], at: Int, i: Int) {
+  require not byte_bit(a, at), byte_bit(b, at)
+  require every before in 0..at { byte_bit(a, before) == byte_bit(b, before) }
+  require 0 <= 8 * i <= at, i <= a.size, i < b.size, a[..i] == b[..i]
+  decreases at - 8 * i
+
+  claim a.less(b)
+
+  less_past(a, b, i)
+  if i == a.size or a[i] < b[i] { return }
+  if b[i] < a[i] {
+    other = byte_difference(b, a, i)
+    prove at <= other
+    prove other <= at
+    return
+  }
+
+  if at < 8 * i + 8 {
+    bit_of_byte(a, i, 8 * i + 7 - at)
+    bit_of_byte(b, i, 8 * i + 7 - at)
+    return
+  }
+
+  first_difference_decides(a, b, at, i + 1)
+}
+
+// Where the last one is.
+pub spec fn last_one(bytes: [u8]) -> Int {
+  require bytes.size > 0, bytes[bytes.size - 1] != 0
+
+  claim 8 * bytes.size - 8 <= result < 8 * bytes.size and byte_bit(bytes, result)
+
+  zeros = bytes[bytes.size - 1].trailing_zeros()
+  bit_of_byte(bytes, bytes.size - 1, zeros)
+  8 * bytes.size - 1 - zeros
+}

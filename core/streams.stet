@@ -1,0 +1,30 @@
+// Series of bits, for claims to use. Each is read as if zeros went on forever on both sides of it.
+
+part proofs/streams
+
+pub spec fn bit(bits: [Bool], at: Int) -> Bool { 0 <= at < bits.size and bits[at] }
+
+// Each byte's highest bit comes first.
+pub spec fn byte_bit(bytes: [u8], at: Int) -> Bool {
+  opaque
+
+  0 <= at < 8 * bytes.size and has_bit(bytes[at / 8], 7 - at % 8)
+}
+
+// Whether the bytes have these bits from `from` on, and then only zeros.
+pub spec fn spells(bytes: [u8], from: Int, bits: [Bool]) -> Bool {
+  opaque
+
+  every at in from..max(8 * bytes.size, from + bits.size) {
+    byte_bit(bytes, at) == bit(bits, at - from)
+  }
+}
+
+// Whether two series first differ at `at`, where it's `high` that has the one.
+pub spec fn is_below(low: [Bool], high: [Bool], at: Int) -> Bool {
+  opaque
+
+  not bit(low, at)
+    and bit(high, at)
+    and every before in 0..at { bit(low, before) == bit(high, before) }
+}
