@@ -20,6 +20,22 @@ pub spec fn spells(bytes: [u8], from: Int, bits: [Bool]) -> Bool {
   }
 }
 
+// The low bits of a number, highest first.
+pub spec fn low_bits(value: u64, count: Int) -> [Bool] {
+  opaque
+
+  claim result.size == max(count, 0)
+
+  range_list(0, count).map(at => has_bit(value, count - 1 - at))
+}
+
+// Whether there are no bits, or else a one among the last 32.
+pub spec fn ends_soon(bits: [Bool]) -> Bool {
+  opaque
+
+  bits.size == 0 or any at in bits.size - 32..bits.size { bit(bits, at) }
+}
+
 // Whether two series first differ at `at`, where it's `high` that has the one.
 pub spec fn is_below(low: [Bool], high: [Bool], at: Int) -> Bool {
   opaque

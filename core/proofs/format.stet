@@ -168,3 +168,42 @@ pub spec fn Format.difference(self, low: [u8], high: [u8]) -> Int {
   streams.stays_below(@code(symbol), @bits(low[size..]), @bits(high[size..]), later)
   @length(symbol) + later
 }
+
+pub proof fn Format.code_is_low_bits(self, symbol: Int) {
+  spec value = @number(symbol) >> (32 - @length(symbol))
+  claim @code(symbol) == streams.low_bits(value, @length(symbol))
+  claim u64(value) >> @length(symbol) == 0
+
+  prove every at in 0..@length(symbol) {
+    @code(symbol)[at] == streams.low_bits(value, @length(symbol))[at]
+  } by {
+    @code_bit(symbol, at)
+    streams.low_bit(value, @length(symbol), at)
+    streams.shifted_right(@number(symbol), 32 - @length(symbol), @length(symbol) - 1 - at)
+  }
+}
+
+pub proof fn Format.bits_end_soon(self, key: [u8]) {
+  require @is_sound()
+  decreases key.size
+
+  claim streams.ends_soon(@bits(key))
+
+  if key.size == 0 { return }
+  prove bit(@bits(key), @late_one(key))
+}
+
+// Where the last code has a one.
+pub spec fn Format.late_one(self, key: [u8]) -> Int {
+  opaque
+
+  require @is_sound(), key.size > 0
+  decreases key.size
+
+  claim bit(@bits(key), result) and result >= @bits(key).size - 32
+
+  @first_step(key)
+  symbol = @symbol_of(key)
+  rest = key[@prefix_size(symbol)..]
+  if rest.size == 0 { @first_one(symbol, []) } else { @length(symbol) + @late_one(rest) }
+}

@@ -132,3 +132,47 @@ pub spec fn last_one(bytes: [u8]) -> Int {
   bit_of_byte(bytes, bytes.size - 1, zeros)
   8 * bytes.size - 1 - zeros
 }
+
+pub proof fn low_bit(value: u64, count: Int, at: Int) {
+  require 0 <= at < count
+
+  claim low_bits(value, count)[at] == has_bit(value, count - 1 - at)
+}
+
+pub proof fn shifted_left(word: u64, count: Int, k: Int) {
+  require 0 <= count < 64, 0 <= k < 64
+
+  claim has_bit(word <<% count, k) == has_bit(word, k - count) by bits
+}
+
+pub proof fn shifted_right(word: u64, count: Int, k: Int) {
+  require 0 <= count < 64, 0 <= k < 64
+
+  claim has_bit(word >> count, k) == has_bit(word, k + count) by bits
+}
+
+pub proof fn shifted_in(word: u64, value: u64, count: Int, k: Int) {
+  require 0 <= count < 64, 0 <= k < 64, value >> count == 0
+
+  claim has_bit((word <<% count) | value, k)
+    == if k < count { has_bit(value, k) } else { has_bit(word, k - count) } by bits
+}
+
+pub proof fn lowest_one(word: u64, k: Int) {
+  require word != 0, 0 <= k < 64
+
+  claim word.trailing_zeros() < 64 and has_bit(word, word.trailing_zeros())
+  claim if has_bit(word, k) { word.trailing_zeros() <= k }
+}
+
+pub proof fn byte_of_load(bytes: [u8], at: Int, j: Int) {
+  require 0 <= at, at + 8 <= bytes.size, 0 <= j < 8
+
+  claim bytes[at + j] == u8.wrap(bytes.load_be64(at) >> (56 - 8 * j)) by { cases j }
+}
+
+pub proof fn bit_of_word_byte(word: u64, j: Int, k: Int) {
+  require 0 <= j < 8, 0 <= k < 8
+
+  claim has_bit(u8.wrap(word >> (56 - 8 * j)), k) == has_bit(word, 56 - 8 * j + k) by bits
+}

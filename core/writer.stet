@@ -1,0 +1,143 @@
+// Packs bits into bytes, and leaves out the zeros that they end with.
+
+import ./outputs { is_output, output_bits }
+import ./streams { bit, low_bits, spells }
+
+part proofs/writer
+
+// Bytes are gathered on the stack, and moved to the output once there are more than this.
+pub const buffer_size = 96
+
+// Each store ends at the last byte that has any bits, so the buffer has a word of room before its
+// first byte. It has some after it too, for the codes that are added before it's emptied.
+pub type Buffer = [u8; 8 + buffer_size + 24]
+
+// A store writes a word that ends with a whole byte, so it's only sure to have this many bits.
+pub const max_stored_bits = 57
+
+pub data Writer {
+  // The latest bits, and seven more than the count of those in the buffer.
+  recent: u64 = 0,
+  end: Size = 7,
+  // All the bits so far, and the bytes that have been moved to the output.
+  bits: ProofOnly<List<Bool>> = proof_only([]),
+  moved: ProofOnly<List<u8>> = proof_only([]),
+}
+
+// Whether the moved bytes and then the buffer have all the bits.
+pub spec fn Writer.is_stored(self, buffer: Buffer) -> Bool {
+  opaque
+
+  @holds(buffer, @end >> 3)
+}
+
+// Whether `out` is `before`, and then these bits with no zero byte at their end.
+pub spec fn appends(before: [u8], out: [u8], bits: [Bool]) -> Bool {
+  out.starts_with(before) and spells(out[before.size..], 0, bits) and out[before.size..].last() != 0
+}
+
+// Stores `count` more bits, which the caller has shifted into `recent`.
+pub inline fn Writer.land(
+  edit self,
+  recent: u64,
+  count: u32,
+  added: ProofOnly<List<Bool>>,
+  edit buffer: Buffer,
+) {
+  proved require @is_stored(buffer), ends_with(@bits + added, recent)
+  proved require added.size == count <= max_stored_bits
+
+  claim @is_stored(buffer) and @bits == old @bits + added and @moved == old @moved
+
+  spec before = self
+  (@recent, @end) = (recent, @end + count)
+  @bits = proof_only(@bits + added)
+  proof earlier_bytes_stay(before, self, added, buffer)
+  @store(edit buffer)
+}
+
+// Writes the code that's in the high bits of a number.
+pub inline fn Writer.write(edit self, number: u32, length: u8, edit buffer: Buffer) {
+  proved require @is_stored(buffer), 1 <= length <= 32
+
+  claim @is_stored(buffer) and @moved == old @moved
+  claim @bits == old @bits + low_bits(number >> (32 - Int(length)), length)
+
+  code = number >> (32 - Int(length))
+  proof shift_in(@bits, @recent, code, length)
+  @land((@recent <<% Int(length)) | code, length, proof_only(low_bits(code, length)), edit buffer)
+}
+
+pub inline fn Writer.write_outputs(edit self, first: u32, second: u32, edit buffer: Buffer) {
+  proved require @is_stored(buffer), is_output(first), is_output(second)
+
+  claim @is_stored(buffer) and @moved == old @moved
+  claim @bits == old @bits + output_bits(first) + output_bits(second)
+
+  recent =
+    with_output(with_output(@recent, first, @bits), second, proof_only(@bits + output_bits(first)))
+  added: ProofOnly<List<Bool>> = proof_only(output_bits(first) + output_bits(second))
+  prove @bits + added == @bits + output_bits(first) + output_bits(second)
+  @land(recent, (first & 63) + (second & 63), added, edit buffer)
+}
+
+// Shifts an output into the word that some bits end with.
+pub inline fn with_output(recent: u64, output: u32, bits: ProofOnly<List<Bool>>) -> u64 {
+  proved require ends_with(bits, recent), is_output(output)
+
+  claim ends_with(bits + output_bits(output), result)
+
+  proof shift_in(bits, recent, output >> 8, output & 63)
+  (recent <<% Int(output & 63)) | (output >> 8)
+}
+
+inline fn Writer.store(self, edit buffer: Buffer) {
+  proved require @holds(buffer, (@end >> 3) - 8)
+
+  claim @is_stored(buffer)
+
+  spec before = buffer
+  buffer.store_be64(@end >> 3, @recent <<% (~@end & 7))
+  proof last_word_is_stored(self, before, buffer)
+}
+
+pub inline fn Writer.is_full(self) -> Bool { @end >= 8 * buffer_size }
+
+// The last word stays behind, since it may have the zeros that end the key.
+pub inline fn Writer.make_room(
+  edit self,
+  edit buffer: Buffer,
+  edit out: List<u8>,
+  front: ProofOnly<List<u8>>,
+) {
+  proved require @is_stored(buffer), out == front + @moved
+
+  claim @is_stored(buffer) and @bits == old @bits and out == front + @moved
+
+  if not @is_full() { return }
+  spec before = self
+  out.extend(buffer[8..@end >> 3])
+  @moved = proof_only(@moved + buffer[8..@end >> 3])
+  @end = 64 + (@end & 7)
+  proof moved_bytes_stay(before, self, buffer)
+  @store(edit buffer)
+}
+
+// Only the last code's own zeros can end the bits, since every code that's written has a one.
+pub inline fn Writer.finish(self, buffer: Buffer, edit out: List<u8>, front: ProofOnly<List<u8>>) {
+  proved require @is_stored(buffer), out == front + @moved, streams.ends_soon(@bits)
+
+  claim appends(front, out, @bits)
+
+  proof last_one_is_recent(self, buffer)
+  if @recent == 0 { return }
+  size = (@end - @recent.trailing_zeros()) >> 3
+
+  // Sizes are hard to predict, so the copy is rounded up, as an allocation would be anyway.
+  total = out.size + size
+  out.extend(buffer[8..8 + ((size + 15) & ~15)])
+  out.truncate(total)
+  prove size <= (size + 15) & ~15
+  proof bytes_spell_bits(self, buffer, size)
+  prove out[front.size..] == @moved + buffer[8..8 + size]
+}
