@@ -3,6 +3,7 @@
 import ./automaton { Automaton, end_column, root, stuck }
 import ./finder { Finder }
 import ./heads { Heads }
+import ./ranges
 import ./symbols { Symbol, Symbols }
 
 // Bytes are gathered on the stack, and moved to the output once there are more than this.
@@ -25,6 +26,8 @@ const long_prefix = 24
 pub type Encoder = machine(Automaton, Heads) | searching(Finder)
 
 pub fn Encoder.new(starts: [List<u8>], symbols: Symbols) -> Encoder {
+  proved require ranges.is_sound(starts)
+
   machine = if symbols.mean_prefix_size() < long_prefix {
     Encoder.with_automaton(symbols)
   } else {

@@ -17,6 +17,17 @@ pub spec fn is_within(key: [u8], start: [u8], end: [u8]?) -> Bool {
   not key.less(start) and if end is some(limit) { key.less(limit) } else { true }
 }
 
+pub spec fn is_in_range(starts: [List<u8>], range: Int, key: [u8]) -> Bool {
+  0 <= range < starts.size
+    and not key.less(starts[range])
+    and (range + 1 == starts.size or key.less(starts[range + 1]))
+}
+
+// Whether a key starts with the stem, and goes on past it.
+pub spec fn extends(key: [u8], stem: [u8]) -> Bool {
+  stem.size < key.size and key[..stem.size] == stem
+}
+
 pub spec fn is_ascending(starts: [List<u8>]) -> Bool {
   opaque
 

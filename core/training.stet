@@ -73,6 +73,8 @@ fn Survey.new(
   old_starts: [List<u8>],
   edit split: Split,
 ) -> Survey {
+  proved require ranges.is_sound(starts)
+
   (finder, (prefix_ids, sizes, moves)) = parallel.both_complete(
     () => Finder(starts),
     () => {

@@ -116,3 +116,32 @@ pub spec fn common_size(a: [u8], b: [u8]) -> Int {
 
   if a.size > 0 and b.size > 0 and a[0] == b[0] { 1 + common_size(a[1..], b[1..]) } else { 0 }
 }
+
+// The keys that extend a stem come straight after it, with no other among them.
+pub proof fn outsider_decides(key: [u8], stem: [u8], outsider: [u8]) {
+  require extends(key, stem), not extends(outsider, stem)
+
+  claim key.less(outsider) == stem.less(outsider)
+
+  size = common_size(stem, outsider)
+  less_past(stem, outsider, size)
+  less_past(key, outsider, size)
+}
+
+pub proof fn starts_ascend(starts: [List<u8>], i: Int, j: Int) {
+  require is_sound(starts), 0 <= i <= j < starts.size
+
+  claim i == j or starts[i].less(starts[j])
+  claim 1 <= starts[i].size <= 255
+
+  prove is_ascending(starts)
+}
+
+pub proof fn first_start_is_zero(starts: [List<u8>]) {
+  require is_sound(starts)
+
+  claim starts.size > 0 and starts[0] == [0]
+
+  has_byte(starts, 0)
+  if starts.find_where(start => start == [0]) is some(at) { starts_ascend(starts, 0, at) }
+}
