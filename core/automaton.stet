@@ -11,19 +11,20 @@
 // - A transition is stuck if its codes don't fit an output. It then only names the first symbol,
 //   and the bytes after that one's prefix are read again.
 
+import ./alphabets { Alphabet }
+import ./format { Format }
+import ./outputs { is_output, join, max_output_bits, output_bits }
+import ./pending { State, root, states_of }
+import ./ranges
 import ./symbols { Symbol, Symbols }
+
+part proofs/automaton
 
 pub const foreign: u16 = 0
 pub const stuck: u16 = 1
 
-// The state in which no bytes are pending. The traps come before it, and the others after.
-pub const root: u16 = 2
-
 // The first column is for the end of a key.
 pub const end_column: u32 = 0
-
-// An output is some codes, above a byte for their length.
-const max_output_bits = 24
 
 // States and outputs are numbered in 16 bits.
 const max_count = 1 << 16
@@ -33,135 +34,106 @@ const max_transitions = 1 << 20
 
 pub data Transition { next: u16, output: u16 = 0 }
 
-pub data Automaton {
+pub type Automaton {
   // Where each byte's column is in `transitions`.
-  columns: [u32; 256],
-  transitions: List<Transition>,
+  pub readonly columns: [u32; 256],
+  pub readonly transitions: List<Transition>,
   // Each symbol's code by itself, and then series of codes. The first is empty.
-  outputs: List<u32>,
+  pub readonly outputs: List<u32>,
   // The code of each foreign byte, or nothing for any other.
-  foreign_outputs: [u32; 256],
+  pub readonly foreign_outputs: [u32; 256],
   // How many bytes are pending in each state.
-  depths: List<u8>,
+  pub readonly depths: List<u8>,
+  pub readonly model: ProofOnly<Model>,
 }
   where depths.size > root
     and depths.size <= transitions.size
     and columns.all(column => column + depths.size <= transitions.size)
     and transitions.all(step => step.next < depths.size and step.output < outputs.size)
-
-// The `depth` pending bytes, and the symbols from `from` up to `to`, whose starts go on past them.
-pub data State { from: u32, to: u32, depth: u8, number: u16 = 0 }
+  claim @model.is_sound() and @model.is_filled(@transitions, @outputs, @model.states.size, 0)
+  claim @model.has_offsets(@columns) and @model.has_depths(@depths)
+  claim @model.has_foreign_outputs(@foreign_outputs, 256)
 
 // Returns an automaton and its states, or none if its table would be too large.
 pub fn build(symbols: Symbols) -> (Automaton, List<State>)? {
+  claim if result is some((machine, states)) {
+    machine.model.format == symbols.format and machine.model.states == states
+  }
+
   if symbols.all.size > max_count { return none }
   alphabet = Alphabet.of(symbols)
   states = try states_of(symbols, min(max_transitions / alphabet.columns.size, max_count) - root)
-  count = states.size + root
-  var builder = Builder {
-    count,
-    columns: alphabet.offsets(count),
-    transitions: List.filled(count * alphabet.columns.size, Transition { next: foreign }),
-    outputs: List.filled_by(symbols.all.size, i => if i == 0 {
-      0
-    } else {
-      output_of(symbols.all[i])
-    }),
-  }
+  model: ProofOnly<Model> = proof_only(Model { format: symbols.format, alphabet, states })
+  var builder = Builder(symbols, alphabet, states.size + root, model)
+  for done in 0..states.size {
+    invariant builder.model == model and builder.is_filled(done, 0)
 
-  var depths = List.filled(count, u8(0))
-  for state in states {
-    builder.fill(symbols, alphabet, states, state)
-    depths[state.number] = state.depth
+    builder.fill(symbols, alphabet, states, done)
   }
 
   builder.outputs.shrink_to_fit()
   Builder { columns, transitions, outputs, .. } = take builder
-  var foreign_outputs = [u32(0); 256]
+  foreign_outputs = foreign_outputs_of(symbols, alphabet, model)
+  depths = depths_of(states, model)
+  (Automaton { columns, transitions, outputs, foreign_outputs, depths, model }, states)
+}
+
+fn foreign_outputs_of(symbols: Symbols, alphabet: Alphabet, model: ProofOnly<Model>) -> [u32; 256] {
+  proved require model.is_sound(), model.format == symbols.format, model.alphabet == alphabet
+
+  claim model.has_foreign_outputs(result, 256)
+
+  var found = [u32(0); 256]
   for byte, column in alphabet.column_of {
-    if alphabet.columns[column].is_foreign {
-      foreign_outputs[byte] = outputs[symbols.singles[byte]]
+    invariant model.has_foreign_outputs(found, byte)
+
+    proof symbols.unpack(symbols.format.single(u8(byte)))
+    output = if alphabet.columns[column].is_foreign {
+      output_of(symbols, symbols.singles[byte])
+    } else {
+      0
     }
+
+    proof alphabet.has_start(symbols.format, symbols.singles[byte], 0)
+    prove model.is_foreign_output(u8(byte), output)
+    found[byte] = output
   }
 
-  (Automaton { columns, transitions, outputs, foreign_outputs, depths }, states)
+  found
+}
+
+fn depths_of(states: [State], model: ProofOnly<Model>) -> List<u8> {
+  proved require model.is_sound(), model.states == states
+
+  claim model.has_depths(result)
+
+  var depths = List.filled(states.size + root, u8(0))
+  for i, state in states {
+    invariant every done in 0..i { depths.get(states[done].number) == states[done].depth }
+
+    prove every done in 0..i { states[done].number != state.number } by {
+      pending.number_is_own(states, done)
+      pending.number_is_own(states, i)
+    }
+
+    depths[state.number] = state.depth
+  }
+
+  depths
 }
 
 // Returns the output that has just this symbol's code, or nothing if that's too long.
-fn output_of(symbol: Symbol) -> u32 {
-  if symbol.length > max_output_bits { return 0 }
-  ((symbol.bits >> (32 - Int(symbol.length))) << 8) | symbol.length
-}
+fn output_of(symbols: Symbols, i: Size) -> u32 {
+  claim is_output(result) and has_code(symbols.format, i, result)
 
-// A column is for one byte, or for the foreign ones from `byte` up.
-data Column { byte: u8, is_foreign: Bool }
-
-data Alphabet { columns: List<Column>, column_of: [Size; 256] }
-
-fn Alphabet.of(symbols: Symbols) -> Alphabet {
-  var has_column = [false; 256]
-  for i, symbol in symbols.all {
-    if symbol.start_size < 2 and symbol.length <= max_output_bits { continue }
-    for byte in symbols.start(i) { has_column[byte] = true }
-  }
-
-  // The end of a key is like a foreign byte that sorts before all others.
-  var columns: List<Column> = [Column { byte: 0, is_foreign: true }], column_of = [Size(0); 256]
-  for byte in 0..256 {
-    if has_column[byte] or not columns[columns.size - 1].is_foreign {
-      columns.push(Column { byte: u8(byte), is_foreign: not has_column[byte] })
-    }
-
-    column_of[byte] = columns.size - 1
-  }
-
-  Alphabet { columns, column_of }
-}
-
-// Returns where each byte's column is, if they all have this size.
-fn Alphabet.offsets(self, size: Size) -> [u32; 256] {
-  var offsets = [u32(0); 256]
-  for byte, column in @column_of { offsets[byte] = u32(column * size) }
-  offsets
-}
-
-// Returns the states, breadth first, or none if there would be more than max_states.
-fn states_of(symbols: Symbols, max_states: Int) -> List<State>? {
-  var states: List<State> = [State { from: 1, to: u32(symbols.all.size), depth: 0 }]
-  var places = List<Int>()
-  while states.get(places.size) is some(found) {
-    state = copy found
-    var rest = copy state, likeliest = u8(0), most = 0, choices = 0
-    while rest.from < rest.to {
-      (from, byte) = (rest.from, symbols.byte(rest.from, rest.depth))
-      longer = rest.pass(symbols, byte)
-      if longer.from < longer.to { states.push(longer) }
-      weight = symbols.weight(from, rest.from)
-      if weight > most { (likeliest, most) = (byte, weight) }
-      choices += 1
-    }
-
-    if states.size > max_states { return none }
-
-    // States that are likely to read the same byte are numbered together, with the busiest first,
-    // so that the transitions that are used share few lines of the cache.
-    kind = (Int(choices <= 2) << 8) + likeliest
-    places.push(
-      if state.depth == 0 { 0 } else { ((kind + 1) << 33) - symbols.weight(state.from, state.to) }
-    )
-  }
-
-  var order = List.filled_by(states.size, i => i)
-  order.sort_by_int(i => places[i])
-  for rank, i in order { states[i].number = u16(root + rank) }
-  states
-}
-
-// Drops the starts whose next byte is this one, and returns those of them that go on past it.
-fn State.pass(edit self, symbols: Symbols, byte: u8) -> State {
-  from = @from + u32(symbols.all[@from].start_size == @depth + 1)
-  while @from < @to and symbols.byte(@from, @depth) == byte { @from += 1 }
-  State { from, to: @from, depth: @depth + 1 }
+  Symbol { bits, length, .. } = symbols.all[i]
+  proof symbols.unpack(i)
+  proof symbols.format.code_is_low_bits(i)
+  if length > max_output_bits { return 0 }
+  code = bits >> (32 - Int(length))
+  output = (code << 8) | length
+  prove output >> 8 == code and output & 63 == length and output & 0xff == length
+  output
 }
 
 data Builder {
@@ -171,49 +143,171 @@ data Builder {
   outputs: List<u32>,
   // How many of the states are led to by the transitions so far.
   reached: Size = 1,
+  model: ProofOnly<Model>,
 }
 
-// Fills in a state's transitions. They rely on those of the shallower states.
-fn Builder.fill(edit self, symbols: Symbols, alphabet: Alphabet, states: [State], state: State) {
+fn Builder.new(
+  symbols: Symbols,
+  alphabet: Alphabet,
+  count: Size,
+  model: ProofOnly<Model>,
+) -> Builder {
+  proved require model.is_sound(), model.format == symbols.format, model.alphabet == alphabet
+  proved require count == model.count()
+
+  claim result.model == model and result.is_filled(0, 0)
+
+  var outputs: List<u32> = [0]
+  for i in 1..symbols.all.size {
+    invariant outputs.size == i
+      and outputs[0] == 0
+      and every output in outputs { is_output(output) }
+    invariant every done in 1..i { has_code(symbols.format, done, outputs[done]) }
+
+    outputs.push(output_of(symbols, i))
+  }
+
+  transitions = List.filled(count * alphabet.columns.size, Transition { next: foreign })
+  proof model.traps_are_filled(transitions, outputs)
+  Builder { count, columns: alphabet.offsets(count), transitions, outputs, model }
+}
+
+// Fills in the transitions of the state at `done`. They rely on those of the shallower states.
+fn Builder.fill(edit self, symbols: Symbols, alphabet: Alphabet, states: [State], done: Size) {
+  proved require @is_filled(done, 0), done < states.size
+  proved require @model.format == symbols.format,
+    @model.alphabet == alphabet,
+    @model.states == states
+
+  claim @model == old @model and @is_filled(done + 1, 0)
+
   // The columns go up through the starts, and a byte that no start has here is in the last range
   // that was passed.
-  var rest = copy state, settled = @settle(symbols, state, state.from - 1)
+  spec model = @model
+  state = states[done]
+  proof model.knows_state(done)
+  var rest = copy state
+  var settled = @settle(symbols, state, state.from - 1, proof_only(Place { done, filled: 0 }))
   for i, column in alphabet.columns {
-    offset = i * @count
-    if state.depth == 0 {
-      if column.is_foreign { continue }
+    invariant @model == model and @is_filled(done, i) and rest.is_rest_of(model.format, state)
+    invariant state.depth == 0 or model.is_cut(state, rest.from, i)
+    invariant @settles(settled, state, rest.from - 1)
+
+    if state.depth == 0 and not column.is_foreign {
+      proof symbols.unpack(symbols.format.single(column.byte))
+      proof model.single_is_next(state, column.byte)
       rest.from = symbols.singles[column.byte]
     }
 
     first = rest.from
-    var step: Transition? = none
+    place: ProofOnly<Place> = proof_only(Place { done, filled: i })
+    proof pending.member(model.format, state, first)
     if not column.is_foreign
         and first < rest.to
         and symbols.byte(first, rest.depth) == column.byte {
-      longer = rest.pass(symbols, column.byte)
-      settled = @settle(symbols, state, rest.from - 1)
+      longer = rest.pass(symbols, column.byte, proof_only(state))
+      settled = @settle(symbols, state, rest.from - 1, place)
+      proof model.cut_passes(state, rest.from, i)
       if longer.from < longer.to {
-        step = Transition { next: states[@reached].number }
+        child = states[@reached]
+        if child.from != longer.from or child.depth != longer.depth {
+          panic("the states are reached in their order")
+        }
+
+        proof model.descent_is_right(done, i, @reached)
         @reached += 1
-      } else if symbols.all[first].prefix_size > state.depth {
-        step = settled
+        @put(state, i, Transition { next: child.number }, proof_only(done))
+        continue
       }
+
+      proof model.last_byte_decides(state, first, i)
+      proof symbols.unpack(first)
+      if symbols.all[first].prefix_size > state.depth {
+        proof model.settled_is_right(done, i, first, settled, @outputs[settled.output])
+        @put(state, i, settled, proof_only(done))
+        continue
+      }
+    } else if state.depth == 0 {
+      proof model.foreign_root_is_right(done, i)
+      @put(state, i, Transition { next: foreign }, proof_only(done))
+      continue
+    } else {
+      proof model.gap_decides(state, first, i)
     }
 
-    @transitions[offset + state.number] = step else @follow(settled, offset, rest.from - 1)
+    spec earlier = @outputs[settled.output]
+    step = @follow(settled, i * @count, rest.from - 1, place, proof_only(i))
+    proof model.sequel_is_right(
+      done,
+      i,
+      rest.from - 1,
+      Move.of(settled, earlier),
+      Move.of(step, @outputs[step.output]),
+    )
+    @put(state, i, step, proof_only(done))
   }
+
+  proof model.row_is_done(@transitions, @outputs, done)
+}
+
+inline fn Builder.put(
+  edit self,
+  state: State,
+  column: Size,
+  step: Transition,
+  done: ProofOnly<Size>,
+) {
+  proved require @is_filled(done, column),
+    @model.states.get(done) == state,
+    step.output < @outputs.size
+  proved require @model.is_right(Move.of(step, @outputs[step.output]), state.number, column)
+
+  claim @model == old @model and @outputs == old @outputs and @is_filled(done, column + 1)
+
+  @transitions[column * @count + state.number] = step
+  proof @model.cell_is_filled(old @transitions, @transitions, @outputs, done, column)
 }
 
 // Returns the transition that writes this symbol, and then reads the pending bytes past its prefix.
-fn Builder.settle(edit self, symbols: Symbols, state: State, symbol: Size) -> Transition {
+fn Builder.settle(
+  edit self,
+  symbols: Symbols,
+  state: State,
+  symbol: Size,
+  place: ProofOnly<Place>,
+) -> Transition {
+  proved require @is_filled(place.done, place.filled), @model.format == symbols.format
+  proved require @model.states.get(place.done) == state, symbol >= state.from - 1
+
+  claim @extends(old self)
+    and @is_filled(place.done, place.filled)
+    and @settles(result, state, symbol)
+
   Symbol { length, prefix_size, .. } = symbols.all[symbol]
   var step = Transition {
     next: if length > max_output_bits { stuck } else { root },
     output: u16(symbol),
   }
 
+  spec model = @model
+  spec stem = state.bytes(model.format)
+  proof symbols.unpack(symbol)
+  proof model.knows_state(place.done)
+  proof model.code_begins(@outputs, step, stem, symbol)
+  if prefix_size >= state.depth { return step }
+
   for depth in Int(prefix_size)..state.depth {
-    step = @follow(step, @columns[symbols.byte(state.from, depth)], symbol)
+    invariant @extends(old self)
+      and @is_filled(place.done, place.filled)
+      and step.output < @outputs.size
+    invariant model.begins(Move.of(step, @outputs[step.output]), stem, symbol, depth)
+    invariant model.is_shallower(step.next, depth)
+
+    byte = symbols.byte(state.from, depth)
+    spec earlier = Move.of(step, @outputs[step.output])
+    proof model.alphabet.has_byte(model.format, byte, 0)
+    step = @follow(step, @columns[byte], symbol, place, proof_only(model.alphabet.column_of[byte]))
+    proof model.sequel_begins(earlier, Move.of(step, @outputs[step.output]), stem, symbol, depth)
   }
 
   step
@@ -221,16 +315,47 @@ fn Builder.settle(edit self, symbols: Symbols, state: State, symbol: Size) -> Tr
 
 // Returns a transition that does what `step` does, beginning with `symbol`, and then reads a
 // column.
-inline fn Builder.follow(edit self, step: Transition, column: Size, symbol: Size) -> Transition {
+inline fn Builder.follow(
+  edit self,
+  step: Transition,
+  offset: Size,
+  symbol: Size,
+  place: ProofOnly<Place>,
+  column: ProofOnly<Size>,
+) -> Transition {
+  proved require @is_filled(place.done, place.filled), place.done < @model.states.size
+  proved require column < @model.alphabet.columns.size,
+    offset == column * @count,
+    symbol < @model.format.count()
+  proved require @model.is_shallower(step.next, @model.states[place.done].depth),
+    step.output < @outputs.size
+
+  claim @extends(old self) and @is_filled(place.done, place.filled)
+  claim result.output < @outputs.size
+    and @model.is_sequel(
+      Move.of(step, (old @outputs)[step.output]),
+      Move.of(result, @outputs[result.output]),
+      symbol,
+      column,
+    )
+
   gave_up = Transition { next: stuck, output: u16(symbol) }
   if step.next < root { return gave_up }
-  later = @transitions[column + step.next]
+  later = @transitions[offset + step.next]
   if later.next == stuck { return gave_up }
-  if later.output == 0 { return Transition { next: later.next, output: step.output } }
 
-  (first, second) = (@outputs[step.output], @outputs[later.output])
-  length = (first & 0xff) + (second & 0xff)
-  if length > max_output_bits or @outputs.size == max_count { return gave_up }
-  @outputs.push(((first & ~0xff) << Int(second & 0xff)) | (second & ~0xff) | length)
-  Transition { next: later.next, output: u16(@outputs.size - 1) }
+  proof @model.shallower_is_filled(@transitions, @outputs, place, step.next, column)
+  spec first = Move.of(step, @outputs[step.output])
+  spec second = Move.of(later, @outputs[later.output])
+  var sequel = Transition { next: later.next, output: step.output }
+  if later.output != 0 {
+    both = join(@outputs[step.output], @outputs[later.output]) else return gave_up
+    if @outputs.size == max_count { return gave_up }
+    proof @model.output_is_added(@transitions, @outputs, place, both)
+    sequel.output = u16(@outputs.size)
+    @outputs.push(both)
+  }
+
+  proof @model.moves_join(first, second, Move.of(sequel, @outputs[sequel.output]), symbol, column)
+  sequel
 }

@@ -1,8 +1,9 @@
 // Turns keys into bits, by an automaton if that suits the table, or else by searching.
 
-import ./automaton { Automaton, end_column, root, stuck }
+import ./automaton { Automaton, end_column, stuck }
 import ./finder { Finder }
 import ./heads { Heads }
+import ./pending { root }
 import ./ranges
 import ./symbols { Symbol, Symbols }
 

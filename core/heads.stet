@@ -4,7 +4,7 @@
 // still pending once they've been read, a hash table gives their state at once. It's only a
 // shortcut: a head that it lacks is read a byte at a time, with the same result.
 
-import ./automaton { State, root }
+import ./pending { State, root }
 import ./symbols { Symbols }
 
 // A head is read as three words, which may overlap.

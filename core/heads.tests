@@ -1,3 +1,4 @@
+import ./automaton
 import ./codes
 import ./ranges
 import ./samples { keys_of }

@@ -109,7 +109,11 @@ pub fn Symbols.start(self, i: Size) -> [u8] {
   @bytes[@all[i].start_at..][..@all[i].start_size]
 }
 
-pub inline fn Symbols.byte(self, i: Size, depth: Size) -> u8 { @bytes[@all[i].start_at + depth] }
+pub inline fn Symbols.byte(self, i: Size, depth: Size) -> u8 {
+  claim if depth < @format.start(i).size { result == @format.start(i)[depth] } by { @unpack(i) }
+
+  @bytes[@all[i].start_at + depth]
+}
 
 // Returns how much of the space of codes some symbols take, which is about how busy they are.
 pub fn Symbols.weight(self, from: Size, to: Size) -> Int {

@@ -176,3 +176,23 @@ pub proof fn bit_of_word_byte(word: u64, j: Int, k: Int) {
 
   claim has_bit(u8.wrap(word >> (56 - 8 * j)), k) == has_bit(word, 56 - 8 * j + k) by bits
 }
+
+pub proof fn low_bits_join(first: u64, first_count: Int, second: u64, second_count: Int) {
+  require 0 <= first_count, 0 <= second_count, first_count + second_count < 64
+  require second >> second_count == 0
+
+  spec both = (first <<% second_count) | second
+  spec count = first_count + second_count
+  spec joined = low_bits(first, first_count) + low_bits(second, second_count)
+  claim low_bits(both, count) == joined
+
+  prove every at in 0..count { low_bits(both, count)[at] == joined[at] } by {
+    low_bit(both, count, at)
+    shifted_in(first, second, second_count, count - 1 - at)
+    if at < first_count {
+      low_bit(first, first_count, at)
+    } else {
+      low_bit(second, second_count, at - first_count)
+    }
+  }
+}

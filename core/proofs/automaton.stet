@@ -1,0 +1,679 @@
+part of automaton
+
+// What an automaton's states and columns stand for.
+pub spec data Model { format: Format, alphabet: Alphabet, states: List<State> }
+
+// The states before `done` have all their transitions, and that one has its first `filled`.
+data Place { done: Size, filled: Size }
+
+// A transition, and the bits of its output.
+spec data Move { next: u16, output: u16, bits: List<Bool> }
+
+spec fn Move.of(step: Transition, output: u32) -> Move {
+  Move { next: step.next, output: step.output, bits: output_bits(output) }
+}
+
+spec fn Model.is_sound(self) -> Bool {
+  @format.is_sound()
+    and @alphabet.suits(@format)
+    and pending.are_breadth_first(@format, @states)
+    and pending.are_numbered(@states)
+}
+
+pub spec fn Model.count(self) -> Int { root + @states.size }
+
+// The bytes that are pending in the state with this number.
+pub spec fn Model.bytes(self, number: Int) -> [u8] {
+  opaque
+
+  i = pending.position_of(@states, number)
+  if 0 <= i < @states.size { @states[i].bytes(@format) } else { [] }
+}
+
+spec fn Model.is_shallower(self, number: Int, depth: Int) -> Bool {
+  number < root or (number < @count() and @bytes(number).size < depth)
+}
+
+// Whether a move does the right thing once `size` of a key's bytes have been read. Its end counts
+// as one.
+spec fn Model.reads(self, move: Move, key: [u8], size: Int) -> Bool {
+  opaque
+
+  if move.next == stuck {
+    return key.size > 0 and @format.symbol_of(key) == move.output
+  }
+
+  left = if move.next == foreign { 1 } else { @bytes(move.next).size }
+  0 <= size - left <= key.size
+    and (move.next == foreign or key[size - left..].starts_with(@bytes(move.next)))
+    and @format.bits(key) == move.bits + @format.bits(key[size - left..])
+}
+
+spec fn Model.leads_to(self, key: [u8], stem: [u8], column: Int) -> Bool {
+  key.starts_with(stem) and @alphabet.column_at(key, stem.size) == column
+}
+
+spec fn Model.fits(self, move: Move, column: Int) -> Bool {
+  move.next == stuck or (move.next == foreign) == @alphabet.is_foreign(column)
+}
+
+// Whether a move suits every key that comes to this state and column.
+spec fn Model.is_right(self, move: Move, number: Int, column: Int) -> Bool {
+  opaque
+
+  if number < root { return move.next < root }
+  stem = @bytes(number)
+  @fits(move, column) and @is_shallower(move.next, stem.size + 2) and every key: [u8] {
+    if @leads_to(key, stem, column) { @reads(move, key, stem.size + 1) }
+  }
+}
+
+// Whether a move suits the first `size` bytes of every key that has this stem and this symbol.
+spec fn Model.begins(self, move: Move, stem: [u8], symbol: Int, size: Int) -> Bool {
+  opaque
+
+  every key: [u8] {
+    if key.size > 0 and key.starts_with(stem) and @format.symbol_of(key) == symbol {
+      @reads(move, key, size)
+    }
+  }
+}
+
+// Whether `sequel` does what `first` does and then reads a column, for keys with this symbol.
+spec fn Model.is_sequel(self, first: Move, sequel: Move, symbol: Int, column: Int) -> Bool {
+  if sequel.next == stuck { return sequel.output == symbol }
+  first.next >= root
+    and @fits(sequel, column)
+    and @is_shallower(sequel.next, @bytes(first.next).size + 2)
+    and @goes_on(first, sequel, column)
+}
+
+spec fn Model.goes_on(self, first: Move, sequel: Move, column: Int) -> Bool {
+  opaque
+
+  sequel.bits.size >= first.bits.size
+    and sequel.bits[..first.bits.size] == first.bits
+    and @is_right(
+      Move { next: sequel.next, output: 0, bits: sequel.bits[first.bits.size..] },
+      first.next,
+      column,
+    )
+}
+
+// Whether every key with this stem and column has this symbol.
+spec fn Model.decides(self, stem: [u8], column: Int, symbol: Int, max_prefix_size: Int) -> Bool {
+  opaque
+
+  every key: [u8] {
+    if @leads_to(key, stem, column) {
+      key.size > 0
+        and @format.symbol_of(key) == symbol
+        and @format.prefix_size(symbol) <= max_prefix_size
+    }
+  }
+}
+
+// Whether a state's starts before `cut` are just those whose next byte has an earlier column.
+spec fn Model.is_cut(self, state: State, cut: Int, column: Int) -> Bool {
+  (cut == state.from or @alphabet.column_of[state.next_byte(@format, cut - 1)] < column)
+    and (cut == state.to or @alphabet.column_of[state.next_byte(@format, cut)] >= column)
+}
+
+spec fn has_code(format: Format, symbol: Int, output: u32) -> Bool {
+  opaque
+
+  format.length(symbol) > max_output_bits or output_bits(output) == format.code(symbol)
+}
+
+spec fn Model.has_outputs(self, outputs: [u32]) -> Bool {
+  opaque
+
+  claim if result { outputs.size >= max(@format.count(), 1) and outputs[0] == 0 }
+
+  outputs.size >= max(@format.count(), 1)
+    and outputs[0] == 0
+    and (every output in outputs { is_output(output) })
+    and every i in 1..@format.count() { has_code(@format, i, outputs[i]) }
+}
+
+spec fn Model.cell(self, number: Int, column: Int) -> Int {
+  opaque
+
+  column * @count() + number
+}
+
+spec fn Model.has_cell(
+  self,
+  transitions: [Transition],
+  outputs: [u32],
+  number: Int,
+  column: Int,
+) -> Bool {
+  opaque
+
+  at = @cell(number, column)
+  0 <= at < transitions.size
+    and transitions[at].output < outputs.size
+    and @is_right(Move.of(transitions[at], outputs[transitions[at].output]), number, column)
+}
+
+spec fn Model.is_due(self, number: Int, column: Int, done: Int, filled: Int) -> Bool {
+  i = pending.position_of(@states, number)
+  number < root or i < done or (i == done and column < filled)
+}
+
+spec fn Model.is_filled(
+  self,
+  transitions: [Transition],
+  outputs: [u32],
+  done: Int,
+  filled: Int,
+) -> Bool {
+  opaque
+
+  claim if result { @has_outputs(outputs) }
+
+  @has_outputs(outputs) and every number in 0..@count() {
+    every column in 0..@alphabet.columns.size {
+      not @is_due(number, column, done, filled) or @has_cell(transitions, outputs, number, column)
+    }
+  }
+}
+
+spec fn Model.has_offsets(self, offsets: [u32; 256]) -> Bool {
+  opaque
+
+  every byte in 0..256 { offsets[byte] == @alphabet.column_of[byte] * @count() }
+}
+
+spec fn Model.has_depths(self, depths: [u8]) -> Bool {
+  opaque
+
+  every state in @states { depths.get(state.number) == state.depth }
+}
+
+spec fn Model.is_foreign_output(self, byte: u8, output: u32) -> Bool {
+  opaque
+
+  if not @alphabet.is_foreign(@alphabet.column_of[byte]) { return output == 0 }
+  @format.is_sound()
+    and is_output(output)
+    and output_bits(output) == @format.code(@format.single(byte))
+}
+
+spec fn Model.has_foreign_outputs(self, outputs: [u32; 256], count: Int) -> Bool {
+  opaque
+
+  every byte in 0..min(count, 256) { @is_foreign_output(u8(byte), outputs[byte]) }
+}
+
+spec fn Builder.is_filled(self, done: Int, filled: Int) -> Bool {
+  @model.is_sound()
+    and @count == @model.count()
+    and @model.has_offsets(@columns)
+    and @model.is_filled(@transitions, @outputs, done, filled)
+}
+
+spec fn Builder.extends(self, earlier: Builder) -> Bool {
+  @model == earlier.model and earlier.outputs.is_prefix_of(@outputs)
+}
+
+// Whether a transition writes this symbol, and then reads the pending bytes past its prefix.
+spec fn Builder.settles(self, step: Transition, state: State, symbol: Int) -> Bool {
+  size = @model.format.prefix_size(symbol)
+  step.output < @outputs.size
+    and @model.begins(
+      Move.of(step, @outputs[step.output]),
+      state.bytes(@model.format),
+      symbol,
+      max(size, state.depth),
+    )
+    and if size >= state.depth {
+      step.next == root or step.next == stuck
+    } else {
+      @model.is_shallower(step.next, state.depth)
+    }
+}
+
+pub proof fn Model.knows_state(self, i: Int) {
+  require @is_sound(), 0 <= i < @states.size
+
+  spec state = @states[i]
+  claim state.suits(@format) and root <= state.number < @count()
+  claim @bytes(state.number) == state.bytes(@format) and @bytes(root).size == 0
+  claim state.depth == 0 or state.from > 1
+
+  pending.state_at(@format, @states, i, i)
+  pending.number_is_own(@states, i)
+  pending.number_is_own(@states, 0)
+  pending.member(@format, state, state.from)
+  if @format.single(0) > 1 { @format.starts_ascend(1, @format.single(0)) }
+}
+
+proof fn Model.cell_is_due(
+  self,
+  transitions: [Transition],
+  outputs: [u32],
+  done: Int,
+  filled: Int,
+  number: Int,
+  column: Int,
+) {
+  require @is_filled(transitions, outputs, done, filled), @is_due(number, column, done, filled)
+  require 0 <= number < @count(), 0 <= column < @alphabet.columns.size
+
+  claim @has_cell(transitions, outputs, number, column)
+}
+
+proof fn Model.traps_are_filled(self, transitions: [Transition], outputs: [u32]) {
+  require @is_sound(), @has_outputs(outputs), transitions.size == @count() * @alphabet.columns.size
+  require every step in transitions { step.next == foreign and step.output == 0 }
+
+  claim @is_filled(transitions, outputs, 0, 0)
+
+  prove every number in 0..@count() {
+    every column in 0..@alphabet.columns.size {
+      not @is_due(number, column, 0, 0) or @has_cell(transitions, outputs, number, column)
+    }
+  } by {
+    if number >= root { pending.number_is_found(@states, number) }
+    prove 0 <= @cell(number, column) < transitions.size
+  }
+}
+
+proof fn Model.row_is_done(self, transitions: [Transition], outputs: [u32], done: Int) {
+  require @is_filled(transitions, outputs, done, @alphabet.columns.size)
+
+  claim @is_filled(transitions, outputs, done + 1, 0)
+}
+
+proof fn Model.cells_differ(self, number: Int, column: Int, other_number: Int, other_column: Int) {
+  require 0 <= number < @count(), 0 <= other_number < @count()
+  require number != other_number or column != other_column
+
+  claim @cell(number, column) != @cell(other_number, other_column)
+}
+
+proof fn Model.cell_is_filled(
+  self,
+  before: [Transition],
+  after: [Transition],
+  outputs: [u32],
+  done: Int,
+  filled: Int,
+) {
+  require @is_sound(), @is_filled(before, outputs, done, filled), 0 <= done < @states.size
+
+  spec own = @states[done].number
+  spec at = filled * @count() + own
+
+  require 0 <= at < after.size, after.size == before.size
+  require every i in 0..after.size { i == at or after[i] == before[i] }
+  require after[at].output < outputs.size,
+    @is_right(Move.of(after[at], outputs[after[at].output]), own, filled)
+
+  claim @is_filled(after, outputs, done, filled + 1)
+
+  pending.number_is_own(@states, done)
+  prove at == @cell(own, filled)
+  prove every number in 0..@count() {
+    every column in 0..@alphabet.columns.size {
+      not @is_due(number, column, done, filled + 1) or @has_cell(after, outputs, number, column)
+    }
+  } by {
+    if number >= root { pending.number_is_found(@states, number) }
+    if number != own or column != filled {
+      @cells_differ(number, column, own, filled)
+      @cell_is_due(before, outputs, done, filled, number, column)
+    }
+  }
+}
+
+proof fn Model.output_is_added(
+  self,
+  transitions: [Transition],
+  outputs: [u32],
+  place: Place,
+  output: u32,
+) {
+  require @is_filled(transitions, outputs, place.done, place.filled), is_output(output)
+
+  claim @is_filled(transitions, outputs + [output], place.done, place.filled)
+
+  prove @has_outputs(outputs + [output])
+  prove every number in 0..@count() {
+    every column in 0..@alphabet.columns.size {
+      not @is_due(number, column, place.done, place.filled)
+        or @has_cell(transitions, outputs + [output], number, column)
+    }
+  } by {
+    @cell_is_due(transitions, outputs, place.done, place.filled, number, column)
+  }
+}
+
+proof fn Model.shallower_is_filled(
+  self,
+  transitions: [Transition],
+  outputs: [u32],
+  place: Place,
+  number: Int,
+  column: Int,
+) {
+  require @is_sound(),
+    @is_filled(transitions, outputs, place.done, place.filled),
+    place.done < @states.size
+  require number >= root,
+    @is_shallower(number, @states[place.done].depth),
+    0 <= column < @alphabet.columns.size
+
+  spec at = column * @count() + number
+  claim 0 <= at < transitions.size
+    and transitions[at].output < outputs.size
+    and @is_right(Move.of(transitions[at], outputs[transitions[at].output]), number, column)
+  claim every output in outputs { is_output(output) }
+
+  i = pending.position_of(@states, number)
+  pending.number_is_found(@states, number)
+  @knows_state(i)
+  if i >= place.done { pending.state_at(@format, @states, place.done, i) }
+  @cell_is_due(transitions, outputs, place.done, place.filled, number, column)
+  prove at == @cell(number, column)
+}
+
+proof fn Model.code_begins(self, outputs: [u32], step: Transition, stem: [u8], symbol: Int) {
+  require @is_sound(), @has_outputs(outputs), step.output == symbol < @format.count()
+  require step.next == if @format.length(symbol) > max_output_bits { stuck } else { root }
+
+  spec move = Move.of(step, outputs[symbol])
+  claim @begins(move, stem, symbol, @format.prefix_size(symbol))
+
+  @knows_state(0)
+  prove every key: [u8] {
+    if key.size > 0 and @format.symbol_of(key) == symbol {
+      @reads(move, key, @format.prefix_size(symbol))
+    }
+  } by {
+    @format.first_step(key)
+    prove has_code(@format, symbol, outputs[symbol])
+  }
+}
+
+proof fn Model.right_move_reads(self, move: Move, number: Int, column: Int, key: [u8]) {
+  require @is_right(move, number, column), number >= root, @leads_to(key, @bytes(number), column)
+  require key.size <= 1 << 48
+
+  claim @reads(move, key, @bytes(number).size + 1)
+}
+
+proof fn Model.moves_join(self, first: Move, second: Move, sequel: Move, symbol: Int, column: Int) {
+  require first.next >= root, @is_right(second, first.next, column)
+  require sequel.next == second.next, second.next != stuck, sequel.bits == first.bits + second.bits
+
+  claim @is_sequel(first, sequel, symbol, column)
+
+  prove sequel.bits[first.bits.size..] == second.bits
+
+  rest = Move { next: sequel.next, output: 0, bits: sequel.bits[first.bits.size..] }
+  stem = @bytes(first.next)
+  prove every key: [u8] {
+    if @leads_to(key, stem, column) { @reads(rest, key, stem.size + 1) }
+  } by {
+    @right_move_reads(second, first.next, column, key)
+  }
+
+  prove @is_right(rest, first.next, column)
+}
+
+proof fn Model.sequel_reads(self, first: Move, sequel: Move, key: [u8], size: Int) {
+  require 0 < key.size <= 1 << 48, @reads(first, key, size)
+  require @is_sequel(first, sequel, @format.symbol_of(key), @alphabet.column_at(key, size))
+
+  claim @reads(sequel, key, size + 1)
+
+  if sequel.next == stuck { return }
+  prove sequel.bits.size >= first.bits.size
+  second = Move { next: sequel.next, output: 0, bits: sequel.bits[first.bits.size..] }
+  prove sequel.bits == first.bits + second.bits
+  depth = @bytes(first.next).size
+  prove depth <= size <= key.size
+  rest = key[size - depth..]
+  @right_move_reads(second, first.next, @alphabet.column_at(key, size), rest)
+  left = if sequel.next == foreign { 1 } else { @bytes(sequel.next).size }
+  prove 0 <= depth + 1 - left <= rest.size
+  prove rest[depth + 1 - left..] == key[size + 1 - left..]
+}
+
+proof fn Model.sequel_begins(self, first: Move, sequel: Move, stem: [u8], symbol: Int, size: Int) {
+  require @begins(first, stem, symbol, size), 0 <= size < stem.size
+  require @is_sequel(first, sequel, symbol, @alphabet.column_of[stem[size]])
+
+  claim @begins(sequel, stem, symbol, size + 1)
+
+  prove every key: [u8] {
+    if key.size > 0 and key.starts_with(stem) and @format.symbol_of(key) == symbol {
+      @reads(sequel, key, size + 1)
+    }
+  } by {
+    @sequel_reads(first, sequel, key, size)
+  }
+}
+
+proof fn Model.sequel_is_right(self, i: Int, column: Int, symbol: Int, first: Move, sequel: Move) {
+  require @is_sound(), 0 <= i < @states.size
+
+  spec stem = @states[i].bytes(@format)
+
+  require @decides(stem, column, symbol, stem.size)
+    or (@decides(stem, column, symbol, stem.size + 1) and @format.prefix_size(symbol) <= stem.size)
+  require @begins(first, stem, symbol, max(@format.prefix_size(symbol), stem.size))
+  require @is_shallower(first.next, stem.size), @is_sequel(first, sequel, symbol, column)
+
+  claim @is_right(sequel, @states[i].number, column)
+
+  @knows_state(i)
+  prove every key: [u8] {
+    if @leads_to(key, stem, column) { @reads(sequel, key, stem.size + 1) }
+  } by {
+    prove key.size > 0
+      and @format.symbol_of(key) == symbol
+      and @format.prefix_size(symbol) <= stem.size
+    @sequel_reads(first, sequel, key, stem.size)
+  }
+}
+
+proof fn Model.settled_is_right(
+  self,
+  i: Int,
+  column: Int,
+  symbol: Int,
+  step: Transition,
+  output: u32,
+) {
+  require @is_sound(), 0 <= i < @states.size, not @alphabet.is_foreign(column)
+
+  spec stem = @states[i].bytes(@format)
+
+  require @decides(stem, column, symbol, stem.size + 1), step.next == root or step.next == stuck
+  require @begins(Move.of(step, output), stem, symbol, stem.size + 1)
+
+  claim @is_right(Move.of(step, output), @states[i].number, column)
+
+  @knows_state(i)
+  prove every key: [u8] {
+    if @leads_to(key, stem, column) { @reads(Move.of(step, output), key, stem.size + 1) }
+  } by {
+    prove key.size > 0 and @format.symbol_of(key) == symbol
+  }
+}
+
+proof fn Model.descent_is_right(self, i: Int, column: Int, child: Int) {
+  require @is_sound(), 0 <= i < @states.size, 0 <= child < @states.size
+  require 0 <= column < @alphabet.columns.size, not @alphabet.is_foreign(column)
+
+  spec stem = @states[i].bytes(@format)
+
+  require @states[child].bytes(@format) == stem + [@alphabet.columns[column].byte]
+
+  spec move = Move.of(Transition { next: @states[child].number }, 0)
+  claim @is_right(move, @states[i].number, column)
+
+  @knows_state(i)
+  @knows_state(child)
+  prove every key: [u8] {
+    if @leads_to(key, stem, column) { @reads(move, key, stem.size + 1) }
+  } by {
+    @alphabet.has_byte(@format, key[stem.size], column)
+    prove key[0..] == key and key.starts_with(@bytes(move.next))
+  }
+}
+
+proof fn Model.foreign_root_is_right(self, i: Int, column: Int) {
+  require @is_sound(), 0 <= i < @states.size, @states[i].depth == 0, @alphabet.is_foreign(column)
+
+  spec move = Move.of(Transition { next: foreign }, 0)
+  claim @is_right(move, @states[i].number, column)
+
+  @knows_state(i)
+  prove every key: [u8] { @reads(move, key, 1) }
+}
+
+proof fn Model.single_is_next(self, state: State, byte: u8) {
+  require @is_sound(), state.suits(@format), state.depth == 0
+
+  spec symbol = @format.single(byte)
+  claim state.from <= symbol < state.to and state.next_byte(@format, symbol) == byte
+  claim symbol == state.from or state.next_byte(@format, symbol - 1) < byte
+
+  pending.member(@format, state, symbol)
+  pending.member(@format, state, symbol - 1)
+  @format.starts_ascend(symbol - 1, symbol)
+}
+
+proof fn Model.cut_passes(self, state: State, cut: Int, column: Int) {
+  require @is_sound(), 0 <= column < @alphabet.columns.size, not @alphabet.is_foreign(column)
+
+  spec byte = @alphabet.columns[column].byte
+
+  require state.next_byte(@format, cut - 1) == byte,
+    cut == state.to or byte < state.next_byte(@format, cut)
+
+  claim @is_cut(state, cut, column + 1)
+
+  @alphabet.has_byte(@format, byte, column)
+  @alphabet.has_byte(@format, state.next_byte(@format, cut), column)
+  @alphabet.ascends(@format, byte, state.next_byte(@format, cut))
+}
+
+// A key is below a state's start if it has a lower next byte or none, and below any later start.
+proof fn key_is_below(format: Format, state: State, symbol: Int, key: [u8]) {
+  require state.suits(format),
+    state.from <= symbol <= state.to,
+    key.starts_with(state.bytes(format))
+  require symbol == state.to
+    or key.size == state.depth
+    or key[state.depth] < state.next_byte(format, symbol)
+
+  claim format.symbol_of(key) < symbol
+
+  stem = state.bytes(format)
+  format.symbol_is_found(key)
+  if symbol == format.count() { return }
+  format.compare(key, symbol)
+  pending.member(format, state, symbol)
+  if symbol < state.to {
+    less_past(key, format.start(symbol), state.depth)
+    return
+  }
+
+  pending.member(format, state, state.from)
+  format.starts_ascend(state.from, symbol)
+  ranges.outsider_decides(format.start(state.from), stem, format.start(symbol))
+  if key.size > stem.size {
+    ranges.outsider_decides(key, stem, format.start(symbol))
+  } else {
+    prove key == stem
+  }
+}
+
+proof fn key_is_above(format: Format, state: State, symbol: Int, key: [u8]) {
+  require state.suits(format),
+    state.from - 1 <= symbol < state.to,
+    key.starts_with(state.bytes(format))
+  require symbol < state.from
+    or (key.size > state.depth and state.next_byte(format, symbol) < key[state.depth])
+
+  claim format.symbol_of(key) >= symbol
+
+  stem = state.bytes(format)
+  format.compare(key, symbol)
+  pending.member(format, state, symbol)
+  if symbol >= state.from {
+    less_past(key, format.start(symbol), state.depth)
+    return
+  }
+
+  pending.member(format, state, state.from)
+  format.starts_ascend(symbol, state.from)
+  ranges.outsider_decides(format.start(state.from), stem, format.start(symbol))
+  if key.size > stem.size {
+    ranges.outsider_decides(key, stem, format.start(symbol))
+  } else {
+    prove key == stem
+  }
+}
+
+proof fn Model.last_byte_decides(self, state: State, symbol: Int, column: Int) {
+  require @is_sound(), state.suits(@format), state.from <= symbol < state.to
+  require 0 <= column < @alphabet.columns.size, not @alphabet.is_foreign(column)
+
+  spec stem = state.bytes(@format)
+  spec byte = @alphabet.columns[column].byte
+
+  require @format.start(symbol) == stem + [byte]
+  require symbol + 1 == state.to or byte < state.next_byte(@format, symbol + 1)
+
+  claim @decides(stem, column, symbol, stem.size + 1)
+
+  prove every key: [u8] {
+    if @leads_to(key, stem, column) { key.size > 0 and @format.symbol_of(key) == symbol }
+  } by {
+    @alphabet.has_byte(@format, key[stem.size], column)
+    key_is_below(@format, state, symbol + 1, key)
+    @format.compare(key, symbol)
+    less_past(key, @format.start(symbol), stem.size + 1)
+  }
+}
+
+proof fn Model.gap_decides(self, state: State, cut: Int, column: Int) {
+  require @is_sound(), state.suits(@format), state.from <= cut <= state.to, state.depth > 0
+  require 0 <= column < @alphabet.columns.size, @is_cut(state, cut, column)
+  require @alphabet.is_foreign(column)
+    or cut == state.to
+    or state.next_byte(@format, cut) != @alphabet.columns[column].byte
+
+  spec stem = state.bytes(@format)
+  claim @is_cut(state, cut, column + 1) and @decides(stem, column, cut - 1, stem.size)
+
+  pending.member(@format, state, cut)
+  pending.member(@format, state, cut - 1)
+  if cut < state.to {
+    @alphabet.has_start(@format, cut, state.depth)
+    @alphabet.has_byte(@format, state.next_byte(@format, cut), column)
+  }
+
+  prove @is_cut(state, cut, column + 1)
+  prove every key: [u8] {
+    if @leads_to(key, stem, column) {
+      @format.symbol_of(key) == cut - 1 and @format.prefix_size(cut - 1) <= stem.size
+    }
+  } by {
+    if key.size > stem.size {
+      @alphabet.ascends(@format, key[stem.size], state.next_byte(@format, cut - 1))
+      @alphabet.ascends(@format, state.next_byte(@format, cut), key[stem.size])
+    }
+
+    key_is_below(@format, state, cut, key)
+    key_is_above(@format, state, cut - 1, key)
+    @format.first_step(key)
+  }
+}
