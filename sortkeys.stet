@@ -10,6 +10,7 @@ import ./core/coder { Coder }
 import ./core/format { Format }
 import ./core/plans { Plan }
 import ./core/ranges
+import ./core/streams
 import ./core/training
 
 // The smallest table has an entry for each byte.
@@ -39,6 +40,9 @@ pub NotATable is Shown {
 pub type Table { coder: Coder }
 
 spec fn Table.format(self) -> Format { @coder.format() }
+
+// Whether the bytes are the key's encoding, followed by any number of zeros.
+spec fn Table.encodes(self, key: [u8], bytes: [u8]) -> Bool { @format().encodes(key, bytes) }
 
 // Returns a table of at most `budget` entries that suits keys like those in the sample. The sample
 // can be in any order, and a key that's repeated counts for more. Whatever the budget, a table has
@@ -77,13 +81,43 @@ pub fn Table.from_bytes(saved: [u8]) -> Table fails NotATable {
 // Returns bytes that compare with any other key's just as the two keys do. There are at most four
 // for each byte of the key, and the last is never zero.
 pub fn Table.encode(self, key: [u8]) -> List<u8> {
+  claim @encodes(key, result)
+  claim result.size <= 4 * key.size and result.last() != 0
+
   var out = List<u8>()
   @encode_into(key, edit out)
+  proof @format().limits_growth(key, out)
   out
 }
 
+// Any two keys compare the same way before and after encoding.
+pub proof fn keys_keep_their_order(table: Table, a: [u8], b: [u8]) {
+  claim if table.encode(a) returns encoded_a and table.encode(b) returns encoded_b {
+    encoded_a.less(encoded_b) == a.less(b) and (encoded_a == encoded_b) == (a == b)
+  } by {
+    table.format().keeps_order(a, b, table.encode(a), table.encode(b))
+  }
+}
+
+// The bytes that other claims call a key's encoding are just what `encode` returns, and any zeros.
+pub proof fn encodings_can_be_padded(table: Table, key: [u8], bytes: [u8]) {
+  claim if table.encode(key) returns encoded {
+    table.encodes(key, bytes) == streams.is_padded(bytes, encoded)
+  } by {
+    (encoded, bits) = (table.encode(key), table.format().bits(key))
+    if table.encodes(key, bytes) { streams.spelling_is_unique(encoded, bytes, bits) }
+    if streams.is_padded(bytes, encoded) { streams.padding_changes_nothing(bytes, encoded, bits) }
+  }
+}
+
 // Appends what `encode` would return, so that lookups can share one buffer.
-pub fn Table.encode_into(self, key: [u8], edit out: List<u8>) { @coder.encode_into(key, edit out) }
+pub fn Table.encode_into(self, key: [u8], edit out: List<u8>) {
+  claim out.starts_with(old out)
+    and @encodes(key, out[old out.size..])
+    and out[old out.size..].last() != 0
+
+  @coder.encode_into(key, edit out)
+}
 
 // Returns the key that has this encoding, which may be followed by zeros.
 pub fn Table.decode(self, encoded: [u8]) -> List<u8> fails NotAKey {
@@ -110,18 +144,51 @@ pub fn Span.has(self, encoded: [u8]) -> Bool {
 
 // Returns the span of the keys between two bounds. It has no keys if they're the wrong way round.
 pub fn Table.span_between(self, low: Bound, high: Bound) -> Span {
+  claim every key: [u8] {
+    every encoded: [u8] {
+      if @encodes(key, encoded) { result.has(encoded) == is_between(key, low, high) }
+    }
+  }
+
   @encode_span(plain_span_between(low, high))
 }
 
 // Returns the span of the keys that start with a prefix. Their encodings needn't start with the
 // prefix's, so this is the only way to search for them.
 pub fn Table.span_with_prefix(self, prefix: [u8]) -> Span {
+  claim every key: [u8] {
+    every encoded: [u8] {
+      if @encodes(key, encoded) { result.has(encoded) == key.starts_with(prefix) }
+    }
+  }
+
   @encode_span(plain_span_with_prefix(prefix))
 }
 
 // Encoding keeps the order of all keys, so it keeps each one's place beside the ends of a span.
 fn Table.encode_span(self, plain: Span) -> Span {
-  Span { start: @encode(plain.start), end: plain.end.map(end => @encode(end)) }
+  claim every key: [u8] {
+    every encoded: [u8] {
+      if @encodes(key, encoded) { result.has(encoded) == plain.has(key) }
+    }
+  }
+
+  Span { start: @encode_limit(plain.start), end: plain.end.map(end => @encode_limit(end)) }
+}
+
+inline fn Table.encode_limit(self, limit: [u8]) -> List<u8> {
+  claim every key: [u8] {
+    every encoded: [u8] {
+      if @encodes(key, encoded) { encoded.less(result) == key.less(limit) }
+    }
+  } by {
+    @format().keeps_order(key, limit, encoded, result)
+    if key == limit {
+      streams.spelling_is_unique(result, encoded, @format().bits(key))
+    }
+  }
+
+  @encode(limit)
 }
 
 spec fn is_between(key: [u8], low: Bound, high: Bound) -> Bool {

@@ -11,8 +11,10 @@ import ./format { Format }
 import ./plans { Plan }
 import ./ranges
 import ./symbols { Symbols }
+import ./writer
 
 pub type Coder { symbols: Symbols, encoder: Encoder, decoder: Decoder }
+  claim @encoder.suits(@symbols)
 
 // The first length is for the end of a key. Returns none if no alphabetic code has these lengths.
 pub fn Coder.new(starts: [List<u8>], lengths: [Length]) -> Coder? {
@@ -47,6 +49,8 @@ pub fn Coder.plan(self) -> Plan {
 }
 
 pub fn Coder.encode_into(self, key: [u8], edit out: List<u8>) {
+  claim writer.appends(old out, out, @format().bits(key))
+
   @encoder.encode_into(@symbols, key, edit out)
 }
 

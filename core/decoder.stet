@@ -42,6 +42,8 @@ pub type Decoder {
     and lengths.all(length => length <= lookup_bits)
 
 pub fn Decoder.new(symbols: Symbols, encoder: Encoder) -> Decoder {
+  proved require encoder.suits(symbols)
+
   all = symbols.all
   var indexes = List.filled(1 << lookup_bits, u16(0))
   var lengths = List.filled(1 << lookup_bits, u8(0))
@@ -66,6 +68,8 @@ pub fn Decoder.new(symbols: Symbols, encoder: Encoder) -> Decoder {
 }
 
 fn entry_for(symbols: Symbols, encoder: Encoder, i: Size, edit scratch: List<u8>) -> Entry {
+  proved require encoder.suits(symbols)
+
   symbol = symbols.all[i]
   never_sure = Entry { prefix_at: symbol.start_at, prefix_size: symbol.prefix_size }
 
@@ -91,6 +95,8 @@ fn leading_bits(
   key: [u8],
   edit scratch: List<u8>,
 ) -> (u32, Bool) {
+  proved require encoder.suits(symbols)
+
   scratch.clear()
   encoder.encode_into(symbols, key, edit scratch)
   word = scratch.load_le64_padded().swap_bytes()

@@ -3,22 +3,14 @@
 import ./automaton { Automaton, end_column, stuck }
 import ./finder { Finder }
 import ./heads { Heads }
+import ./outputs { max_output_bits, output_bits }
 import ./pending { root }
 import ./ranges
-import ./symbols { Symbol, Symbols }
-
-// Bytes are gathered on the stack, and moved to the output once there are more than this.
-const buffer_size = 96
-
-// Each store ends at the last byte that has any bits, so the buffer has a word of room before its
-// first byte. It has some after it too, for the codes that are added before it's emptied.
-type Buffer = [u8; 8 + buffer_size + 24]
+import ./symbols { Symbols }
+import ./writer { Buffer, Writer, appends, buffer_size, ends_with, max_stored_bits, shift_in }
 
 // This many transitions are taken between one store and the next.
 const stride = 8
-
-// A store writes a word that ends with a whole byte, so it's only sure to have this many bits.
-const max_stored_bits = 57
 
 // A search takes longer to start than an automaton, but reads seven bytes at a time. So it's the
 // quicker one if prefixes are mostly this long.
@@ -26,8 +18,20 @@ const long_prefix = 24
 
 pub type Encoder = machine(Automaton, Heads) | searching(Finder)
 
+// Whether this was made for these symbols.
+pub spec fn Encoder.suits(self, symbols: Symbols) -> Bool {
+  match self {
+    :machine(machine, heads) => machine.model.format == symbols.format
+      and heads.model == machine.model
+      and heads.suit(symbols.bytes)
+    :searching(finder) => finder.starts.all == symbols.format.plan.starts
+  }
+}
+
 pub fn Encoder.new(starts: [List<u8>], symbols: Symbols) -> Encoder {
-  proved require ranges.is_sound(starts)
+  proved require ranges.is_sound(starts), starts == symbols.format.plan.starts
+
+  claim result.suits(symbols)
 
   machine = if symbols.mean_prefix_size() < long_prefix {
     Encoder.with_automaton(symbols)
@@ -39,11 +43,17 @@ pub fn Encoder.new(starts: [List<u8>], symbols: Symbols) -> Encoder {
 }
 
 internal fn Encoder.with_automaton(symbols: Symbols) -> Encoder? {
+  claim if result is some(encoder) { encoder.suits(symbols) }
+
   (machine, states) = try automaton.build(symbols)
-  :machine(machine, Heads(symbols, states))
+  :machine(machine, Heads(symbols, states, machine.model))
 }
 
 pub fn Encoder.encode_into(self, symbols: Symbols, key: [u8], edit out: List<u8>) {
+  proved require @suits(symbols)
+
+  claim appends(old out, out, symbols.format.bits(key))
+
   match self {
     :machine(machine, heads) => encode_by_automaton(machine, heads, symbols, key, edit out)
     :searching(finder) => encode_by_search(finder, symbols, key, edit out)
@@ -51,17 +61,51 @@ pub fn Encoder.encode_into(self, symbols: Symbols, key: [u8], edit out: List<u8>
 }
 
 simd fn encode_by_search(finder: Finder, symbols: Symbols, key: [u8], edit out: List<u8>) {
-  var buffer: Buffer = [0; 8 + buffer_size + 24], writer = Writer {}
-  finder.split(key, range => {
-    writer.make_room(edit buffer, edit out)
-    writer.write(symbols.all[range + 1], edit buffer)
-  })
+  proved require finder.starts.all == symbols.format.plan.starts
 
-  writer.finish(buffer, edit out)
+  claim appends(old out, out, symbols.format.bits(key))
+
+  spec format = symbols.format
+  front: ProofOnly<List<u8>> = proof_only(out)
+  var buffer: Buffer = [0; 8 + buffer_size + 24], writer = Writer {}, at: Size = 0
+  proof writer.starts_stored(buffer)
+  while at < key.size {
+    invariant writer.is_stored(buffer) and out == front + writer.moved
+    invariant at <= key.size and format.bits(key) == writer.bits + format.bits(key[at..])
+
+    (range, size) = finder.find(key, at)
+    proof format.range_is_next(key, at, range, size)
+    at += size
+    writer.make_room(edit buffer, edit out, front)
+    write_code(symbols, range + 1, edit writer, edit buffer)
+  }
+
+  proof format.bits_end_soon(key)
+  writer.finish(buffer, edit out, front)
+}
+
+inline fn write_code(symbols: Symbols, i: Size, edit writer: Writer, edit buffer: Buffer) {
+  proved require writer.is_stored(buffer)
+
+  claim writer.is_stored(buffer) and writer.moved == old writer.moved
+  claim writer.bits == old writer.bits + symbols.format.code(i)
+
+  symbol = symbols.all[i]
+  proof symbols.unpack(i)
+  proof symbols.format.code_is_low_bits(i)
+  writer.write(symbol.bits, symbol.length, edit buffer)
 }
 
 // How far an automaton has got through a key.
-data Progress { at: Size = 0, state: u16 = root, writer: Writer = Writer {} }
+data Progress { at: Size, state: u16, writer: Writer = Writer {} }
+
+spec fn Progress.is_right(self, machine: Automaton, key: [u8], buffer: Buffer) -> Bool {
+  @writer.is_stored(buffer) and machine.model.has_read(key, @at, @state, @writer.bits)
+}
+
+spec fn Progress.is_done(self, machine: Automaton, key: [u8], buffer: Buffer) -> Bool {
+  @writer.is_stored(buffer) and @writer.bits == machine.model.format.bits(key)
+}
 
 simd fn encode_by_automaton(
   machine: Automaton,
@@ -70,26 +114,45 @@ simd fn encode_by_automaton(
   key: [u8],
   edit out: List<u8>,
 ) {
+  proved require machine.model.format == symbols.format
+  proved require heads.model == machine.model, heads.suit(symbols.bytes)
+
+  claim appends(old out, out, symbols.format.bits(key))
+
   (at, state) =
     heads.skip(symbols, key) else return encode_from_root(machine, symbols, key, edit out)
-  encode_from(machine, symbols, key, Progress { at, state }, edit out)
+  proof machine.can_start(key, state)
+  encode_from(machine, symbols, key, at, state, edit out)
 }
 
 // This is apart from its caller, so that an unknown head is a branch and not a choice of values.
 simd fn encode_from_root(machine: Automaton, symbols: Symbols, key: [u8], edit out: List<u8>) {
-  encode_from(machine, symbols, key, Progress {}, edit out)
+  proved require machine.model.format == symbols.format
+
+  claim appends(old out, out, symbols.format.bits(key))
+
+  proof machine.can_start(key, root)
+  encode_from(machine, symbols, key, 0, root, edit out)
 }
 
 inline fn encode_from(
   machine: Automaton,
   symbols: Symbols,
   key: [u8],
-  start: Progress,
+  at: Size,
+  state: u16,
   edit out: List<u8>,
 ) {
-  var buffer: Buffer = [0; 8 + buffer_size + 24], progress = copy start
+  proved require machine.model.format == symbols.format, machine.model.has_read(key, at, state, [])
+
+  claim appends(old out, out, symbols.format.bits(key))
+
+  var buffer: Buffer = [0; 8 + buffer_size + 24], progress = Progress { at, state }
+  proof progress.writer.starts_stored(buffer)
   if progress.hurry(machine, key, edit buffer) {
-    progress.writer.finish(buffer, edit out)
+    proof symbols.format.bits_end_soon(key)
+    front: ProofOnly<List<u8>> = proof_only(out)
+    progress.writer.finish(buffer, edit out, front)
   } else {
     encode_rest(machine, symbols, key, progress, edit buffer, edit out)
   }
@@ -104,30 +167,58 @@ simd fn encode_rest(
   edit buffer: Buffer,
   edit out: List<u8>,
 ) {
+  proved require machine.model.format == symbols.format
+  proved require so_far.is_right(machine, key, buffer), so_far.writer.moved.size == 0
+
+  claim appends(old out, out, symbols.format.bits(key))
+
+  front: ProofOnly<List<u8>> = proof_only(out)
   var progress = copy so_far
   loop {
-    progress.writer.make_room(edit buffer, edit out)
+    invariant progress.is_right(machine, key, buffer) and out == front + progress.writer.moved
+
+    progress.writer.make_room(edit buffer, edit out, front)
     if progress.take_care(machine, symbols, key, edit buffer) { break }
-    progress.writer.make_room(edit buffer, edit out)
+    progress.writer.make_room(edit buffer, edit out, front)
     if progress.hurry(machine, key, edit buffer) { break }
   }
 
-  progress.writer.finish(buffer, edit out)
+  proof symbols.format.bits_end_soon(key)
+  progress.writer.finish(buffer, edit out, front)
 }
 
 // Goes on a stride at a time, and returns true if that ends the key. It stops before a stride that
 // meets a trap or has too many bits, or when the buffer is full.
 inline fn Progress.hurry(edit self, machine: Automaton, key: [u8], edit buffer: Buffer) -> Bool {
   require @state < machine.depths.size, @at <= key.size
+  proved require @is_right(machine, key, buffer)
+
+  claim if result { @is_done(machine, key, buffer) } else { @is_right(machine, key, buffer) }
+  claim @writer.moved == old @writer.moved
 
   while not @writer.is_full() {
-    var leap = Leap { state: @state, recent: @writer.recent }
+    invariant @is_right(machine, key, buffer) and @writer.moved == old @writer.moved
+
+    var leap = Leap {
+      state: @state,
+      recent: @writer.recent,
+      trail: proof_only(Trail { key, from: @at, to: @at, bits: @writer.bits }),
+    }
+
+    proof @writer.knows_last_bits(buffer)
+    prove leap.is_right(machine)
+    spec start = leap.trail
     if @at + stride > key.size {
-      for byte in key[@at..] { leap.step(machine, machine.columns[byte]) }
+      for i, byte in key[@at..] {
+        invariant leap.is_right(machine) and leap.trail.is_after(start, i)
+
+        leap.read(machine, byte)
+      }
+
       if leap.state < root { return false }
-      leap.step(machine, end_column)
+      leap.read_end(machine)
       if leap.state == stuck or leap.length() > max_stored_bits { return false }
-      @writer.land(leap, edit buffer)
+      @writer.land(leap.recent, leap.length(), proof_only(leap.trail.added), edit buffer)
       return true
     }
 
@@ -135,7 +226,7 @@ inline fn Progress.hurry(edit self, machine: Automaton, key: [u8], edit buffer: 
     leap.read_four(machine, key[@at..@at + 4])
     leap.read_four(machine, key[@at + 4..@at + stride])
     if leap.state < root or leap.length() > max_stored_bits { return false }
-    @writer.land(leap, edit buffer)
+    @writer.land(leap.recent, leap.length(), proof_only(leap.trail.added), edit buffer)
     (@at, @state) = (@at + stride, leap.state)
   }
 
@@ -143,7 +234,33 @@ inline fn Progress.hurry(edit self, machine: Automaton, key: [u8], edit buffer: 
 }
 
 // Some transitions that have been taken blindly. The low byte of `sum` adds up their lengths.
-data Leap { state: u16, recent: u64, sum: u32 = 0 }
+data Leap { state: u16, recent: u64, sum: u32 = 0, trail: ProofOnly<Trail> }
+
+// The part of a key that a leap has read, the bits from before it, and those that it has added.
+spec data Trail { key: List<u8>, from: Int, to: Int, bits: List<Bool>, added: List<Bool> = [] }
+
+// Whether the leap is either trapped, or right so far.
+spec fn Leap.is_right(self, machine: Automaton) -> Bool {
+  opaque
+
+  bits = @trail.bits + @trail.added
+  @state < root
+    or (machine.model.has_read(@trail.key, @trail.to, @state, bits)
+      and ends_with(bits, @recent)
+      and @length() == @trail.added.size
+      and @length() <= max_output_bits * (@trail.to - @trail.from))
+}
+
+spec fn Trail.is_after(self, earlier: Trail, count: Int) -> Bool {
+  @key == earlier.key
+    and @from == earlier.from
+    and @to == earlier.to + count
+    and @bits == earlier.bits
+}
+
+spec fn Trail.has_room(self, count: Int) -> Bool {
+  0 <= @to and @to + count <= @key.size <= 1 << 48 and @to + count <= @from + stride
+}
 
 inline fn Leap.step(edit self, machine: Automaton, column: u32) {
   transition = machine.transitions[Int(column) + @state]
@@ -151,13 +268,75 @@ inline fn Leap.step(edit self, machine: Automaton, column: u32) {
   @state = transition.next
   @sum +%= output
   @recent = (@recent <<% Int(output & 63)) | (output >> 8)
+  @trail =
+    proof_only(Trail { ..@trail, to: @trail.to + 1, added: @trail.added + output_bits(output) })
+}
+
+inline fn Leap.read(edit self, machine: Automaton, byte: u8) {
+  proved require @is_right(machine), @trail.has_room(1), byte == @trail.key[@trail.to]
+
+  claim @is_right(machine) and @trail.is_after(old @trail, 1)
+
+  spec before = self
+  spec bits = @trail.bits + @trail.added
+  spec transition = machine.transition(@trail.key, @trail.to, @state)
+  @step(machine, machine.columns[byte])
+  proof if before.state < root {
+    machine.traps_hold(before.trail.key, before.trail.to, before.state)
+  } else if @state >= root {
+    machine.reads_byte(before.trail.key, before.trail.to, before.state, bits)
+    output_adds_up(before, machine.output(transition))
+  }
+}
+
+inline fn Leap.read_end(edit self, machine: Automaton) {
+  proved require @is_right(machine), @state >= root, @trail.has_room(0)
+  proved require @trail.key.size == @trail.to < @trail.from + stride
+
+  claim @trail.is_after(old @trail, 1)
+  claim if @state != stuck {
+    bits = @trail.bits + @trail.added
+    bits == machine.model.format.bits(@trail.key)
+      and ends_with(bits, @recent)
+      and @length() == @trail.added.size
+  }
+
+  spec before = self
+  spec transition = machine.transition(@trail.key, @trail.to, @state)
+  @step(machine, end_column)
+  proof if @state != stuck {
+    machine.reads_end(before.trail.key, before.state, before.trail.bits + before.trail.added)
+    output_adds_up(before, machine.output(transition))
+  }
+}
+
+proof fn output_adds_up(leap: Leap, output: u32) {
+  spec bits = leap.trail.bits + leap.trail.added
+
+  require outputs.is_output(output),
+    ends_with(bits, leap.recent),
+    leap.length() <= max_output_bits * stride
+
+  claim bits + output_bits(output) == leap.trail.bits + (leap.trail.added + output_bits(output))
+  claim ends_with(bits + output_bits(output), (leap.recent <<% Int(output & 63)) | (output >> 8))
+  claim u8.wrap(leap.sum +% output) == leap.length() + output_bits(output).size
+  claim output_bits(output).size <= max_output_bits
+
+  shift_in(bits, leap.recent, output >> 8, output & 63)
+  prove u8.wrap(leap.sum +% output) == leap.length() + (output & 63)
 }
 
 inline fn Leap.read_four(edit self, machine: Automaton, bytes: [u8]) {
-  @step(machine, machine.columns[bytes[0]])
-  @step(machine, machine.columns[bytes[1]])
-  @step(machine, machine.columns[bytes[2]])
-  @step(machine, machine.columns[bytes[3]])
+  proved require @is_right(machine),
+    @trail.has_room(4),
+    bytes == @trail.key[@trail.to..@trail.to + 4]
+
+  claim @is_right(machine) and @trail.is_after(old @trail, 4)
+
+  @read(machine, bytes[0])
+  @read(machine, bytes[1])
+  @read(machine, bytes[2])
+  @read(machine, bytes[3])
 }
 
 inline fn Leap.length(self) -> u8 { u8.wrap(@sum) }
@@ -172,16 +351,28 @@ inline fn Progress.take_care(
   edit buffer: Buffer,
 ) -> Bool {
   require @state < machine.depths.size
+  proved require machine.model.format == symbols.format, @is_right(machine, key, buffer)
+
+  claim if result { @is_done(machine, key, buffer) } else { @is_right(machine, key, buffer) }
+  claim @writer.moved == old @writer.moved
 
   end = min(key.size, @at + 8 * stride)
   loop {
+    invariant @is_right(machine, key, buffer) and @writer.moved == old @writer.moved
+
     var at = @at, state = @state
     while at < end and not @writer.is_full() {
+      invariant @writer.is_stored(buffer) and @writer.moved == old @writer.moved
+      invariant machine.model.has_read(key, at, state, @writer.bits)
+
       transition = machine.transitions[Int(machine.columns[key[at]]) + state]
       if transition.next == stuck { break }
-      @writer.add(machine.outputs[transition.output])
-      @writer.add(machine.foreign_outputs[key[at]])
-      @writer.store(edit buffer)
+      proof machine.reads_byte(key, at, state, @writer.bits)
+      @writer.write_outputs(
+        machine.outputs[transition.output],
+        machine.foreign_outputs[key[at]],
+        edit buffer,
+      )
       (at, state) = (at + 1, max(transition.next, root))
     }
 
@@ -190,57 +381,14 @@ inline fn Progress.take_care(
     column = if at < key.size { machine.columns[key[at]] } else { end_column }
     last = machine.transitions[Int(column) + state]
     if last.next != stuck {
-      @writer.add(machine.outputs[last.output])
-      @writer.store(edit buffer)
+      proof machine.reads_end(key, state, @writer.bits)
+      @writer.write_outputs(machine.outputs[last.output], 0, edit buffer)
       return true
     }
 
-    symbol = symbols.all[last.output]
-    @writer.write(symbol, edit buffer)
-    (@at, @state) = (at - machine.depths[state] + symbol.prefix_size, root)
+    proof machine.gets_unstuck(key, at, state, @writer.bits)
+    proof symbols.unpack(last.output)
+    write_code(symbols, last.output, edit @writer, edit buffer)
+    (@at, @state) = (at - machine.depths[state] + symbols.all[last.output].prefix_size, root)
   }
-}
-
-// The latest bits, and seven more than the count of those in the buffer.
-data Writer { recent: u64 = 0, end: Size = 7 }
-
-inline fn Writer.add(edit self, output: u32) {
-  @recent = (@recent <<% Int(output & 63)) | (output >> 8)
-  @end += output & 63
-}
-
-inline fn Writer.land(edit self, leap: Leap, edit buffer: Buffer) {
-  (@recent, @end) = (leap.recent, @end + leap.length())
-  @store(edit buffer)
-}
-
-inline fn Writer.write(edit self, symbol: Symbol, edit buffer: Buffer) {
-  @recent = (@recent <<% Int(symbol.length)) | (symbol.bits >> (32 - Int(symbol.length)))
-  @end += symbol.length
-  @store(edit buffer)
-}
-
-inline fn Writer.store(self, edit buffer: Buffer) {
-  buffer.store_be64(@end >> 3, @recent <<% (~@end & 7))
-}
-
-inline fn Writer.is_full(self) -> Bool { @end >= 8 * buffer_size }
-
-// The last word stays behind, since it may have the zeros that end the key.
-inline fn Writer.make_room(edit self, edit buffer: Buffer, edit out: List<u8>) {
-  if not @is_full() { return }
-  out.extend(buffer[8..@end >> 3])
-  @end = 64 + (@end & 7)
-  @store(edit buffer)
-}
-
-// Only the last code's own zeros can end the bits, since every code that's written has a one.
-inline fn Writer.finish(self, buffer: Buffer, edit out: List<u8>) {
-  if @recent == 0 { return }
-  size = (@end - @recent.trailing_zeros()) >> 3
-
-  // Sizes are hard to predict, so the copy is rounded up, as an allocation would be anyway.
-  total = out.size + size
-  out.extend(buffer[8..8 + ((size + 15) & ~15)])
-  out.truncate(total)
 }

@@ -8,7 +8,7 @@
 // Each step of encoding has to wait for the size of the last one's prefix, so the layout keeps the
 // path to that size short, and the size is kept apart from what isn't needed so soon.
 
-import ./ranges { extends }
+import ./ranges { extends, has_prefix_size }
 import ./streams { byte_at }
 
 part proofs/finder

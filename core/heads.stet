@@ -4,6 +4,7 @@
 // still pending once they've been read, a hash table gives their state at once. It's only a
 // shortcut: a head that it lacks is read a byte at a time, with the same result.
 
+import ./automaton { Model }
 import ./pending { State, root }
 import ./symbols { Symbols }
 
@@ -23,17 +24,65 @@ pub type Heads {
   // For each first byte. It's 0 if a lookup wouldn't pay.
   sizes: [HeadSize; 256],
   slots: List<Head>,
+  pub readonly model: ProofOnly<Model>,
+}
+
+pub spec fn Heads.suit(self, bytes: [u8]) -> Bool {
+  opaque
+
+  every head in @slots { head.is_right(@sizes, bytes, @model) }
 }
 
 // Where a head is among the symbols' bytes, and the state that it leads to.
 data Head { at: u32, state: u16 }
 
-pub fn Heads.new(symbols: Symbols, states: [State]) -> Heads {
+// Whether a head's bytes are just those that are pending in its state.
+spec fn Head.is_right(self, sizes: [HeadSize; 256], bytes: [u8], model: Model) -> Bool {
+  opaque
+
+  stem = model.bytes(@state)
+  root <= @state < model.count()
+    and @at < bytes.size
+    and stem.size == sizes[bytes[@at]]
+    and bytes[@at..].starts_with(stem)
+}
+
+proof fn head_is_right(symbols: Symbols, model: Model, sizes: [HeadSize; 256], i: Int) {
+  require model.is_sound(), model.format == symbols.format, 0 <= i < model.states.size
+
+  spec state = model.states[i]
+  claim state.from < symbols.all.size
+    and symbols.format.start(state.from).size > 0
+    and if state.depth == sizes[symbols.format.start(state.from)[0]] {
+      Head { at: symbols.all[state.from].start_at, state: state.number }.is_right(
+        sizes, symbols.bytes, model,
+      )
+    }
+
+  model.knows_state(i)
+  symbols.unpack(state.from)
+}
+
+pub fn Heads.new(symbols: Symbols, states: [State], model: ProofOnly<Model>) -> Heads {
+  proved require model.is_sound(), model.format == symbols.format, model.states == states
+
+  claim result.suit(symbols.bytes) and result.model == model
+
   sizes = best_sizes(symbols, states)
-  var chosen =
-    states.filter(state => state.depth > 0 and state.depth == sizes[symbols.byte(state.from, 0)])
-  chosen.sort_by_int(state => symbols.weight(state.from, state.to))
-  heads = chosen.map(state => Head { at: symbols.all[state.from].start_at, state: state.number })
+  var chosen = List<(Head, Int)>()
+  for i, state in states {
+    invariant every pair in chosen { pair.0.is_right(sizes, symbols.bytes, model) }
+
+    proof head_is_right(symbols, model, sizes, i)
+    if state.depth > 0 and state.depth == sizes[symbols.byte(state.from, 0)] {
+      head = Head { at: symbols.all[state.from].start_at, state: state.number }
+      chosen.push((head, symbols.weight(state.from, state.to)))
+    }
+  }
+
+  chosen.sort_by_int(((_, weight)) => weight)
+  heads = chosen.map(((head, _)) => head)
+  prove every head in heads { head.is_right(sizes, symbols.bytes, model) }
 
   // A free slot has a real head too, which no key that hashes there can match.
   var slots = if heads.first() is some(any) {
@@ -43,11 +92,13 @@ pub fn Heads.new(symbols: Symbols, states: [State]) -> Heads {
   }
 
   for head in heads {
+    invariant every slot in slots { slot.is_right(sizes, symbols.bytes, model) }
+
     words = words_of(symbols.bytes[head.at..], sizes[symbols.bytes[head.at]])
     slots[slot_of(words, slots.size)] = head
   }
 
-  Heads { sizes, slots }
+  Heads { sizes, slots, model }
 }
 
 // A longer head saves more, but fewer keys have one that's known.
@@ -75,20 +126,52 @@ fn best_sizes(symbols: Symbols, states: [State]) -> [HeadSize; 256] {
 // head that isn't known. The caller branches on that, so it needn't wait for the comparison to go
 // on.
 pub inline fn Heads.skip(self, symbols: Symbols, key: [u8]) -> (Size, u16)? {
+  proved require @suit(symbols.bytes)
+
+  spec model = @model
+  claim if result is some((skipped, state)) and (skipped, state) != (0, root) {
+    root <= state < model.count()
+      and skipped == model.bytes(state).size
+      and key.starts_with(model.bytes(state))
+  }
+
   if key.size < min_size { return (0, root) }
   size = @sizes[key[0]]
   if size < min_size or size > key.size { return (0, root) }
   words = words_of(key, size)
   head = @slots[slot_of(words, @slots.size)]
   known = words_of(symbols.bytes[head.at..Int(head.at) + size], size)
-  if (words.0 ^ known.0) | (words.1 ^ known.1) | (words.2 ^ known.2) != 0 { return none }
+  if not are_equal(words, known) { return none }
+  prove head.is_right(@sizes, symbols.bytes, model)
+  proof words_cover_head(key, symbols.bytes[head.at..Int(head.at) + size], size)
   (size, head.state)
+}
+
+proof fn words_cover_head(a: [u8], b: [u8], size: Size) {
+  require min_size <= size <= max_size,
+    size <= a.size,
+    size == b.size,
+    words_of(a, size) == words_of(b, size)
+
+  claim a[..size] == b
+
+  loads_same(a, 0, b, 0)
+  loads_same(a, (size - 8) >> 1, b, (size - 8) >> 1)
+  loads_same(a, size - 8, b, size - 8)
+  prove every i in 0..size { a[i] == b[i] }
 }
 
 inline fn words_of(key: [u8], size: Size) -> (u64, u64, u64) {
   require min_size <= size <= key.size
 
   (key.load_le64(0), key.load_le64((size - 8) >> 1), key.load_le64(size - 8))
+}
+
+// Compares them with just one branch.
+inline fn are_equal(a: (u64, u64, u64), b: (u64, u64, u64)) -> Bool {
+  claim result == (a.0 == b.0 and a.1 == b.1 and a.2 == b.2)
+
+  (a.0 ^ b.0) | (a.1 ^ b.1) | (a.2 ^ b.2) == 0
 }
 
 inline fn slot_of(words: (u64, u64, u64), slot_count: Size) -> Int {

@@ -1,4 +1,3 @@
-import ./automaton
 import ./codes
 import ./ranges
 import ./samples { keys_of }
@@ -10,8 +9,9 @@ fn symbols_for(prefixes: [List<u8>]) -> Symbols {
   Symbols(starts, codes.lengths_for(weights)) else panic("the lengths are a tree's")
 }
 
-fn states_for(symbols: Symbols) -> List<State> {
-  (automaton.build(symbols) else panic("the table is small")).1
+fn heads_for(symbols: Symbols) -> (Heads, List<State>) {
+  (machine, states) = automaton.build(symbols) else panic("the table is small")
+  (Heads(symbols, states, machine.model), states)
 }
 
 test "a head is as long as it can be, and all of it has to match" {
@@ -19,7 +19,7 @@ test "a head is as long as it can be, and all of it has to match" {
   for size in min_size..max_size + 3 {
     // The last byte of a prefix settles its range, so it's never pending.
     symbols = symbols_for([copy text[..size + 1]])
-    heads = Heads(symbols, states_for(symbols))
+    (heads, _) = heads_for(symbols)
     head_size = min(size, max_size)
     expect heads.skip(symbols, text).map(found => found.0) == head_size
     expect heads.skip(symbols, text[..head_size - 1]) == (0, root)
@@ -33,7 +33,7 @@ test "a head is as long as it can be, and all of it has to match" {
 
 test "short prefixes have no heads" {
   symbols = symbols_for(keys_of(["user:", "12345678"]))
-  heads = Heads(symbols, states_for(symbols))
+  (heads, _) = heads_for(symbols)
   expect heads.slots.is_empty()
   expect heads.skip(symbols, "1234567890") == (0, root)
 }
@@ -41,8 +41,7 @@ test "short prefixes have no heads" {
 test "most of many heads are found, each with its own state" {
   prefixes = List.filled_by(300, n => copy "{["tenant", "user/of"][n % 2]}/{n.zero_pad(4)}/a".bytes)
   symbols = symbols_for(prefixes)
-  states = states_for(symbols)
-  heads = Heads(symbols, states)
+  (heads, states) = heads_for(symbols)
   var found = 0
   for key in prefixes {
     (size, number) = heads.skip(symbols, key) else continue

@@ -23,6 +23,12 @@ pub spec fn is_in_range(starts: [List<u8>], range: Int, key: [u8]) -> Bool {
     and (range + 1 == starts.size or key.less(starts[range + 1]))
 }
 
+pub spec fn has_prefix_size(starts: [List<u8>], range: Int, size: Int) -> Bool {
+  opaque
+
+  0 <= range < starts.size <= max_count and size == prefix_of(starts, range).size
+}
+
 // Whether a key starts with the stem, and goes on past it.
 pub spec fn extends(key: [u8], stem: [u8]) -> Bool {
   stem.size < key.size and key[..stem.size] == stem

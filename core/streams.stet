@@ -20,6 +20,11 @@ pub spec fn spells(bytes: [u8], from: Int, bits: [Bool]) -> Bool {
   }
 }
 
+// Whether `padded` is these bytes, followed by any number of zeros.
+pub spec fn is_padded(padded: [u8], bytes: [u8]) -> Bool {
+  padded.starts_with(bytes) and every i in bytes.size..padded.size { padded[i] == 0 }
+}
+
 // The low bits of a number, highest first.
 pub spec fn low_bits(value: u64, count: Int) -> [Bool] {
   opaque

@@ -13,7 +13,7 @@ spec fn Move.of(step: Transition, output: u32) -> Move {
   Move { next: step.next, output: step.output, bits: output_bits(output) }
 }
 
-spec fn Model.is_sound(self) -> Bool {
+pub spec fn Model.is_sound(self) -> Bool {
   @format.is_sound()
     and @alphabet.suits(@format)
     and pending.are_breadth_first(@format, @states)
@@ -676,4 +676,157 @@ proof fn Model.gap_decides(self, state: State, cut: Int, column: Int) {
     key_is_above(@format, state, cut - 1, key)
     @format.first_step(key)
   }
+}
+
+// Whether these are the bits of all that's been read of a key, apart from the state's pending
+// bytes.
+pub spec fn Model.has_read(self, key: [u8], at: Int, state: Int, bits: [Bool]) -> Bool {
+  opaque
+
+  claim if result { root <= state < @count() and 0 <= at <= key.size }
+
+  from = at - @bytes(state).size
+  root <= state < @count()
+    and 0 <= from
+    and at <= key.size
+    and key[from..].starts_with(@bytes(state))
+    and @format.bits(key) == bits + @format.bits(key[from..])
+}
+
+pub proof fn Automaton.can_start(self, key: [u8], state: Int) {
+  require root <= state < @model.count(), state == root or key.starts_with(@model.bytes(state))
+
+  claim @model.has_read(key, @model.bytes(state).size, state, []) and @model.bytes(root).size == 0
+
+  @model.knows_state(0)
+}
+
+pub spec fn Automaton.offset_at(self, key: [u8], at: Int) -> u32 {
+  if 0 <= at < key.size { @columns[key[at]] } else { end_column }
+}
+
+// The transition for a key's byte, or for its end.
+pub spec fn Automaton.transition(self, key: [u8], at: Int, state: Int) -> Transition {
+  @transitions.get(@offset_at(key, at) + state) else Transition { next: foreign }
+}
+
+pub spec fn Automaton.output(self, step: Transition) -> u32 { @outputs.get(step.output) else 0 }
+
+proof fn Automaton.transition_is_right(self, key: [u8], at: Int, state: Int) {
+  require 0 <= state < @model.count()
+
+  spec step = @transition(key, at, state)
+  spec column = @model.alphabet.column_at(key, at)
+  claim is_output(@output(step)) and @model.is_right(Move.of(step, @output(step)), state, column)
+
+  if 0 <= at < key.size { @model.alphabet.has_byte(@model.format, key[at], 0) }
+  if state >= root { pending.number_is_found(@model.states, state) }
+  @model.cell_is_due(@transitions, @outputs, @model.states.size, 0, state, column)
+  prove @model.cell(state, column) == @offset_at(key, at) + state
+}
+
+pub proof fn Automaton.traps_hold(self, key: [u8], at: Int, state: Int) {
+  require 0 <= state < root
+
+  claim @transition(key, at, state).next < root
+
+  @transition_is_right(key, at, state)
+}
+
+proof fn Model.foreign_byte_is_a_range(self, key: [u8]) {
+  require @is_sound(), key.size > 0, @alphabet.is_foreign(@alphabet.column_of[key[0]])
+
+  claim @format.bits(key) == @format.code(@format.single(key[0])) + @format.bits(key[1..])
+
+  (symbol, single) = (@format.symbol_of(key), @format.single(key[0]))
+  @format.first_step(key)
+  @alphabet.has_start(@format, symbol, 0)
+  prove @format.start(symbol) == [key[0]]
+  if symbol != single {
+    @format.starts_ascend(min(symbol, single), max(symbol, single))
+  }
+}
+
+proof fn Automaton.reads_rest(self, key: [u8], at: Int, state: Int, bits: [Bool]) {
+  require key.size <= 1 << 48, @model.has_read(key, at, state, bits)
+
+  spec step = @transition(key, at, state)
+  spec move = Move.of(step, @output(step))
+  spec depth = @model.bytes(state).size
+  claim depth <= at and @model.reads(move, key[at - depth..], depth + 1)
+  claim step.next < @model.count() and @model.fits(move, @model.alphabet.column_at(key, at))
+  claim is_output(@output(step))
+
+  @transition_is_right(key, at, state)
+  @model.right_move_reads(move, state, @model.alphabet.column_at(key, at), key[at - depth..])
+}
+
+pub proof fn Automaton.reads_byte(self, key: [u8], at: Int, state: Int, bits: [Bool]) {
+  spec step = @transition(key, at, state)
+
+  require at < key.size <= 1 << 48, @model.has_read(key, at, state, bits), step.next != stuck
+
+  spec own = @foreign_outputs[key[at]]
+  spec longer = bits + output_bits(@output(step))
+  claim is_output(@output(step)) and is_output(own)
+  claim @model.has_read(key, at + 1, max(step.next, root), longer + output_bits(own))
+  claim if step.next >= root { @model.has_read(key, at + 1, step.next, longer) }
+
+  @reads_rest(key, at, state, bits)
+  @model.knows_state(0)
+  @model.has_foreign_output(@foreign_outputs, key[at])
+  depth = @model.bytes(state).size
+  left = if step.next == foreign { 1 } else { @model.bytes(step.next).size }
+  prove left <= depth + 1
+  prove key[at - depth..][depth + 1 - left..] == key[at + 1 - left..]
+  prove @model.format.bits(key) == longer + @model.format.bits(key[at + 1 - left..])
+  if step.next == foreign {
+    @model.foreign_byte_is_a_range(key[at..])
+    prove key[at..][1..] == key[at + 1..]
+  } else {
+    prove longer + output_bits(own) == longer
+  }
+}
+
+proof fn Model.has_foreign_output(self, outputs: [u32; 256], byte: Int) {
+  require @has_foreign_outputs(outputs, 256), 0 <= byte < 256
+
+  claim @is_foreign_output(u8(byte), outputs[byte])
+}
+
+pub proof fn Automaton.reads_end(self, key: [u8], state: Int, bits: [Bool]) {
+  spec step = @transition(key, key.size, state)
+
+  require key.size <= 1 << 48, @model.has_read(key, key.size, state, bits), step.next != stuck
+
+  claim is_output(@output(step)) and bits + output_bits(@output(step)) == @model.format.bits(key)
+
+  @reads_rest(key, key.size, state, bits)
+  prove step.next == foreign
+}
+
+pub proof fn Automaton.gets_unstuck(self, key: [u8], at: Int, state: Int, bits: [Bool]) {
+  spec step = @transition(key, at, state)
+
+  require key.size <= 1 << 48, @model.has_read(key, at, state, bits), step.next == stuck
+
+  spec format = @model.format
+  claim step.output < format.count()
+    and state < @depths.size
+    and @model.has_read(
+      key,
+      at - @depths[state] + format.prefix_size(step.output),
+      root,
+      bits + format.code(step.output),
+    )
+
+  @reads_rest(key, at, state, bits)
+  pending.number_is_found(@model.states, state)
+  @model.knows_state(pending.position_of(@model.states, state))
+  depth = @model.bytes(state).size
+  prove @depths.get(state) == u8(depth)
+  prove key[at - depth..].size > 0 and format.symbol_of(key[at - depth..]) == step.output
+  format.first_step(key[at - depth..])
+  size = format.prefix_size(step.output)
+  prove key[at - depth..][size..] == key[at - depth + size..]
 }

@@ -245,12 +245,6 @@ proof fn run_is_found(starts: [List<u8>], first: Int, end: Int, stem: [u8], from
   }
 }
 
-pub spec fn has_prefix_size(starts: [List<u8>], range: Int, size: Int) -> Bool {
-  opaque
-
-  0 <= range < starts.size <= ranges.max_count and size == ranges.prefix_of(starts, range).size
-}
-
 // The word of the slot that has to come next.
 spec fn Slot.limit(self, starts: [List<u8>], stem: [u8]) -> Int {
   if @size == 0 { @word + 1 } else { limit_at(starts, @target.at + 1, stem) }

@@ -207,3 +207,19 @@ pub spec fn Format.late_one(self, key: [u8]) -> Int {
   rest = key[@prefix_size(symbol)..]
   if rest.size == 0 { @first_one(symbol, []) } else { @length(symbol) + @late_one(rest) }
 }
+
+pub proof fn Format.range_is_next(self, key: [u8], at: Int, range: Int, size: Int) {
+  require @is_sound(), 0 <= at < key.size
+  require ranges.is_in_range(@plan.starts, range, key[at..]),
+    ranges.has_prefix_size(@plan.starts, range, size)
+
+  claim 0 < size <= key.size - at and @bits(key[at..]) == @code(range + 1) + @bits(key[at + size..])
+
+  prove @count() == @plan.starts.size + 1
+
+  @compare(key[at..], range + 1)
+  if range + 2 < @count() { @compare(key[at..], range + 2) }
+  prove @symbol_of(key[at..]) == range + 1 and @prefix_size(range + 1) == size
+  @first_step(key[at..])
+  prove key[at..][size..] == key[at + size..]
+}

@@ -196,3 +196,38 @@ pub proof fn low_bits_join(first: u64, first_count: Int, second: u64, second_cou
     }
   }
 }
+
+// Bits have only one spelling, apart from zeros at its end.
+pub proof fn spelling_is_unique(bytes: [u8], other: [u8], bits: [Bool]) {
+  require spells(bytes, 0, bits), spells(other, 0, bits), bytes.last() != 0
+
+  claim is_padded(other, bytes) and not other.less(bytes)
+
+  prove every i in 0..max(bytes.size, other.size) { byte_at(bytes, i) == byte_at(other, i) } by {
+    at = if byte_at(bytes, i) < byte_at(other, i) {
+      byte_difference(bytes, other, i)
+    } else {
+      byte_difference(other, bytes, i)
+    }
+
+    spells_at(bytes, 0, bits, at)
+    spells_at(other, 0, bits, at)
+  }
+
+  prove byte_at(bytes, bytes.size - 1) == byte_at(other, bytes.size - 1)
+
+  less_past(other, bytes, bytes.size)
+}
+
+pub proof fn padding_changes_nothing(padded: [u8], bytes: [u8], bits: [Bool]) {
+  require is_padded(padded, bytes)
+
+  claim spells(padded, 0, bits) == spells(bytes, 0, bits)
+
+  prove every at in 0..max(8 * padded.size, bits.size) {
+    byte_bit(padded, at) == byte_bit(bytes, at)
+  } by {
+    bit_of_byte(padded, at / 8, 7 - at % 8)
+    bit_of_byte(bytes, at / 8, 7 - at % 8)
+  }
+}

@@ -51,7 +51,7 @@ proof fn recent_bit(bits: [Bool], word: u64, k: Int) {
   if k >= 0 { prove has_recent_bit(bits, word, k) }
 }
 
-proof fn shift_in(bits: [Bool], word: u64, value: u64, count: Int) {
+pub proof fn shift_in(bits: [Bool], word: u64, value: u64, count: Int) {
   require ends_with(bits, word), 0 <= count < 64, value >> count == 0
 
   claim ends_with(bits + low_bits(value, count), (word <<% count) | value)
