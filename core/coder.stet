@@ -11,6 +11,7 @@ import ./format { Format }
 import ./plans { Plan }
 import ./ranges
 import ./symbols { Symbols }
+import ./windows
 import ./writer
 
 pub type Coder { symbols: Symbols, encoder: Encoder, decoder: Decoder }
@@ -64,7 +65,7 @@ pub simd fn Coder.decode(self, encoded: [u8]) -> List<u8>? {
 fn Coder.encodes(self, key: [u8], encoded: [u8]) -> Bool {
   var expected = List<u8>()
   @encode_into(key, edit expected)
-  expected == decoder.without_padding(encoded)
+  expected == windows.without_padding(encoded)
 }
 
 // Appends the prefixes that the bits stand for. Any bits stand for something.

@@ -6,6 +6,7 @@
 
 import ./encoder { Encoder }
 import ./symbols { Symbols, block_size }
+import ./windows { first_word, window_at, without_padding }
 
 // Codes of up to this many bits are looked up. Longer ones are searched for.
 const lookup_bits = 14
@@ -186,19 +187,6 @@ inline fn Reader.copy_prefix(edit self, entry: Entry, prefixes: [u8], edit buffe
   @filled += entry.prefix_size
 }
 
-// Returns the first eight bytes, padded with zeros.
-inline fn first_word(bytes: [u8]) -> u64 {
-  if bytes.size < 4 { return bytes.load_le64_padded().swap_bytes() }
-  second = min(4, bytes.size - 4)
-  (u64(bytes.load_be32(0)) << 32) | (u64(bytes.load_be32(second)) << (32 - 8 * second))
-}
-
-// Returns the bits from this one on, of which at least 57 are the encoding's or padding.
-inline fn window_at(source: [u8], at: Size) -> u64 {
-  word_at = min(at >> 3, source.size - 8)
-  source.load_be64(word_at) <<% (at - 8 * word_at)
-}
-
 inline fn Entry.surely_allows(self, ahead: u64) -> Bool {
   u32(ahead >> (64 - checked_bits)) -% @low < @count
 }
@@ -208,10 +196,4 @@ inline fn Decoder.find_code(self, symbols: Symbols, bits: u32) -> Int {
   part = (Int(bits) * (@firsts.size - 1)) >> 32
   (first, last) = (Int(@firsts[part]), Int(@firsts[part + 1]))
   first + symbols.all[first + 1..last + 1].partition_point(later => later.bits <= bits)
-}
-
-pub inline fn without_padding(encoded: [u8]) -> [u8] {
-  if encoded.last() != 0 { return encoded }
-  last = encoded.find_last_where(byte => byte != 0) else return []
-  encoded[..last + 1]
 }

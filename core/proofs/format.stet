@@ -91,7 +91,7 @@ proof fn differ_within_codes(low: u32, high: u32, low_spare: Int, high_spare: In
 }
 
 // Where two codes first differ, whatever follows them.
-spec fn Format.code_difference(
+pub spec fn Format.code_difference(
   self,
   low: Int,
   high: Int,
@@ -102,7 +102,7 @@ spec fn Format.code_difference(
 
   require 0 <= low < high < @count()
 
-  claim 0 <= result < @length(high)
+  claim 0 <= result < min(@length(low), @length(high))
   claim is_below(@code(low) + after_low, @code(high) + after_high, result)
 
   @numbers_ascend(low, high)
