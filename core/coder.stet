@@ -15,7 +15,7 @@ import ./windows
 import ./writer
 
 pub type Coder { symbols: Symbols, encoder: Encoder, decoder: Decoder }
-  claim @encoder.suits(@symbols)
+  claim @encoder.suits(@symbols) and @decoder.suits(@symbols)
 
 // The first length is for the end of a key. Returns none if no alphabetic code has these lengths.
 pub fn Coder.new(starts: [List<u8>], lengths: [Length]) -> Coder? {

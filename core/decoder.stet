@@ -5,8 +5,13 @@
 // at the bits that follow a code.
 
 import ./encoder { Encoder }
-import ./symbols { Symbols, block_size }
-import ./windows { first_word, window_at, without_padding }
+import ./format { Format }
+import ./ranges
+import ./streams { bit, byte_bit, spells }
+import ./symbols { Symbol, Symbols, block_size }
+import ./windows { first_word, is_window, window_at, without_padding }
+
+part proofs/limits
 
 // Codes of up to this many bits are looked up. Longer ones are searched for.
 const lookup_bits = 14
@@ -42,36 +47,84 @@ pub type Decoder {
     and entries.all(entry => Int(entry.prefix_at) + block_size <= prefixes_size)
     and lengths.all(length => length <= lookup_bits)
 
+// Whether this was made for these symbols.
+pub spec fn Decoder.suits(self, symbols: Symbols) -> Bool {
+  is_lookup(symbols.format, @indexes, @lengths)
+    and are_firsts(symbols.all, @firsts)
+    and are_entries(symbols, @entries)
+}
+
 pub fn Decoder.new(symbols: Symbols, encoder: Encoder) -> Decoder {
   proved require encoder.suits(symbols)
 
-  all = symbols.all
+  claim result.suits(symbols)
+
+  (indexes, lengths) = lookup_for(symbols)
+  var entries = List<Entry>(), scratch = List<u8>()
+  entries.reserve_exact(symbols.all.size)
+  for i in 0..symbols.all.size {
+    invariant entries.size == i and every done in 0..i { entries[done].is_right(symbols, done) }
+
+    entries.push(entry_for(symbols, encoder, i, edit scratch))
+  }
+
+  firsts = firsts_for(symbols)
+  Decoder { indexes, lengths, entries, firsts, prefixes_size: symbols.bytes.size }
+}
+
+fn lookup_for(symbols: Symbols) -> (List<u16>, List<u8>) {
+  claim is_lookup(symbols.format, result.0, result.1)
+
   var indexes = List.filled(1 << lookup_bits, u16(0))
   var lengths = List.filled(1 << lookup_bits, u8(0))
-  for i, symbol in all.first_items(1 << 16) {
+  for i, symbol in symbols.all.first_items(1 << 16) {
+    invariant is_lookup(symbols.format, indexes, lengths)
+
     if symbol.length > lookup_bits or symbol.prefix_size > block_size { continue }
     from = Int(symbol.bits >> (32 - lookup_bits))
     to = from + (1 << (lookup_bits - Int(symbol.length)))
+    proof symbols.unpack(i)
+    prove every high in from..to { is_quick(symbols.format, high, i, symbol.length) }
     indexes[from..to].fill(u16(i))
     lengths[from..to].fill(symbol.length)
   }
 
-  var first = 0
-  part_count = all.size / 2
-  firsts = List.filled_by(part_count + 1, part => {
-    while first + 1 < all.size and all[first + 1].bits * part_count <= part << 32 { first += 1 }
-    u32(first)
-  })
+  (indexes, lengths)
+}
 
-  var scratch = List<u8>()
-  entries = List.filled_by(all.size, i => entry_for(symbols, encoder, i, edit scratch))
-  Decoder { indexes, lengths, entries, firsts, prefixes_size: symbols.bytes.size }
+fn firsts_for(symbols: Symbols) -> List<u32> {
+  claim are_firsts(symbols.all, result)
+
+  all = symbols.all
+  part_count = all.size / 2
+  proof symbols.unpack(0)
+  proof symbols.format.number_fits(0)
+  prove symbols.format.single(0) < all.size
+  var firsts = List.filled(part_count + 1, u32(0)), first = 0
+  for part in 0..firsts.size {
+    invariant 0 <= first < all.size and all[first].bits * part_count <= part << 32
+    invariant every done in 0..part { is_first(all, part_count, done, firsts[done]) }
+
+    while first + 1 < all.size and all[first + 1].bits * part_count <= part << 32 {
+      invariant 0 <= first < all.size and all[first].bits * part_count <= part << 32
+
+      first += 1
+    }
+
+    prove is_first(all, part_count, part, first)
+    firsts[part] = u32(first)
+  }
+
+  firsts
 }
 
 fn entry_for(symbols: Symbols, encoder: Encoder, i: Size, edit scratch: List<u8>) -> Entry {
   proved require encoder.suits(symbols)
 
+  claim result.is_right(symbols, i)
+
   symbol = symbols.all[i]
+  proof symbols.unpack(i)
   never_sure = Entry { prefix_at: symbol.start_at, prefix_size: symbol.prefix_size }
 
   // The end of a key is never written.
@@ -98,9 +151,14 @@ fn leading_bits(
 ) -> (u32, Bool) {
   proved require encoder.suits(symbols)
 
+  claim result.0 == leading(symbols.format.bits(key), checked_bits)
+  claim result.1 or is_short(symbols.format.bits(key))
+
   scratch.clear()
   encoder.encode_into(symbols, key, edit scratch)
   word = scratch.load_le64_padded().swap_bytes()
+  prove windows.has_bytes(word, scratch, 0)
+  proof word_has_leading_bits(word, scratch, symbols.format.bits(key))
   (u32(word >> (64 - checked_bits)), word <<% checked_bits != 0 or scratch.size > 8)
 }
 
@@ -112,6 +170,8 @@ pub inline fn Decoder.decode_into(
   encoded: [u8],
   edit out: List<u8>,
 ) -> Bool {
+  proved require @suits(symbols)
+
   bytes = without_padding(encoded)
   last = bytes.last() else return true
   end = 8 * bytes.size - last.trailing_zeros()
@@ -193,7 +253,14 @@ inline fn Entry.surely_allows(self, ahead: u64) -> Bool {
 
 // Returns the symbol whose code these bits start with.
 inline fn Decoder.find_code(self, symbols: Symbols, bits: u32) -> Int {
+  proved require @suits(symbols)
+
+  claim 0 <= result < symbols.all.size
+    and symbols.all[result].bits <= bits
+    and (result + 1 == symbols.all.size or bits < symbols.all[result + 1].bits)
+
   part = (Int(bits) * (@firsts.size - 1)) >> 32
   (first, last) = (Int(@firsts[part]), Int(@firsts[part + 1]))
+  proof part_has_code(symbols.all, @firsts, part, bits)
   first + symbols.all[first + 1..last + 1].partition_point(later => later.bits <= bits)
 }
