@@ -121,13 +121,33 @@ pub fn Table.encode_into(self, key: [u8], edit out: List<u8>) {
 
 // Returns the key that has this encoding, which may be followed by zeros.
 pub fn Table.decode(self, encoded: [u8]) -> List<u8> fails NotAKey {
+  claim every key: [u8] {
+    if @encodes(key, encoded) { succeeds and result == key }
+  }
+
   // Accepting bytes that no key has would give a key that doesn't sort where they do.
+  claim if succeeds { @encodes(result, encoded) }
+
   @coder.decode(encoded) else fail NotAKey {}
+}
+
+// Every key comes back exactly from its encoding.
+pub proof fn keys_come_back(table: Table, key: [u8]) {
+  claim if table.encode(key) returns encoded and table.decode(encoded) returns decoded {
+    decoded == key
+  }
+
+  claim if table.encode(key) returns encoded and table.decode(encoded) fails _ { false }
 }
 
 // Appends what `decode` would return, a little sooner, for bytes that are known to be an
 // encoding. Other bytes give a meaningless key.
 pub fn Table.decode_trusted_into(self, encoded: [u8], edit out: List<u8>) {
+  claim out.starts_with(old out)
+  claim every key: [u8] {
+    if @encodes(key, encoded) { out == old out + key }
+  }
+
   @coder.decode_into(encoded, edit out)
 }
 

@@ -10,6 +10,7 @@ import ./encoder { Encoder }
 import ./format { Format }
 import ./plans { Plan }
 import ./ranges
+import ./streams
 import ./symbols { Symbols }
 import ./windows
 import ./writer
@@ -57,18 +58,34 @@ pub fn Coder.encode_into(self, key: [u8], edit out: List<u8>) {
 
 // Returns the key that has this encoding, if there is one.
 pub simd fn Coder.decode(self, encoded: [u8]) -> List<u8>? {
+  claim if result is some(key) { @format().encodes(key, encoded) }
+  claim every key: [u8] {
+    if @format().encodes(key, encoded) { result == key }
+  }
+
   var key = List<u8>()
   is_sure = @decoder.decode_into(@symbols, encoded, edit key)
   if is_sure or @encodes(key, encoded) { key } else { none }
 }
 
 fn Coder.encodes(self, key: [u8], encoded: [u8]) -> Bool {
+  claim result == @format().encodes(key, encoded)
+
   var expected = List<u8>()
   @encode_into(key, edit expected)
-  expected == windows.without_padding(encoded)
+  bytes = windows.without_padding(encoded)
+  spec bits = @format().bits(key)
+  proof streams.padding_changes_nothing(encoded, bytes, bits)
+  proof if streams.spells(bytes, 0, bits) { streams.spelling_is_unique(expected, bytes, bits) }
+  expected == bytes
 }
 
 // Appends the prefixes that the bits stand for. Any bits stand for something.
 pub simd fn Coder.decode_into(self, encoded: [u8], edit out: List<u8>) {
+  claim out.starts_with(old out)
+  claim every key: [u8] {
+    if @format().encodes(key, encoded) { out == old out + key }
+  }
+
   _ = @decoder.decode_into(@symbols, encoded, edit out)
 }

@@ -11,7 +11,7 @@ import ./streams { bit, byte_bit, spells }
 import ./symbols { Symbol, Symbols, block_size }
 import ./windows { first_word, is_window, window_at, without_padding }
 
-part proofs/limits
+part proofs/decoder, proofs/limits
 
 // Codes of up to this many bits are looked up. Longer ones are searched for.
 const lookup_bits = 14
@@ -172,41 +172,96 @@ pub inline fn Decoder.decode_into(
 ) -> Bool {
   proved require @suits(symbols)
 
+  claim out.starts_with(old out)
+  claim if result { symbols.format.encodes(out[old out.size..], encoded) }
+  claim every key: [u8] {
+    if symbols.format.encodes(key, encoded) { out[old out.size..] == key }
+  }
+
+  spec format = symbols.format
   bytes = without_padding(encoded)
+  proof nothing_is_decoded(format, bytes)
+  proof if bytes.size == 0 { all_is_decoded(format, encoded, bytes, 0, [], true) }
   last = bytes.last() else return true
   end = 8 * bytes.size - last.trailing_zeros()
+  proof windows.end_is_found(bytes)
 
   // Many encodings are about a word long, so this picks their source without a branch.
   first = first_word(bytes)
   padded = first.be_bytes()
   source = [padded[..], bytes][Int(bytes.size >= 8)][..max(bytes.size, 8)]
   prefixes = symbols.bytes[..@prefixes_size]
+  proof windows.bytes_make_window(first, bytes, 0, checked_bits)
+  prove streams.is_padded(source, bytes) by {
+    if bytes.size < 8 { windows.word_pads_bytes(first, bytes) }
+  }
 
   var buffer: Buffer = [0; buffer_size + block_size]
-  var reader = Reader { ahead: first }
+  var reader = Reader { ahead: first, trail: proof_only(Trail { bytes, end }) }
   var is_sure = true
+  spec var moved: [u8] = []
   while reader.at < end {
+    invariant reader.is_right(format, buffer)
+      and reader.trail == Trail { bytes, end, moved, is_sure }
+    invariant out == old out + moved and is_window(reader.ahead, bytes, reader.at, checked_bits)
+
     // This loop takes the usual steps, and makes no calls, so that its values stay in registers.
     // It looks up each code in what's left of the last window, so as not to wait for a load.
     while reader.at < end and reader.filled <= buffer_size {
-      if not reader.step(self, prefixes, window_at(source, reader.at), edit buffer) { break }
+      invariant reader.is_right(format, buffer)
+        and reader.trail == Trail { bytes, end, moved, is_sure }
+      invariant is_window(reader.ahead, bytes, reader.at, checked_bits)
+
+      if not reader.step(
+        self,
+        symbols,
+        prefixes,
+        reader.window(source),
+        proof_only(57),
+        edit buffer,
+      ) {
+        break
+      }
+
       if reader.at >= end or reader.filled > buffer_size { break }
-      if not reader.step(self, prefixes, reader.ahead, edit buffer) { break }
+      if not reader.step(
+        self,
+        symbols,
+        prefixes,
+        reader.ahead,
+        proof_only(57 - lookup_bits),
+        edit buffer,
+      ) {
+        break
+      }
     }
 
     if reader.at >= end { break }
-    index = @find_code(symbols, u32(window_at(source, reader.at) >> 32))
+    window = reader.window(source)
+    index = @find_code(symbols, u32(window >> 32))
     entry = @entries[index]
+    proof searched_code_is_next(symbols, bytes, reader.at, window, index)
+    spec before = reader
     reader.at += symbols.all[index].length
-    reader.ahead = if reader.at < end { window_at(source, reader.at) } else { 0 }
+    reader.ahead = if reader.at < end { reader.window(source) } else { 0 }
+    proof if reader.at >= end {
+      windows.zeros_follow_end(bytes, end, reader.at, checked_bits)
+    }
+
     is_sure &= entry.surely_allows(reader.ahead)
+    proof before.reads_code(symbols, @entries, buffer, index, reader.ahead, is_sure)
+    spec done = before.done(buffer) + format.prefix(index)
     if reader.filled <= buffer_size and entry.prefix_size <= block_size {
       reader.copy_prefix(entry, prefixes, edit buffer)
     } else {
       out.extend(buffer[..reader.filled])
       out.extend(prefixes[entry.prefix_at..][..entry.prefix_size])
       reader.filled = 0
+      spec moved = done
     }
+
+    reader.trail = proof_only(Trail { bytes, end, moved, is_sure })
+    prove reader.done(buffer) == done
   }
 
   // Sizes are hard to predict, so those of a wide range are all copied in the same way.
@@ -218,30 +273,78 @@ pub inline fn Decoder.decode_into(
   }
 
   out.truncate(size)
+  proof windows.zeros_follow_end(bytes, end, reader.at, 0)
+  proof all_is_decoded(format, encoded, bytes, reader.at, reader.done(buffer), is_sure)
+  prove out[old out.size..] == reader.done(buffer)
   is_sure
 }
 
 // How many bits have been read, the bits that come next, and how many bytes are in the buffer.
-data Reader { at: Size = 0, ahead: u64 = 0, filled: Size = 0 }
+data Reader { at: Size = 0, ahead: u64 = 0, filled: Size = 0, trail: ProofOnly<Trail> }
+
+inline fn Reader.window(self, source: [u8]) -> u64 {
+  proved require streams.is_padded(source, @trail.bytes), @at < 8 * @trail.bytes.size
+
+  claim is_window(result, @trail.bytes, @at, 57)
+
+  window = window_at(source, @at)
+  proof windows.padding_is_unseen(window, source, @trail.bytes, @at, 57)
+  window
+}
 
 // Decodes the code that the window starts with, unless it's unusual or its check fails.
 inline fn Reader.step(
   edit self,
   decoder: Decoder,
+  _symbols: Symbols,
   prefixes: [u8],
   window: u64,
+  width: ProofOnly<Int>,
   edit buffer: Buffer,
 ) -> Bool {
+  proved require decoder.suits(_symbols), _symbols.bytes.starts_with(prefixes)
+  proved require @is_right(_symbols.format, buffer), @at < @trail.end
+  proved require is_window(@ahead, @trail.bytes, @at, checked_bits)
+  proved require is_window(window, @trail.bytes, @at, width), width >= lookup_bits + checked_bits
+
+  claim @is_right(_symbols.format, buffer) and @trail == old @trail
+  claim if result {
+    is_window(@ahead, @trail.bytes, @at, checked_bits)
+      and is_window(@ahead, @trail.bytes, @at, width - lookup_bits)
+  }
+
+  spec before = self
   high = Int(@ahead >> (64 - lookup_bits))
-  (entry, length) = (decoder.entries[decoder.indexes[high]], Int(decoder.lengths[high]))
+  index = decoder.indexes[high]
+  (entry, length) = (decoder.entries[index], Int(decoder.lengths[high]))
   @ahead = window <<% length
   if not entry.surely_allows(@ahead) { return false }
+
+  proof looked_up_code_is_next(decoder, _symbols, @trail.bytes, @at, before.ahead)
+  proof windows.window_slides(window, @trail.bytes, @at, width, length, width - lookup_bits)
+  proof windows.window_narrows(
+    @ahead,
+    @trail.bytes,
+    @at + length,
+    width - lookup_bits,
+    checked_bits,
+  )
+  proof before.reads_code(_symbols, decoder.entries, buffer, index, @ahead, @trail.is_sure)
+  spec done = @done(buffer) + _symbols.format.prefix(index)
   @copy_prefix(entry, prefixes, edit buffer)
   @at += length
+  prove @done(buffer) == done
   true
 }
 
 inline fn Reader.copy_prefix(edit self, entry: Entry, prefixes: [u8], edit buffer: Buffer) {
+  proved require entry.prefix_size <= block_size
+
+  claim self == Reader { ..old self, filled: @filled } and @filled <= buffer.size
+  claim old @filled <= @filled and entry.prefix_at + entry.prefix_size <= prefixes.size
+  claim buffer[..@filled]
+    == (old buffer)[..old @filled] + prefixes[entry.prefix_at..][..entry.prefix_size]
+
   from = Int(entry.prefix_at)
   buffer[@filled..@filled + block_size].copy_from(prefixes[from..from + block_size])
   @filled += entry.prefix_size
