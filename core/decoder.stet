@@ -52,6 +52,8 @@ pub spec fn Decoder.suits(self, symbols: Symbols) -> Bool {
   is_lookup(symbols.format, @indexes, @lengths)
     and are_firsts(symbols.all, @firsts)
     and are_entries(symbols, @entries)
+    and @entries.size == symbols.all.size
+    and @prefixes_size == symbols.bytes.size
 }
 
 pub fn Decoder.new(symbols: Symbols, encoder: Encoder) -> Decoder {
@@ -172,6 +174,8 @@ pub inline fn Decoder.decode_into(
 ) -> Bool {
   proved require @suits(symbols)
 
+  claim never panics
+  claim terminates
   claim out.starts_with(old out)
   claim if result { symbols.format.encodes(out[old out.size..], encoded) }
   claim every key: [u8] {
@@ -204,13 +208,17 @@ pub inline fn Decoder.decode_into(
     invariant reader.is_right(format, buffer)
       and reader.trail == Trail { bytes, end, moved, is_sure }
     invariant out == old out + moved and is_window(reader.ahead, bytes, reader.at, checked_bits)
+    decreases end - reader.at
+
+    spec from = reader.at
 
     // This loop takes the usual steps, and makes no calls, so that its values stay in registers.
     // It looks up each code in what's left of the last window, so as not to wait for a load.
     while reader.at < end and reader.filled <= buffer_size {
       invariant reader.is_right(format, buffer)
         and reader.trail == Trail { bytes, end, moved, is_sure }
-      invariant is_window(reader.ahead, bytes, reader.at, checked_bits)
+      invariant is_window(reader.ahead, bytes, reader.at, checked_bits) and reader.at >= from
+      decreases end - reader.at
 
       if not reader.step(
         self,
@@ -304,10 +312,12 @@ inline fn Reader.step(
 ) -> Bool {
   proved require decoder.suits(_symbols), _symbols.bytes.starts_with(prefixes)
   proved require @is_right(_symbols.format, buffer), @at < @trail.end
+  proved require @filled <= buffer_size, prefixes.size == decoder.prefixes_size
   proved require is_window(@ahead, @trail.bytes, @at, checked_bits)
   proved require is_window(window, @trail.bytes, @at, width), width >= lookup_bits + checked_bits
 
   claim @is_right(_symbols.format, buffer) and @trail == old @trail
+  claim if result { old @at < @at <= old @at + lookup_bits } else { @at == old @at }
   claim if result {
     is_window(@ahead, @trail.bytes, @at, checked_bits)
       and is_window(@ahead, @trail.bytes, @at, width - lookup_bits)
@@ -339,6 +349,7 @@ inline fn Reader.step(
 
 inline fn Reader.copy_prefix(edit self, entry: Entry, prefixes: [u8], edit buffer: Buffer) {
   proved require entry.prefix_size <= block_size
+  proved require @filled <= buffer_size, entry.prefix_at + block_size <= prefixes.size
 
   claim self == Reader { ..old self, filled: @filled } and @filled <= buffer.size
   claim old @filled <= @filled and entry.prefix_at + entry.prefix_size <= prefixes.size
@@ -364,6 +375,6 @@ inline fn Decoder.find_code(self, symbols: Symbols, bits: u32) -> Int {
 
   part = (Int(bits) * (@firsts.size - 1)) >> 32
   (first, last) = (Int(@firsts[part]), Int(@firsts[part + 1]))
-  proof part_has_code(symbols.all, @firsts, part, bits)
+  proof part_has_code(symbols, @firsts, part, bits)
   first + symbols.all[first + 1..last + 1].partition_point(later => later.bits <= bits)
 }

@@ -32,20 +32,27 @@ spec fn is_first(all: [Symbol], part_count: Int, part: Int, first: Int) -> Bool 
 spec fn are_firsts(all: [Symbol], firsts: [u32]) -> Bool {
   opaque
 
-  firsts.size >= 2
+  2 <= firsts.size <= all.size
     and every part in 0..firsts.size { is_first(all, firsts.size - 1, part, firsts[part]) }
 }
 
-proof fn part_has_code(all: [Symbol], firsts: [u32], part: Int, bits: u32) {
+proof fn part_has_code(symbols: Symbols, firsts: [u32], part: Int, bits: u32) {
+  spec all = symbols.all
+
   require are_firsts(all, firsts), 0 <= part < firsts.size - 1
   require part == (Int(bits) * (firsts.size - 1)) >> 32
 
   spec last = firsts[part + 1]
   claim firsts[part] < all.size and all[firsts[part]].bits <= bits
-  claim last < all.size and (last + 1 == all.size or bits < all[last + 1].bits)
+  claim firsts[part] <= last < all.size and (last + 1 == all.size or bits < all[last + 1].bits)
 
   prove is_first(all, firsts.size - 1, part, firsts[part])
   prove is_first(all, firsts.size - 1, part + 1, last)
+  if last + 1 < firsts[part] {
+    symbols.unpack(last + 1)
+    symbols.unpack(firsts[part])
+    symbols.format.numbers_ascend(last + 1, firsts[part])
+  }
 }
 
 // The number that the first `count` bits make.
