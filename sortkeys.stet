@@ -81,6 +81,8 @@ pub fn Table.from_bytes(saved: [u8]) -> Table fails NotATable {
 // Returns bytes that compare with any other key's just as the two keys do. There are at most four
 // for each byte of the key, and the last is never zero.
 pub fn Table.encode(self, key: [u8]) -> List<u8> {
+  claim never panics
+  claim terminates
   claim @encodes(key, result)
   claim result.size <= 4 * key.size and result.last() != 0
 
@@ -112,6 +114,8 @@ pub proof fn encodings_can_be_padded(table: Table, key: [u8], bytes: [u8]) {
 
 // Appends what `encode` would return, so that lookups can share one buffer.
 pub fn Table.encode_into(self, key: [u8], edit out: List<u8>) {
+  claim never panics
+  claim terminates
   claim out.starts_with(old out)
     and @encodes(key, out[old out.size..])
     and out[old out.size..].last() != 0
@@ -121,6 +125,8 @@ pub fn Table.encode_into(self, key: [u8], edit out: List<u8>) {
 
 // Returns the key that has this encoding, which may be followed by zeros.
 pub fn Table.decode(self, encoded: [u8]) -> List<u8> fails NotAKey {
+  claim never panics
+  claim terminates
   claim every key: [u8] {
     if @encodes(key, encoded) { succeeds and result == key }
   }
@@ -143,6 +149,8 @@ pub proof fn keys_come_back(table: Table, key: [u8]) {
 // Appends what `decode` would return, a little sooner, for bytes that are known to be an
 // encoding. Other bytes give a meaningless key.
 pub fn Table.decode_trusted_into(self, encoded: [u8], edit out: List<u8>) {
+  claim never panics
+  claim terminates
   claim out.starts_with(old out)
   claim every key: [u8] {
     if @encodes(key, encoded) { out == old out + key }
@@ -164,6 +172,8 @@ pub fn Span.has(self, encoded: [u8]) -> Bool {
 
 // Returns the span of the keys between two bounds. It has no keys if they're the wrong way round.
 pub fn Table.span_between(self, low: Bound, high: Bound) -> Span {
+  claim never panics
+  claim terminates
   claim every key: [u8] {
     every encoded: [u8] {
       if @encodes(key, encoded) { result.has(encoded) == is_between(key, low, high) }
@@ -176,6 +186,8 @@ pub fn Table.span_between(self, low: Bound, high: Bound) -> Span {
 // Returns the span of the keys that start with a prefix. Their encodings needn't start with the
 // prefix's, so this is the only way to search for them.
 pub fn Table.span_with_prefix(self, prefix: [u8]) -> Span {
+  claim never panics
+  claim terminates
   claim every key: [u8] {
     every encoded: [u8] {
       if @encodes(key, encoded) { result.has(encoded) == key.starts_with(prefix) }

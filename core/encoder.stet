@@ -52,6 +52,8 @@ internal fn Encoder.with_automaton(symbols: Symbols) -> Encoder? {
 pub fn Encoder.encode_into(self, symbols: Symbols, key: [u8], edit out: List<u8>) {
   proved require @suits(symbols)
 
+  claim never panics
+  claim terminates
   claim appends(old out, out, symbols.format.bits(key))
 
   match self {
@@ -85,7 +87,7 @@ simd fn encode_by_search(finder: Finder, symbols: Symbols, key: [u8], edit out: 
 }
 
 inline fn write_code(symbols: Symbols, i: Size, edit writer: Writer, edit buffer: Buffer) {
-  proved require writer.is_stored(buffer)
+  proved require writer.is_stored(buffer), not writer.is_full(), i < symbols.all.size
 
   claim writer.is_stored(buffer) and writer.moved == old writer.moved
   claim writer.bits == old writer.bits + symbols.format.code(i)
@@ -101,6 +103,10 @@ data Progress { at: Size, state: u16, writer: Writer = Writer {} }
 
 spec fn Progress.is_right(self, machine: Automaton, key: [u8], buffer: Buffer) -> Bool {
   @writer.is_stored(buffer) and machine.model.has_read(key, @at, @state, @writer.bits)
+}
+
+spec fn Progress.work_left(self, machine: Automaton, key: [u8]) -> Int {
+  machine.model.work_left(key, @at, @state)
 }
 
 spec fn Progress.is_done(self, machine: Automaton, key: [u8], buffer: Buffer) -> Bool {
@@ -176,6 +182,7 @@ simd fn encode_rest(
   var progress = copy so_far
   loop {
     invariant progress.is_right(machine, key, buffer) and out == front + progress.writer.moved
+    decreases progress.work_left(machine, key)
 
     progress.writer.make_room(edit buffer, edit out, front)
     if progress.take_care(machine, symbols, key, edit buffer) { break }
@@ -195,14 +202,18 @@ inline fn Progress.hurry(edit self, machine: Automaton, key: [u8], edit buffer: 
 
   claim if result { @is_done(machine, key, buffer) } else { @is_right(machine, key, buffer) }
   claim @writer.moved == old @writer.moved
+  claim @work_left(machine, key) <= (old self).work_left(machine, key)
 
   while not @writer.is_full() {
+    invariant @work_left(machine, key) <= (old self).work_left(machine, key)
     invariant @is_right(machine, key, buffer) and @writer.moved == old @writer.moved
 
     var leap = Leap {
       state: @state,
       recent: @writer.recent,
-      trail: proof_only(Trail { key, from: @at, to: @at, bits: @writer.bits }),
+      trail: proof_only(
+        Trail { key, from: @at, to: @at, bits: @writer.bits, work: @work_left(machine, key) }
+      ),
     }
 
     proof @writer.knows_last_bits(buffer)
@@ -236,18 +247,29 @@ inline fn Progress.hurry(edit self, machine: Automaton, key: [u8], edit buffer: 
 // Some transitions that have been taken blindly. The low byte of `sum` adds up their lengths.
 data Leap { state: u16, recent: u64, sum: u32 = 0, trail: ProofOnly<Trail> }
 
-// The part of a key that a leap has read, the bits from before it, and those that it has added.
-spec data Trail { key: List<u8>, from: Int, to: Int, bits: List<Bool>, added: List<Bool> = [] }
+// The part of a key that a leap has read, the bits and the work left before it, and the bits it
+// adds.
+spec data Trail {
+  key: List<u8>,
+  from: Int,
+  to: Int,
+  bits: List<Bool>,
+  work: Int,
+  added: List<Bool> = [],
+}
 
 // Whether the leap is either trapped, or right so far.
 spec fn Leap.is_right(self, machine: Automaton) -> Bool {
   opaque
+
+  claim if result { @state < machine.depths.size }
 
   bits = @trail.bits + @trail.added
   @state < root
     or (machine.model.has_read(@trail.key, @trail.to, @state, bits)
       and ends_with(bits, @recent)
       and @length() == @trail.added.size
+      and machine.model.work_left(@trail.key, @trail.to, @state) <= @trail.work
       and @length() <= max_output_bits * (@trail.to - @trail.from))
 }
 
@@ -256,6 +278,7 @@ spec fn Trail.is_after(self, earlier: Trail, count: Int) -> Bool {
     and @from == earlier.from
     and @to == earlier.to + count
     and @bits == earlier.bits
+    and @work == earlier.work
 }
 
 spec fn Trail.has_room(self, count: Int) -> Bool {
@@ -352,18 +375,26 @@ inline fn Progress.take_care(
 ) -> Bool {
   require @state < machine.depths.size
   proved require machine.model.format == symbols.format, @is_right(machine, key, buffer)
+  proved require not @writer.is_full()
 
   claim if result { @is_done(machine, key, buffer) } else { @is_right(machine, key, buffer) }
   claim @writer.moved == old @writer.moved
+  claim result or @work_left(machine, key) < (old self).work_left(machine, key)
 
   end = min(key.size, @at + 8 * stride)
   loop {
     invariant @is_right(machine, key, buffer) and @writer.moved == old @writer.moved
+    invariant identical(self, old self)
+      or @work_left(machine, key) < (old self).work_left(machine, key)
+    decreases @work_left(machine, key)
 
+    spec before = self
     var at = @at, state = @state
     while at < end and not @writer.is_full() {
       invariant @writer.is_stored(buffer) and @writer.moved == old @writer.moved
       invariant machine.model.has_read(key, at, state, @writer.bits)
+      invariant (at == @at and state == @state and identical(self, before))
+        or machine.model.work_left(key, at, state) < before.work_left(machine, key)
 
       transition = machine.transitions[Int(machine.columns[key[at]]) + state]
       if transition.next == stuck { break }

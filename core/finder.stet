@@ -240,6 +240,7 @@ pub inline fn Finder.find(self, key: [u8], at: Size) -> (Size, u8) {
   var depth = at
   while @sizes[slot] == 0 {
     invariant @leads_on(slot, key, at, depth)
+    decreases key.size - depth
 
     depth += stride
     node = @targets[slot]

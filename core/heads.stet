@@ -30,7 +30,8 @@ pub type Heads {
 pub spec fn Heads.suit(self, bytes: [u8]) -> Bool {
   opaque
 
-  every head in @slots { head.is_right(@sizes, bytes, @model) }
+  (@slots.size > 0 or every size in @sizes { size == 0 })
+    and every head in @slots { head.is_right(@sizes, bytes, @model) }
 }
 
 // Where a head is among the symbols' bytes, and the state that it leads to.
@@ -42,7 +43,7 @@ spec fn Head.is_right(self, sizes: [HeadSize; 256], bytes: [u8], model: Model) -
 
   stem = model.bytes(@state)
   root <= @state < model.count()
-    and @at < bytes.size
+    and @at + max_size <= bytes.size
     and stem.size == sizes[bytes[@at]]
     and bytes[@at..].starts_with(stem)
 }
@@ -85,12 +86,8 @@ pub fn Heads.new(symbols: Symbols, states: [State], model: ProofOnly<Model>) -> 
   prove every head in heads { head.is_right(sizes, symbols.bytes, model) }
 
   // A free slot has a real head too, which no key that hashes there can match.
-  var slots = if heads.first() is some(any) {
-    List.filled(heads.size * slots_per_head, any)
-  } else {
-    []
-  }
-
+  filler = heads.first() else return Heads { sizes: [0; 256], slots: [], model }
+  var slots = List.filled(heads.size * slots_per_head, filler)
   for head in heads {
     invariant every slot in slots { slot.is_right(sizes, symbols.bytes, model) }
 

@@ -21,7 +21,7 @@ pub type Symbols {
   pub readonly format: ProofOnly<Format>,
 }
   claim @format.is_sound() and @all.size == @format.count()
-  claim are_packed(@format, @all, @bytes)
+  claim @bytes.size >= block_size and are_packed(@format, @all, @bytes[..@bytes.size - block_size])
   claim are_singles(@format, @singles, @all.size)
 
 // Whether a symbol has what the format gives the one at `i`.
@@ -51,7 +51,7 @@ spec fn are_singles(format: Format, singles: [u32; 256], count: Int) -> Bool {
 pub proof fn Symbols.unpack(self, i: Int) {
   require 0 <= i < @all.size
 
-  claim @all[i].is_packed(@format, i, @bytes)
+  claim @all[i].is_packed(@format, i, @bytes) and @all[i].start_at + block_size <= @bytes.size
   claim if @format.start(i).size == 1 { @singles[@format.start(i)[0]] == i }
 }
 
@@ -99,7 +99,7 @@ pub fn Symbols.new(starts: [List<u8>], lengths: [Length]) -> Symbols? {
 
   spec unpadded = bytes
   bytes.grow_by(block_size, 0)
-  proof stay_packed(format, all, unpadded, bytes)
+  prove bytes[..bytes.size - block_size] == unpadded
   Symbols { all, bytes, singles, format: proof_only(format) }
 }
 

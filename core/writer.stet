@@ -45,7 +45,7 @@ pub inline fn Writer.land(
   edit buffer: Buffer,
 ) {
   proved require @is_stored(buffer), ends_with(@bits + added, recent)
-  proved require added.size == count <= max_stored_bits
+  proved require added.size == count <= max_stored_bits, not @is_full()
 
   claim @is_stored(buffer) and @bits == old @bits + added and @moved == old @moved
 
@@ -58,7 +58,7 @@ pub inline fn Writer.land(
 
 // Writes the code that's in the high bits of a number.
 pub inline fn Writer.write(edit self, number: u32, length: u8, edit buffer: Buffer) {
-  proved require @is_stored(buffer), 1 <= length <= 32
+  proved require @is_stored(buffer), not @is_full(), 1 <= length <= 32
 
   claim @is_stored(buffer) and @moved == old @moved
   claim @bits == old @bits + low_bits(number >> (32 - Int(length)), length)
@@ -69,7 +69,7 @@ pub inline fn Writer.write(edit self, number: u32, length: u8, edit buffer: Buff
 }
 
 pub inline fn Writer.write_outputs(edit self, first: u32, second: u32, edit buffer: Buffer) {
-  proved require @is_stored(buffer), is_output(first), is_output(second)
+  proved require @is_stored(buffer), not @is_full(), is_output(first), is_output(second)
 
   claim @is_stored(buffer) and @moved == old @moved
   claim @bits == old @bits + output_bits(first) + output_bits(second)
@@ -113,6 +113,7 @@ pub inline fn Writer.make_room(
   proved require @is_stored(buffer), out == front + @moved
 
   claim @is_stored(buffer) and @bits == old @bits and out == front + @moved
+  claim not @is_full()
 
   if not @is_full() { return }
   spec before = self

@@ -26,6 +26,8 @@ pub spec fn Model.count(self) -> Int { root + @states.size }
 pub spec fn Model.bytes(self, number: Int) -> [u8] {
   opaque
 
+  claim result.size <= 255
+
   i = pending.position_of(@states, number)
   if 0 <= i < @states.size { @states[i].bytes(@format) } else { [] }
 }
@@ -189,7 +191,9 @@ spec fn Model.has_offsets(self, offsets: [u32; 256]) -> Bool {
 spec fn Model.has_depths(self, depths: [u8]) -> Bool {
   opaque
 
-  every state in @states { depths.get(state.number) == state.depth }
+  claim if result { depths.size == @count() }
+
+  depths.size == @count() and every state in @states { depths.get(state.number) == state.depth }
 }
 
 spec fn Model.is_foreign_output(self, byte: u8, output: u32) -> Bool {
@@ -693,6 +697,11 @@ pub spec fn Model.has_read(self, key: [u8], at: Int, state: Int, bits: [Bool]) -
     and @format.bits(key) == bits + @format.bits(key[from..])
 }
 
+// This falls with each transition, even one that's stuck and has some bytes read again.
+pub spec fn Model.work_left(self, key: [u8], at: Int, state: Int) -> Int {
+  256 * (key.size - at) + 255 * @bytes(state).size
+}
+
 pub proof fn Automaton.can_start(self, key: [u8], state: Int) {
   require root <= state < @model.count(), state == root or key.starts_with(@model.bytes(state))
 
@@ -771,6 +780,7 @@ pub proof fn Automaton.reads_byte(self, key: [u8], at: Int, state: Int, bits: [B
   claim is_output(@output(step)) and is_output(own)
   claim @model.has_read(key, at + 1, max(step.next, root), longer + output_bits(own))
   claim if step.next >= root { @model.has_read(key, at + 1, step.next, longer) }
+  claim @model.work_left(key, at + 1, max(step.next, root)) < @model.work_left(key, at, state)
 
   @reads_rest(key, at, state, bits)
   @model.knows_state(0)
@@ -811,6 +821,8 @@ pub proof fn Automaton.gets_unstuck(self, key: [u8], at: Int, state: Int, bits: 
   require key.size <= 1 << 48, @model.has_read(key, at, state, bits), step.next == stuck
 
   spec format = @model.format
+  claim @depths.get(state) == u8(@model.bytes(state).size) and @model.bytes(root).size == 0
+  claim format.prefix_size(step.output) > 0
   claim step.output < format.count()
     and state < @depths.size
     and @model.has_read(

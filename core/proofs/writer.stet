@@ -25,6 +25,7 @@ spec fn Writer.holds(self, buffer: Buffer, count: Int) -> Bool {
   ends_with(@bits, @recent)
     and @bits.size == 8 * @moved.size + @end - 7
     and @end >= (if @moved.size == 0 { 7 } else { 64 })
+    and @end < 8 * buffer_size + max_stored_bits
     and (every i in 0..@moved.size { is_byte(@bits, i, @moved[i]) })
     and every i in 8..min(8 + count, buffer.size) { is_byte(@bits, @moved.size + i - 8, buffer[i]) }
 }
@@ -75,7 +76,7 @@ proof fn byte_stays(bits: [Bool], added: [Bool], i: Int, byte: u8) {
 }
 
 proof fn earlier_bytes_stay(before: Writer, after: Writer, added: [Bool], buffer: Buffer) {
-  require before.is_stored(buffer), added.size <= max_stored_bits
+  require before.is_stored(buffer), not before.is_full(), added.size <= max_stored_bits
   require after.bits == before.bits + added, after.end == before.end + added.size
   require after.moved == before.moved, ends_with(after.bits, after.recent)
 
