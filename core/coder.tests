@@ -281,3 +281,33 @@ test "prefixes around the size of a block, at every place in the buffer" {
     }
   }
 }
+
+// Training makes only some of the plans that can be loaded, since it cuts a prefix on both sides.
+test "any sound plan makes a table" (
+  words: List<List<Letter>>,
+  others: List<List<u8>>,
+  powers: List<u8>,
+) {
+  cuts = words.first_items(12).map(word => spell(word.first_items(ranges.max_start_size)))
+    + others.first_items(4).map(cut => copy cut.first_items(12))
+  var starts = (cuts.filter(cut => not cut.is_empty()) + ranges.divide([], 256)).sorted()
+  starts.dedup()
+  (coder, lengths) = coder_for(starts, powers)
+  for key in cuts + [cuts.flatten()] {
+    expect coder.encode(key) == plain_encode(starts, lengths, key)
+  }
+}
+
+// The claims would allow a decoder that's never sure, which would encode every key again.
+test "nearly all encodings are accepted by their bits alone" {
+  texts = workloads.keys(each(Kind.all), 600)
+  keys = texts.map(text => text.bytes)
+  plan = training.plan(keys[..300], 700)
+  coder = Coder(plan.starts, plan.lengths) else panic("the lengths are a tree's")
+  var sure = 0, out = List<u8>()
+  for key in keys[300..] {
+    sure += Int(coder.decoder.decode_into(coder.symbols, coder.encode(key), edit out))
+  }
+
+  expect sure >= 285
+}

@@ -54,3 +54,15 @@ test "lopsided weights still get codes that fit" {
   expect assign(lengths_for(weights.reversed())) is not none
   expect assign(lengths_for(List.filled(100, Size(0)))) is not none
 }
+
+// This isn't proved, and `train` would panic without it.
+test "any weights give the depths of a tree" (runs: List<(u8, u8, u8)>) {
+  // Runs of equal weights make ties, and powers of two make trees that have to be evened out.
+  var weights: List<Size> = [0, 1]
+  for (power, extra, count) in runs.first_items(60) {
+    weights.grow_by(1 + Int(count % 16), (1 << (power % 48)) + Int(extra % 4))
+  }
+
+  lengths = lengths_for(weights)
+  expect lengths.size == weights.size and assign(lengths) is not none
+}
