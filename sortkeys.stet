@@ -94,22 +94,29 @@ pub fn Table.encode(self, key: [u8]) -> List<u8> {
 
 // Any two keys compare the same way before and after encoding.
 pub proof fn keys_keep_their_order(table: Table, a: [u8], b: [u8]) {
-  claim if table.encode(a) returns encoded_a and table.encode(b) returns encoded_b {
-    encoded_a.less(encoded_b) == a.less(b) and (encoded_a == encoded_b) == (a == b)
-  } by {
-    table.format().keeps_order(a, b, table.encode(a), table.encode(b))
-  }
+  claim table.encode(a).less(table.encode(b)) == a.less(b)
+  claim (table.encode(a) == table.encode(b)) == (a == b)
+
+  table.format().keeps_order(a, b, table.encode(a), table.encode(b))
+}
+
+// A table's encodings depend only on its plan, which is what's saved.
+pub proof fn equal_plans_encode_alike(table: Table, loaded: Table, key: [u8]) {
+  require table.format().plan == loaded.format().plan
+
+  claim table.encode(key) == loaded.encode(key)
+
+  bits = table.format().bits(key)
+  streams.spelling_is_unique(table.encode(key), loaded.encode(key), bits)
 }
 
 // The bytes that other claims call a key's encoding are just what `encode` returns, and any zeros.
 pub proof fn encodings_can_be_padded(table: Table, key: [u8], bytes: [u8]) {
-  claim if table.encode(key) returns encoded {
-    table.encodes(key, bytes) == streams.is_padded(bytes, encoded)
-  } by {
-    (encoded, bits) = (table.encode(key), table.format().bits(key))
-    if table.encodes(key, bytes) { streams.spelling_is_unique(encoded, bytes, bits) }
-    if streams.is_padded(bytes, encoded) { streams.padding_changes_nothing(bytes, encoded, bits) }
-  }
+  claim table.encodes(key, bytes) == streams.is_padded(bytes, table.encode(key))
+
+  (encoded, bits) = (table.encode(key), table.format().bits(key))
+  if table.encodes(key, bytes) { streams.spelling_is_unique(encoded, bytes, bits) }
+  if streams.is_padded(bytes, encoded) { streams.padding_changes_nothing(bytes, encoded, bits) }
 }
 
 // Appends what `encode` would return, so that lookups can share one buffer.
@@ -139,11 +146,7 @@ pub fn Table.decode(self, encoded: [u8]) -> List<u8> fails NotAKey {
 
 // Every key comes back exactly from its encoding.
 pub proof fn keys_come_back(table: Table, key: [u8]) {
-  claim if table.encode(key) returns encoded and table.decode(encoded) returns decoded {
-    decoded == key
-  }
-
-  claim if table.encode(key) returns encoded and table.decode(encoded) fails _ { false }
+  claim table.decode(table.encode(key)) == key
 }
 
 // Appends what `decode` would return, a little sooner, for bytes that are known to be an
