@@ -9,7 +9,7 @@ import ./format { Format }
 import ./ranges
 import ./streams { bit, byte_bit, spells }
 import ./symbols { Symbol, Symbols, block_size }
-import ./windows { first_word, is_window, window_at, without_padding }
+import ./windows { first_word, is_window, window_at, window_bits, without_padding }
 
 part proofs/decoder, proofs/limits
 
@@ -225,7 +225,7 @@ pub inline fn Decoder.decode_into(
         symbols,
         prefixes,
         reader.window(source),
-        proof_only(57),
+        proof_only(window_bits),
         edit buffer,
       ) {
         break
@@ -237,7 +237,7 @@ pub inline fn Decoder.decode_into(
         symbols,
         prefixes,
         reader.ahead,
-        proof_only(57 - lookup_bits),
+        proof_only(window_bits - lookup_bits),
         edit buffer,
       ) {
         break
@@ -293,14 +293,15 @@ data Reader { at: Size = 0, ahead: u64 = 0, filled: Size = 0, trail: ProofOnly<T
 inline fn Reader.window(self, source: [u8]) -> u64 {
   proved require streams.is_padded(source, @trail.bytes), @at < 8 * @trail.bytes.size
 
-  claim is_window(result, @trail.bytes, @at, 57)
+  claim is_window(result, @trail.bytes, @at, window_bits)
 
   window = window_at(source, @at)
-  proof windows.padding_is_unseen(window, source, @trail.bytes, @at, 57)
+  proof windows.padding_is_unseen(window, source, @trail.bytes, @at, window_bits)
   window
 }
 
-// Decodes the code that the window starts with, unless it's unusual or its check fails.
+// Decodes the code that the window starts with, unless it's unusual or its check fails. The window
+// has `width` of the encoding's bits. Only the proof needs that, and the symbols.
 inline fn Reader.step(
   edit self,
   decoder: Decoder,

@@ -9,6 +9,8 @@ import ./ranges
 import ./symbols { Symbols }
 import ./writer { Buffer, Writer, appends, buffer_size, ends_with, max_stored_bits, shift_in }
 
+part proofs/encoder
+
 // This many transitions are taken between one store and the next.
 const stride = 8
 
@@ -100,18 +102,6 @@ inline fn write_code(symbols: Symbols, i: Size, edit writer: Writer, edit buffer
 
 // How far an automaton has got through a key.
 data Progress { at: Size, state: u16, writer: Writer = Writer {} }
-
-spec fn Progress.is_right(self, machine: Automaton, key: [u8], buffer: Buffer) -> Bool {
-  @writer.is_stored(buffer) and machine.model.has_read(key, @at, @state, @writer.bits)
-}
-
-spec fn Progress.work_left(self, machine: Automaton, key: [u8]) -> Int {
-  machine.model.work_left(key, @at, @state)
-}
-
-spec fn Progress.is_done(self, machine: Automaton, key: [u8], buffer: Buffer) -> Bool {
-  @writer.is_stored(buffer) and @writer.bits == machine.model.format.bits(key)
-}
 
 simd fn encode_by_automaton(
   machine: Automaton,
@@ -247,44 +237,6 @@ inline fn Progress.hurry(edit self, machine: Automaton, key: [u8], edit buffer: 
 // Some transitions that have been taken blindly. The low byte of `sum` adds up their lengths.
 data Leap { state: u16, recent: u64, sum: u32 = 0, trail: ProofOnly<Trail> }
 
-// The part of a key that a leap has read, the bits and the work left before it, and the bits it
-// adds.
-spec data Trail {
-  key: List<u8>,
-  from: Int,
-  to: Int,
-  bits: List<Bool>,
-  work: Int,
-  added: List<Bool> = [],
-}
-
-// Whether the leap is either trapped, or right so far.
-spec fn Leap.is_right(self, machine: Automaton) -> Bool {
-  opaque
-
-  claim if result { @state < machine.depths.size }
-
-  bits = @trail.bits + @trail.added
-  @state < root
-    or (machine.model.has_read(@trail.key, @trail.to, @state, bits)
-      and ends_with(bits, @recent)
-      and @length() == @trail.added.size
-      and machine.model.work_left(@trail.key, @trail.to, @state) <= @trail.work
-      and @length() <= max_output_bits * (@trail.to - @trail.from))
-}
-
-spec fn Trail.is_after(self, earlier: Trail, count: Int) -> Bool {
-  @key == earlier.key
-    and @from == earlier.from
-    and @to == earlier.to + count
-    and @bits == earlier.bits
-    and @work == earlier.work
-}
-
-spec fn Trail.has_room(self, count: Int) -> Bool {
-  0 <= @to and @to + count <= @key.size <= 1 << 48 and @to + count <= @from + stride
-}
-
 inline fn Leap.step(edit self, machine: Automaton, column: u32) {
   transition = machine.transitions[Int(column) + @state]
   output = machine.outputs[transition.output]
@@ -331,22 +283,6 @@ inline fn Leap.read_end(edit self, machine: Automaton) {
     machine.reads_end(before.trail.key, before.state, before.trail.bits + before.trail.added)
     output_adds_up(before, machine.output(transition))
   }
-}
-
-proof fn output_adds_up(leap: Leap, output: u32) {
-  spec bits = leap.trail.bits + leap.trail.added
-
-  require outputs.is_output(output),
-    ends_with(bits, leap.recent),
-    leap.length() <= max_output_bits * stride
-
-  claim bits + output_bits(output) == leap.trail.bits + (leap.trail.added + output_bits(output))
-  claim ends_with(bits + output_bits(output), (leap.recent <<% Int(output & 63)) | (output >> 8))
-  claim u8.wrap(leap.sum +% output) == leap.length() + output_bits(output).size
-  claim output_bits(output).size <= max_output_bits
-
-  shift_in(bits, leap.recent, output >> 8, output & 63)
-  prove u8.wrap(leap.sum +% output) == leap.length() + (output & 63)
 }
 
 inline fn Leap.read_four(edit self, machine: Automaton, bytes: [u8]) {

@@ -2,6 +2,9 @@
 
 import ./streams { byte_at, byte_bit }
 
+// A word that's loaded from the byte where a bit is has at least this many bits from there on.
+pub const window_bits = 57
+
 // Whether a word begins with the `count` bits that the bytes have from `at` on.
 pub spec fn is_window(word: u64, bytes: [u8], at: Int, count: Int) -> Bool {
   opaque
@@ -26,7 +29,7 @@ pub inline fn first_word(bytes: [u8]) -> u64 {
 
 // Returns the bits from this one on, of which at least 57 are the encoding's or padding.
 pub inline fn window_at(source: [u8], at: Size) -> u64 {
-  claim if at < 8 * source.size { is_window(result, source, at, 57) }
+  claim if at < 8 * source.size { is_window(result, source, at, window_bits) }
 
   word_at = min(at >> 3, source.size - 8)
   word = source.load_be64(word_at)
@@ -36,9 +39,16 @@ pub inline fn window_at(source: [u8], at: Size) -> u64 {
     streams.byte_of_load(source, word_at, j)
   }
 
-  proof bytes_make_window(word, source, word_at, at - 8 * word_at + 57)
+  proof bytes_make_window(word, source, word_at, at - 8 * word_at + window_bits)
   proof if at < 8 * source.size {
-    window_slides(word, source, 8 * word_at, at - 8 * word_at + 57, at - 8 * word_at, 57)
+    window_slides(
+      word,
+      source,
+      8 * word_at,
+      at - 8 * word_at + window_bits,
+      at - 8 * word_at,
+      window_bits,
+    )
   }
 
   word <<% (at - 8 * word_at)

@@ -1,3 +1,5 @@
+// What each transition has to do, why the builder's do that, and what the encoder can rely on.
+
 part of automaton
 
 // What an automaton's states and columns stand for.

@@ -110,7 +110,7 @@ proof fn high_bits_agree(value: u64, number: u32, spare: Int) {
 }
 
 proof fn searched_code_is_next(symbols: Symbols, bytes: [u8], at: Int, window: u64, symbol: Int) {
-  require is_window(window, bytes, at, 57), 0 <= symbol < symbols.all.size
+  require is_window(window, bytes, at, window_bits), 0 <= symbol < symbols.all.size
   require symbols.all[symbol].bits <= window >> 32
   require symbol + 1 == symbols.all.size or window >> 32 < symbols.all[symbol + 1].bits
 
@@ -122,7 +122,7 @@ proof fn searched_code_is_next(symbols: Symbols, bytes: [u8], at: Int, window: u
   if symbol + 1 < symbols.all.size { symbols.unpack(symbol + 1) }
   format.number_fits(symbol)
   high_bits_agree(window >> 32, format.number(symbol), 32 - format.length(symbol))
-  window_has_code(format, bytes, at, window, 57, symbol)
+  window_has_code(format, bytes, at, window, window_bits, symbol)
 }
 
 proof fn looked_up_bits_agree(window: u64, number: u32, length: Int) {

@@ -1,3 +1,5 @@
+// Why words sort as their keys do, and why each node leads a key toward its range.
+
 part of finder
 
 // The word for a key's bytes from `at` on.

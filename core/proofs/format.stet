@@ -1,3 +1,5 @@
+// Why each key has a range, and why its bits sort as it does.
+
 part of format
 
 pub proof fn Format.starts_ascend(self, low: Int, high: Int) {

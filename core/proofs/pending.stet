@@ -1,3 +1,5 @@
+// Why each state has just the starts that go on past its bytes, and a number of its own.
+
 part of pending
 
 // Whether these are just the symbols whose starts extend the stem.

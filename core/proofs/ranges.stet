@@ -1,3 +1,5 @@
+// Lemmas about a division's starts and prefixes.
+
 part of ranges
 
 proof fn neighbors_ascend(starts: [List<u8>]) {

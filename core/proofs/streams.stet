@@ -1,3 +1,5 @@
+// Lemmas that tie series of bits to bytes and words.
+
 part of streams
 
 pub proof fn spells_at(bytes: [u8], from: Int, bits: [Bool], at: Int) {

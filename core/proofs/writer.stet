@@ -1,3 +1,5 @@
+// Why the buffer has all the bits so far, though each store only writes the last word.
+
 part of writer
 
 // Whether the word has the last 64 bits.
