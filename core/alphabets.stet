@@ -17,13 +17,8 @@ pub fn Alphabet.of(symbols: Symbols) -> Alphabet {
   // The end of a key is like a foreign byte that sorts before all others.
   var columns: List<Column> = [Column { byte: 0, is_foreign: true }], column_of = [Size(0); 256]
   for byte in 0..256 {
-    invariant columns.size > 0 and columns[0].is_foreign
     invariant every done in 0..byte {
       column_of[done] < columns.size and columns[column_of[done]].takes(done, has_column[done])
-    }
-
-    invariant every i, column in columns {
-      column.is_foreign or (column.byte < byte and column_of[column.byte] == i)
     }
 
     invariant every high in 0..byte {
@@ -45,9 +40,6 @@ fn bytes_with_columns(symbols: Symbols) -> [Bool; 256] {
 
   var has_column = [false; 256]
   for i, symbol in symbols.all {
-    invariant every done in 0..i { is_marked(symbols.format, done, has_column) }
-
-    proof symbols.unpack(i)
     if symbol.start_size < 2 and symbol.length <= max_output_bits { continue }
     start = symbols.start(i)
     for at, byte in start {

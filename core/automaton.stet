@@ -66,6 +66,7 @@ pub fn build(symbols: Symbols) -> (Automaton, List<State>)? {
   model: ProofOnly<Model> = proof_only(Model { format: symbols.format, alphabet, states })
   var builder = Builder(symbols, alphabet, states.size + root, model)
   for done in 0..states.size {
+    // The states come breadth first, so all that are shallower than this one are filled in.
     invariant builder.model == model and builder.is_filled(done, 0)
 
     builder.fill(symbols, alphabet, states, done)
@@ -85,17 +86,12 @@ fn foreign_outputs_of(symbols: Symbols, alphabet: Alphabet, model: ProofOnly<Mod
 
   var found = [u32(0); 256]
   for byte, column in alphabet.column_of {
-    invariant model.has_foreign_outputs(found, byte)
-
-    proof symbols.unpack(symbols.format.single(u8(byte)))
     output = if alphabet.columns[column].is_foreign {
       output_of(symbols, symbols.singles[byte])
     } else {
       0
     }
 
-    proof alphabet.has_start(symbols.format, symbols.singles[byte], 0)
-    prove model.is_foreign_output(u8(byte), output)
     found[byte] = output
   }
 
@@ -108,16 +104,7 @@ fn depths_of(states: [State], model: ProofOnly<Model>) -> List<u8> {
   claim model.has_depths(result)
 
   var depths = List.filled(states.size + root, u8(0))
-  for i, state in states {
-    invariant every done in 0..i { depths.get(states[done].number) == states[done].depth }
-
-    prove every done in 0..i { states[done].number != state.number } by {
-      pending.number_is_own(states, done)
-      pending.number_is_own(states, i)
-    }
-
-    depths[state.number] = state.depth
-  }
+  for state in states { depths[state.number] = state.depth }
 
   depths
 }
@@ -127,12 +114,10 @@ fn output_of(symbols: Symbols, i: Size) -> u32 {
   claim is_output(result) and has_code(symbols.format, i, result)
 
   Symbol { bits, length, .. } = symbols.all[i]
-  proof symbols.unpack(i)
   proof symbols.format.code_is_low_bits(i)
   if length > max_output_bits { return 0 }
   code = bits >> (32 - Int(length))
   output = (code << 8) | length
-  prove output >> 8 == code and output & 63 == length and output & 0xff == length
   output
 }
 
@@ -158,14 +143,7 @@ fn Builder.new(
   claim result.model == model and result.is_filled(0, 0)
 
   var outputs: List<u32> = [0]
-  for i in 1..symbols.all.size {
-    invariant outputs.size == i
-      and outputs[0] == 0
-      and every output in outputs { is_output(output) }
-    invariant every done in 1..i { has_code(symbols.format, done, outputs[done]) }
-
-    outputs.push(output_of(symbols, i))
-  }
+  for i in 1..symbols.all.size { outputs.push(output_of(symbols, i)) }
 
   transitions = List.filled(count * alphabet.columns.size, Transition { next: foreign })
   proof model.traps_are_filled(transitions, outputs)
@@ -207,7 +185,6 @@ fn Builder.fill(edit self, symbols: Symbols, alphabet: Alphabet, states: [State]
         and symbols.byte(first, rest.depth) == column.byte {
       longer = rest.pass(symbols, column.byte, proof_only(state))
       settled = @settle(symbols, state, rest.from - 1, place)
-      proof model.cut_passes(state, rest.from, i)
       if longer.from < longer.to {
         child = states[@reached]
         if child.from != longer.from or child.depth != longer.depth {
@@ -300,12 +277,13 @@ fn Builder.settle(
     invariant @extends(old self)
       and @is_filled(place.done, place.filled)
       and step.output < @outputs.size
-    invariant model.begins(Move.of(step, @outputs[step.output]), stem, symbol, depth)
     invariant model.is_shallower(step.next, depth)
+
+    // The step is right for the first `depth` bytes of any key with this stem and this symbol.
+    invariant model.begins(Move.of(step, @outputs[step.output]), stem, symbol, depth)
 
     byte = symbols.byte(state.from, depth)
     spec earlier = Move.of(step, @outputs[step.output])
-    proof model.alphabet.has_byte(model.format, byte, 0)
     step = @follow(step, @columns[byte], symbol, place, proof_only(model.alphabet.column_of[byte]))
     proof model.sequel_begins(earlier, Move.of(step, @outputs[step.output]), stem, symbol, depth)
   }

@@ -40,10 +40,6 @@ pub fn Coder.range_count(self) -> Size { @symbols.all.size - 1 }
 pub fn Coder.plan(self) -> Plan {
   claim result == @format().plan
 
-  prove every i in 0..@symbols.all.size { @symbols.all[i].length == @format().plan.lengths[i] } by {
-    @symbols.unpack(i)
-  }
-
   Plan {
     starts: List.filled_by(@range_count(), range => copy @symbols.start(range + 1)),
     lengths: @symbols.all.map(symbol => symbol.length),

@@ -74,7 +74,6 @@ pub fn assign(lengths: [Length]) -> List<u32>? {
   var codes = List<u32>(), next = 0
   for i, length in lengths {
     invariant next == code_at(lengths, i) and codes.size == i
-    invariant every j in 0..i { codes[j] == code_at(lengths, j) }
     invariant every j in 0..i { code_at(lengths, j) % (1 << (32 - Int(lengths[j]))) == 0 }
 
     proof codes_ascend(lengths, i, lengths.size)

@@ -64,11 +64,7 @@ pub fn Decoder.new(symbols: Symbols, encoder: Encoder) -> Decoder {
   (indexes, lengths) = lookup_for(symbols)
   var entries = List<Entry>(), scratch = List<u8>()
   entries.reserve_exact(symbols.all.size)
-  for i in 0..symbols.all.size {
-    invariant entries.size == i and every done in 0..i { entries[done].is_right(symbols, done) }
-
-    entries.push(entry_for(symbols, encoder, i, edit scratch))
-  }
+  for i in 0..symbols.all.size { entries.push(entry_for(symbols, encoder, i, edit scratch)) }
 
   firsts = firsts_for(symbols)
   Decoder { indexes, lengths, entries, firsts, prefixes_size: symbols.bytes.size }
@@ -80,13 +76,9 @@ fn lookup_for(symbols: Symbols) -> (List<u16>, List<u8>) {
   var indexes = List.filled(1 << lookup_bits, u16(0))
   var lengths = List.filled(1 << lookup_bits, u8(0))
   for i, symbol in symbols.all.first_items(1 << 16) {
-    invariant is_lookup(symbols.format, indexes, lengths)
-
     if symbol.length > lookup_bits or symbol.prefix_size > block_size { continue }
     from = Int(symbol.bits >> (32 - lookup_bits))
     to = from + (1 << (lookup_bits - Int(symbol.length)))
-    proof symbols.unpack(i)
-    prove every high in from..to { is_quick(symbols.format, high, i, symbol.length) }
     indexes[from..to].fill(u16(i))
     lengths[from..to].fill(symbol.length)
   }
@@ -99,9 +91,6 @@ fn firsts_for(symbols: Symbols) -> List<u32> {
 
   all = symbols.all
   part_count = all.size / 2
-  proof symbols.unpack(0)
-  proof symbols.format.number_fits(0)
-  prove symbols.format.single(0) < all.size
   var firsts = List.filled(part_count + 1, u32(0)), first = 0
   for part in 0..firsts.size {
     invariant 0 <= first < all.size and all[first].bits * part_count <= part << 32
@@ -113,7 +102,6 @@ fn firsts_for(symbols: Symbols) -> List<u32> {
       first += 1
     }
 
-    prove is_first(all, part_count, part, first)
     firsts[part] = u32(first)
   }
 
@@ -126,7 +114,6 @@ fn entry_for(symbols: Symbols, encoder: Encoder, i: Size, edit scratch: List<u8>
   claim result.is_right(symbols, i)
 
   symbol = symbols.all[i]
-  proof symbols.unpack(i)
   never_sure = Entry { prefix_at: symbol.start_at, prefix_size: symbol.prefix_size }
 
   // The end of a key is never written.
@@ -159,7 +146,6 @@ fn leading_bits(
   scratch.clear()
   encoder.encode_into(symbols, key, edit scratch)
   word = scratch.load_le64_padded().swap_bytes()
-  prove windows.has_bytes(word, scratch, 0)
   proof word_has_leading_bits(word, scratch, symbols.format.bits(key))
   (u32(word >> (64 - checked_bits)), word <<% checked_bits != 0 or scratch.size > 8)
 }

@@ -72,9 +72,7 @@ simd fn encode_by_search(finder: Finder, symbols: Symbols, key: [u8], edit out: 
   spec format = symbols.format
   front: ProofOnly<List<u8>> = proof_only(out)
   var buffer: Buffer = [0; 8 + buffer_size + 24], writer = Writer {}, at: Size = 0
-  proof writer.starts_stored(buffer)
   while at < key.size {
-    invariant writer.is_stored(buffer) and out == front + writer.moved
     invariant at <= key.size and format.bits(key) == writer.bits + format.bits(key[at..])
 
     (range, size) = finder.find(key, at)
@@ -95,7 +93,6 @@ inline fn write_code(symbols: Symbols, i: Size, edit writer: Writer, edit buffer
   claim writer.bits == old writer.bits + symbols.format.code(i)
 
   symbol = symbols.all[i]
-  proof symbols.unpack(i)
   proof symbols.format.code_is_low_bits(i)
   writer.write(symbol.bits, symbol.length, edit buffer)
 }
@@ -117,7 +114,6 @@ simd fn encode_by_automaton(
 
   (at, state) =
     heads.skip(symbols, key) else return encode_from_root(machine, symbols, key, edit out)
-  proof machine.can_start(key, state)
   encode_from(machine, symbols, key, at, state, edit out)
 }
 
@@ -127,7 +123,6 @@ simd fn encode_from_root(machine: Automaton, symbols: Symbols, key: [u8], edit o
 
   claim appends(old out, out, symbols.format.bits(key))
 
-  proof machine.can_start(key, root)
   encode_from(machine, symbols, key, 0, root, edit out)
 }
 
@@ -144,7 +139,6 @@ inline fn encode_from(
   claim appends(old out, out, symbols.format.bits(key))
 
   var buffer: Buffer = [0; 8 + buffer_size + 24], progress = Progress { at, state }
-  proof progress.writer.starts_stored(buffer)
   if progress.hurry(machine, key, edit buffer) {
     proof symbols.format.bits_end_soon(key)
     front: ProofOnly<List<u8>> = proof_only(out)
@@ -195,7 +189,6 @@ inline fn Progress.hurry(edit self, machine: Automaton, key: [u8], edit buffer: 
   claim @work_left(machine, key) <= (old self).work_left(machine, key)
 
   while not @writer.is_full() {
-    invariant @work_left(machine, key) <= (old self).work_left(machine, key)
     invariant @is_right(machine, key, buffer) and @writer.moved == old @writer.moved
 
     var leap = Leap {
@@ -206,8 +199,6 @@ inline fn Progress.hurry(edit self, machine: Automaton, key: [u8], edit buffer: 
       ),
     }
 
-    proof @writer.knows_last_bits(buffer)
-    prove leap.is_right(machine)
     spec start = leap.trail
     if @at + stride > key.size {
       for i, byte in key[@at..] {
@@ -327,8 +318,9 @@ inline fn Progress.take_care(
     spec before = self
     var at = @at, state = @state
     while at < end and not @writer.is_full() {
-      invariant @writer.is_stored(buffer) and @writer.moved == old @writer.moved
+      // The bits so far are those of all that's been read, apart from the pending bytes.
       invariant machine.model.has_read(key, at, state, @writer.bits)
+      invariant @writer.is_stored(buffer) and @writer.moved == old @writer.moved
       invariant (at == @at and state == @state and identical(self, before))
         or machine.model.work_left(key, at, state) < before.work_left(machine, key)
 
@@ -354,7 +346,6 @@ inline fn Progress.take_care(
     }
 
     proof machine.gets_unstuck(key, at, state, @writer.bits)
-    proof symbols.unpack(last.output)
     write_code(symbols, last.output, edit @writer, edit buffer)
     (@at, @state) = (at - machine.depths[state] + symbols.all[last.output].prefix_size, root)
   }

@@ -56,18 +56,16 @@ pub fn Finder.new(starts: [List<u8>]) -> Finder {
   claim result.starts.all == starts
 
   var slots = List<Slot>(), groups = List<Group>()
-  proof all_are_a_group(starts)
   add_node(starts, 0, starts.size, 0, edit slots, edit groups)
   root_count = slots.size - (window - 1)
   root = index_root(slots, root_count)
   while not groups.is_empty() {
-    invariant is_node(starts, slots, 0, root_count, []) and is_index(root, slots, root_count)
+    // A slot only lacks its node while its group is waiting, so at the end none does.
     invariant are_linked(starts, slots, groups) and are_waiting(starts, slots, groups)
 
     spec before = slots
     add_child(starts, edit slots, edit groups)
     proof node_stays(starts, before, slots, 0, root_count, [])
-    proof index_stays(root, before, slots, root_count)
   }
 
   Finder {
@@ -92,7 +90,6 @@ fn add_child(starts: [List<u8>], edit slots: List<Slot>, edit groups: List<Group
 
   (first, last) = (slots.size, groups.size - 1)
   Group { from, to, depth, parent } = copy groups[last]
-  prove groups[last].is_waiting(starts, slots)
   add_node(starts, from, to, depth, edit slots, edit groups)
   spec unlinked = slots
   spec waiting = groups
@@ -120,26 +117,14 @@ fn add_node(
 
   // A key that's below all of the group's starts is in the range before them.
   proof ranges.first_start_is_zero(starts)
-  proof member(starts, first, end, stem, first)
-  prove is_chain(
-    starts,
-    slots,
-    slots.size,
-    slots.size,
-    stem,
-    if first > 0 { 0 } else { limit_at(starts, 0, stem) },
-  )
   if first > 0 {
     below = slot_for(0, starts, first - 1)
     proof below_is_right(starts, first, end, stem, below)
-    proof slot_is_added(starts, slots, groups, old slots.size, stem, below)
     slots.push(below)
   }
 
   var from = first
   while from < end {
-    invariant first <= from <= end
-    invariant (old slots).is_prefix_of(slots) and (old groups).is_prefix_of(groups)
     invariant is_chain(
       starts,
       slots,
@@ -154,11 +139,7 @@ fn add_node(
     proof member(starts, first, end, stem, from)
     word = word_at(starts[from], depth)
     var to = from + 1
-    while to < end and word_at(starts[to], depth) == word {
-      invariant from < to <= end and word_of(starts[to - 1], depth) == word
-
-      to += 1
-    }
+    while to < end and word_at(starts[to], depth) == word { to += 1 }
 
     proof run_is_found(starts, first, end, stem, from, to)
     if starts[from].size - depth <= stride {
@@ -183,7 +164,6 @@ fn add_node(
   // A window can reach past the end of its node, where it must find words above any key's.
   spec unpadded = slots
   slots.grow_by(window - 1, Slot { word: u64.max_value() })
-  proof member(starts, first, end, stem, end)
   proof node_is_padded(starts, unpadded, slots, groups, old slots.size, stem)
 }
 
@@ -205,9 +185,6 @@ fn index_root(slots: [Slot], count: Size) -> List<u32> {
   var root = List<u32>()
   root.reserve_exact((1 << 16) + 1)
   for at in 0..count - 1 {
-    invariant root.size <= 1 << 16 and (at == 0 or slots[at].word <= root.size << 48)
-    invariant every high in 0..root.size { is_entry(slots, count, high, root[high]) }
-
     root.grow_to(Int((slots[at + 1].word - 1) >> 48) + 1, u32(at))
   }
 
@@ -273,7 +250,6 @@ inline fn search(words: [u64], first: Int, count: Int, word: u64) -> Int {
   // Two sums take half as long as one, since neither waits for the other. As loops, they'd be
   // vectorized, and their answer would come later.
   near = words[at..at + window]
-  prove every i in 1..window { (near[i] <= word) == (at + i <= answer) }
   low = at + Int(near[1] <= word) + Int(near[2] <= word) + Int(near[3] <= word)
   high = Int(near[4] <= word) + Int(near[5] <= word) + Int(near[6] <= word) + Int(near[7] <= word)
   low + high
@@ -296,9 +272,7 @@ inline fn word_at(key: [u8], at: Size) -> u64 {
 
 // Returns the last eight bytes as a number, so that nothing has to be read past its end.
 inline fn tail_of(key: [u8]) -> u64 {
-  claim every k in 0..8 { u8.wrap(result >> (8 * k)) == byte_at(key, key.size - 1 - k) } by {
-    cases min(key.size, 8)
-  }
+  claim every k in 0..8 { u8.wrap(result >> (8 * k)) == byte_at(key, key.size - 1 - k) }
 
   if key.size >= 8 { return key.load_be64(key.size - 8) }
   if key.is_empty() { 0 } else { key.load_le64_padded().swap_bytes() >> (64 - 8 * key.size) }

@@ -115,8 +115,4 @@ pub proof fn Format.limits_growth(self, key: [u8], encoded: [u8]) {
   require @encodes(key, encoded), encoded.last() != 0
 
   claim encoded.size <= 4 * key.size
-
-  if encoded.size > 0 {
-    streams.spells_at(encoded, 0, @bits(key), streams.last_one(encoded))
-  }
 }

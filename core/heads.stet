@@ -48,22 +48,6 @@ spec fn Head.is_right(self, sizes: [HeadSize; 256], bytes: [u8], model: Model) -
     and bytes[@at..].starts_with(stem)
 }
 
-proof fn head_is_right(symbols: Symbols, model: Model, sizes: [HeadSize; 256], i: Int) {
-  require model.is_sound(), model.format == symbols.format, 0 <= i < model.states.size
-
-  spec state = model.states[i]
-  claim state.from < symbols.all.size
-    and symbols.format.start(state.from).size > 0
-    and if state.depth == sizes[symbols.format.start(state.from)[0]] {
-      Head { at: symbols.all[state.from].start_at, state: state.number }.is_right(
-        sizes, symbols.bytes, model,
-      )
-    }
-
-  model.knows_state(i)
-  symbols.unpack(state.from)
-}
-
 pub fn Heads.new(symbols: Symbols, states: [State], model: ProofOnly<Model>) -> Heads {
   proved require model.is_sound(), model.format == symbols.format, model.states == states
 
@@ -71,10 +55,9 @@ pub fn Heads.new(symbols: Symbols, states: [State], model: ProofOnly<Model>) -> 
 
   sizes = best_sizes(symbols, states)
   var chosen = List<(Head, Int)>()
-  for i, state in states {
+  for state in states {
     invariant every pair in chosen { pair.0.is_right(sizes, symbols.bytes, model) }
 
-    proof head_is_right(symbols, model, sizes, i)
     if state.depth > 0 and state.depth == sizes[symbols.byte(state.from, 0)] {
       head = Head { at: symbols.all[state.from].start_at, state: state.number }
       chosen.push((head, symbols.weight(state.from, state.to)))
@@ -83,14 +66,11 @@ pub fn Heads.new(symbols: Symbols, states: [State], model: ProofOnly<Model>) -> 
 
   chosen.sort_by_int(((_, weight)) => weight)
   heads = chosen.map(((head, _)) => head)
-  prove every head in heads { head.is_right(sizes, symbols.bytes, model) }
 
   // A free slot has a real head too, which no key that hashes there can match.
   filler = heads.first() else return Heads { sizes: [0; 256], slots: [], model }
   var slots = List.filled(heads.size * slots_per_head, filler)
   for head in heads {
-    invariant every slot in slots { slot.is_right(sizes, symbols.bytes, model) }
-
     words = words_of(symbols.bytes[head.at..], sizes[symbols.bytes[head.at]])
     slots[slot_of(words, slots.size)] = head
   }
@@ -140,22 +120,7 @@ pub inline fn Heads.skip(self, symbols: Symbols, key: [u8]) -> (Size, u16)? {
   known = words_of(symbols.bytes[head.at..Int(head.at) + size], size)
   if not are_equal(words, known) { return none }
   prove head.is_right(@sizes, symbols.bytes, model)
-  proof words_cover_head(key, symbols.bytes[head.at..Int(head.at) + size], size)
   (size, head.state)
-}
-
-proof fn words_cover_head(a: [u8], b: [u8], size: Size) {
-  require min_size <= size <= max_size,
-    size <= a.size,
-    size == b.size,
-    words_of(a, size) == words_of(b, size)
-
-  claim a[..size] == b
-
-  loads_same(a, 0, b, 0)
-  loads_same(a, (size - 8) >> 1, b, (size - 8) >> 1)
-  loads_same(a, size - 8, b, size - 8)
-  prove every i in 0..size { a[i] == b[i] }
 }
 
 inline fn words_of(key: [u8], size: Size) -> (u64, u64, u64) {

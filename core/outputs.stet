@@ -36,7 +36,7 @@ proof fn parts_stay_apart(first: u32, second: u32, first_length: Int, shift: Int
 
   spec both = ((first & ~0xff) <<% shift) | (second & ~0xff) | length
   spec codes = (u64(first >> 8) <<% shift) | (second >> 8)
-  claim both & 0xff == length and both & 63 == length by { cases shift }
-  claim u64(both >> 8) == codes by { cases shift }
-  claim codes >> (first_length + shift) == 0 by { cases shift }
+  claim both & 0xff == length and both & 63 == length
+  claim u64(both >> 8) == codes
+  claim codes >> (first_length + shift) == 0
 }

@@ -28,7 +28,6 @@ pub fn states_of(symbols: Symbols, max_states: Int) -> List<State>? {
   }
 
   var states: List<State> = [State { from: 1, to: u32(symbols.all.size), depth: 0 }]
-  prove is_group(symbols.format, 1, symbols.all.size, [])
   var places = List<Int>()
   while states.get(places.size) is some(found) {
     invariant are_breadth_first(symbols.format, states)
@@ -39,12 +38,9 @@ pub fn states_of(symbols: Symbols, max_states: Int) -> List<State>? {
     proof state_at(symbols.format, states, places.size, places.size)
     var rest = copy state, likeliest = u8(0), most = 0, choices = 0
     while rest.from < rest.to {
-      invariant are_breadth_first(symbols.format, states) and rest.is_rest_of(symbols.format, state)
-      invariant places.size < states.size and states[places.size] == state
       invariant states[states.size - 1].depth <= state.depth + 1
 
       (from, byte) = (rest.from, symbols.byte(rest.from, rest.depth))
-      proof member(symbols.format, state, from)
       longer = rest.pass(symbols, byte, proof_only(state))
       if longer.from < longer.to { states.push(longer) }
       weight = symbols.weight(from, rest.from)
@@ -53,7 +49,6 @@ pub fn states_of(symbols: Symbols, max_states: Int) -> List<State>? {
     }
 
     if states.size > max_states { return none }
-    proof state_at(symbols.format, states, places.size, min(places.size + 1, states.size - 1))
 
     // States that are likely to read the same byte are numbered together, with the busiest first,
     // so that the transitions that are used share few lines of the cache.
@@ -61,9 +56,7 @@ pub fn states_of(symbols: Symbols, max_states: Int) -> List<State>? {
     places.push(((kind + 1) << 33) - symbols.weight(state.from, state.to))
   }
 
-  spec unnumbered = states
   number(edit states, places)
-  proof numbers_change_nothing(symbols.format, unnumbered, states)
   states
 }
 
@@ -76,17 +69,8 @@ fn number(edit states: List<State>, places: [Int]) {
   var others = List.filled_by(states.size - 1, i => i + 1)
   others.sort_by_int(i => places[i])
   order = [0] + others
-  prove every i in order { 0 <= i < states.size }
-  prove every j in 0..order.size {
-    every i in 0..j { order[i] != order[j] }
-  }
 
-  for rank, i in order {
-    invariant differ_in_numbers(old states, states)
-    invariant every done in 0..rank { states[order[done]].number == root + done }
-
-    states[i].number = u16(root + rank)
-  }
+  for rank, i in order { states[i].number = u16(root + rank) }
 
   proof order_numbers_all(states, order)
 }
@@ -105,15 +89,8 @@ pub fn State.pass(edit self, symbols: Symbols, byte: u8, whole: ProofOnly<State>
     @from == old @from + 1 and format.start(old @from) == whole.bytes(format) + [byte]
   }
 
-  proof symbols.unpack(@from)
   from = @from + u32(symbols.all[@from].start_size == @depth + 1)
-  prove every i in @from..@to { @depth < format.start(i).size } by { member(format, whole, i) }
-  while @from < @to and symbols.byte(@from, @depth) == byte {
-    invariant old @from <= @from <= @to
-    invariant @from == old @from or whole.next_byte(format, @from - 1) == byte
-
-    @from += 1
-  }
+  while @from < @to and symbols.byte(@from, @depth) == byte { @from += 1 }
 
   proof run_is_group(format, whole, old @from, @from)
   State { from, to: @from, depth: @depth + 1 }

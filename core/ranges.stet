@@ -95,7 +95,6 @@ pub proof fn prefix_is_never_empty(starts: [List<u8>], range: Size) {
   claim 1 <= prefix_of(starts, range).size <= starts[range].size
 
   if starts[range][0] < 0xff { ends_by_next_byte(starts, range) }
-  if range + 1 < starts.size { prove starts[range].less(starts[range + 1]) }
 }
 
 // Returns the size of the longest prefix that's shared by all the keys from start up to end.
@@ -134,15 +133,11 @@ pub fn is_division(starts: [List<u8>]) -> Bool {
   claim result == is_sound(starts)
 
   for i, start in starts {
-    invariant every j in 0..i { 1 <= starts[j].size <= 255 }
-    invariant every j in 1..i { starts[j - 1].less(starts[j]) }
-
     if not (1 <= start.size <= max_start_size) or (i > 0 and start <= starts[i - 1]) {
       return false
     }
   }
 
-  proof neighbors_ascend(starts)
   proof singles_are_counted(starts)
   starts.size <= max_count and starts.count(start => start.size == 1) == min_count
 }
@@ -174,8 +169,6 @@ pub fn Divider.new(budget: Int) -> Divider {
   var cuts = Set<List<u8>>()
   for byte in 0..min_count {
     invariant cuts.size <= byte
-    invariant every earlier in 0..byte { cuts.has([u8(earlier)]) }
-    invariant every cut in cuts { cut.size == 1 }
 
     cuts.add([u8(byte)])
   }
@@ -205,7 +198,5 @@ pub fn Divider.starts(self) -> List<List<u8>> {
   claim if @budget <= max_count { is_sound(result) }
 
   starts = @cuts.keys().sorted_by(start => start[..])
-  prove is_ascending(starts)
-  prove has_every_byte(starts)
   starts
 }

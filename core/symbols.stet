@@ -55,12 +55,6 @@ pub proof fn Symbols.unpack(self, i: Int) {
   claim if @format.start(i).size == 1 { @singles[@format.start(i)[0]] == i }
 }
 
-proof fn stay_packed(format: Format, all: [Symbol], bytes: [u8], longer: [u8]) {
-  require are_packed(format, all, bytes), longer.starts_with(bytes)
-
-  claim are_packed(format, all, longer)
-}
-
 // The first length is for the end of a key. Returns none if no alphabetic code has these lengths.
 pub fn Symbols.new(starts: [List<u8>], lengths: [Length]) -> Symbols? {
   require lengths.size == starts.size + 1
@@ -82,7 +76,6 @@ pub fn Symbols.new(starts: [List<u8>], lengths: [Length]) -> Symbols? {
 
     start: [u8] = if i == 0 { [] } else { starts[i - 1] }
     prove start == format.start(i)
-    proof stay_packed(format, all, bytes, bytes + start)
     prove every j in 0..i { format.start(j) != start } by { format.starts_ascend(j, i) }
     all.push(Symbol {
       bits,
@@ -104,13 +97,13 @@ pub fn Symbols.new(starts: [List<u8>], lengths: [Length]) -> Symbols? {
 }
 
 pub fn Symbols.start(self, i: Size) -> [u8] {
-  claim result == @format.start(i) by { @unpack(i) }
+  claim result == @format.start(i)
 
   @bytes[@all[i].start_at..][..@all[i].start_size]
 }
 
 pub inline fn Symbols.byte(self, i: Size, depth: Size) -> u8 {
-  claim if depth < @format.start(i).size { result == @format.start(i)[depth] } by { @unpack(i) }
+  claim if depth < @format.start(i).size { result == @format.start(i)[depth] }
 
   @bytes[@all[i].start_at + depth]
 }

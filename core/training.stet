@@ -32,8 +32,6 @@ pub fn plan(sample: [[u8]], budget: Int) -> Plan {
   var best = Plan { starts, lengths: [] }, best_cost = F64.infinity()
   var split = Split(sample), previous = copy starts
   for round in 0..=rounds {
-    invariant ranges.is_sound(starts) and ranges.is_sound(best.starts)
-
     survey = Survey(starts, sample, previous, edit split)
     (next, lengths) = parallel.both_complete(
       () => if round < rounds { survey.next_starts(split, budget) } else { copy starts },

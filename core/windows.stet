@@ -74,36 +74,20 @@ pub proof fn bytes_make_window(word: u64, bytes: [u8], from: Int, count: Int) {
 
   prove every k in 0..count { has_window_bit(word, bytes, 8 * from, k) } by {
     streams.bit_of_byte(bytes, from + k / 8, 7 - k % 8)
-    if k < 64 {
-      byte_of_word(word, bytes, from, k / 8)
-      streams.bit_of_word_byte(word, k / 8, 7 - k % 8)
-    }
+    if k < 64 { streams.bit_of_word_byte(word, k / 8, 7 - k % 8) }
   }
-}
-
-proof fn byte_of_word(word: u64, bytes: [u8], from: Int, j: Int) {
-  require has_bytes(word, bytes, from), 0 <= j < 8
-
-  claim u8.wrap(word >> (56 - 8 * j)) == byte_at(bytes, from + j) by { cases j }
 }
 
 pub proof fn word_pads_bytes(word: u64, bytes: [u8]) {
   require has_bytes(word, bytes, 0), bytes.size < 8
 
   claim streams.is_padded(word.be_bytes(), bytes)
-
-  prove every j in 0..8 { word.be_bytes()[j] == byte_at(bytes, j) } by {
-    byte_of_word(word, bytes, 0, j)
-    prove word.be_bytes()[j] == u8.wrap(word >> (56 - 8 * j)) by { cases j }
-  }
 }
 
 pub proof fn window_bit(word: u64, bytes: [u8], at: Int, count: Int, k: Int) {
   require is_window(word, bytes, at, count), 0 <= k < count
 
   claim has_bit(word, 63 - k) == byte_bit(bytes, at + k)
-
-  prove has_window_bit(word, bytes, at, k)
 }
 
 pub proof fn window_slides(word: u64, bytes: [u8], at: Int, count: Int, shift: Int, left: Int) {
@@ -113,7 +97,6 @@ pub proof fn window_slides(word: u64, bytes: [u8], at: Int, count: Int, shift: I
 
   prove every k in 0..left { has_window_bit(word <<% shift, bytes, at + shift, k) } by {
     window_bit(word, bytes, at, count, k + shift)
-    if k < 64 { streams.shifted_left(word, shift, 63 - k) }
   }
 }
 
@@ -127,12 +110,6 @@ pub proof fn padding_is_unseen(word: u64, padded: [u8], bytes: [u8], at: Int, co
   require is_window(word, padded, at, count), streams.is_padded(padded, bytes), 0 <= at
 
   claim is_window(word, bytes, at, count)
-
-  prove every k in 0..count { has_window_bit(word, bytes, at, k) } by {
-    window_bit(word, padded, at, count, k)
-    streams.bit_of_byte(padded, (at + k) / 8, 7 - (at + k) % 8)
-    streams.bit_of_byte(bytes, (at + k) / 8, 7 - (at + k) % 8)
-  }
 }
 
 // Whether the bytes' last one is just before `end`.
@@ -150,26 +127,10 @@ pub proof fn end_is_found(bytes: [u8]) {
   spec last = bytes[bytes.size - 1]
   spec end = 8 * bytes.size - last.trailing_zeros()
   claim is_end(bytes, end)
-
-  prove end - 1 == streams.last_one(bytes)
-  prove every at in end..8 * bytes.size { not byte_bit(bytes, at) } by {
-    streams.bit_of_byte(bytes, bytes.size - 1, 8 * bytes.size - 1 - at)
-    low_bit_is_zero(last, 8 * bytes.size - 1 - at)
-  }
-}
-
-proof fn low_bit_is_zero(byte: u8, k: Int) {
-  require 0 <= k < 8, k < byte.trailing_zeros()
-
-  claim not has_bit(byte, k)
 }
 
 pub proof fn zeros_follow_end(bytes: [u8], end: Int, at: Int, count: Int) {
   require is_end(bytes, end), end <= at
 
   claim is_window(0, bytes, at, count) and streams.spells(bytes, at, [])
-
-  prove every k in 0..count { has_window_bit(0, bytes, at, k) } by {
-    prove not byte_bit(bytes, at + k)
-  }
 }

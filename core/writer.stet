@@ -49,10 +49,8 @@ pub inline fn Writer.land(
 
   claim @is_stored(buffer) and @bits == old @bits + added and @moved == old @moved
 
-  spec before = self
   (@recent, @end) = (recent, @end + count)
   @bits = proof_only(@bits + added)
-  proof earlier_bytes_stay(before, self, added, buffer)
   @store(edit buffer)
 }
 
@@ -77,7 +75,6 @@ pub inline fn Writer.write_outputs(edit self, first: u32, second: u32, edit buff
   recent =
     with_output(with_output(@recent, first, @bits), second, proof_only(@bits + output_bits(first)))
   added: ProofOnly<List<Bool>> = proof_only(output_bits(first) + output_bits(second))
-  prove @bits + added == @bits + output_bits(first) + output_bits(second)
   @land(recent, (first & 63) + (second & 63), added, edit buffer)
 }
 
@@ -116,11 +113,9 @@ pub inline fn Writer.make_room(
   claim not @is_full()
 
   if not @is_full() { return }
-  spec before = self
   out.extend(buffer[8..@end >> 3])
   @moved = proof_only(@moved + buffer[8..@end >> 3])
   @end = 64 + (@end & 7)
-  proof moved_bytes_stay(before, self, buffer)
   @store(edit buffer)
 }
 
@@ -138,7 +133,5 @@ pub inline fn Writer.finish(self, buffer: Buffer, edit out: List<u8>, front: Pro
   total = out.size + size
   out.extend(buffer[8..8 + ((size + 15) & ~15)])
   out.truncate(total)
-  prove size <= (size + 15) & ~15
   proof bytes_spell_bits(self, buffer, size)
-  prove out[front.size..] == @moved + buffer[8..8 + size]
 }

@@ -249,10 +249,6 @@ pub proof fn Model.knows_state(self, i: Int) {
   claim @bytes(state.number) == state.bytes(@format) and @bytes(root).size == 0
   claim state.depth == 0 or state.from > 1
 
-  pending.state_at(@format, @states, i, i)
-  pending.number_is_own(@states, i)
-  pending.number_is_own(@states, 0)
-  pending.member(@format, state, state.from)
   if @format.single(0) > 1 { @format.starts_ascend(1, @format.single(0)) }
 }
 
@@ -276,28 +272,12 @@ proof fn Model.traps_are_filled(self, transitions: [Transition], outputs: [u32])
   require every step in transitions { step.next == foreign and step.output == 0 }
 
   claim @is_filled(transitions, outputs, 0, 0)
-
-  prove every number in 0..@count() {
-    every column in 0..@alphabet.columns.size {
-      not @is_due(number, column, 0, 0) or @has_cell(transitions, outputs, number, column)
-    }
-  } by {
-    if number >= root { pending.number_is_found(@states, number) }
-    prove 0 <= @cell(number, column) < transitions.size
-  }
 }
 
 proof fn Model.row_is_done(self, transitions: [Transition], outputs: [u32], done: Int) {
   require @is_filled(transitions, outputs, done, @alphabet.columns.size)
 
   claim @is_filled(transitions, outputs, done + 1, 0)
-}
-
-proof fn Model.cells_differ(self, number: Int, column: Int, other_number: Int, other_column: Int) {
-  require 0 <= number < @count(), 0 <= other_number < @count()
-  require number != other_number or column != other_column
-
-  claim @cell(number, column) != @cell(other_number, other_column)
 }
 
 proof fn Model.cell_is_filled(
@@ -320,16 +300,12 @@ proof fn Model.cell_is_filled(
 
   claim @is_filled(after, outputs, done, filled + 1)
 
-  pending.number_is_own(@states, done)
-  prove at == @cell(own, filled)
   prove every number in 0..@count() {
     every column in 0..@alphabet.columns.size {
       not @is_due(number, column, done, filled + 1) or @has_cell(after, outputs, number, column)
     }
   } by {
-    if number >= root { pending.number_is_found(@states, number) }
     if number != own or column != filled {
-      @cells_differ(number, column, own, filled)
       @cell_is_due(before, outputs, done, filled, number, column)
     }
   }
@@ -345,16 +321,6 @@ proof fn Model.output_is_added(
   require @is_filled(transitions, outputs, place.done, place.filled), is_output(output)
 
   claim @is_filled(transitions, outputs + [output], place.done, place.filled)
-
-  prove @has_outputs(outputs + [output])
-  prove every number in 0..@count() {
-    every column in 0..@alphabet.columns.size {
-      not @is_due(number, column, place.done, place.filled)
-        or @has_cell(transitions, outputs + [output], number, column)
-    }
-  } by {
-    @cell_is_due(transitions, outputs, place.done, place.filled, number, column)
-  }
 }
 
 proof fn Model.shallower_is_filled(
@@ -378,12 +344,7 @@ proof fn Model.shallower_is_filled(
     and @is_right(Move.of(transitions[at], outputs[transitions[at].output]), number, column)
   claim every output in outputs { is_output(output) }
 
-  i = pending.position_of(@states, number)
-  pending.number_is_found(@states, number)
-  @knows_state(i)
-  if i >= place.done { pending.state_at(@format, @states, place.done, i) }
   @cell_is_due(transitions, outputs, place.done, place.filled, number, column)
-  prove at == @cell(number, column)
 }
 
 proof fn Model.code_begins(self, outputs: [u32], step: Transition, stem: [u8], symbol: Int) {
@@ -393,14 +354,12 @@ proof fn Model.code_begins(self, outputs: [u32], step: Transition, stem: [u8], s
   spec move = Move.of(step, outputs[symbol])
   claim @begins(move, stem, symbol, @format.prefix_size(symbol))
 
-  @knows_state(0)
   prove every key: [u8] {
     if key.size > 0 and @format.symbol_of(key) == symbol {
       @reads(move, key, @format.prefix_size(symbol))
     }
   } by {
     @format.first_step(key)
-    prove has_code(@format, symbol, outputs[symbol])
   }
 }
 
@@ -416,18 +375,6 @@ proof fn Model.moves_join(self, first: Move, second: Move, sequel: Move, symbol:
   require sequel.next == second.next, second.next != stuck, sequel.bits == first.bits + second.bits
 
   claim @is_sequel(first, sequel, symbol, column)
-
-  prove sequel.bits[first.bits.size..] == second.bits
-
-  rest = Move { next: sequel.next, output: 0, bits: sequel.bits[first.bits.size..] }
-  stem = @bytes(first.next)
-  prove every key: [u8] {
-    if @leads_to(key, stem, column) { @reads(rest, key, stem.size + 1) }
-  } by {
-    @right_move_reads(second, first.next, column, key)
-  }
-
-  prove @is_right(rest, first.next, column)
 }
 
 proof fn Model.sequel_reads(self, first: Move, sequel: Move, key: [u8], size: Int) {
@@ -437,16 +384,10 @@ proof fn Model.sequel_reads(self, first: Move, sequel: Move, key: [u8], size: In
   claim @reads(sequel, key, size + 1)
 
   if sequel.next == stuck { return }
-  prove sequel.bits.size >= first.bits.size
   second = Move { next: sequel.next, output: 0, bits: sequel.bits[first.bits.size..] }
-  prove sequel.bits == first.bits + second.bits
   depth = @bytes(first.next).size
-  prove depth <= size <= key.size
   rest = key[size - depth..]
   @right_move_reads(second, first.next, @alphabet.column_at(key, size), rest)
-  left = if sequel.next == foreign { 1 } else { @bytes(sequel.next).size }
-  prove 0 <= depth + 1 - left <= rest.size
-  prove rest[depth + 1 - left..] == key[size + 1 - left..]
 }
 
 proof fn Model.sequel_begins(self, first: Move, sequel: Move, stem: [u8], symbol: Int, size: Int) {
@@ -454,14 +395,6 @@ proof fn Model.sequel_begins(self, first: Move, sequel: Move, stem: [u8], symbol
   require @is_sequel(first, sequel, symbol, @alphabet.column_of[stem[size]])
 
   claim @begins(sequel, stem, symbol, size + 1)
-
-  prove every key: [u8] {
-    if key.size > 0 and key.starts_with(stem) and @format.symbol_of(key) == symbol {
-      @reads(sequel, key, size + 1)
-    }
-  } by {
-    @sequel_reads(first, sequel, key, size)
-  }
 }
 
 proof fn Model.sequel_is_right(self, i: Int, column: Int, symbol: Int, first: Move, sequel: Move) {
@@ -476,13 +409,9 @@ proof fn Model.sequel_is_right(self, i: Int, column: Int, symbol: Int, first: Mo
 
   claim @is_right(sequel, @states[i].number, column)
 
-  @knows_state(i)
   prove every key: [u8] {
     if @leads_to(key, stem, column) { @reads(sequel, key, stem.size + 1) }
   } by {
-    prove key.size > 0
-      and @format.symbol_of(key) == symbol
-      and @format.prefix_size(symbol) <= stem.size
     @sequel_reads(first, sequel, key, stem.size)
   }
 }
@@ -503,13 +432,6 @@ proof fn Model.settled_is_right(
   require @begins(Move.of(step, output), stem, symbol, stem.size + 1)
 
   claim @is_right(Move.of(step, output), @states[i].number, column)
-
-  @knows_state(i)
-  prove every key: [u8] {
-    if @leads_to(key, stem, column) { @reads(Move.of(step, output), key, stem.size + 1) }
-  } by {
-    prove key.size > 0 and @format.symbol_of(key) == symbol
-  }
 }
 
 proof fn Model.descent_is_right(self, i: Int, column: Int, child: Int) {
@@ -522,15 +444,6 @@ proof fn Model.descent_is_right(self, i: Int, column: Int, child: Int) {
 
   spec move = Move.of(Transition { next: @states[child].number }, 0)
   claim @is_right(move, @states[i].number, column)
-
-  @knows_state(i)
-  @knows_state(child)
-  prove every key: [u8] {
-    if @leads_to(key, stem, column) { @reads(move, key, stem.size + 1) }
-  } by {
-    @alphabet.has_byte(@format, key[stem.size], column)
-    prove key[0..] == key and key.starts_with(@bytes(move.next))
-  }
 }
 
 proof fn Model.foreign_root_is_right(self, i: Int, column: Int) {
@@ -538,9 +451,6 @@ proof fn Model.foreign_root_is_right(self, i: Int, column: Int) {
 
   spec move = Move.of(Transition { next: foreign }, 0)
   claim @is_right(move, @states[i].number, column)
-
-  @knows_state(i)
-  prove every key: [u8] { @reads(move, key, 1) }
 }
 
 proof fn Model.single_is_next(self, state: State, byte: u8) {
@@ -550,24 +460,7 @@ proof fn Model.single_is_next(self, state: State, byte: u8) {
   claim state.from <= symbol < state.to and state.next_byte(@format, symbol) == byte
   claim symbol == state.from or state.next_byte(@format, symbol - 1) < byte
 
-  pending.member(@format, state, symbol)
-  pending.member(@format, state, symbol - 1)
   @format.starts_ascend(symbol - 1, symbol)
-}
-
-proof fn Model.cut_passes(self, state: State, cut: Int, column: Int) {
-  require @is_sound(), 0 <= column < @alphabet.columns.size, not @alphabet.is_foreign(column)
-
-  spec byte = @alphabet.columns[column].byte
-
-  require state.next_byte(@format, cut - 1) == byte,
-    cut == state.to or byte < state.next_byte(@format, cut)
-
-  claim @is_cut(state, cut, column + 1)
-
-  @alphabet.has_byte(@format, byte, column)
-  @alphabet.has_byte(@format, state.next_byte(@format, cut), column)
-  @alphabet.ascends(@format, byte, state.next_byte(@format, cut))
 }
 
 // A key is below a state's start if it has a lower next byte or none, and below any later start.
@@ -582,23 +475,11 @@ proof fn key_is_below(format: Format, state: State, symbol: Int, key: [u8]) {
   claim format.symbol_of(key) < symbol
 
   stem = state.bytes(format)
-  format.symbol_is_found(key)
   if symbol == format.count() { return }
-  format.compare(key, symbol)
-  pending.member(format, state, symbol)
-  if symbol < state.to {
-    less_past(key, format.start(symbol), state.depth)
-    return
-  }
+  if symbol < state.to { return }
 
-  pending.member(format, state, state.from)
   format.starts_ascend(state.from, symbol)
-  ranges.outsider_decides(format.start(state.from), stem, format.start(symbol))
-  if key.size > stem.size {
-    ranges.outsider_decides(key, stem, format.start(symbol))
-  } else {
-    prove key == stem
-  }
+  if key.size > stem.size { ranges.outsider_decides(key, stem, format.start(symbol)) }
 }
 
 proof fn key_is_above(format: Format, state: State, symbol: Int, key: [u8]) {
@@ -612,20 +493,10 @@ proof fn key_is_above(format: Format, state: State, symbol: Int, key: [u8]) {
 
   stem = state.bytes(format)
   format.compare(key, symbol)
-  pending.member(format, state, symbol)
-  if symbol >= state.from {
-    less_past(key, format.start(symbol), state.depth)
-    return
-  }
+  if symbol >= state.from { return }
 
-  pending.member(format, state, state.from)
   format.starts_ascend(symbol, state.from)
   ranges.outsider_decides(format.start(state.from), stem, format.start(symbol))
-  if key.size > stem.size {
-    ranges.outsider_decides(key, stem, format.start(symbol))
-  } else {
-    prove key == stem
-  }
 }
 
 proof fn Model.last_byte_decides(self, state: State, symbol: Int, column: Int) {
@@ -643,7 +514,6 @@ proof fn Model.last_byte_decides(self, state: State, symbol: Int, column: Int) {
   prove every key: [u8] {
     if @leads_to(key, stem, column) { key.size > 0 and @format.symbol_of(key) == symbol }
   } by {
-    @alphabet.has_byte(@format, key[stem.size], column)
     key_is_below(@format, state, symbol + 1, key)
     @format.compare(key, symbol)
     less_past(key, @format.start(symbol), stem.size + 1)
@@ -660,27 +530,13 @@ proof fn Model.gap_decides(self, state: State, cut: Int, column: Int) {
   spec stem = state.bytes(@format)
   claim @is_cut(state, cut, column + 1) and @decides(stem, column, cut - 1, stem.size)
 
-  pending.member(@format, state, cut)
-  pending.member(@format, state, cut - 1)
-  if cut < state.to {
-    @alphabet.has_start(@format, cut, state.depth)
-    @alphabet.has_byte(@format, state.next_byte(@format, cut), column)
-  }
-
-  prove @is_cut(state, cut, column + 1)
   prove every key: [u8] {
     if @leads_to(key, stem, column) {
       @format.symbol_of(key) == cut - 1 and @format.prefix_size(cut - 1) <= stem.size
     }
   } by {
-    if key.size > stem.size {
-      @alphabet.ascends(@format, key[stem.size], state.next_byte(@format, cut - 1))
-      @alphabet.ascends(@format, state.next_byte(@format, cut), key[stem.size])
-    }
-
     key_is_below(@format, state, cut, key)
     key_is_above(@format, state, cut - 1, key)
-    @format.first_step(key)
   }
 }
 
@@ -708,8 +564,6 @@ pub proof fn Automaton.can_start(self, key: [u8], state: Int) {
   require root <= state < @model.count(), state == root or key.starts_with(@model.bytes(state))
 
   claim @model.has_read(key, @model.bytes(state).size, state, []) and @model.bytes(root).size == 0
-
-  @model.knows_state(0)
 }
 
 pub spec fn Automaton.offset_at(self, key: [u8], at: Int) -> u32 {
@@ -729,11 +583,6 @@ proof fn Automaton.transition_is_right(self, key: [u8], at: Int, state: Int) {
   spec step = @transition(key, at, state)
   spec column = @model.alphabet.column_at(key, at)
   claim is_output(@output(step)) and @model.is_right(Move.of(step, @output(step)), state, column)
-
-  if 0 <= at < key.size { @model.alphabet.has_byte(@model.format, key[at], 0) }
-  if state >= root { pending.number_is_found(@model.states, state) }
-  @model.cell_is_due(@transitions, @outputs, @model.states.size, 0, state, column)
-  prove @model.cell(state, column) == @offset_at(key, at) + state
 }
 
 pub proof fn Automaton.traps_hold(self, key: [u8], at: Int, state: Int) {
@@ -752,7 +601,6 @@ proof fn Model.foreign_byte_is_a_range(self, key: [u8]) {
   (symbol, single) = (@format.symbol_of(key), @format.single(key[0]))
   @format.first_step(key)
   @alphabet.has_start(@format, symbol, 0)
-  prove @format.start(symbol) == [key[0]]
   if symbol != single {
     @format.starts_ascend(min(symbol, single), max(symbol, single))
   }
@@ -769,7 +617,6 @@ proof fn Automaton.reads_rest(self, key: [u8], at: Int, state: Int, bits: [Bool]
   claim is_output(@output(step))
 
   @transition_is_right(key, at, state)
-  @model.right_move_reads(move, state, @model.alphabet.column_at(key, at), key[at - depth..])
 }
 
 pub proof fn Automaton.reads_byte(self, key: [u8], at: Int, state: Int, bits: [Bool]) {
@@ -785,19 +632,8 @@ pub proof fn Automaton.reads_byte(self, key: [u8], at: Int, state: Int, bits: [B
   claim @model.work_left(key, at + 1, max(step.next, root)) < @model.work_left(key, at, state)
 
   @reads_rest(key, at, state, bits)
-  @model.knows_state(0)
   @model.has_foreign_output(@foreign_outputs, key[at])
-  depth = @model.bytes(state).size
-  left = if step.next == foreign { 1 } else { @model.bytes(step.next).size }
-  prove left <= depth + 1
-  prove key[at - depth..][depth + 1 - left..] == key[at + 1 - left..]
-  prove @model.format.bits(key) == longer + @model.format.bits(key[at + 1 - left..])
-  if step.next == foreign {
-    @model.foreign_byte_is_a_range(key[at..])
-    prove key[at..][1..] == key[at + 1..]
-  } else {
-    prove longer + output_bits(own) == longer
-  }
+  if step.next == foreign { @model.foreign_byte_is_a_range(key[at..]) }
 }
 
 proof fn Model.has_foreign_output(self, outputs: [u32; 256], byte: Int) {
@@ -814,7 +650,6 @@ pub proof fn Automaton.reads_end(self, key: [u8], state: Int, bits: [Bool]) {
   claim is_output(@output(step)) and bits + output_bits(@output(step)) == @model.format.bits(key)
 
   @reads_rest(key, key.size, state, bits)
-  prove step.next == foreign
 }
 
 pub proof fn Automaton.gets_unstuck(self, key: [u8], at: Int, state: Int, bits: [Bool]) {
@@ -835,12 +670,6 @@ pub proof fn Automaton.gets_unstuck(self, key: [u8], at: Int, state: Int, bits: 
     )
 
   @reads_rest(key, at, state, bits)
-  pending.number_is_found(@model.states, state)
-  @model.knows_state(pending.position_of(@model.states, state))
   depth = @model.bytes(state).size
-  prove @depths.get(state) == u8(depth)
-  prove key[at - depth..].size > 0 and format.symbol_of(key[at - depth..]) == step.output
   format.first_step(key[at - depth..])
-  size = format.prefix_size(step.output)
-  prove key[at - depth..][size..] == key[at - depth + size..]
 }

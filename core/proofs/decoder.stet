@@ -62,22 +62,6 @@ proof fn spelling_goes_on(bytes: [u8], from: Int, code: [Bool], rest: [Bool]) {
   require has_at(bytes, from, code)
 
   claim spells(bytes, from, code + rest) == spells(bytes, from + code.size, rest)
-
-  next = from + code.size
-  end = max(8 * bytes.size, next + rest.size)
-  if spells(bytes, from, code + rest) {
-    prove every at in next..end { byte_bit(bytes, at) == bit(rest, at - next) } by {
-      streams.spells_at(bytes, from, code + rest, at)
-    }
-  } else if spells(bytes, next, rest) {
-    prove every at in from..end { byte_bit(bytes, at) == bit(code + rest, at - from) } by {
-      if at < next {
-        code_bit_at(bytes, from, code, at - from)
-      } else {
-        streams.spells_at(bytes, next, rest, at)
-      }
-    }
-  }
 }
 
 proof fn window_has_code(
@@ -96,17 +80,9 @@ proof fn window_has_code(
   claim has_at(bytes, at, format.code(symbol))
 
   prove every k in 0..length { format.code(symbol)[k] == byte_bit(bytes, at + k) } by {
-    format.code_bit(symbol, k)
     windows.window_bit(window, bytes, at, width, k)
     streams.agree_above(window >> 32, format.number(symbol), 32 - length, 31 - k)
-    streams.shifted_right(window, 32, 31 - k)
   }
-}
-
-proof fn high_bits_agree(value: u64, number: u32, spare: Int) {
-  require 0 <= spare < 32, Int(number) % (1 << spare) == 0, number <= value < number + (1 << spare)
-
-  claim value >> spare == u64(number) >> spare by { cases spare }
 }
 
 proof fn searched_code_is_next(symbols: Symbols, bytes: [u8], at: Int, window: u64, symbol: Int) {
@@ -120,8 +96,6 @@ proof fn searched_code_is_next(symbols: Symbols, bytes: [u8], at: Int, window: u
 
   symbols.unpack(symbol)
   if symbol + 1 < symbols.all.size { symbols.unpack(symbol + 1) }
-  format.number_fits(symbol)
-  high_bits_agree(window >> 32, format.number(symbol), 32 - format.length(symbol))
   window_has_code(format, bytes, at, window, window_bits, symbol)
 }
 
@@ -131,7 +105,7 @@ proof fn looked_up_bits_agree(window: u64, number: u32, length: Int) {
   require 1 <= length <= lookup_bits, Int(number) % (1 << (32 - length)) == 0
   require from <= window >> (64 - lookup_bits) < from + (1 << (lookup_bits - length))
 
-  claim (window >> 32) >> (32 - length) == u64(number) >> (32 - length) by { cases length }
+  claim (window >> 32) >> (32 - length) == u64(number) >> (32 - length)
 }
 
 proof fn looked_up_code_is_next(
@@ -153,10 +127,6 @@ proof fn looked_up_code_is_next(
   claim decoder.entries[symbol].prefix_size <= block_size
 
   prove decoder.entries[symbol].is_right(symbols, symbol)
-  prove symbol > 0
-  prove is_quick(format, high, symbol, decoder.lengths[high])
-  symbols.unpack(symbol)
-  format.number_fits(symbol)
   looked_up_bits_agree(window, format.number(symbol), format.length(symbol))
   window_has_code(format, bytes, at, window, checked_bits, symbol)
 }
@@ -190,12 +160,9 @@ proof fn prefix_is_forced(format: Format, bytes: [u8], end: Int, at: Int, done: 
       key.starts_with(longer) and spells(bytes, next, format.bits(key[longer.size..]))
     }
   } by {
-    prove key.starts_with(done) and spells(bytes, at, format.bits(key[done.size..]))
     rest = key[done.size..]
-    streams.spells_at(bytes, at, format.bits(rest), end - 1)
     code_is_the_keys(format, bytes, at, symbol, rest)
     format.first_step(rest)
-    prove rest[format.prefix_size(symbol)..] == key[longer.size..]
     spelling_goes_on(bytes, at, format.code(symbol), format.bits(key[longer.size..]))
   }
 }
@@ -219,14 +186,11 @@ proof fn prefix_is_confirmed(
   spec longer = done + format.prefix(symbol)
   claim is_confirmed(format, bytes, next, longer)
 
-  prove entry.low <= ahead >> (64 - checked_bits) < entry.low + entry.count
   prove every rest: Key { completes(format, bytes, next, longer, rest) } by {
-    prove spells(bytes, next, format.bits(rest.bytes))
     window_has_leading_bits(ahead, bytes, next, format.bits(rest.bytes), checked_bits)
     entry.keeps_key_in_range(format, symbol, rest.bytes)
     spelling_goes_on(bytes, at, format.code(symbol), format.bits(rest.bytes))
     prove completes(format, bytes, at, done, Key { bytes: format.prefix(symbol) + rest.bytes })
-    prove done + (format.prefix(symbol) + rest.bytes) == longer + rest.bytes
   }
 }
 
@@ -259,8 +223,6 @@ proof fn Reader.reads_code(
   claim entry.prefix_at + entry.prefix_size <= symbols.bytes.size
     and symbols.bytes[entry.prefix_at..][..entry.prefix_size] == format.prefix(symbol)
 
-  prove entry.is_right(symbols, symbol)
-  symbols.unpack(symbol)
   prefix_is_forced(format, @trail.bytes, @trail.end, @at, @done(buffer), symbol)
   if is_sure {
     prefix_is_confirmed(format, @trail.bytes, @at, @done(buffer), symbol, entry, ahead)
@@ -269,8 +231,6 @@ proof fn Reader.reads_code(
 
 proof fn nothing_is_decoded(format: Format, bytes: [u8]) {
   claim is_forced(format, bytes, 0, []) and is_confirmed(format, bytes, 0, [])
-
-  prove every rest: Key { completes(format, bytes, 0, [], rest) }
 }
 
 proof fn all_is_decoded(

@@ -26,9 +26,7 @@ proof fn byte_of_word(key: [u8], at: Int, i: Int) {
   require 0 <= at < key.size, 0 <= i <= stride
 
   claim word_byte(word_of(key, at), i)
-      == if i < stride { Int(byte_at(key, at + i)) } else { min(key.size - at, 8) } by {
-    cases i
-  }
+    == if i < stride { Int(byte_at(key, at + i)) } else { min(key.size - at, 8) }
 }
 
 proof fn tail_makes_word(key: [u8], left: Int, tail: u64) {
@@ -43,9 +41,6 @@ proof fn tail_makes_word(key: [u8], left: Int, tail: u64) {
   i = first_different_byte(min(word, expected), max(word, expected))
   byte_of_word(key, key.size - left, i)
   byte_of_tail(tail, left, i)
-  if i < left {
-    prove u8.wrap(tail >> (8 * (left - 1 - i))) == byte_at(key, key.size - 1 - (left - 1 - i))
-  }
 }
 
 proof fn byte_of_tail(tail: u64, left: Int, i: Int) {
@@ -83,13 +78,10 @@ proof fn words_sort(a: [u8], b: [u8], stem: [u8]) {
   byte_of_word(a, depth, i)
   byte_of_word(b, depth, i)
   common = ranges.common_size(a, b)
-  prove common >= depth
   if common - depth < i {
     byte_of_word(a, depth, common - depth)
     byte_of_word(b, depth, common - depth)
   }
-
-  less_past(a, b, common)
 }
 
 // A word says whether its key goes on, and if it does, has its next seven bytes.
@@ -102,9 +94,6 @@ proof fn word_has_stem(key: [u8], stem: [u8]) {
 
   byte_of_word(key, stem.size, stride)
   if key.size <= stem.size + stride { return }
-  prove every i in 0..stem.size + stride { key[i] == longer_stem(stem, word)[i] } by {
-    if i >= stem.size { byte_of_word(key, stem.size, i - stem.size) }
-  }
 }
 
 spec fn longer_stem(stem: [u8], word: u64) -> [u8] {
@@ -123,20 +112,6 @@ proof fn short_words_differ(a: [u8], b: [u8], stem: [u8]) {
 
   byte_of_word(a, stem.size, stride)
   byte_of_word(b, stem.size, stride)
-  prove every i in 0..a.size { a[i] == b[i] } by {
-    if i >= stem.size {
-      byte_of_word(a, stem.size, i - stem.size)
-      byte_of_word(b, stem.size, i - stem.size)
-    }
-  }
-}
-
-proof fn long_words_tie(a: [u8], b: [u8], stem: [u8]) {
-  require extends(a, stem), extends(b, stem), stem.size >= stride
-
-  claim word_of(a, stem.size - stride) == word_of(b, stem.size - stride)
-
-  prove every i in 0..stem.size { byte_at(a, i) == byte_at(b, i) }
 }
 
 spec fn stem_of(starts: [List<u8>], from: Int, depth: Int) -> [u8] {
@@ -166,14 +141,6 @@ proof fn member(starts: [List<u8>], from: Int, to: Int, stem: [u8], i: Int) {
   claim (0 <= i < starts.size and extends(starts[i], stem)) == (from <= i < to)
 }
 
-proof fn all_are_a_group(starts: [List<u8>]) {
-  require ranges.is_sound(starts)
-
-  claim is_group(starts, 0, starts.size, [])
-
-  ranges.first_start_is_zero(starts)
-}
-
 // The word of the start at `i`, or one above all others if that's not in the stem's node.
 spec fn limit_at(starts: [List<u8>], i: Int, stem: [u8]) -> u64 {
   if 0 <= i < starts.size and extends(starts[i], stem) {
@@ -188,11 +155,8 @@ proof fn limits_ascend(starts: [List<u8>], from: Int, to: Int, stem: [u8], i: In
 
   claim limit_at(starts, i, stem) <= limit_at(starts, j, stem)
 
-  member(starts, from, to, stem, i)
-  member(starts, from, to, stem, j)
   if j < to and word_of(starts[j], stem.size) < word_of(starts[i], stem.size) {
     words_sort(starts[j], starts[i], stem)
-    ranges.starts_ascend(starts, i, j)
   }
 }
 
@@ -215,9 +179,6 @@ proof fn run_is_found(starts: [List<u8>], first: Int, end: Int, stem: [u8], from
       and is_group(starts, from, to, longer_stem(stem, word))
   }
 
-  member(starts, first, end, stem, from)
-  member(starts, first, end, stem, to - 1)
-  member(starts, first, end, stem, to)
   limits_ascend(starts, first, end, stem, from, to)
   if starts[from].size <= stem.size + stride {
     short_words_differ(starts[from], starts[to - 1], stem)
@@ -230,14 +191,11 @@ proof fn run_is_found(starts: [List<u8>], first: Int, end: Int, stem: [u8], from
   prove every i in 0..starts.size {
     extends(starts[i], longer_stem(stem, word)) == (from <= i < to)
   } by {
-    member(starts, first, end, stem, i)
     if from <= i < to {
       limits_ascend(starts, first, end, stem, from, i)
       limits_ascend(starts, first, end, stem, i, to - 1)
       word_has_stem(starts[i], stem)
     } else if extends(starts[i], longer_stem(stem, word)) {
-      prove extends(starts[i], stem)
-      long_words_tie(starts[i], starts[from], longer_stem(stem, word))
       if i < from {
         limits_ascend(starts, first, end, stem, i, from - 1)
       } else {
@@ -281,9 +239,6 @@ proof fn below_is_right(starts: [List<u8>], from: Int, to: Int, stem: [u8], slot
 
   claim slot.is_right(starts, stem)
 
-  member(starts, from, to, stem, from)
-  member(starts, from, to, stem, from - 1)
-  ranges.starts_ascend(starts, from - 1, from)
   ranges.outsider_decides(starts[from], stem, starts[from - 1])
 }
 
@@ -299,7 +254,6 @@ proof fn Slot.suits(self, starts: [List<u8>], stem: [u8], key: [u8]) {
 
   word_has_stem(key, stem)
   if @size == 0 { return }
-  prove @target.at < starts.size
   start = starts[@target.at]
   prove not key.less(start) by {
     if not extends(start, stem) {
@@ -313,14 +267,7 @@ proof fn Slot.suits(self, starts: [List<u8>], stem: [u8], key: [u8]) {
 
   if @target.at + 1 == starts.size { return }
   next = starts[@target.at + 1]
-  if extends(next, stem) {
-    words_sort(key, next, stem)
-  } else {
-    prove extends(start, stem)
-    ranges.starts_ascend(starts, @target.at, @target.at + 1)
-    ranges.outsider_decides(start, stem, next)
-    ranges.outsider_decides(key, stem, next)
-  }
+  if extends(next, stem) {} else { ranges.starts_ascend(starts, @target.at, @target.at + 1) }
 }
 
 // Whether the slots from `first` up to `end` are right, and leave no word out up to `limit`.
@@ -360,8 +307,6 @@ proof fn chain_at(
 
   claim slots[i].is_right(starts, stem) and (i > first or slots[i].word <= 1)
   claim slots[i].limit(starts, stem) == if i + 1 < end { Int(slots[i + 1].word) } else { limit }
-
-  prove is_chain(starts, slots, first, end - 1, stem, slots[end - 1].word)
 
   if i < end - 1 {
     chain_at(starts, slots, first, end - 1, stem, slots[end - 1].word, i)
@@ -414,9 +359,6 @@ proof fn chain_stays(
 
   if first == end { return }
   chain_stays(starts, before, after, first, end - 1, stem, before[end - 1].word)
-  prove before[end - 1].is_like(after[end - 1])
-  prove before[end - 1].is_right(starts, stem)
-  prove after[end - 1].is_right(starts, stem)
 }
 
 proof fn node_stays(
@@ -472,7 +414,6 @@ proof fn links_stay(starts: [List<u8>], before: [Slot], after: [Slot], groups: [
 
   claim are_linked(starts, after, groups) and keeps_shape(before, after)
 
-  prove keeps_shape(before, after)
   prove every i in 0..after.size {
     is_linked(starts, after, after[i]) or is_awaited(groups, i)
   } by {
@@ -480,12 +421,6 @@ proof fn links_stay(starts: [List<u8>], before: [Slot], after: [Slot], groups: [
       node_stays(starts, before, after, before[i].target.at, before[i].target.count, before[i].stem)
     }
   }
-}
-
-proof fn groups_stay(starts: [List<u8>], before: [Slot], after: [Slot], groups: [Group]) {
-  require are_waiting(starts, before, groups), keeps_shape(before, after)
-
-  claim are_waiting(starts, after, groups)
 }
 
 proof fn slot_is_added(
@@ -505,7 +440,6 @@ proof fn slot_is_added(
   claim is_chain(starts, after, first, after.size, stem, slot.limit(starts, stem))
 
   links_stay(starts, slots, after, groups)
-  groups_stay(starts, slots, after, groups)
   chain_stays(starts, slots, after, first, slots.size, stem, slot.word)
 }
 
@@ -527,13 +461,7 @@ proof fn link_is_added(
   claim are_linked(starts, after, groups + [group]) and are_waiting(starts, after, groups + [group])
   claim is_chain(starts, after, first, after.size, stem, slot.limit(starts, stem))
 
-  prove every i in 0..slots.size {
-    if is_awaited(groups, i) { is_awaited(groups + [group], i) }
-  }
-
-  prove is_awaited(groups + [group], slots.size)
   links_stay(starts, slots, after, groups + [group])
-  groups_stay(starts, slots, after, groups)
   chain_stays(starts, slots, after, first, slots.size, stem, slot.word)
 }
 
@@ -556,7 +484,6 @@ proof fn node_is_padded(
   claim is_node(starts, after, first, before.size - first, stem)
 
   links_stay(starts, before, after, groups)
-  groups_stay(starts, before, after, groups)
   chain_stays(starts, before, after, first, before.size, stem, u64.max_value())
 }
 
@@ -581,12 +508,8 @@ proof fn link_is_made(
   claim are_linked(starts, after, rest) and are_waiting(starts, after, rest)
   claim keeps_shape(before, after)
 
-  prove keeps_shape(before, after)
-  groups_stay(starts, before, after, rest)
   prove every i in 0..after.size { is_linked(starts, after, after[i]) or is_awaited(rest, i) } by {
-    if i != parent and is_awaited(groups, i) {
-      prove is_awaited(rest, i)
-    } else if after[i].stem.size > 0 {
+    if i != parent and is_awaited(groups, i) {} else if after[i].stem.size > 0 {
       node_stays(starts, before, after, after[i].target.at, after[i].target.count, after[i].stem)
     }
   }
@@ -603,12 +526,6 @@ spec fn is_index(root: [u32], slots: [Slot], count: Int) -> Bool {
   opaque
 
   every high in 0..root.size { is_entry(slots, count, high, root[high]) }
-}
-
-proof fn index_stays(root: [u32], before: [Slot], after: [Slot], count: Int) {
-  require is_index(root, before, count), keeps_shape(before, after)
-
-  claim is_index(root, after, count)
 }
 
 spec fn has_columns(slots: [Slot], words: [u64], sizes: [u8], targets: [Target]) -> Bool {
@@ -674,27 +591,14 @@ spec fn last_not_above(words: [u64], first: Int, count: Int, word: u64) -> Int {
   at
 }
 
-proof fn Finder.column(self, i: Int) {
-  require 0 <= i < @slots.size
-
-  claim @words.size == @slots.size
-    and @words[i] == @slots[i].word
-    and @sizes[i] == @slots[i].size
-    and @targets[i] == @slots[i].target
-}
-
 proof fn Finder.node_is_searchable(self, first: Int, count: Int, stem: [u8], word: u64) {
   require is_node(@starts.all, @slots, first, count, stem), 1 <= word < u64.max_value()
 
   claim is_searchable(@words, first, count, word)
 
   end = first + count
-  @column(first)
-  @column(end)
   chain_at(@starts.all, @slots, first, end, stem, u64.max_value(), first)
   prove every i in first + 1..end + (window - 1) { @words[i - 1] <= @words[i] } by {
-    @column(i - 1)
-    @column(i)
     if i < end {
       chain_at(@starts.all, @slots, first, end, stem, u64.max_value(), i - 1)
     }
@@ -711,11 +615,6 @@ proof fn Finder.root_is_searchable(self, word: u64) {
 
   @node_is_searchable(0, @root_count, [], word)
   prove is_entry(@slots, @root_count, high, first) and is_entry(@slots, @root_count, high + 1, last)
-  @column(first)
-  @column(last + 1)
-  if last < first {
-    pair_ascends(@words, 0, @root_count + (window - 1), last + 1, first)
-  }
 }
 
 proof fn Finder.child_is_searchable(self, slot: Int, word: u64) {
@@ -728,8 +627,6 @@ proof fn Finder.child_is_searchable(self, slot: Int, word: u64) {
   claim is_node(@starts.all, @slots, node.at, node.count, @slots[slot].stem)
   claim is_searchable(@words, node.at, node.count, word)
 
-  @column(slot)
-  prove not is_awaited([], slot)
   @node_is_searchable(node.at, node.count, @slots[slot].stem, word)
 }
 
@@ -748,14 +645,6 @@ spec fn Finder.leads_on(self, slot: Int, key: [u8], at: Int, depth: Int) -> Bool
     }
 }
 
-proof fn word_moves(key: [u8], at: Int, depth: Int) {
-  require 0 <= at <= key.size, 0 <= depth
-
-  claim word_of(key[at..], depth) == word_of(key, at + depth)
-
-  prove every i in depth..depth + stride { byte_at(key[at..], i) == byte_at(key, at + i) }
-}
-
 proof fn Finder.slot_is_found(
   self,
   first: Int,
@@ -771,9 +660,6 @@ proof fn Finder.slot_is_found(
 
   claim @leads_on(slot, key, at, at + stem.size)
 
-  @column(slot)
-  @column(slot + 1)
-  word_moves(key, at, stem.size)
   chain_at(@starts.all, @slots, first, first + count, stem, u64.max_value(), slot)
   @slots[slot].suits(@starts.all, stem, key[at..])
 }

@@ -6,8 +6,6 @@ pub proof fn Format.starts_ascend(self, low: Int, high: Int) {
   require 0 <= low < high < @count()
 
   claim @start(low).less(@start(high))
-
-  prove ranges.is_ascending(@plan.starts)
 }
 
 pub proof fn Format.symbol_is_found(self, key: [u8]) {
@@ -27,7 +25,6 @@ pub proof fn Format.compare(self, key: [u8], symbol: Int) {
   found = @symbol_of(key)
   @symbol_is_found(key)
   if symbol < found { @starts_ascend(symbol, found) }
-  if found + 1 < symbol { @starts_ascend(found + 1, symbol) }
 }
 
 // The symbol whose start is just this byte.
@@ -52,10 +49,8 @@ pub proof fn Format.first_step(self, key: [u8]) {
     and @bits(key) == @code(symbol) + @bits(key[@prefix_size(symbol)..])
 
   @compare(key, @single(key[0]))
-  @symbol_is_found(key)
   prove symbol > 0
   ranges.range_has_prefix(@plan.starts, symbol - 1, key)
-  prove key.starts_with(@prefix(symbol))
 }
 
 pub proof fn Format.number_fits(self, symbol: Int) {
@@ -65,16 +60,12 @@ pub proof fn Format.number_fits(self, symbol: Int) {
   claim Int(@number(symbol)) % width == 0 and @number(0) == 0
   claim @number(symbol) + width
     == if symbol + 1 < @count() { Int(@number(symbol + 1)) } else { 1 << 32 }
-
-  prove codes.is_tree(@plan.lengths)
 }
 
 pub proof fn Format.numbers_ascend(self, low: Int, high: Int) {
   require 0 <= low < high < @count()
 
   claim @number(low) + (1 << (32 - @length(low))) <= @number(high)
-
-  codes.codes_ascend(@plan.lengths, low, high)
 }
 
 pub proof fn Format.code_bit(self, symbol: Int, at: Int) {
@@ -179,8 +170,6 @@ pub proof fn Format.code_is_low_bits(self, symbol: Int) {
   prove every at in 0..@length(symbol) {
     @code(symbol)[at] == streams.low_bits(value, @length(symbol))[at]
   } by {
-    @code_bit(symbol, at)
-    streams.low_bit(value, @length(symbol), at)
     streams.shifted_right(@number(symbol), 32 - @length(symbol), @length(symbol) - 1 - at)
   }
 }
@@ -217,11 +206,6 @@ pub proof fn Format.range_is_next(self, key: [u8], at: Int, range: Int, size: In
 
   claim 0 < size <= key.size - at and @bits(key[at..]) == @code(range + 1) + @bits(key[at + size..])
 
-  prove @count() == @plan.starts.size + 1
-
   @compare(key[at..], range + 1)
-  if range + 2 < @count() { @compare(key[at..], range + 2) }
-  prove @symbol_of(key[at..]) == range + 1 and @prefix_size(range + 1) == size
   @first_step(key[at..])
-  prove key[at..][size..] == key[at + size..]
 }

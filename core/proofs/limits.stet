@@ -46,12 +46,10 @@ proof fn part_has_code(symbols: Symbols, firsts: [u32], part: Int, bits: u32) {
   claim firsts[part] < all.size and all[firsts[part]].bits <= bits
   claim firsts[part] <= last < all.size and (last + 1 == all.size or bits < all[last + 1].bits)
 
-  prove is_first(all, firsts.size - 1, part, firsts[part])
   prove is_first(all, firsts.size - 1, part + 1, last)
   if last + 1 < firsts[part] {
     symbols.unpack(last + 1)
     symbols.unpack(firsts[part])
-    symbols.format.numbers_ascend(last + 1, firsts[part])
   }
 }
 
@@ -83,7 +81,6 @@ proof fn leading_bits_sort(low: [Bool], high: [Bool], at: Int, count: Int) {
 
   if count == 0 { return }
   leading_bits_sort(low, high, at, count - 1)
-  if count - 1 < at { streams.agree_before(low, high, at, count - 1) }
 }
 
 proof fn window_has_leading_bits(word: u64, bytes: [u8], at: Int, bits: [Bool], count: Int) {
@@ -96,7 +93,6 @@ proof fn window_has_leading_bits(word: u64, bytes: [u8], at: Int, bits: [Bool], 
 
   if count > 1 { window_has_leading_bits(word, bytes, at, bits, count - 1) }
   windows.window_bit(word, bytes, at, checked_bits, count - 1)
-  streams.spells_at(bytes, at, bits, at + count - 1)
   one_more_bit(word, 64 - count)
 }
 
@@ -115,13 +111,6 @@ proof fn word_has_leading_bits(word: u64, bytes: [u8], bits: [Bool]) {
   windows.bytes_make_window(word, bytes, 0, checked_bits)
   window_has_leading_bits(word, bytes, 0, bits, checked_bits)
   if word <<% checked_bits != 0 or bytes.size > 8 { return }
-  left = bits.size - checked_bits
-  windows.bytes_make_window(word, bytes, 0, bits.size)
-  windows.window_slides(word, bytes, 0, bits.size, checked_bits, left)
-  prove every at in checked_bits..bits.size { not bits[at] } by {
-    windows.window_bit(0, bytes, checked_bits, left, at - checked_bits)
-    streams.spells_at(bytes, 0, bits, at)
-  }
 }
 
 proof fn leading_bits_keep_order(format: Format, low: [u8], high: [u8]) {
@@ -135,7 +124,6 @@ proof fn leading_bits_keep_order(format: Format, low: [u8], high: [u8]) {
   if low.less(high) {
     at = format.difference(low, high)
     leading_bits_sort(format.bits(low), format.bits(high), at, checked_bits)
-    prove bit(format.bits(high), at)
   }
 }
 
@@ -189,12 +177,8 @@ proof fn Entry.keeps_key_in_range(self, format: Format, symbol: Int, rest: [u8])
     } else {
       format.starts_ascend(symbol, symbol + 1)
       common = ranges.common_size(start, next)
-      prove common < size
       less_past(start, next, common)
       less_past(key, next, common)
     }
   }
-
-  prove format.symbol_of(key) == symbol
-  format.first_step(key)
 }

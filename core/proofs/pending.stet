@@ -39,9 +39,6 @@ pub proof fn next_bytes_ascend(format: Format, state: State, i: Int, j: Int) {
   claim state.next_byte(format, i) <= state.next_byte(format, j)
 
   if i == j { return }
-  member(format, state, i)
-  member(format, state, j)
-  format.starts_ascend(i, j)
   less_past(format.start(i), format.start(j), state.depth)
 }
 
@@ -61,19 +58,12 @@ proof fn run_is_group(format: Format, state: State, from: Int, to: Int) {
   claim to == state.to or byte < state.next_byte(format, to)
 
   if to < state.to { next_bytes_ascend(format, state, from, to) }
-  member(format, state, from)
-  prove format.start(from).starts_with(stem)
   prove every i in 0..format.count() { extends(format.start(i), stem) == (first <= i < to) } by {
-    member(format, state, i)
     if from < i < to {
       next_bytes_ascend(format, state, from, i)
       next_bytes_ascend(format, state, i, to - 1)
-      prove format.start(i).starts_with(stem)
-      format.starts_ascend(from, i)
       less_past(format.start(from), format.start(i), stem.size)
     } else if i != from and extends(format.start(i), stem) {
-      prove extends(format.start(i), state.bytes(format))
-      prove state.next_byte(format, i) == byte
       if i < from {
         next_bytes_ascend(format, state, i, from - 1)
       } else {
@@ -129,8 +119,6 @@ pub proof fn number_is_found(states: [State], wanted: Int) {
 
   spec i = position_of(states, wanted)
   claim 0 <= i < states.size and states[i].number == wanted
-
-  prove i >= 0
 }
 
 pub proof fn number_is_own(states: [State], i: Int) {
@@ -147,12 +135,6 @@ spec fn differ_in_numbers(before: [State], after: [State]) -> Bool {
   }
 }
 
-proof fn numbers_change_nothing(format: Format, before: [State], after: [State]) {
-  require are_breadth_first(format, before), differ_in_numbers(before, after)
-
-  claim are_breadth_first(format, after)
-}
-
 proof fn order_numbers_all(states: [State], order: [Int]) {
   require order.size == states.size > 0, order[0] == 0
   require every rank, i in order { 0 <= i < states.size and states[i].number == root + rank }
@@ -162,8 +144,6 @@ proof fn order_numbers_all(states: [State], order: [Int]) {
   pigeonhole_in_range(order, i => i, 0, states.size)
   prove every i in 0..states.size {
     root <= states[i].number < root + states.size and order[states[i].number - root] == i
-  } by {
-    prove any each in order { each == i }
   }
 
   prove every wanted in Int(root)..root + states.size { position_of(states, wanted) >= 0 } by {

@@ -2,27 +2,6 @@
 
 part of ranges
 
-proof fn neighbors_ascend(starts: [List<u8>]) {
-  require every j in 1..starts.size { starts[j - 1].less(starts[j]) }
-
-  claim is_ascending(starts)
-
-  prove every j in 0..starts.size {
-    every i in 0..j { starts[i].less(starts[j]) }
-  } by {
-    pair_ascends(starts, i, j)
-  }
-}
-
-proof fn pair_ascends(starts: [List<u8>], i: Int, j: Int) {
-  require 0 <= i < j < starts.size, every k in 1..starts.size { starts[k - 1].less(starts[k]) }
-  decreases j
-
-  claim starts[i].less(starts[j])
-
-  if i < j - 1 { pair_ascends(starts, i, j - 1) }
-}
-
 // No start comes twice, so there are only 256 single bytes if none is missing.
 proof fn singles_are_counted(starts: [List<u8>]) {
   require is_ascending(starts)
@@ -30,7 +9,6 @@ proof fn singles_are_counted(starts: [List<u8>]) {
   claim has_every_byte(starts) == (starts.count(start => start.size == 1) == 256)
 
   singles_below(starts, 256)
-  count_same(starts, start => start.size == 1, start => start.size == 1 and start[0] < 256)
 }
 
 proof fn singles_below(starts: [List<u8>], limit: Int) {
@@ -51,22 +29,6 @@ proof fn one_more_single(starts: [List<u8>], byte: u8) {
 
   claim starts.count(start => start.size == 1 and start[0] < byte + 1)
     == starts.count(start => start.size == 1 and start[0] < byte) + Int(has_single(starts, byte))
-
-  if starts.find_where(start => start == [byte]) is some(at) {
-    prove every i, start in starts { i == at or start != [byte] }
-    count_differs_at(
-      starts,
-      at,
-      start => start.size == 1 and start[0] < byte + 1,
-      start => start.size == 1 and start[0] < byte,
-    )
-  } else {
-    count_same(
-      starts,
-      start => start.size == 1 and start[0] < byte + 1,
-      start => start.size == 1 and start[0] < byte,
-    )
-  }
 }
 
 // The next single byte starts a range, so this one can't go past it.
@@ -80,16 +42,12 @@ proof fn ends_by_next_byte(starts: [List<u8>], range: Int) {
   claim range + 1 < starts.size and not next.less(starts[range + 1])
 
   has_byte(starts, starts[range][0] + 1)
-  prove starts[range].less(next)
-  if starts.find_where(start => start == next) is some(at) { prove at > range }
 }
 
 pub proof fn has_byte(starts: [List<u8>], byte: Int) {
   require is_sound(starts), 0 <= byte < 256
 
   claim starts.has([u8(byte)])
-
-  prove has_single(starts, byte)
 }
 
 pub proof fn range_has_prefix(starts: [List<u8>], range: Size, key: [u8]) {
@@ -124,10 +82,6 @@ pub proof fn outsider_decides(key: [u8], stem: [u8], outsider: [u8]) {
   require extends(key, stem), not extends(outsider, stem)
 
   claim key.less(outsider) == stem.less(outsider)
-
-  size = common_size(stem, outsider)
-  less_past(stem, outsider, size)
-  less_past(key, outsider, size)
 }
 
 pub proof fn starts_ascend(starts: [List<u8>], i: Int, j: Int) {
@@ -135,15 +89,10 @@ pub proof fn starts_ascend(starts: [List<u8>], i: Int, j: Int) {
 
   claim i == j or starts[i].less(starts[j])
   claim 1 <= starts[i].size <= 255
-
-  prove is_ascending(starts)
 }
 
 pub proof fn first_start_is_zero(starts: [List<u8>]) {
   require is_sound(starts)
 
   claim starts.size > 0 and starts[0] == [0]
-
-  has_byte(starts, 0)
-  if starts.find_where(start => start == [0]) is some(at) { starts_ascend(starts, 0, at) }
 }

@@ -18,12 +18,6 @@ pub proof fn stays_below(front: [Bool], low: [Bool], high: [Bool], at: Int) {
   require is_below(low, high, at)
 
   claim is_below(front + low, front + high, front.size + at)
-
-  prove every before in 0..front.size + at {
-    bit(front + low, before) == bit(front + high, before)
-  } by {
-    agree_before(low, high, at, before - front.size)
-  }
 }
 
 // The highest bit below `limit` at which two numbers differ.
@@ -86,15 +80,6 @@ pub proof fn bytes_sort_as_bits(a: [u8], b: [u8], low: [Bool], high: [Bool], at:
 
   claim a.less(b)
 
-  prove at >= 0
-  prove every before in 0..at { byte_bit(a, before) == byte_bit(b, before) } by {
-    spells_at(a, 0, low, before)
-    spells_at(b, 0, high, before)
-    agree_before(low, high, at, before)
-  }
-
-  spells_at(a, 0, low, at)
-  spells_at(b, 0, high, at)
   first_difference_decides(a, b, at, 0)
 }
 
@@ -170,7 +155,7 @@ pub proof fn lowest_one(word: u64, k: Int) {
 pub proof fn byte_of_load(bytes: [u8], at: Int, j: Int) {
   require 0 <= at, at + 8 <= bytes.size, 0 <= j < 8
 
-  claim bytes[at + j] == u8.wrap(bytes.load_be64(at) >> (56 - 8 * j)) by { cases j }
+  claim bytes[at + j] == u8.wrap(bytes.load_be64(at) >> (56 - 8 * j))
 }
 
 pub proof fn bit_of_word_byte(word: u64, j: Int, k: Int) {
@@ -190,12 +175,6 @@ pub proof fn low_bits_join(first: u64, first_count: Int, second: u64, second_cou
 
   prove every at in 0..count { low_bits(both, count)[at] == joined[at] } by {
     low_bit(both, count, at)
-    shifted_in(first, second, second_count, count - 1 - at)
-    if at < first_count {
-      low_bit(first, first_count, at)
-    } else {
-      low_bit(second, second_count, at - first_count)
-    }
   }
 }
 
@@ -225,11 +204,4 @@ pub proof fn padding_changes_nothing(padded: [u8], bytes: [u8], bits: [Bool]) {
   require is_padded(padded, bytes)
 
   claim spells(padded, 0, bits) == spells(bytes, 0, bits)
-
-  prove every at in 0..max(8 * padded.size, bits.size) {
-    byte_bit(padded, at) == byte_bit(bytes, at)
-  } by {
-    bit_of_byte(padded, at / 8, 7 - at % 8)
-    bit_of_byte(bytes, at / 8, 7 - at % 8)
-  }
 }

@@ -36,8 +36,6 @@ pub proof fn Writer.starts_stored(self, buffer: Buffer) {
   require @recent == 0, @end == 7, @bits.size == 0, @moved.size == 0
 
   claim @is_stored(buffer)
-
-  prove every k in 0..64 { has_recent_bit(@bits, 0, k) }
 }
 
 pub proof fn Writer.knows_last_bits(self, buffer: Buffer) {
@@ -50,8 +48,6 @@ proof fn recent_bit(bits: [Bool], word: u64, k: Int) {
   require ends_with(bits, word), k < 64
 
   claim has_bit(word, k) == bit(bits, bits.size - 1 - k)
-
-  if k >= 0 { prove has_recent_bit(bits, word, k) }
 }
 
 pub proof fn shift_in(bits: [Bool], word: u64, value: u64, count: Int) {
@@ -63,36 +59,7 @@ pub proof fn shift_in(bits: [Bool], word: u64, value: u64, count: Int) {
     has_recent_bit(bits + low_bits(value, count), (word <<% count) | value, k)
   } by {
     streams.shifted_in(word, value, count, k)
-    if k < count {
-      streams.low_bit(value, count, count - 1 - k)
-    } else {
-      recent_bit(bits, word, k - count)
-    }
-  }
-}
-
-proof fn byte_stays(bits: [Bool], added: [Bool], i: Int, byte: u8) {
-  require is_byte(bits, i, byte), 8 * i + 8 <= bits.size
-
-  claim is_byte(bits + added, i, byte)
-}
-
-proof fn earlier_bytes_stay(before: Writer, after: Writer, added: [Bool], buffer: Buffer) {
-  require before.is_stored(buffer), not before.is_full(), added.size <= max_stored_bits
-  require after.bits == before.bits + added, after.end == before.end + added.size
-  require after.moved == before.moved, ends_with(after.bits, after.recent)
-
-  claim after.holds(buffer, (after.end >> 3) - 8)
-
-  prove before.holds(buffer, before.end >> 3)
-  prove every i in 0..after.moved.size { is_byte(after.bits, i, after.moved[i]) } by {
-    byte_stays(before.bits, added, i, before.moved[i])
-  }
-
-  prove every i in 8..min(after.end >> 3, buffer.size) {
-    is_byte(after.bits, after.moved.size + i - 8, buffer[i])
-  } by {
-    byte_stays(before.bits, added, before.moved.size + i - 8, buffer[i])
+    if k < count { streams.low_bit(value, count, count - 1 - k) }
   }
 }
 
@@ -105,7 +72,6 @@ proof fn byte_of_recent(bits: [Bool], recent: u64, padding: Int, j: Int, i: Int)
 
   prove every k in 0..8 { has_bit(byte, k) == bit(bits, 8 * i + 7 - k) } by {
     streams.bit_of_word_byte(recent <<% padding, j, k)
-    streams.shifted_left(recent, padding, 56 - 8 * j + k)
     recent_bit(bits, recent, 56 - 8 * j + k - padding)
   }
 }
@@ -118,27 +84,12 @@ proof fn last_word_is_stored(writer: Writer, before: Buffer, after: Buffer) {
 
   claim writer.is_stored(after)
 
-  prove writer.end - 7 + (~writer.end & 7) == 8 * at
   prove every i in 8..8 + at { is_byte(writer.bits, writer.moved.size + i - 8, after[i]) } by {
     if i >= at {
       streams.byte_of_load(after, at, i - at)
       byte_of_recent(writer.bits, writer.recent, ~writer.end & 7, i - at, writer.moved.size + i - 8)
-    } else {
-      prove after[i] == before[i]
     }
   }
-}
-
-proof fn moved_bytes_stay(before: Writer, after: Writer, buffer: Buffer) {
-  require before.is_stored(buffer), 8 <= before.end >> 3 <= buffer.size
-  require after.moved == before.moved + buffer[8..before.end >> 3]
-  require after.end == 64 + (before.end & 7),
-    after.bits == before.bits,
-    after.recent == before.recent
-
-  claim after.holds(buffer, (after.end >> 3) - 8)
-
-  prove before.holds(buffer, before.end >> 3)
 }
 
 proof fn last_one_is_recent(writer: Writer, buffer: Buffer) {
@@ -149,19 +100,6 @@ proof fn last_one_is_recent(writer: Writer, buffer: Buffer) {
     writer.bits.size == 0 and writer.moved.size == 0
   } else {
     zeros + 8 <= writer.end
-  }
-
-  prove writer.holds(buffer, writer.end >> 3)
-  prove every at in writer.bits.size - 32..writer.bits.size {
-    if bit(writer.bits, at) { writer.recent != 0 and zeros < 32 }
-  } by {
-    recent_bit(writer.bits, writer.recent, writer.bits.size - 1 - at)
-    streams.lowest_one(writer.recent, writer.bits.size - 1 - at)
-  }
-
-  if writer.recent != 0 {
-    streams.lowest_one(writer.recent, 0)
-    recent_bit(writer.bits, writer.recent, zeros)
   }
 }
 
@@ -174,37 +112,5 @@ proof fn bytes_spell_bits(writer: Writer, buffer: Buffer, size: Int) {
   spec bytes = writer.moved + buffer[8..8 + size]
   claim spells(bytes, 0, writer.bits) and bytes.last() != 0
 
-  prove writer.holds(buffer, writer.end >> 3)
-  prove every i in 0..bytes.size { is_byte(writer.bits, i, bytes[i]) }
-  streams.lowest_one(writer.recent, 0)
   recent_bit(writer.bits, writer.recent, zeros)
-  last = writer.bits.size - 1 - zeros
-  prove every at in last + 1..writer.bits.size { not writer.bits[at] } by {
-    recent_bit(writer.bits, writer.recent, writer.bits.size - 1 - at)
-    streams.lowest_one(writer.recent, writer.bits.size - 1 - at)
-  }
-
-  packed_bytes_spell(bytes, writer.bits, last)
-}
-
-proof fn packed_bytes_spell(bytes: [u8], bits: [Bool], last: Int) {
-  require every i in 0..bytes.size { is_byte(bits, i, bytes[i]) }
-  require bit(bits, last), every at in last + 1..bits.size { not bits[at] }
-  require 8 * bytes.size - 8 <= last < 8 * bytes.size
-
-  claim spells(bytes, 0, bits) and bytes.last() != 0
-
-  prove every at in 0..max(8 * bytes.size, bits.size) {
-    streams.byte_bit(bytes, at) == bit(bits, at)
-  } by {
-    if at < 8 * bytes.size { bit_of_packed(bits, at / 8, bytes[at / 8], 7 - at % 8) }
-  }
-
-  bit_of_packed(bits, bytes.size - 1, bytes[bytes.size - 1], 8 * bytes.size - 1 - last)
-}
-
-proof fn bit_of_packed(bits: [Bool], i: Int, byte: u8, k: Int) {
-  require is_byte(bits, i, byte), 0 <= k < 8
-
-  claim has_bit(byte, k) == bit(bits, 8 * i + 7 - k)
 }
