@@ -13,6 +13,7 @@
 4. A search with translated bounds finds the same keys as the original search, no more and no fewer.
 5. Bytes that aren't the encoding of a key are refused, and never crash the program.
 6. A table that's saved and loaded encodes every key as it did before.
+7. An encoding is at most four times its key's size, and never ends in a zero byte.
 
 ## Other rules
 - The same sample and budget always give the same table, within one version. A later version may

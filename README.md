@@ -70,22 +70,49 @@ shorter keys and slower encoding. To try your own keys, put one on each line of 
 whole work of four indexes, from training to decoding, which takes about 2.9 s.
 
 ## What's proved
+These hold for every table, trained or loaded, and for the tuned code that really runs.
+- **Any two keys compare the same way before and after encoding,** even if one is a prefix of the
+  other. Different keys stay in order however many zeros their encodings are padded with.
+- **Every key comes back exactly,** from `decode` or `decode_trusted_into`, padded or not.
+- **`decode` refuses all other bytes.** That includes the answers that it settles by the 29 bits after
+  each code, without encoding them again.
+- **A span has exactly the keys between its bounds, or with its prefix,** once they're encoded, padded
+  or not.
+- An encoding is at most four times its key's size, and never ends in a zero byte.
+- Encoding, decoding and making a span always end, and never panic on any bytes, though they can run
+  out of memory. The calls that append leave what's already in the buffer alone.
 - A trained table never has more entries than its budget, and training only refuses a budget under 256.
-- Every key in a range starts with the prefix that's worked out for that range.
-- When codes are made from their lengths, the first is all zeros, they're in order, and none is a
-  prefix of another.
-- Before it's encoded, a span has exactly the keys between its bounds, or with its prefix.
+- Training gives sound ranges: they're in order, and each single byte starts one. Each such range has
+  a prefix of at least a byte, which all its keys start with.
+- A table's plan is its ranges and the lengths of their codes. `to_bytes` saves the plan that the table
+  was made from, and tables with the same plan encode alike. Once `from_bytes` has read a plan, it
+  refuses it just if it's unsound, and otherwise the table has that plan.
+
+The claims are in sortkeys.stet, apart from those on ranges (core/ranges.stet, core/training.stet) and
+on the order of padded keys. That one is in core/format.stet, which says plainly what a key's encoding
+is. The automaton, the search and the decoder are each proved to follow it, by the lemmas in
+core/proofs/.
+
+## What's checked as it runs
+The proofs about `train`, `to_bytes` and `from_bytes` only cover calls that return. Two facts that
+they rely on are checked each time, and a bug there would cause a panic, not a wrong table:
+- The lengths that training chooses are those of an alphabetic prefix code.
+- Building the automaton reaches its states in the order that they were listed.
+
+So are the indexes and sums in those calls that aren't proved safe.
 
 ## What's only tested
-- **Keys keep their order and decode exactly, and so encoded spans find the right keys.** The proofs
-  above are parts of the reason, but finding a key's range and packing the bits are tuned code with no
-  proof. They're compared with plain versions, and tried on every short key of six awkward bytes, on
-  generated tables and keys, on a million made-up keys and on keys of ten million bytes.
-- Training gives the same tables as a plain trainer with no shortcuts.
+- **Training, saving and loading end, and don't panic.** They're tried on generated samples, weights and
+  plans, on the largest table that there can be, and on a key of ten million bytes.
+- **A plan's bytes read back as that plan,** which is the one unproved step in saving and loading a
+  table. That's tried on generated plans, on the largest, and on a file that the first version saved.
+  A saved table that's cut short anywhere, or has a bit changed in any byte, is refused.
+- **Training gives the same table on any number of cores.** test/cores.sh compares 16 tables on 1, 2, 3,
+  4 and 7. It also gives the same tables as a plain trainer with no shortcuts.
+- **Keys like the sample get shorter.** No claim is about how well they compress. test/large.stet has a
+  limit for each kind of key.
 - The codes are the shortest that can be in order, as compared with a search of every tree. They're
   evened out if one would take more than 32 bits.
-- A loaded table encodes as the saved one did, and damaged or unsound tables are refused.
-- No input causes a panic. Indexes and sums that aren't proved safe are checked at run time.
-
-`decode` checks its answer on every call. It looks at whether the bits after each code are allowed
-in that code's range, and encodes the key again if they don't settle that.
+- Encodings stay as the first version made them, as compared with a plain encoder and some fixed ones.
+- The shortcuts are taken: the encoder skips most common beginnings, and `decode` seldom has to
+  encode a key again.
