@@ -10,6 +10,18 @@ stet new "$work/user" tool empty
 cd "$work/user"
 stet add "$package" keys/sortkeys
 
+# This relies on all of the package's rules, so each has to be proved from outside.
+sed 's|^import sortkeys|import keys/sortkeys|' "$package/test/importer/main.stet" > src/main.stet
+stet release
+out/main > printed
+diff - printed <<END
+abd
+abd
+true
+true
+true
+END
+
 # This is the README's example.
 sed -n '/^```stet$/,/^```$/{/^```/!p;}' "$package/README.md" > src/main.stet
 stet release

@@ -1,0 +1,65 @@
+// A caller that makes every call, uses every public lemma, and claims what it relies on.
+// test/importer.sh releases it as a project of its own.
+
+import sortkeys { Table }
+
+fn main() {
+  table = Table.from_bytes(small_table(["abab".bytes, "abc".bytes]).to_bytes())
+  Console.print(round_trip(table, "abd").utf8_lossy())
+  Console.print(trusted_round_trip(table, "abd").utf8_lossy())
+  Console.print("{is_before(table, "ab", "abd")}")
+  Console.print("{is_between(table, "abd", "ab", "b")}")
+  Console.print("{has_prefix(table, "abd", "ab")}")
+}
+
+fn small_table(sample: [[u8]]) -> Table {
+  claim succeeds and result.entry_count() <= 300
+
+  sortkeys.train(sample, 300)
+}
+
+fn round_trip(table: Table, key: [u8]) -> List<u8> {
+  claim never panics
+  claim succeeds and result == key
+
+  // A lemma is only proved for an importer that uses it, so these stay, though none is needed.
+  proof {
+    sortkeys.keys_come_back(table, key)
+    sortkeys.encodings_can_be_padded(table, key, key)
+    sortkeys.equal_plans_encode_alike(table, table, key)
+  }
+
+  table.decode(table.encode(key))
+}
+
+fn trusted_round_trip(table: Table, key: [u8]) -> List<u8> {
+  claim never panics
+  claim result == key
+
+  var encoded = List<u8>(), decoded = List<u8>()
+  table.encode_into(key, edit encoded)
+  table.decode_trusted_into(encoded, edit decoded)
+  decoded
+}
+
+fn is_before(table: Table, a: [u8], b: [u8]) -> Bool {
+  claim result == a.less(b)
+
+  // The order of encodings is only known from this lemma.
+  proof sortkeys.keys_keep_their_order(table, a, b)
+  table.encode(a) < table.encode(b)
+}
+
+fn is_between(table: Table, key: [u8], low: [u8], high: [u8]) -> Bool {
+  claim never panics
+  claim result == (not key.less(low) and key.less(high))
+
+  table.span_between(:including(low), :excluding(high)).has(table.encode(key))
+}
+
+fn has_prefix(table: Table, key: [u8], prefix: [u8]) -> Bool {
+  claim never panics
+  claim result == key.starts_with(prefix)
+
+  table.span_with_prefix(prefix).has(table.encode(key))
+}
