@@ -42,7 +42,7 @@ pub spec fn Format.prefix_size(self, symbol: Int) -> Int {
 
   if not (0 < symbol < @count()) { return 0 }
   ranges.prefix_is_never_empty(@plan.starts, symbol - 1)
-  ranges.prefix_of(@plan.starts, symbol - 1).size
+  ranges.prefix_size(@plan.starts, symbol - 1)
 }
 
 pub spec fn Format.prefix(self, symbol: Int) -> [u8] { @start(symbol)[..@prefix_size(symbol)] }

@@ -23,10 +23,43 @@ pub spec fn is_in_range(starts: [List<u8>], range: Int, key: [u8]) -> Bool {
     and (range + 1 == starts.size or key.less(starts[range + 1]))
 }
 
+// How many of its start's bytes all the keys of a range begin with. Proofs have to use this and not
+// `shared_size`, since an importer's release doesn't take ordinary code to return.
+pub spec fn forced_size(start: [u8], end: [u8]?) -> Int {
+  opaque
+
+  decreases start.size
+
+  claim 0 <= result <= start.size
+
+  if start.size == 0 { return 0 }
+  if end is some(limit) and limit.size > 0 and limit[0] == start[0] {
+    return 1 + forced_size(start[1..], limit[1..])
+  }
+
+  // If the range ends just as its first byte changes, nothing limits the rest from above.
+  ends_with_byte = match end {
+    some(limit) => limit.size == 1 and limit[0] == start[0] + 1
+    none => start[0] == 0xff
+  }
+
+  if ends_with_byte { 1 + forced_size(start[1..], none) } else { 0 }
+}
+
+pub spec fn prefix_size(starts: [List<u8>], range: Int) -> Int {
+  require 0 <= range < starts.size
+
+  if range + 1 < starts.size {
+    forced_size(starts[range], starts[range + 1][..])
+  } else {
+    forced_size(starts[range], none)
+  }
+}
+
 pub spec fn has_prefix_size(starts: [List<u8>], range: Int, size: Int) -> Bool {
   opaque
 
-  0 <= range < starts.size <= max_count and size == prefix_of(starts, range).size
+  0 <= range < starts.size <= max_count and size == prefix_size(starts, range)
 }
 
 // Whether a key starts with the stem, and goes on past it.
@@ -81,27 +114,38 @@ pub proof fn prefix_end_is_exact(prefix: [u8], key: [u8]) {
 // So consuming a range's prefix never loses any of a key.
 pub proof fn prefix_is_shared(start: [u8], end: [u8]?, key: [u8]) {
   require is_within(key, start, end)
+  decreases start.size
 
-  claim key.starts_with(start[..shared_size(start, end)])
+  claim key.starts_with(start[..forced_size(start, end)])
 
-  less_past(key, start, common_size(key, start))
-  if end is some(limit) { less_past(key, limit, common_size(key, limit)) }
+  if forced_size(start, end) == 0 { return }
+  prove key.size > 0 and key[0] == start[0]
+  less_past(key, start, 1)
+  if end is some(limit) and limit[0] == start[0] {
+    less_past(key, limit, 1)
+    prefix_is_shared(start[1..], limit[1..], key[1..])
+  } else {
+    prefix_is_shared(start[1..], none, key[1..])
+  }
 }
 
 // So every step of encoding consumes some of the key.
 pub proof fn prefix_is_never_empty(starts: [List<u8>], range: Size) {
   require is_sound(starts), range < starts.size
 
-  claim 1 <= prefix_of(starts, range).size <= starts[range].size
+  claim 1 <= prefix_size(starts, range) <= starts[range].size
 
   if starts[range][0] < 0xff { ends_by_next_byte(starts, range) }
 }
 
 // Returns the size of the longest prefix that's shared by all the keys from start up to end.
 pub fn shared_size(start: [u8], end: [u8]?) -> Size {
+  claim result == forced_size(start, end)
+
   var size: Size = 0
   if end is some(next) {
     size = start.common_prefix(next).size
+    proof common_bytes_are_forced(start, next, size)
 
     // The byte at which they differ is shared too if the range stops just as it changes, as the
     // range from "cat" up to "cb" does.
@@ -113,7 +157,13 @@ pub fn shared_size(start: [u8], end: [u8]?) -> Size {
   }
 
   // Nothing limits the rest from above, but a key can't have a greater byte than 0xff.
-  while size < start.size and start[size] == 0xff { size += 1 }
+  while size < start.size and start[size] == 0xff {
+    invariant size <= start.size
+      and forced_size(start, end) == size + forced_size(start[size..], none)
+
+    size += 1
+  }
+
   size
 }
 
@@ -123,6 +173,7 @@ pub fn prefix_of(starts: [List<u8>], range: Size) -> [u8] {
 
   claim never panics
   claim terminates
+  claim result == starts[range][..prefix_size(starts, range)]
 
   end: [u8]? = if range + 1 < starts.size { starts[range + 1][..] } else { none }
   starts[range][..shared_size(starts[range], end)]

@@ -537,6 +537,8 @@ proof fn Model.gap_decides(self, state: State, cut: Int, column: Int) {
   } by {
     key_is_below(@format, state, cut, key)
     key_is_above(@format, state, cut - 1, key)
+    @format.first_step(key)
+    pending.member(@format, state, cut - 1)
   }
 }
 

@@ -54,14 +54,22 @@ pub proof fn range_has_prefix(starts: [List<u8>], range: Size, key: [u8]) {
   require range < starts.size, not key.less(starts[range])
   require range + 1 == starts.size or key.less(starts[range + 1])
 
-  claim key.starts_with(prefix_of(starts, range))
-  claim starts[range].starts_with(prefix_of(starts, range))
+  claim key.starts_with(starts[range][..prefix_size(starts, range)])
 
   if range + 1 < starts.size {
     prefix_is_shared(starts[range], starts[range + 1][..], key)
   } else {
     prefix_is_shared(starts[range], none, key)
   }
+}
+
+proof fn common_bytes_are_forced(start: [u8], end: [u8], size: Int) {
+  require 0 <= size <= min(start.size, end.size), start[..size] == end[..size]
+  decreases size
+
+  claim forced_size(start, end) == size + forced_size(start[size..], end[size..])
+
+  if size > 0 { common_bytes_are_forced(start[1..], end[1..], size - 1) }
 }
 
 // How many bytes two keys begin with in common.
