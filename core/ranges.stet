@@ -101,14 +101,15 @@ pub spec fn is_sound(starts: [List<u8>]) -> Bool {
 
 // Returns the first key after all those that start with the prefix, or none if they never end.
 pub fn prefix_end(prefix: [u8]) -> List<u8>? {
+  claim every key: [u8] { key.starts_with(prefix) == is_within(key, prefix, result) } by {
+    less_past(key, prefix, common_size(key, prefix))
+    if result is some(limit) { less_past(key, limit, common_size(key, limit)) }
+  }
+
   last = try prefix.find_last_where(byte => byte != 0xff)
   var end = copy prefix[..last + 1]
   end[last] += 1
   end
-}
-
-pub proof fn prefix_end_is_exact(prefix: [u8], key: [u8]) {
-  claim key.starts_with(prefix) == is_within(key, prefix, prefix_end(prefix))
 }
 
 // So consuming a range's prefix never loses any of a key.
