@@ -58,7 +58,11 @@ pub fn train(sample: [[u8]], budget: Int = 4096) -> Table fails BudgetTooSmall {
 }
 
 // Returns how many ranges the table has.
-pub fn Table.entry_count(self) -> Size { @coder.range_count() }
+pub fn Table.entry_count(self) -> Size {
+  claim result == @format().plan.starts.size
+
+  @coder.range_count()
+}
 
 // Returns bytes to keep beside the encoded keys, which are of no use without their table.
 pub fn Table.to_bytes(self) -> List<u8> {
