@@ -21,6 +21,7 @@ pub fn Alphabet.of(symbols: Symbols) -> Alphabet {
       column_of[done] < columns.size and columns[column_of[done]].takes(done, has_column[done])
     }
 
+    // The columns are in the order of their bytes.
     invariant every high in 0..byte {
       every low in 0..high { column_of[low] <= column_of[high] }
     }
@@ -114,10 +115,4 @@ pub proof fn Alphabet.ascends(self, format: Format, low: u8, high: u8) {
   require @suits(format)
 
   claim if low <= high { @column_of[low] <= @column_of[high] }
-}
-
-pub proof fn Alphabet.has_start(self, format: Format, symbol: Int, at: Int) {
-  require @suits(format), 0 <= at < format.start(symbol).size
-
-  claim is_simple(format, symbol) or not @is_foreign(@column_of[format.start(symbol)[at]])
 }

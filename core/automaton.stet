@@ -268,15 +268,11 @@ fn Builder.settle(
 
   spec model = @model
   spec stem = state.bytes(model.format)
-  proof symbols.unpack(symbol)
   proof model.knows_state(place.done)
   proof model.code_begins(@outputs, step, stem, symbol)
   if prefix_size >= state.depth { return step }
 
   for depth in Int(prefix_size)..state.depth {
-    invariant @extends(old self)
-      and @is_filled(place.done, place.filled)
-      and step.output < @outputs.size
     invariant model.is_shallower(step.next, depth)
 
     // The step is right for the first `depth` bytes of any key with this stem and this symbol.

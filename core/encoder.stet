@@ -320,7 +320,6 @@ inline fn Progress.take_care(
     while at < end and not @writer.is_full() {
       // The bits so far are those of all that's been read, apart from the pending bytes.
       invariant machine.model.has_read(key, at, state, @writer.bits)
-      invariant @writer.is_stored(buffer) and @writer.moved == old @writer.moved
       invariant (at == @at and state == @state and identical(self, before))
         or machine.model.work_left(key, at, state) < before.work_left(machine, key)
 

@@ -38,8 +38,6 @@ pub fn states_of(symbols: Symbols, max_states: Int) -> List<State>? {
     proof state_at(symbols.format, states, places.size, places.size)
     var rest = copy state, likeliest = u8(0), most = 0, choices = 0
     while rest.from < rest.to {
-      invariant states[states.size - 1].depth <= state.depth + 1
-
       (from, byte) = (rest.from, symbols.byte(rest.from, rest.depth))
       longer = rest.pass(symbols, byte, proof_only(state))
       if longer.from < longer.to { states.push(longer) }

@@ -120,10 +120,7 @@ pub proof fn prefix_is_shared(start: [u8], end: [u8]?, key: [u8]) {
   claim key.starts_with(start[..forced_size(start, end)])
 
   if forced_size(start, end) == 0 { return }
-  prove key.size > 0 and key[0] == start[0]
-  less_past(key, start, 1)
   if end is some(limit) and limit[0] == start[0] {
-    less_past(key, limit, 1)
     prefix_is_shared(start[1..], limit[1..], key[1..])
   } else {
     prefix_is_shared(start[1..], none, key[1..])

@@ -75,7 +75,6 @@ pub fn Symbols.new(starts: [List<u8>], lengths: [Length]) -> Symbols? {
     invariant are_singles(format, singles, i)
 
     start: [u8] = if i == 0 { [] } else { starts[i - 1] }
-    prove start == format.start(i)
     prove every j in 0..i { format.start(j) != start } by { format.starts_ascend(j, i) }
     all.push(Symbol {
       bits,
@@ -90,9 +89,7 @@ pub fn Symbols.new(starts: [List<u8>], lengths: [Length]) -> Symbols? {
     if start is [byte] { singles[byte] = u32(i) }
   }
 
-  spec unpadded = bytes
   bytes.grow_by(block_size, 0)
-  prove bytes[..bytes.size - block_size] == unpadded
   Symbols { all, bytes, singles, format: proof_only(format) }
 }
 

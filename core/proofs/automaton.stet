@@ -538,7 +538,6 @@ proof fn Model.gap_decides(self, state: State, cut: Int, column: Int) {
     key_is_below(@format, state, cut, key)
     key_is_above(@format, state, cut - 1, key)
     @format.first_step(key)
-    pending.member(@format, state, cut - 1)
   }
 }
 
@@ -602,7 +601,6 @@ proof fn Model.foreign_byte_is_a_range(self, key: [u8]) {
 
   (symbol, single) = (@format.symbol_of(key), @format.single(key[0]))
   @format.first_step(key)
-  @alphabet.has_start(@format, symbol, 0)
   if symbol != single {
     @format.starts_ascend(min(symbol, single), max(symbol, single))
   }

@@ -182,7 +182,6 @@ proof fn run_is_found(starts: [List<u8>], first: Int, end: Int, stem: [u8], from
   limits_ascend(starts, first, end, stem, from, to)
   if starts[from].size <= stem.size + stride {
     short_words_differ(starts[from], starts[to - 1], stem)
-    ranges.starts_ascend(starts, from, to - 1)
     return
   }
 
@@ -264,10 +263,6 @@ proof fn Slot.suits(self, starts: [List<u8>], stem: [u8], key: [u8]) {
       short_words_differ(start, key, stem)
     }
   }
-
-  if @target.at + 1 == starts.size { return }
-  next = starts[@target.at + 1]
-  if extends(next, stem) {} else { ranges.starts_ascend(starts, @target.at, @target.at + 1) }
 }
 
 // Whether the slots from `first` up to `end` are right, and leave no word out up to `limit`.

@@ -8,23 +8,11 @@ pub proof fn Format.starts_ascend(self, low: Int, high: Int) {
   claim @start(low).less(@start(high))
 }
 
-pub proof fn Format.symbol_is_found(self, key: [u8]) {
-  require @is_sound()
-
-  spec symbol = @symbol_of(key)
-  claim 0 <= symbol < @count() and not key.less(@start(symbol))
-  claim symbol + 1 == @count() or key.less(@start(symbol + 1))
-}
-
 pub proof fn Format.compare(self, key: [u8], symbol: Int) {
   require 0 <= symbol < @count()
 
   claim 0 <= @symbol_of(key) < @count()
   claim key.less(@start(symbol)) == (@symbol_of(key) < symbol)
-
-  found = @symbol_of(key)
-  @symbol_is_found(key)
-  if symbol < found { @starts_ascend(symbol, found) }
 }
 
 // The symbol whose start is just this byte.
@@ -49,7 +37,6 @@ pub proof fn Format.first_step(self, key: [u8]) {
     and @bits(key) == @code(symbol) + @bits(key[@prefix_size(symbol)..])
 
   @compare(key, @single(key[0]))
-  prove symbol > 0
   ranges.range_has_prefix(@plan.starts, symbol - 1, key)
 }
 

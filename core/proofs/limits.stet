@@ -47,10 +47,7 @@ proof fn part_has_code(symbols: Symbols, firsts: [u32], part: Int, bits: u32) {
   claim firsts[part] <= last < all.size and (last + 1 == all.size or bits < all[last + 1].bits)
 
   prove is_first(all, firsts.size - 1, part + 1, last)
-  if last + 1 < firsts[part] {
-    symbols.unpack(last + 1)
-    symbols.unpack(firsts[part])
-  }
+  if last + 1 < firsts[part] { symbols.unpack(last + 1) }
 }
 
 // The number that the first `count` bits make.

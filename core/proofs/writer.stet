@@ -59,7 +59,6 @@ pub proof fn shift_in(bits: [Bool], word: u64, value: u64, count: Int) {
     has_recent_bit(bits + low_bits(value, count), (word <<% count) | value, k)
   } by {
     streams.shifted_in(word, value, count, k)
-    if k < count { streams.low_bit(value, count, count - 1 - k) }
   }
 }
 
