@@ -7,7 +7,8 @@ alphabetic prefix codes, with shorter codes for busier ones. Encoding repeatedly
 what's left of a key, writes its code and consumes its prefix.
 
 ## Using it
-Add this folder to your program with `stet add DIR keys/sortkeys`.
+Add this folder to your program with `stet add DIR keys/sortkeys`. Your program proves the claims
+that it depends on again, so its first `stet prove` or release takes about a minute.
 
 ```stet
 import keys/sortkeys
@@ -45,10 +46,17 @@ demo/main.stet is a small index to start from. Build it with `stet build demo/ma
 - **A prefix's encoding isn't a prefix of its keys' encodings.** Use `span_with_prefix`.
 - **An encoding never ends in a zero byte,** so you can pad them all with zeros to one width. They
   still sort, decode and fall in spans as they did.
+- **Bytes that you add after an encoding,** such as a row's id, can put it out of order, unless all
+  encodings are first padded to one width.
 - **Keys unlike the sample grow,** to at most four times their size.
-- **The smallest table takes 75 KB of memory.** Those measured below take 0.3 to 1.5 MB, and one of
-  4,096 entries with long and varied prefixes can take about 5 MB. A table has at most 2^20 entries,
-  whatever the budget, and prefixes of at most 255 bytes. Keys can be of any size.
+- **Leave repeats out of a small sample, unless later keys will be those very ones.** Repeated keys
+  are learned whole, at the cost of all others. Trained on 1,000 row keys, a table shrinks new ones to
+  17% of their size. With each of the 1,000 given ten times, it's 96%, and some kinds of key grow.
+- **Limit the size of untrusted bytes before you decode them.** One byte can stand for 2,040.
+- **The smallest table takes 75 KB of memory.** Those measured below take 0.3 to 1.5 MB. The budget
+  limits entries and not bytes, so with long and varied prefixes, a budget of 4,096 can take over
+  10 MB, and a handmade table of that size 25 MB. A table has at most 2^20 entries, whatever the
+  budget, and prefixes of at most 255 bytes. Keys can be of any size.
 - **Training uses several cores,** and gives the same table on any number of them.
 
 ## Size and speed
@@ -64,10 +72,12 @@ key that it looks for.
 | Row keys | 47.1 | 7.0 | 80 ns | 50 ns | 40 ns | 780 ns | 690 ns |
 | Random UUIDs, as text | 36.0 | 20.0 | 90 ns | 110 ns | 105 ns | 680 ns | 830 ns |
 
-The real paths of a Linux system's files went from 63.4 bytes to 11.7. A larger budget usually gives
-shorter keys and slower encoding. To try your own keys, put one on each line of a file, build with
-`stet build bench/main.stet -o tmp/bench`, and run `tmp/bench 4096 FILE`. bench/load.stet times the
-whole work of four indexes, from training to decoding, which takes about 2.9 s.
+Time is always in proportion to a key's size, but a key that keeps just missing a very long prefix
+can take 700 ns a byte. The real paths of a Linux system's files went from 63.4 bytes to 11.7. A
+larger budget usually gives shorter keys and slower encoding. To try your own keys, put one on each
+line of a file, build with `stet build bench/main.stet -o tmp/bench`, and run `tmp/bench 4096 FILE`.
+bench/load.stet times the whole work of four indexes, from training to decoding, which takes about
+2.9 s.
 
 ## What's proved
 These hold for every table, trained or loaded, and for the tuned code that really runs.
@@ -103,14 +113,16 @@ So are the indexes and sums in those calls that aren't proved safe.
 
 ## What's only tested
 - **Training, saving and loading end, and don't panic.** They're tried on generated samples, weights and
-  plans, on the largest table that there can be, and on a key of ten million bytes.
+  plans, on a table of a million entries, and on a key of ten million bytes.
 - **A plan's bytes read back as that plan,** which is the one unproved step in saving and loading a
-  table. That's tried on generated plans, on the largest, and on a file that the first version saved.
-  A saved table that's cut short anywhere, or has a bit changed in any byte, is refused.
+  table. That's tried on generated plans, on one of a million entries, and on a file that the first
+  version saved. A saved table that's cut short anywhere, or has a bit changed in any byte, is refused.
 - **Training gives the same table on any number of cores.** test/cores.sh compares 16 tables on 1, 2, 3,
   4 and 7. It also gives the same tables as a plain trainer with no shortcuts.
-- **Keys like the sample get shorter.** No claim is about how well they compress. test/large.stet has a
-  limit for each kind of key.
+- **Keys like the sample get shorter,** given a large sample with few repeats. No claim is about how
+  well they compress. test/large.stet has a limit for each kind of key.
+- **A program that imports the package can be released, and can rely on its claims.** test/importer.sh
+  proves a caller that uses them all. slow/release.sh releases the example above, and is run by hand.
 - The codes are the shortest that can be in order, as compared with a search of every tree. They're
   evened out if one would take more than 32 bits.
 - Encodings stay as the first version made them, as compared with a plain encoder and some fixed ones.

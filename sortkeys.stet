@@ -45,8 +45,9 @@ spec fn Table.format(self) -> Format { @coder.format() }
 spec fn Table.encodes(self, key: [u8], bytes: [u8]) -> Bool { @format().encodes(key, bytes) }
 
 // Returns a table of at most `budget` entries that suits keys like those in the sample. The sample
-// can be in any order, and a key that's repeated counts for more. Whatever the budget, a table has
-// at most 2^20 entries.
+// needn't be sorted, but its order can change the table. A key that's repeated counts for more, and
+// may be learned whole, at the cost of keys that aren't in the sample. Whatever the budget, a table
+// has at most 2^20 entries.
 pub fn train(sample: [[u8]], budget: Int = 4096) -> Table fails BudgetTooSmall {
   claim fails == (budget < 256)
   claim if succeeds { result.entry_count() <= budget }
