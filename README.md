@@ -122,7 +122,8 @@ So are the indexes and sums in those calls that aren't proved safe.
 - **Keys like the sample get shorter,** given a large sample with few repeats. No claim is about how
   well they compress. test/large.stet has a limit for each kind of key.
 - **A program that imports the package can be released, and can rely on its claims.** test/importer.sh
-  proves a caller that uses them all. slow/release.sh releases the example above, and is run by hand.
+  proves demo/caller.stet in a project of its own, and that relies on order, round trips, spans and the
+  budget. slow/release.sh releases the example above, and is run by hand.
 - The codes are the shortest that can be in order, as compared with a search of every tree. They're
   evened out if one would take more than 32 bits.
 - Encodings stay as the first version made them, as compared with a plain encoder and some fixed ones.

@@ -1,5 +1,5 @@
 #!/bin/sh
-# A program that adds this package can rely on all of its rules. Such a program proves them again,
+# A program that adds this package can rely on its claims. Such a program proves them again,
 # more strictly than the package does, so only a project of its own can show that.
 set -eu
 
@@ -10,7 +10,7 @@ stet new "$work/user" tool empty
 cd "$work/user"
 stet add "$package" keys/sortkeys
 
-sed 's|^import sortkeys|import keys/sortkeys|' "$package/test/importer/main.stet" > src/main.stet
+sed 's|^import sortkeys|import keys/sortkeys|' "$package/demo/caller.stet" > src/main.stet
 stet prove --thorough
 stet run > printed
 diff - printed <<END
