@@ -1,17 +1,10 @@
 # Notes
 
 ## Open questions about the spec
-- **What's an entry?** Here it's one range. Each range has to share a prefix of at least a byte, so
-  no table can have fewer than 256. A smaller budget is refused, since it couldn't be kept.
-- **Which order?** Keys are compared byte by byte, unsigned, and a prefix comes before the keys that
-  extend it. Encoded keys are whole bytes and are compared in just the same way, with no bit count.
-- **Should a repeated key count for more?** It does, so a small sample with repeats is learned key by
-  key. That's best if the same keys come again, but new keys of the same kind then hardly shrink, or
-  grow. Counting each key once would protect those, and cost an index that has few distinct keys.
-- **Should the budget limit memory too?** It only limits entries, and one with a long prefix can take
-  6 KB. A limit in bytes would have to give up some long prefixes.
-- **Should `decode` take a limit on the size of its key?** It has none, since keys can be of any size.
-  So 100 KB of untrusted bytes can decode to 204 MB.
+- **Is the width that a refused step needs that of one key, or of the whole batch?** Here it's that of
+  the key at the position that's given, so a later key in the batch may need more.
+- **Which reason is given for a key that's bad in several ways?** Here it's the first in the ticket's
+  list: not an old encoding, out of order, already moved, too wide.
 
 ## What must always hold
 1. Any two keys compare the same way after encoding as before, even if one is a prefix of the other.
@@ -22,11 +15,25 @@
 6. A table that's saved and loaded encodes every key as it did before.
 7. An encoding is at most four times its key's size, and never ends in a zero byte.
 8. A program that imports the package can be proved and released.
+9. At every stage of a move, a search's two spans find exactly its keys, each once, and in order if the
+   new side is read first. That relies on the caller not skipping keys.
+10. A step moves all of its keys exactly, or none.
+11. A resumed move answers as the saved one did.
+12. Tables that save alike have the same fingerprint, on any machine and in later versions.
+13. A sampler never holds more than its capacity, and every offer is equally likely to be held.
+14. Advice says "switch" just when the candidate makes the held-out keys smaller, by at least the least
+    saving. The candidate isn't trained on the held-out positions.
 
 ## Other rules
+- Keys and encodings are compared byte by byte, unsigned, and a prefix comes before the keys that
+  extend it.
 - The same keys, in the same order and with the same budget, always give the same table, within one
   version. Another order or a later version may not, so an index has to save its table and not train
   it again.
 - A prefix has to come at least twice in the sample to be learned.
 - The empty key is encoded as no bytes.
 - A span whose bounds are the wrong way round has no keys, and isn't an error.
+- The positions that advice holds out depend only on the sample's size, and are given in ascending order.
+- Advice checks the sample's size, then the percentage, then the budget, and reports the first that's bad.
+- No result fits a negative width, so a step with one refuses any batch but the empty one.
+- A move can be finished at any stage, and more than once. It can be from a table to the same table.
