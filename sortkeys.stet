@@ -6,12 +6,16 @@
 
 pub module
 
+import random
+
 import ./core/coder { Coder }
 import ./core/format { Format }
 import ./core/plans { Plan }
 import ./core/ranges
 import ./core/streams
 import ./core/training
+
+part sampler
 
 // The smallest table has an entry for each byte.
 pub const min_budget = ranges.min_count
