@@ -7,6 +7,7 @@
 pub module
 
 import random
+import sha256
 
 import ./core/coder { Coder }
 import ./core/format { Format }
@@ -86,6 +87,10 @@ pub fn Table.from_bytes(saved: [u8]) -> Table fails NotATable {
   coder = Coder(plan.starts, plan.lengths) else fail NotATable {}
   Table { coder }
 }
+
+// Returns eight bytes that identify the table: the start of the SHA-256 of its saved bytes. Callers
+// keep them, so this can never change.
+pub fn Table.fingerprint(self) -> [u8; 8] { sha256.sha256(@to_bytes()).load_be64(0).be_bytes() }
 
 // Returns bytes that compare with any other key's just as the two keys do. There are at most four
 // for each byte of the key, and the last is never zero.

@@ -1,6 +1,6 @@
 import codec
 
-import ./core/samples { Letter, all_keys, spell }
+import ./core/samples { Letter, all_keys, new_events, old_events, spell }
 
 fn train_on(keys: [List<u8>], budget: Int) -> Table { train(keys.map(key => key[..]), budget) }
 
@@ -198,4 +198,21 @@ test "a table that the first version saved still encodes the same" {
   expect codec.hex(table.encode("https://example.org"))
     == "d4dcdcda9b700070f19bd44dd9b535e303769dae35"
   expect table.encode("\0é") == [0x00, 0x3e, 0x2f, 0x56]
+}
+
+test "a table's fingerprint is the same in every version" {
+  // `sha256sum golden/shop.table` starts with this.
+  expect codec.hex(Table.from_bytes(saved_shop_table).fingerprint()) == "84f8db3188a1940f"
+}
+
+test "a table keeps its fingerprint when it's saved and loaded, and another table has another" {
+  table = train_on(old_events(), 4096)
+  expect Table.from_bytes(table.to_bytes()).fingerprint() == table.fingerprint()
+  expect train_on(new_events(), 4096).fingerprint() != table.fingerprint()
+}
+
+test "tables that only differ in their codes have different fingerprints" {
+  tables = List.filled_by(20, n => train_on([List.filled(9, u8(10 * n))], 256))
+  expect Set.of(tables.map(table => table.coder.plan().starts)).size == 1
+  expect Set.of(tables.map(table => table.fingerprint())).size == 20
 }

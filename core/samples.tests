@@ -25,3 +25,13 @@ pub fn all_keys(max_size: Size) -> List<List<u8>> {
 
   keys.sorted()
 }
+
+// A dated key of 40 bytes. A table that's trained on one year's suits the next year's badly.
+pub fn event(year: Int, n: Int) -> List<u8> {
+  day = "{year}-{(n % 12 + 1).zero_pad(2)}-{(n % 28 + 1).zero_pad(2)}"
+  copy "tenant/{(n % 40).zero_pad(4)}/events/{day}/{n.zero_pad(10)}".bytes
+}
+
+pub fn old_events() -> List<List<u8>> { List.filled_by(20_000, n => event(2026, n)) }
+
+pub fn new_events() -> List<List<u8>> { List.filled_by(20_000, n => event(2027, 5_000_000 + n)) }
