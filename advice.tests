@@ -1,0 +1,101 @@
+import ./core/samples { event, new_events, old_events }
+
+fn views(keys: [List<u8>]) -> List<[u8]> { keys.map(key => key[..]) }
+
+fn events(year: Int, count: Size) -> List<List<u8>> { List.filled_by(count, n => event(year, n)) }
+
+test "the next year's events call for a new table" {
+  (table, keys) = (train(views(old_events()), 4096), new_events())
+  advice = advise(table, views(keys), 4096)
+  expect advice.held_out.size == 4000 and advice.plain_bytes == 160_000
+  expect advice.current_bytes > 120_000 and advice.candidate_bytes < 24_000
+  expect advice.verdict == :switch
+  expect advise(table, views(keys), 4096, least_saving: 100).verdict == :keep
+}
+
+test "a table is kept for the keys that it was trained on" {
+  keys = old_events()
+  expect advise(train(views(keys), 4096), views(keys), 4096).verdict == :keep
+}
+
+test "the candidate is trained on the rest, and measured on what's held out" (
+  extra: List<List<u8>>,
+) {
+  keys = events(2027, 100) + extra
+  current = train(views(events(2026, 100)), 300)
+  advice = advise(current, views(keys), 400)
+  var held_out = List<[u8]>(), rest = List<[u8]>()
+  for at, key in keys {
+    if advice.held_out.has(at) { held_out.push(key) } else { rest.push(key) }
+  }
+
+  candidate = train(rest, 400)
+  expect held_out.size == keys.size / 5
+  expect advice.candidate.to_bytes() == candidate.to_bytes()
+  expect advice.plain_bytes == held_out.sum(key => key.size)
+  expect advice.current_bytes == held_out.sum(key => current.encode(key).size)
+  expect advice.candidate_bytes == held_out.sum(key => candidate.encode(key).size)
+  expect advise(candidate, views(keys.reversed()), 256).held_out == advice.held_out
+}
+
+// Whether each of some equal groups has its share of the positions, within four standard
+// deviations.
+fn is_spread(positions: [Int], group_count: Size, group_of: fn(Int) -> Int) -> Bool {
+  var counts = List.filled(group_count, 0)
+  for at in positions { counts[group_of(at)] += 1 }
+  share = F64(positions.size) / F64(group_count)
+  counts.all(count => (F64(count) - share).abs() <= 4.0 * (0.8 * share).sqrt())
+}
+
+test "neither sorted keys nor a cycle of kinds biases what's held out" {
+  size = each(1000, 4099, 20_000)
+  (held_out, _) = hold_out(size)
+  for count in 2..=size.isqrt() / 3 {
+    expect is_spread(held_out, count, at => at * count / size)
+    expect is_spread(held_out, count, at => at % count)
+  }
+}
+
+test verdict_on {
+  1000, 900, 10 => :switch
+  1000, 901, 10 => :keep
+  1001, 901, 10 => :keep
+  1000, 999, 0  => :switch
+  1000, 1000, 0 => :keep
+  1000, 1001, 0 => :keep
+  1000, 1, 100  => :keep
+  0, 0, 0       => :keep
+}
+
+test "the least saving is 10% unless another is given" {
+  // With more and more of next year's events, the saving goes from none to well over that.
+  current = train(views(events(2026, 3000)), 400)
+  var savings = List<Int>()
+  for count in 0..40 {
+    keys = events(2026, 500 - count) + events(2027, count)
+    advice = advise(current, views(keys), 400)
+    saving = 100 * (advice.current_bytes - advice.candidate_bytes) / advice.current_bytes
+    expect (advice.verdict == :switch) == (saving >= 10)
+    savings.push(saving)
+  }
+
+  expect savings.any(saving => 0 < saving < 10) and savings.any(saving => 10 <= saving < 20)
+}
+
+test "a sample of empty keys has nothing to save" {
+  advice = advise(train([]), List.filled(100, "".bytes), least_saving: 0)
+  expect advice.verdict == :keep and advice.current_bytes == 0
+}
+
+test "a small sample, a bad percentage and a small budget are refused, in that order" {
+  (table, keys) = (train([]), events(2027, 100))
+  expect advise(table, views(keys[..99])) fails SampleTooSmall { size: 99 }
+  expect advise(table, [], 255, 101) fails SampleTooSmall { size: 0 }
+  expect advise(table, views(keys), 255, 101) fails NotAPercentage { least_saving: 101 }
+  expect advise(table, views(keys), 256, -1) fails NotAPercentage { least_saving: -1 }
+  expect advise(table, views(keys), 255, 0) fails BudgetTooSmall { budget: 255 }
+  expect advise(table, views(keys), 256, 0).held_out.size == 20
+  expect "{SampleTooSmall { size: 99 }}" == "advice needs at least 100 keys, but the sample has 99"
+  expect "{NotAPercentage { least_saving: 101 }}"
+    == "the least saving has to be from 0 to 100, but it's 101"
+}
