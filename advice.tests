@@ -1,6 +1,4 @@
-import ./core/samples { event, new_events, old_events }
-
-fn views(keys: [List<u8>]) -> List<[u8]> { keys.map(key => key[..]) }
+import ./core/samples { event, new_events, old_events, views }
 
 fn events(year: Int, count: Size) -> List<List<u8>> { List.filled_by(count, n => event(year, n)) }
 

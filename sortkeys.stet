@@ -16,7 +16,7 @@ import ./core/ranges
 import ./core/streams
 import ./core/training
 
-part advice, sampler
+part advice, move, sampler
 
 // The smallest table has an entry for each byte.
 pub const min_budget = ranges.min_count

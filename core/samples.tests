@@ -15,6 +15,8 @@ pub fn spell(letters: [Letter]) -> List<u8> { letters.map(letter => letter.byte)
 
 pub fn keys_of(texts: [Str]) -> List<List<u8>> { texts.map(text => copy text.bytes) }
 
+pub fn views(keys: [List<u8>]) -> List<[u8]> { keys.map(key => key[..]) }
+
 // Returns every key of up to that many letters, in order.
 pub fn all_keys(max_size: Size) -> List<List<u8>> {
   var keys: List<List<u8>> = [[]], done = 0

@@ -1,0 +1,88 @@
+// Takes an index from an old table to a new one, in key order, while it serves searches.
+
+part of sortkeys
+
+pub type Side = old | new
+
+// How far a move has got. Keys up to and including the last one moved are on the new side.
+pub type Frontier = unstarted | at(List<u8>) | finished
+
+// The caller keeps an index for each side. A move doesn't see those, and only says where keys
+// belong.
+pub type Move {
+  pub readonly old_table: Table,
+  pub readonly new_table: Table,
+  pub readonly frontier: Frontier,
+}
+
+// At first every key is on the old side, even the empty one.
+pub fn Move.new(take old_table: Table, take new_table: Table) -> Move {
+  Move { old_table, new_table, frontier: :unstarted }
+}
+
+// Puts every key on the new side. Any that haven't been moved by then won't be found again.
+pub fn Move.finish(edit self) { @frontier = :finished }
+
+fn Frontier.has_passed(self, key: [u8]) -> Bool {
+  match self {
+    :unstarted => false
+    :at(last) => key <= last
+    :finished => true
+  }
+}
+
+pub data Location { side: Side, encoded: List<u8> }
+
+// Returns where to look a key up or insert it: its side, and its encoding there.
+pub fn Move.locate(self, key: [u8]) -> Location {
+  if @frontier.has_passed(key) {
+    Location { side: :new, encoded: @new_table.encode(key) }
+  } else {
+    Location { side: :old, encoded: @old_table.encode(key) }
+  }
+}
+
+// `too_wide` holds the width that the key needs.
+pub type Reason = not_a_key | out_of_order | already_moved | too_wide(Size)
+
+// The first position in a batch that can't be moved. If several reasons apply, it has the first.
+pub data StepRefused { position: Size, reason: Reason }
+
+pub StepRefused is Shown {
+  fn text(self) -> Text {
+    problem = match @reason {
+      :not_a_key => "wasn't encoded by the old table"
+      :out_of_order => "is below the one before it"
+      :already_moved => "is already on the new side"
+      :too_wide(needed) => "needs a width of {needed}"
+    }
+
+    "nothing was moved, since the key at position {@position} {problem}"
+  }
+}
+
+// Takes old encodings in order, padded or not, and returns the new ones. The last key becomes the
+// frontier, so the batch mustn't skip any of the index's keys, even one that's equal to its last.
+// If there's a width, each result is padded with zeros to it. A refusal changes nothing.
+pub fn Move.step(edit self, batch: [[u8]], width: Int? = none) -> List<List<u8>> fails StepRefused {
+  var moved = List<List<u8>>(), last = List<u8>()
+  for position, encoded in batch {
+    key = @old_table.decode(encoded) catch _ { fail StepRefused { position, reason: :not_a_key } }
+    if key < last { fail StepRefused { position, reason: :out_of_order } }
+    if @frontier.has_passed(key) { fail StepRefused { position, reason: :already_moved } }
+    var recoded = @new_table.encode(key)
+    if width is some(size) {
+      if recoded.size > size {
+        fail StepRefused { position, reason: :too_wide(recoded.size) }
+      }
+
+      recoded.grow_to(size, 0)
+    }
+
+    moved.push(recoded)
+    last = key
+  }
+
+  if not batch.is_empty() { @frontier = :at(last) }
+  moved
+}
