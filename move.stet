@@ -42,6 +42,43 @@ pub fn Move.locate(self, key: [u8]) -> Location {
   }
 }
 
+// Each span is for that side's index. Read the new side first, to get the keys in order.
+pub data Spans { new: Span, old: Span }
+
+// Like a table's `span_between`. Each span has only its own side's keys, so those that have been
+// moved needn't be deleted from the old index yet.
+pub fn Move.spans_between(self, low: Bound, high: Bound) -> Spans {
+  @encode_spans(plain_span_between(low, high))
+}
+
+// Like `spans_between`, for the keys that start with a prefix.
+pub fn Move.spans_with_prefix(self, prefix: [u8]) -> Spans {
+  @encode_spans(plain_span_with_prefix(prefix))
+}
+
+fn Move.encode_spans(self, plain: Span) -> Spans {
+  sides = @frontier.divide(plain)
+  Spans { new: @new_table.encode_span(sides.new), old: @old_table.encode_span(sides.old) }
+}
+
+// Cuts a span of keys that aren't encoded in two.
+fn Frontier.divide(self, span: Span) -> Spans {
+  nothing = Span { start: [], end: some([]) }
+  match self {
+    :unstarted => Spans { new: nothing, old: span }
+    :finished => Spans { new: span, old: nothing }
+    :at(last) => {
+      first_old = last + [0]
+      new_end = if span.end is some(end) and end < first_old { end } else { first_old }
+      old_start = if span.start < first_old { first_old } else { span.start }
+      Spans {
+        new: Span { start: span.start, end: new_end },
+        old: Span { start: old_start, end: span.end },
+      }
+    }
+  }
+}
+
 // `too_wide` holds the width that the key needs.
 pub type Reason = not_a_key | out_of_order | already_moved | too_wide(Size)
 

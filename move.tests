@@ -1,4 +1,4 @@
-import ./core/samples { event, keys_of, new_events, old_events, views }
+import ./core/samples { Letter, all_keys, event, keys_of, new_events, old_events, spell, views }
 
 // A fresh move from a table for one year's events to a table for the next year's.
 fn yearly_move() -> Move {
@@ -110,4 +110,121 @@ test "a refusal says what's wrong" {
     "nothing was moved, since the key at position 2 is already on the new side",
     "nothing was moved, since the key at position 2 needs a width of 9",
   ]
+}
+
+// Returns those of the keys that each span has, as if both indexes held them all.
+fn Move.find(self, spans: Spans, keys: [Str]) -> (List<Str>, List<Str>) {
+  (
+    keys.filter(key => spans.new.has(@new_table.encode(key))),
+    keys.filter(key => spans.old.has(@old_table.encode(key))),
+  )
+}
+
+const five_keys: List<Str> = ["", "a", "ab", "abc", "b"]
+
+fn expect_partial_answers(move: Move) {
+  expect move.find(move.spans_with_prefix("a"), five_keys) == (["a", "ab"], ["abc"])
+  expect move.find(move.spans_between(:excluding("ab"), :unbounded), five_keys)
+    == ([], ["abc", "b"])
+  expect move.side_of("aa") == :new and move.side_of("ab\0") == :old
+}
+
+test "each side's span has only its own keys" {
+  var move = partial_move()
+  expect_partial_answers(move)
+  move.finish()
+  expect move.find(move.spans_between(:unbounded, :unbounded), five_keys) == (five_keys, [])
+  expect move.find(move.spans_with_prefix("a"), five_keys) == (["a", "ab", "abc"], [])
+}
+
+// A caller's two indexes, in order. It never deletes what it has moved, and pads what it inserts.
+type Indexes { move: Move, old_rows: List<List<u8>> = [], new_rows: List<List<u8>> = [] }
+
+fn Indexes.insert(edit self, key: [u8]) {
+  location = @move.locate(key)
+  edit rows = if location.side == :new { @new_rows } else { @old_rows }
+  rows.push(location.encoded + [0])
+  rows.sort()
+}
+
+fn scan(rows: [List<u8>], span: Span) -> [List<u8>] {
+  rest = rows[rows.partition_point(row => row < span.start)..]
+  rest[..rest.find_where(row => not span.has(row)) else rest.size]
+}
+
+fn Indexes.search(self, spans: Spans) -> List<List<u8>> {
+  scan(@new_rows, spans.new).map(row => @move.new_table.decode(row))
+    + scan(@old_rows, spans.old).map(row => @move.old_table.decode(row))
+}
+
+// Moves the next few keys, and any that are equal to the last of those. Finishes if there are none.
+fn Indexes.advance(edit self, count: Size, width: Int?) {
+  left = scan(@old_rows, @move.spans_between(:unbounded, :unbounded).old)
+  last = left.first_items(count).last() else return @move.finish()
+  batch = left.filter(row => row <= last)
+  @new_rows += @move.step(views(batch), width) catch refusal {
+    expect refusal.reason is :too_wide(_)
+    return
+  }
+
+  @new_rows.sort()
+}
+
+type Word = List<Letter> where it.size <= 3
+type Few = Int where 1 <= it <= 4
+type Action = insert(Word) | advance(Few) | advance_padded(Few, Few)
+type Actions = List<Action> where it.size <= 20
+
+fn Indexes.expect_keys(self, keys: [List<u8>], low: [u8], high: [u8]) {
+  expect @search(@move.spans_between(:unbounded, :unbounded)) == keys
+  expect @search(@move.spans_with_prefix(low)) == keys.filter(key => key.starts_with(low))
+  expect @search(@move.spans_between(:including(low), :excluding(high)))
+    == keys.filter(key => low <= key[..] < high)
+  expect @search(@move.spans_between(:excluding(low), :including(high)))
+    == keys.filter(key => low < key[..] <= high)
+}
+
+fn letters_move() -> Move {
+  keys = all_keys(3)
+  Move(
+    train(views(keys.filter(key => key.has('a'))), 300),
+    train(views(keys.filter(key => key.has(0))), 300),
+  )
+}
+
+test "searches find what a plain list has, as keys are inserted and moved" (
+  words: List<Word>,
+  actions: Actions,
+  low: Word,
+  high: Word,
+) {
+  var indexes = Indexes { move: letters_move() }, keys = words.map(word => spell(word))
+  for key in keys { indexes.insert(key) }
+  for action in actions {
+    match action {
+      :insert(word) => {
+        indexes.insert(spell(word))
+        keys.push(spell(word))
+      }
+      :advance(count) => indexes.advance(count, none)
+      :advance_padded(count, width) => indexes.advance(count, width)
+    }
+
+    indexes.expect_keys(keys.sorted(), spell(low), spell(high))
+  }
+}
+
+test "searches are exact with the frontier at, before and after each bound" {
+  keys = all_keys(2)
+  var indexes = Indexes { move: letters_move() }
+  for key in keys { indexes.insert(key) }
+  for _ in 0..keys.size + 2 {
+    for i, low in keys {
+      indexes.expect_keys(keys, low, keys[(7 * i + 3) % keys.size])
+    }
+
+    indexes.advance(1, none)
+  }
+
+  expect indexes.move.frontier == :finished
 }
