@@ -1,8 +1,8 @@
 // A plan is all that decides how keys are encoded, so it's all that's saved of a table.
 
 import bytes { Bytes }
-import crc
 
+import ./checksum
 import ./codes { Length }
 import ./ranges
 
@@ -18,20 +18,13 @@ pub spec fn Plan.has_sound_ranges(self) -> Bool {
 
 // It ends with a checksum, since a damaged plan could still be a valid one, and an index that used
 // it would then quietly fail to find its keys.
-pub fn Plan.to_bytes(self) -> List<u8> {
-  var saved = bytes.encode(self)
-  saved.put_le32(crc.crc32(0, saved))
-  saved
-}
+pub fn Plan.to_bytes(self) -> List<u8> { checksum.added_to(bytes.encode(self)) }
 
 // Returns none unless the checksum is right, the ranges are sound, and each has a length.
 pub fn Plan.from_bytes(saved: [u8]) -> Plan? {
   claim if result is some(plan) { plan.has_sound_ranges() }
 
-  checksum = try saved.le32(saved.size - 4)
-  body = saved[..saved.size - 4]
-  if crc.crc32(0, body) != checksum { return none }
-  plan = try bytes.try_decode<Plan>(body)
+  plan = try bytes.try_decode<Plan>(try checksum.body_of(saved))
   if ranges.is_division(plan.starts) and plan.lengths.size == plan.starts.size + 1 {
     plan
   } else {
