@@ -13,11 +13,16 @@ pub type Move {
   pub readonly old_table: Table,
   pub readonly new_table: Table,
   pub readonly frontier: Frontier,
+  // These are slow to work out for a large table, and a move may be saved after every step.
+  fingerprints: Fingerprints,
 }
+
+data Fingerprints { old: [u8; 8], new: [u8; 8] }
 
 // At first every key is on the old side, even the empty one.
 pub fn Move.new(take old_table: Table, take new_table: Table) -> Move {
-  Move { old_table, new_table, frontier: :unstarted }
+  fingerprints = Fingerprints { old: old_table.fingerprint(), new: new_table.fingerprint() }
+  Move { old_table, new_table, frontier: :unstarted, fingerprints }
 }
 
 // Puts every key on the new side. Any that haven't been moved by then won't be found again.
@@ -122,4 +127,34 @@ pub fn Move.step(edit self, batch: [[u8]], width: Int? = none) -> List<List<u8>>
 
   if not batch.is_empty() { @frontier = :at(last) }
   moved
+}
+
+data SavedMove { fingerprints: Fingerprints, frontier: Frontier }
+
+SavedMove is Bytes
+
+// Returns bytes to resume the move from. They hold the frontier's key, but not the tables.
+pub fn Move.to_bytes(self) -> List<u8> {
+  checksum.added_to(bytes.encode(SavedMove { fingerprints: @fingerprints, frontier: @frontier }))
+}
+
+pub type ResumeRefused = damaged | other_tables
+
+pub ResumeRefused is Shown {
+  fn text(self) -> Text {
+    match self {
+      :damaged => "these bytes aren't a saved move, or they've been damaged"
+      :other_tables => "this move was saved with other tables, or with these the other way round"
+    }
+  }
+}
+
+pub fn Move.resume(saved: [u8], take old_table: Table, take new_table: Table) -> Move
+    fails ResumeRefused {
+  body = checksum.body_of(saved) else fail :damaged
+  state = bytes.try_decode<SavedMove>(body) else fail :damaged
+  var move = Move(old_table, new_table)
+  if move.fingerprints != state.fingerprints { fail :other_tables }
+  move.frontier = state.frontier
+  move
 }

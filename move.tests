@@ -1,3 +1,5 @@
+import codec
+
 import ./core/samples { Letter, all_keys, event, keys_of, new_events, old_events, spell, views }
 
 // A fresh move from a table for one year's events to a table for the next year's.
@@ -172,7 +174,7 @@ fn Indexes.advance(edit self, count: Size, width: Int?) {
 
 type Word = List<Letter> where it.size <= 3
 type Few = Int where 1 <= it <= 4
-type Action = insert(Word) | advance(Few) | advance_padded(Few, Few)
+type Action = insert(Word) | advance(Few) | advance_padded(Few, Few) | restart
 type Actions = List<Action> where it.size <= 20
 
 fn Indexes.expect_keys(self, keys: [List<u8>], low: [u8], high: [u8]) {
@@ -192,7 +194,7 @@ fn letters_move() -> Move {
   )
 }
 
-test "searches find what a plain list has, as keys are inserted and moved" (
+test "searches find what a plain list has, through inserts, steps and restarts" (
   words: List<Word>,
   actions: Actions,
   low: Word,
@@ -208,6 +210,7 @@ test "searches find what a plain list has, as keys are inserted and moved" (
       }
       :advance(count) => indexes.advance(count, none)
       :advance_padded(count, width) => indexes.advance(count, width)
+      :restart => indexes.move = indexes.move.reloaded()
     }
 
     indexes.expect_keys(keys.sorted(), spell(low), spell(high))
@@ -227,4 +230,70 @@ test "searches are exact with the frontier at, before and after each bound" {
   }
 
   expect indexes.move.frontier == :finished
+}
+
+fn Move.reloaded(self) -> Move {
+  Move.resume(
+    @to_bytes(),
+    Table.from_bytes(@old_table.to_bytes()),
+    Table.from_bytes(@new_table.to_bytes()),
+  )
+}
+
+test "a resumed move answers as the saved one did, and goes on from there" {
+  var move = partial_move().reloaded()
+  expect_partial_answers(move)
+  expect move.step_keys(["ab"]) fails StepRefused { position: 0, reason: :already_moved }
+  expect move.step_keys(["abc"]) == [move.new_table.encode("abc")]
+}
+
+test "a move can be resumed at any stage" {
+  var move = yearly_move()
+  expect move.reloaded().frontier == :unstarted
+  _ = move.step_keys([""])
+  expect move.reloaded().frontier == :at([])
+  move.finish()
+  expect move.reloaded().frontier == :finished
+}
+
+test "a move isn't resumed with other tables" {
+  move = partial_move()
+  (saved, other) = (move.to_bytes(), train([]))
+  expect Move.resume(saved, move.new_table, move.old_table) fails :other_tables
+  expect Move.resume(saved, other, move.new_table) fails :other_tables
+  expect Move.resume(saved, move.old_table, other) fails :other_tables
+  expect "{ResumeRefused.other_tables}"
+    == "this move was saved with other tables, or with these the other way round"
+}
+
+test "a saved move is refused if it's cut short or has any bit changed" {
+  move = partial_move()
+  (saved, old_table, new_table) = (move.to_bytes(), move.old_table, move.new_table)
+  for at in 0..saved.size {
+    expect Move.resume(saved[..at], old_table, new_table) fails :damaged
+    for bit in 0..8 {
+      var changed = copy saved
+      changed[at] ^= u8(1) << bit
+      expect Move.resume(changed, old_table, new_table) fails :damaged
+    }
+  }
+
+  expect Move.resume(saved + [0], old_table, new_table) fails :damaged
+  expect Move.resume(old_table.to_bytes(), old_table, new_table) fails :damaged
+  expect "{ResumeRefused.damaged}" == "these bytes aren't a saved move, or they've been damaged"
+}
+
+const shop_table: [u8] = embed "golden/shop.table"
+
+// A move can outlast the program that began it, so these bytes have to go on being read.
+test "a move that the first version saved still resumes" {
+  table = Table.from_bytes(shop_table)
+  start = "82522bec3082fd2688be4884f8db3188a1940f4884f8db3188a1940f"
+  endings = ["c033c261d47e21", "c1ad42426162d7dbca00", "c042db16343173"]
+  frontiers = endings.map(ending => {
+    saved = codec.from_hex("{start}{ending}") else panic("it's all hex digits")
+    Move.resume(saved, table, table).frontier
+  })
+
+  expect frontiers == [:unstarted, :at(copy "ab".bytes), :finished]
 }

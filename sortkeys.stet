@@ -6,9 +6,11 @@
 
 pub module
 
+import bytes { Bytes }
 import random
 import sha256
 
+import ./core/checksum
 import ./core/coder { Coder }
 import ./core/format { Format }
 import ./core/plans { Plan }
