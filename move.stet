@@ -21,12 +21,28 @@ data Fingerprints { old: [u8; 8], new: [u8; 8] }
 
 // At first every key is on the old side, even the empty one.
 pub fn Move.new(take old_table: Table, take new_table: Table) -> Move {
+  claim result.frontier == :unstarted
+  claim identical(result.old_table, old_table) and identical(result.new_table, new_table)
+
   fingerprints = Fingerprints { old: old_table.fingerprint(), new: new_table.fingerprint() }
   Move { old_table, new_table, frontier: :unstarted, fingerprints }
 }
 
 // Puts every key on the new side. Any that haven't been moved by then won't be found again.
-pub fn Move.finish(edit self) { @frontier = :finished }
+pub fn Move.finish(edit self) {
+  claim @frontier == :finished and @has_tables_of(old self)
+
+  @frontier = :finished
+}
+
+spec fn Move.has_tables_of(self, other: Move) -> Bool {
+  identical(@old_table, other.old_table) and identical(@new_table, other.new_table)
+}
+
+// Whether a key is on the new side.
+spec fn Frontier.is_new(self, key: [u8]) -> Bool {
+  self is :finished or (self is :at(last) and (key == last or key.less(last)))
+}
 
 fn Frontier.has_passed(self, key: [u8]) -> Bool {
   match self {
@@ -36,10 +52,20 @@ fn Frontier.has_passed(self, key: [u8]) -> Bool {
   }
 }
 
+// Whether these bytes are an encoding of the key, by that side's table.
+spec fn Move.encodes(self, side: Side, key: [u8], bytes: [u8]) -> Bool {
+  if side is :new { @new_table.encodes(key, bytes) } else { @old_table.encodes(key, bytes) }
+}
+
 pub data Location { side: Side, encoded: List<u8> }
 
 // Returns where to look a key up or insert it: its side, and its encoding there.
 pub fn Move.locate(self, key: [u8]) -> Location {
+  claim never panics
+  claim terminates
+  claim (result.side == :new) == @frontier.is_new(key)
+  claim @encodes(result.side, key, result.encoded) and result.encoded.last() != 0
+
   if @frontier.has_passed(key) {
     Location { side: :new, encoded: @new_table.encode(key) }
   } else {
@@ -50,24 +76,61 @@ pub fn Move.locate(self, key: [u8]) -> Location {
 // Each span is for that side's index. Read the new side first, to get the keys in order.
 pub data Spans { new: Span, old: Span }
 
+// Whether a key that's wanted is in its own side's span and no other, and one that isn't is in
+// neither.
+spec fn Move.finds(self, spans: Spans, key: [u8], is_wanted: Bool) -> Bool {
+  every encoded: [u8] {
+    (if @new_table.encodes(key, encoded) {
+      spans.new.has(encoded) == (is_wanted and @frontier.is_new(key))
+    })
+      and (if @old_table.encodes(key, encoded) {
+        spans.old.has(encoded) == (is_wanted and not @frontier.is_new(key))
+      })
+  }
+}
+
+// Every key on the new side is below every key on the old, so reading it first keeps them in order.
+pub proof fn new_side_comes_first(move: Move, a: [u8], b: [u8]) {
+  require move.frontier.is_new(a), not move.frontier.is_new(b)
+
+  claim a.less(b)
+}
+
 // Like a table's `span_between`. Each span has only its own side's keys, so those that have been
 // moved needn't be deleted from the old index yet.
 pub fn Move.spans_between(self, low: Bound, high: Bound) -> Spans {
+  claim never panics
+  claim terminates
+  claim every key: [u8] { @finds(result, key, is_between(key, low, high)) }
+
   @encode_spans(plain_span_between(low, high))
 }
 
 // Like `spans_between`, for the keys that start with a prefix.
 pub fn Move.spans_with_prefix(self, prefix: [u8]) -> Spans {
+  claim never panics
+  claim terminates
+  claim every key: [u8] { @finds(result, key, key.starts_with(prefix)) }
+
   @encode_spans(plain_span_with_prefix(prefix))
 }
 
 fn Move.encode_spans(self, plain: Span) -> Spans {
+  claim every key: [u8] { @finds(result, key, plain.has(key)) }
+
   sides = @frontier.divide(plain)
   Spans { new: @new_table.encode_span(sides.new), old: @old_table.encode_span(sides.old) }
 }
 
 // Cuts a span of keys that aren't encoded in two.
 fn Frontier.divide(self, span: Span) -> Spans {
+  claim every key: [u8] {
+    result.new.has(key) == (span.has(key) and @is_new(key))
+      and result.old.has(key) == (span.has(key) and not @is_new(key))
+  } by {
+    if self is :at(last) { nothing_comes_between(last, key) }
+  }
+
   nothing = Span { start: [], end: some([]) }
   match self {
     :unstarted => Spans { new: nothing, old: span }
