@@ -170,18 +170,46 @@ pub StepRefused is Shown {
 // frontier, so the batch mustn't skip any of the index's keys, even one that's equal to its last.
 // If there's a width, each result is padded with zeros to it. A refusal changes nothing.
 pub fn Move.step(edit self, batch: [[u8]], width: Int? = none) -> List<List<u8>> fails StepRefused {
+  claim never panics
+  claim terminates
+  claim @has_tables_of(old self)
+  claim if fails or batch.is_empty() { @frontier == old @frontier }
+
+  // A batch is refused at its first bad position, and only then.
+  claim if succeeds {
+    every i in 0..batch.size { (old self).can_move(batch, i, width) }
+  }
+
+  claim if fails refusal {
+    refusal.position < batch.size
+      and not (old self).can_move(batch, refusal.position, width)
+      and every i in 0..refusal.position { (old self).can_move(batch, i, width) }
+  }
+
+  // Every key is moved exactly, and the last becomes the frontier.
+  claim if succeeds {
+    result.size == batch.size
+      and every i in 0..batch.size { @is_recoded(batch[i], result[i], width) }
+  }
+
+  claim if succeeds and not batch.is_empty() {
+    @frontier is :at(key) and @old_table.encodes(key, batch[batch.size - 1])
+  }
+
   var moved = List<List<u8>>(), last = List<u8>()
   for position, encoded in batch {
-    key = @old_table.decode(encoded) catch _ { fail StepRefused { position, reason: :not_a_key } }
-    if key < last { fail StepRefused { position, reason: :out_of_order } }
-    if @frontier.has_passed(key) { fail StepRefused { position, reason: :already_moved } }
-    var recoded = @new_table.encode(key)
-    if width is some(size) {
-      if recoded.size > size {
-        fail StepRefused { position, reason: :too_wide(recoded.size) }
-      }
+    invariant moved.size == position
+    invariant if position == 0 {
+      last.is_empty()
+    } else {
+      @old_table.encodes(last, batch[position - 1])
+    }
 
-      recoded.grow_to(size, 0)
+    invariant every i in 0..position { @can_move(batch, i, width) }
+    invariant every i in 0..position { @is_recoded(batch[i], moved[i], width) }
+
+    (key, recoded) = @recode(encoded, last, width) catch reason {
+      fail StepRefused { position, reason }
     }
 
     moved.push(recoded)
@@ -190,6 +218,74 @@ pub fn Move.step(edit self, batch: [[u8]], width: Int? = none) -> List<List<u8>>
 
   if not batch.is_empty() { @frontier = :at(last) }
   moved
+}
+
+// Returns the key that has this old encoding, and its new one.
+fn Move.recode(self, encoded: [u8], previous: [u8], width: Int?) -> (List<u8>, List<u8>)
+    fails Reason {
+  claim if succeeds {
+    @old_table.encodes(result.0, encoded) and @new_table.encodes_to_width(result.0, result.1, width)
+  }
+
+  claim if succeeds {
+    not result.0.less(previous) and not @frontier.is_new(result.0)
+  }
+
+  claim every key: [u8] {
+    if @old_table.encodes(key, encoded) and fails {
+      key.less(previous) or @frontier.is_new(key) or not @new_table.fits(key, width)
+    }
+  }
+
+  key = @old_table.decode(encoded) catch _ { fail :not_a_key }
+  if key < previous { fail :out_of_order }
+  if @frontier.has_passed(key) { fail :already_moved }
+  var recoded = @new_table.encode(key)
+  if width is some(size) {
+    proof @new_table.unpadded_is_shortest(key, recoded)
+    if recoded.size > size { fail :too_wide(recoded.size) }
+    recoded.grow_to(size, 0)
+  }
+
+  (key, recoded)
+}
+
+// Whether the bytes are the key's encoding, padded to the width if there is one, and otherwise not.
+spec fn Table.encodes_to_width(self, key: [u8], bytes: [u8], width: Int?) -> Bool {
+  @encodes(key, bytes) and if width is some(size) { bytes.size == size } else { bytes.last() != 0 }
+}
+
+spec fn Table.fits(self, key: [u8], width: Int?) -> Bool {
+  width is none or any bytes: [u8] { @encodes_to_width(key, bytes, width) }
+}
+
+proof fn Table.unpadded_is_shortest(self, key: [u8], unpadded: [u8]) {
+  require @encodes(key, unpadded), unpadded.last() != 0
+
+  claim every bytes: [u8] {
+    if @encodes(key, bytes) { unpadded.size <= bytes.size }
+  } by {
+    streams.spelling_is_unique(unpadded, bytes, @format().bits(key))
+  }
+}
+
+spec fn Move.is_recoded(self, encoded: [u8], recoded: [u8], width: Int?) -> Bool {
+  every key: [u8] {
+    if @old_table.encodes(key, encoded) { @new_table.encodes_to_width(key, recoded, width) }
+  }
+}
+
+// Whether a batch has, at `i`, the old encoding of a key that's on the old side, fits the width,
+// and isn't below the one before it.
+spec fn Move.can_move(self, batch: [[u8]], i: Int, width: Int?) -> Bool {
+  0 <= i < batch.size and any key: [u8] {
+    @old_table.encodes(key, batch[i])
+      and not @frontier.is_new(key)
+      and @new_table.fits(key, width)
+      and (i == 0 or any previous: [u8] {
+        @old_table.encodes(previous, batch[i - 1]) and not key.less(previous)
+      })
+  }
 }
 
 data SavedMove { fingerprints: Fingerprints, frontier: Frontier }
