@@ -16,6 +16,8 @@ pub type Move {
   // These are slow to work out for a large table, and a move may be saved after every step.
   fingerprints: Fingerprints,
 }
+  claim @fingerprints.old == @old_table.fingerprint()
+    and @fingerprints.new == @new_table.fingerprint()
 
 data Fingerprints { old: [u8; 8], new: [u8; 8] }
 
@@ -310,10 +312,24 @@ pub ResumeRefused is Shown {
 
 pub fn Move.resume(saved: [u8], take old_table: Table, take new_table: Table) -> Move
     fails ResumeRefused {
+  claim if succeeds {
+    identical(result.old_table, old_table) and identical(result.new_table, new_table)
+  }
+
   body = checksum.body_of(saved) else fail :damaged
   state = bytes.try_decode<SavedMove>(body) else fail :damaged
   var move = Move(old_table, new_table)
   if move.fingerprints != state.fingerprints { fail :other_tables }
   move.frontier = state.frontier
   move
+}
+
+// A saved move resumes at the same frontier, given any tables that have the same fingerprints.
+pub proof fn moves_resume(move: Move, old_table: Table, new_table: Table) {
+  claim if old_table.fingerprint() == move.old_table.fingerprint()
+      and new_table.fingerprint() == move.new_table.fingerprint() {
+    Move.resume(move.to_bytes(), old_table, new_table).frontier == move.frontier
+  } else {
+    Move.resume(move.to_bytes(), old_table, new_table) fails :other_tables
+  }
 }
