@@ -19,4 +19,8 @@ abd
 true
 true
 true
+abd
+true
+true
+true
 END
