@@ -296,7 +296,10 @@ SavedMove is Bytes
 
 // Returns bytes to resume the move from. They hold the frontier's key, but not the tables.
 pub fn Move.to_bytes(self) -> List<u8> {
-  checksum.added_to(bytes.encode(SavedMove { fingerprints: @fingerprints, frontier: @frontier }))
+  checksum.added_to(bytes.encode(SavedMove {
+    fingerprints: @fingerprints,
+    frontier: copy @frontier,
+  }))
 }
 
 pub type ResumeRefused = damaged | other_tables
