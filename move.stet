@@ -177,6 +177,11 @@ pub fn Move.step(edit self, batch: [[u8]], width: Int? = none) -> List<List<u8>>
   claim @has_tables_of(old self)
   claim if fails or batch.is_empty() { @frontier == old @frontier }
 
+  // A key that went back to the old side would be looked for where it may have been deleted.
+  claim every key: [u8] {
+    if (old @frontier).is_new(key) { @frontier.is_new(key) }
+  }
+
   // A batch is refused at its first bad position, and only then.
   claim if succeeds {
     every i in 0..batch.size { (old self).can_move(batch, i, width) }
