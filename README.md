@@ -38,6 +38,7 @@ fn main() {
 | `span_with_prefix(prefix)` | Translates a prefix search. |
 | `to_bytes()`, `Table.from_bytes(saved)` | Save and load a table, with a checksum. |
 | `entry_count()` | Says how many ranges the table has. |
+| `fingerprint()` | Returns eight bytes that identify the table: the start of the SHA-256 of its saved bytes. |
 
 demo/main.stet is a small index to start from. Build it with `stet build demo/main.stet -o tmp/demo`.
 
@@ -58,6 +59,90 @@ demo/main.stet is a small index to start from. Build it with `stet build demo/ma
   10 MB, and a handmade table of that size 25 MB. A table has at most 2^20 entries, whatever the
   budget, and prefixes of at most 255 bytes. Keys can be of any size.
 - **Training uses several cores,** and gives the same table on any number of them.
+
+## Moving to a better table
+Tables go stale. Dated event keys of 40 bytes take 4 in the sample's year, and 35 in the next. A
+sampler and `advise` notice that, and a move changes tables while the index serves searches.
+
+During a move you keep an index for each side. The move's frontier is the last key moved. Keys up to
+and including that are on the new side, and all others are on the old.
+
+```stet
+import keys/sortkeys { Move, Sampler, Span }
+
+fn event(year: Int, n: Int) -> Text { "tenant/{n % 40}/events/{year}/{n.zero_pad(10)}" }
+
+// Here an index is a sorted list of encodings.
+fn scan(index: [List<u8>], span: Span) -> [List<u8>] {
+  rest = index[index.partition_point(row => row < span.start)..]
+  rest[..rest.partition_point(row => span.has(row))]
+}
+
+fn main() {
+  last_year = List.filled_by(5000, n => event(2026, n))
+  table = sortkeys.train(last_year.map(key => key.bytes))
+  var old_index = List.filled_by(5000, n => table.encode(event(2027, 5_000_000 + n))).sorted()
+
+  // Ask whether the table has gone stale.
+  var sampler = Sampler(2000, seed: 1)
+  for row in old_index { sampler.offer(table.decode(row)) }
+  advice = sortkeys.advise(table, sampler.sample())
+  Console.print("{advice.verdict}")  // switch
+  if advice.verdict == :keep { return }
+
+  var move = Move(table, advice.candidate), new_index = List<List<u8>>()
+  loop {
+    // Take the next keys on the old side, with all those that are equal to the last.
+    left = scan(old_index, move.spans_between(:unbounded, :unbounded).old)
+    last = left.first_items(1000).last() else break
+    batch = left[..left.partition_point(row => row <= last)]
+    new_index.append(move.step(batch.map(row => row[..])))
+
+    // Save the new rows together with move.to_bytes(). After a restart, it goes on from there.
+    move = Move.resume(move.to_bytes(), table, advice.candidate)
+
+    // Between steps, an insert or a lookup goes to its key's side.
+    location = move.locate("inbox/{new_index.size}")
+    edit index = if location.side == :new { new_index } else { old_index }
+    index.insert(index.partition_point(row => row < location.encoded), location.encoded)
+
+    // A search reads the new side, and then the old.
+    spans = move.spans_with_prefix("tenant/")
+    (moved, unmoved) = (scan(new_index, spans.new), scan(old_index, spans.old))
+    Console.print("{moved.size} + {unmoved.size}")  // 1000 + 4000, and so on to 5000 + 0
+  }
+
+  // Nothing is left on the old side, so the old index and its table can go.
+  move.finish()
+  Console.print("{new_index.size} keys")  // 5005 keys
+}
+```
+
+| Call | What it does |
+|-|-|
+| `Sampler(capacity, seed)` | Holds at most `capacity` keys. It fails if that's under 1. |
+| `offer(key)`, `sample()` | Offer a key, and return those that are held. Every offer is equally likely to be held, and the same seed and offers give the same sample. |
+| `advise(current, sample, budget = 4096, least_saving = 10)` | Holds out a fifth of the sample, and trains a `candidate` on the rest. Returns that, the `held_out` positions, their `plain_bytes`, `current_bytes` and `candidate_bytes`, and a `verdict`. That's `:switch` if the candidate's total is smaller by at least `least_saving` percent, and otherwise `:keep`. It fails for under 100 keys, a percentage outside 0 to 100, or a budget under 256. |
+| `Move(old_table, new_table)` | Starts a move, with every key on the old side. You can read its `old_table`, `new_table` and `frontier`. |
+| `step(batch, width = none)` | Takes old encodings in order, padded or not, and returns the new ones, padded with zeros to any width. The last key becomes the frontier. |
+| `finish()` | Puts every key on the new side. |
+| `locate(key)` | Returns the key's `side`, `:old` or `:new`, and its unpadded encoding there. |
+| `spans_between(low, high)`, `spans_with_prefix(prefix)` | Return a `new` and an `old` span. Each has only its side's keys, so you can delete the moved ones whenever you like. |
+| `to_bytes()`, `Move.resume(saved, old_table, new_table)` | Save a move without its tables, and resume it. That fails with `:damaged` or `:other_tables`. |
+
+A step that's refused changes nothing. Its failure has the first bad `position`, and a `reason`:
+`:not_a_key`, `:out_of_order`, `:already_moved`, or `:too_wide(n)` with the width that this key needs.
+
+- **You mustn't skip keys.** A move can't see your index. A key that's left behind the frontier is
+  looked for on the new side, so it's never found again, and a later step refuses it.
+  - Give each step every old key up to its last one. Equal keys have to share a batch.
+  - Let no write, lookup or search in between reading a batch and putting its results in the new index.
+  - Only finish when the old side has no keys left.
+- **Save the move in the same transaction as each step's results,** and save the new table before the
+  first. If that transaction fails, resume from what was last saved. The saved move has the frontier's
+  key in it, not encoded.
+- **Take advice on recent keys, with few repeats.** Keys that the current table was trained on flatter
+  it, and a held-out key that's repeated in the rest of the sample flatters the candidate.
 
 ## Size and speed
 These are means for a million made-up keys of each kind, on one 2.1 GHz core. Each table has 4,096
@@ -97,15 +182,29 @@ These hold for every table, trained or loaded, and for the tuned code that reall
 - A table's plan is its ranges and the lengths of their codes. `to_bytes` saves the plan that the table
   was made from, and tables with the same plan encode alike. Once `from_bytes` has read a plan, it
   refuses it just if it's unsound, and otherwise the table has that plan.
+- **At every stage of a move, a search's two spans have exactly its keys, each on its own side alone,**
+  padded or not. That's the side that `locate` gives, with the key's encoding there. Every key on the
+  new side is below every key on the old, and no step puts a key back on the old side.
+- **A step moves all of its keys exactly, or none.** It's refused just if the batch has a bad position,
+  gives the first, and then changes nothing. Otherwise it returns the new table's encodings, at the
+  width, and the last key is the frontier. Steps, lookups and a move's spans always end and never
+  panic, though they can run out of memory.
+- **A saved move resumes at the same frontier,** given tables with the same fingerprints, and is refused
+  with any others. A move's answers depend only on its frontier and its tables.
+- A sampler holds every offer until it's full, never more than its capacity, and only keys that it was
+  offered.
+- Advice holds out a fifth of the positions, rounded down, and its verdict follows from the totals that
+  it returns. It only refuses what's listed above. The totals themselves are only tested.
 
-The claims are in sortkeys.stet, apart from those on ranges (core/ranges.stet, core/training.stet) and
-on the order of padded keys. That one is in core/format.stet, which says plainly what a key's encoding
-is. The automaton, the search and the decoder are each proved to follow it, by the lemmas in
-core/proofs/.
+The claims are in sortkeys.stet, move.stet, sampler.stet and advice.stet, apart from those on ranges
+(core/ranges.stet, core/training.stet) and on the order of padded keys. That one is in
+core/format.stet, which says plainly what a key's encoding is. The automaton, the search and the
+decoder are each proved to follow it, by the lemmas in core/proofs/.
 
 ## What's checked as it runs
-The proofs about `train`, `to_bytes` and `from_bytes` only cover calls that return. Two facts that
-they rely on are checked each time, and a bug there would cause a panic, not a wrong table:
+The proofs about training, sampling, advice, saving and loading, and starting or resuming a move only
+cover calls that return. Two facts that they rely on are checked each time that a table is made, and a
+bug there would cause a panic, not a wrong table:
 - The lengths that training chooses are those of an alphabetic prefix code.
 - Building the automaton reaches its states in the order that they were listed.
 
@@ -122,8 +221,19 @@ So are the indexes and sums in those calls that aren't proved safe.
 - **Keys like the sample get shorter,** given a large sample with few repeats. No claim is about how
   well they compress. test/large.stet has a limit for each kind of key.
 - **A program that imports the package can be released, and can rely on its claims.** test/importer.sh
-  proves demo/caller.stet in a project of its own, and that relies on order, round trips, spans and the
-  budget. slow/release.sh releases the example above, and is run by hand.
+  proves demo/caller.stet in a project of its own, and that relies on order, round trips, spans, the
+  budget and moves. slow/release.sh releases the examples above, and is run by hand.
+- **Samples are fair, and repeat with their seed.** That's counted over 10,000 seeds. The positions that
+  advice holds out are spread evenly over a sorted sample, and over cycles of up to 47 kinds.
+- **Advice's candidate is what training gives on the rest, and its totals are the held-out keys' sizes.**
+- **A table keeps its fingerprint** when it's saved and loaded, and in later versions, as compared with
+  a fixed one. That other tables have others rests on SHA-256.
+- **A saved move that's cut short anywhere, or has any bit changed, is refused,** and those that the
+  first version saved still resume.
+- **A refused step gives the right reason,** and the width that's needed.
+- Whole moves, with inserts and restarts between their steps, find the same keys as a plain list.
+  test/migration.stet moves a million keys, and uses a table of a million entries and keys of ten
+  million bytes.
 - The codes are the shortest that can be in order, as compared with a search of every tree. They're
   evened out if one would take more than 32 bits.
 - Encodings stay as the first version made them, as compared with a plain encoder and some fixed ones.

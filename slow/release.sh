@@ -1,5 +1,5 @@
 #!/bin/sh
-# The README's example can be released as a project of its own, and prints what it says.
+# The README's examples can be released as a project of their own, and print what they say.
 # That takes about a minute the first time. Run it from the package's folder.
 set -eu
 
@@ -10,11 +10,28 @@ stet new "$work/user" tool empty
 cd "$work/user"
 stet add "$package" keys/sortkeys
 
-sed -n '/^```stet$/,/^```$/{/^```/!p;}' "$package/README.md" > src/main.stet
-stet release
-out/main > printed
+# Releases and runs the README's example with this number.
+run_example() {
+  awk -v wanted="$1" '/^```/ { inside = ($0 == "```stet" && ++count == wanted); next } inside' \
+    "$package/README.md" > src/main.stet
+  stet release
+  out/main > printed
+}
+
+run_example 1
 diff - printed <<END
 2 bytes, in order: true
 customers/europe/17/orders/2
 true
+END
+
+run_example 2
+diff - printed <<END
+switch
+1000 + 4000
+2000 + 3000
+3000 + 2000
+4000 + 1000
+5000 + 0
+5005 keys
 END
