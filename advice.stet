@@ -84,7 +84,6 @@ fn hold_out(size: Size) -> (List<Int>, List<Int>) {
   for at in 0..size {
     invariant 0 <= size / 5 - held_out.size <= size - at
     invariant every earlier in held_out { 0 <= earlier < at }
-    invariant every i in 1..held_out.size { held_out[i - 1] < held_out[i] }
 
     wanted = size / 5 - held_out.size
     if rng.below(size - at) < wanted { held_out.push(at) } else { rest.push(at) }

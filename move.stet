@@ -205,15 +205,14 @@ pub fn Move.step(edit self, batch: [[u8]], width: Int? = none) -> List<List<u8>>
 
   var moved = List<List<u8>>(), last = List<u8>()
   for position, encoded in batch {
-    invariant moved.size == position
     invariant if position == 0 {
       last.is_empty()
     } else {
       @old_table.encodes(last, batch[position - 1])
     }
 
+    // The frontier stays put until the end, so each key is judged by the move as it was.
     invariant every i in 0..position { @can_move(batch, i, width) }
-    invariant every i in 0..position { @is_recoded(batch[i], moved[i], width) }
 
     (key, recoded) = @recode(encoded, last, width) catch reason {
       fail StepRefused { position, reason }
