@@ -1,10 +1,9 @@
 # Notes
 
 ## Open questions about the spec
-- **Is the width that a refused step needs that of one key, or of the whole batch?** Here it's that of
-  the key at the position that's given, so a later key in the batch may need more.
-- **Which reason is given for a key that's bad in several ways?** Here it's the first in the ticket's
-  list: not an old encoding, out of order, already moved, too wide.
+- **What should happen if the named prefixes don't fit in the budget?** Every one has to be learned, and
+  a table can't exceed its budget or 2^20 entries, so no table would do. Here training and advice fail
+  with `TooManyPrefixes`, which says how many entries they need.
 
 ## What must always hold
 1. Any two keys compare the same way after encoding as before, even if one is a prefix of the other.
@@ -23,17 +22,29 @@
 13. A sampler never holds more than its capacity, and every offer is equally likely to be held.
 14. Advice says "switch" just when the candidate makes the held-out keys smaller, by at least the least
     saving. The candidate isn't trained on the held-out positions.
+15. In any table that training returns, a key that starts with a named prefix takes at most four bytes,
+    plus four for each byte after that prefix.
+16. The same sample, budget and set of named prefixes give the same table. The list's order, its
+    repeats and the empty prefix don't matter.
 
 ## Other rules
 - Keys and encodings are compared byte by byte, unsigned, and a prefix comes before the keys that
   extend it.
-- The same keys, in the same order and with the same budget, always give the same table, within one
-  version. Another order or a later version may not, so an index has to save its table and not train
-  it again.
-- A prefix has to come at least twice in the sample to be learned.
+- The same keys, in the same order and with the same budget and named prefixes, always give the same
+  table, within one version. Another order or a later version may not, so an index has to save its table
+  and not train it again.
+- A prefix has to be named, or come at least twice in the sample, to be learned.
+- Named prefixes get their entries first, and the sample decides the rest of the budget.
+- A named prefix of over 255 bytes is refused. Its position counts repeats and empty prefixes too.
+- Training checks the budget, then each named prefix's size, then whether they all fit, and reports the
+  first that's bad.
 - The empty key is encoded as no bytes.
 - A span whose bounds are the wrong way round has no keys, and isn't an error.
 - The positions that advice holds out depend only on the sample's size, and are given in ascending order.
-- Advice checks the sample's size, then the percentage, then the budget, and reports the first that's bad.
+- Advice checks the sample's size, then the percentage, then what training checks, and reports the first
+  that's bad.
+- The width that a refused step needs is that of the refused key, so a later key may need more.
+- A key that's bad in several ways gets the first of these reasons: not an old encoding, out of order,
+  already moved, too wide.
 - No result fits a negative width, so a step with one refuses any batch but the empty one.
 - A move can be finished at any stage, and more than once. It can be from a table to the same table.
