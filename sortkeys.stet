@@ -60,7 +60,7 @@ pub fn train(sample: [[u8]], budget: Int = 4096) -> Table fails BudgetTooSmall {
   claim if succeeds { result.entry_count() <= budget }
 
   if budget < min_budget { fail BudgetTooSmall { budget } }
-  plan = training.plan(sample, min(budget, ranges.max_count))
+  plan = training.plan(sample, ranges.divide([], min_budget), min(budget, ranges.max_count))
   coder = Coder(plan.starts, plan.lengths) else panic("training gives the depths of a tree")
   Table { coder }
 }

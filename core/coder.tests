@@ -198,7 +198,7 @@ test "trained tables match a plain version on the benchmark's keys, and on stran
   kind = each(Kind.all)
   texts = workloads.keys(kind, 400)
   keys = texts.map(text => text.bytes)
-  plan = training.plan(keys[..300], 700)
+  plan = training.plan(keys[..300], ranges.divide([], 256), 700)
   coder = Coder(plan.starts, plan.lengths) else panic("the lengths are a tree's")
   expect coder.encoder is :machine(_, _)
   others = keys[300..].map(key => copy key) + workloads.strangers(kind, 60)
@@ -232,7 +232,7 @@ test "a table that's too large for an automaton is searched" {
 
 test "a table of very long prefixes is searched, though an automaton would agree" {
   prefix = List.filled(ranges.max_start_size, u8('a'))
-  plan = training.plan([prefix[..]].repeat(200), 300)
+  plan = training.plan([prefix[..]].repeat(200), ranges.divide([], 256), 300)
   coder = Coder(plan.starts, plan.lengths) else panic("the lengths are a tree's")
   key = prefix + prefix[1..] + ['b'] + prefix[..100]
   expect coder.encoder is :searching(_)
@@ -302,7 +302,7 @@ test "any sound plan makes a table" (
 test "nearly all encodings are accepted by their bits alone" {
   texts = workloads.keys(each(Kind.all), 600)
   keys = texts.map(text => text.bytes)
-  plan = training.plan(keys[..300], 700)
+  plan = training.plan(keys[..300], ranges.divide([], 256), 700)
   coder = Coder(plan.starts, plan.lengths) else panic("the lengths are a tree's")
   var sure = 0, out = List<u8>()
   for key in keys[300..] {

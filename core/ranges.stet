@@ -199,7 +199,7 @@ pub fn divide(prefixes: [List<u8>], budget: Int) -> List<List<u8>> {
   claim result.size <= budget
   claim if budget <= max_count { is_sound(result) }
 
-  var divider = Divider(budget)
+  var divider = Divider(List.filled_by(min_count, byte => [u8(byte)]), budget)
   for prefix in prefixes { divider.add(prefix) }
   divider.starts()
 }
@@ -210,19 +210,14 @@ pub type Divider { pub readonly budget: Int, cuts: Set<List<u8>> }
   claim every cut in @cuts { 1 <= cut.size <= max_start_size }
   claim every byte in 0..256 { @cuts.has([u8(byte)]) }
 
-pub fn Divider.new(budget: Int) -> Divider {
-  require budget >= min_count
+// Begins with the starts of a division, and keeps them all.
+pub fn Divider.new(starts: [List<u8>], budget: Int) -> Divider {
+  require starts.size <= budget
+  proved require is_sound(starts)
 
   claim result.budget == budget
 
-  var cuts = Set<List<u8>>()
-  for byte in 0..min_count {
-    invariant cuts.size <= byte
-
-    cuts.add([u8(byte)])
-  }
-
-  Divider { budget, cuts }
+  Divider { budget, cuts: Set.of(starts) }
 }
 
 // Gives a prefix ranges of its own, if they fit.

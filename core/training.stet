@@ -3,7 +3,8 @@
 // Training goes in rounds. Each splits the sample with the ranges that it has, and estimates how
 // many bits each prefix saves, and how many would be saved by joining two that follow each other.
 // The next round's ranges are for the best of those. So prefixes can double in size in each round,
-// and those that longer ones have replaced give their entries back.
+// and those that longer ones have replaced give their entries back. Some starts can be fixed, such
+// as those of the caller's named prefixes, and every round has them.
 
 import parallel
 
@@ -22,19 +23,23 @@ const step_cost = 1.0
 // This many of a prefix's uses are put down to chance, and aren't expected of other keys.
 const chance_uses = 1
 
-pub fn plan(sample: [[u8]], budget: Int) -> Plan {
-  require ranges.min_count <= budget <= ranges.max_count
+// Returns a plan that has all the fixed starts. The sample decides the rest of the budget.
+pub fn plan(sample: [[u8]], fixed: [List<u8>], budget: Int) -> Plan {
+  require fixed.size <= budget <= ranges.max_count
+  proved require ranges.is_sound(fixed)
 
   claim result.starts.size <= budget
   claim ranges.is_sound(result.starts)
 
-  var starts = ranges.divide([], budget)
+  var starts = copy fixed
   var best = Plan { starts, lengths: [] }, best_cost = F64.infinity()
-  var split = Split(sample), previous = copy starts
+
+  // A split begins with a range for each byte, so the first survey has to bring it up to date.
+  var split = Split(sample), previous = ranges.divide([], ranges.min_count)
   for round in 0..=rounds {
     survey = Survey(starts, sample, previous, edit split)
     (next, lengths) = parallel.both_complete(
-      () => if round < rounds { survey.next_starts(split, budget) } else { copy starts },
+      () => if round < rounds { survey.next_starts(split, fixed, budget) } else { copy starts },
       () => survey.lengths(),
     )
 
@@ -134,14 +139,16 @@ fn Survey.cost(self, lengths: [Length]) -> F64 {
 // A prefix, or two that are joined. Of equal savings, the one with the lowest rank is preferred.
 data Candidate { saving: F64, rank: Int, first: u32, second: u32? }
 
-// Returns the starts for as many of the best prefixes, old and new, as fit in the budget.
-fn Survey.next_starts(self, split: Split, budget: Int) -> List<List<u8>> {
-  require ranges.min_count <= budget <= ranges.max_count
+// Returns the fixed starts, and those for as many of the best prefixes, old and new, as fit in the
+// budget.
+fn Survey.next_starts(self, split: Split, fixed: [List<u8>], budget: Int) -> List<List<u8>> {
+  require fixed.size <= budget <= ranges.max_count
+  proved require ranges.is_sound(fixed)
 
   claim result.size <= budget and ranges.is_sound(result)
 
   parts = parallel.filled_by(splits.part_count, part => by_class(@candidates(split, part)))
-  var divider = Divider(budget), bytes = List<u8>(), taken = [Size(0); splits.part_count]
+  var divider = Divider(fixed, budget), bytes = List<u8>(), taken = [Size(0); splits.part_count]
 
   // Most of the candidates are never reached, so they're only sorted a class at a time.
   var batch = List<Candidate>()

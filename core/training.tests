@@ -1,7 +1,9 @@
 import ../bench/workloads { Kind }
 import ./samples { Letter, keys_of, spell }
 
-fn plan_for(keys: [List<u8>], budget: Int) -> Plan { plan(keys.map(key => key[..]), budget) }
+fn plan_for(keys: [List<u8>], budget: Int, named: [List<u8>] = []) -> Plan {
+  plan(keys.map(key => key[..]), ranges.divide(named, budget), budget)
+}
 
 fn Plan.prefixes(self) -> List<List<u8>> {
   List.filled_by(@starts.size, range => copy ranges.prefix_of(@starts, range))
@@ -47,9 +49,23 @@ test "a very long key gives prefixes that fit" {
   }
 }
 
-// Trains with no shortcuts. Each round splits every key again, and sorts every candidate.
-fn plain_plan(sample: [List<u8>], budget: Int) -> Plan {
-  var starts = ranges.divide([], budget)
+test "a named prefix keeps its entries, though the sample has a better use for them" {
+  keys = keys_of(["ab"]).repeat(5) + keys_of(["xy"]).repeat(50)
+  for (budget, learned) in [(258, keys_of(["mn"])), (260, keys_of(["mn", "xy"]))] {
+    trained = plan_for(keys, budget, keys_of(["mn"]))
+    expect trained.prefixes().filter(prefix => prefix.size > 1) == learned
+  }
+}
+
+test "a named prefix that the sample uses gets a short code" {
+  trained = plan_for(keys_of(["mn"]).repeat(1000), 260, keys_of(["mn", "xy"]))
+  expect trained.length_for("mn") <= 2 < trained.length_for("xy")
+}
+
+// Trains with no shortcuts. Each round splits every key again, and sorts every candidate. The named
+// prefixes come before all others.
+fn plain_plan(sample: [List<u8>], budget: Int, named: [List<u8>] = []) -> Plan {
+  var starts = ranges.divide(named, budget)
   var best = Plan { starts, lengths: [] }, best_cost = F64.infinity()
   for _ in 0..=rounds {
     all_steps = sample.map(key => plain_steps(starts, key))
@@ -60,7 +76,7 @@ fn plain_plan(sample: [List<u8>], budget: Int) -> Plan {
     cost = F64(bits) + step_cost * F64(uses.sum())
     if cost < best_cost { (best, best_cost) = (Plan { starts, lengths }, cost) }
 
-    next = ranges.divide(plain_best_prefixes(starts, all_steps), budget)
+    next = ranges.divide(named + plain_best_prefixes(starts, all_steps), budget)
     if next == starts { break }
     starts = next
   }
@@ -117,4 +133,24 @@ test "training matches a plain version" (words: List<List<Letter>>, picks: List<
 test "training matches a plain version on the benchmark's keys" {
   keys = workloads.keys(each(Kind.all), 150).map(text => copy text.bytes)
   expect plan_for(keys, 500) == plain_plan(keys, 500)
+}
+
+test "training with named prefixes matches a plain version" (
+  words: List<List<Letter>>,
+  picks: List<u8>,
+  names: List<List<Letter>>,
+  spare: u8,
+) {
+  pieces = words.first_items(8).map(word => spell(word.first_items(10))) + [[]]
+  keys = picks.first_items(30).map(n => pieces[n % pieces.size] + pieces[n / 16 % pieces.size])
+  named = names.first_items(4).map(word => spell(word.first_items(4)))
+    + keys.first_items(3).map(key => copy key.first_items(spare % 7))
+  budget = ranges.divide(named, 1000).size + Int(spare) % 32
+  expect plan_for(keys, budget, named) == plain_plan(keys, budget, named)
+}
+
+test "training with named prefixes matches a plain version on the benchmark's keys" {
+  keys = workloads.keys(each(Kind.all), 170).map(text => copy text.bytes)
+  named = List.filled_by(20, i => copy keys[150 + i].first_items(2 * i))
+  expect plan_for(keys[..150], 500, named) == plain_plan(keys[..150], 500, named)
 }
