@@ -27,7 +27,7 @@ pub type Verdict = keep | switch
 
 pub data Advice {
   verdict: Verdict,
-  // What training gives on the keys that weren't held out, in their order.
+  // What training gives on the keys that weren't held out, in their order, and the named prefixes.
   candidate: Table,
   // Positions in the sample, in ascending order.
   held_out: List<Int>,
@@ -39,10 +39,21 @@ pub data Advice {
 
 // Holds out a fifth of the sample, and trains a candidate on the rest. The verdict is :switch if
 // that makes the held-out keys smaller than the current table does, by at least `least_saving`
-// percent.
-pub fn advise(current: Table, sample: [[u8]], budget: Int = 4096, least_saving: Int = 10) -> Advice
-    fails SampleTooSmall | NotAPercentage | BudgetTooSmall {
-  claim fails == (sample.size < 100 or not (0 <= least_saving <= 100) or budget < 256)
+// percent. The candidate learns the named `prefixes`, but only the held-out keys are measured, so
+// the totals say nothing of keys that are unlike the sample.
+pub fn advise(
+  current: Table,
+  sample: [[u8]],
+  budget: Int = 4096,
+  least_saving: Int = 10,
+  prefixes: [[u8]] = [],
+) -> Advice
+    fails SampleTooSmall | NotAPercentage | BudgetTooSmall | PrefixTooLong | TooManyPrefixes {
+  claim fails
+    == (sample.size < 100
+      or not (0 <= least_saving <= 100)
+      or budget < 256
+      or not can_learn(prefixes, budget))
   claim if succeeds { is_a_fifth(result.held_out, sample.size) }
   claim if succeeds { result.candidate.entry_count() <= budget }
   claim if succeeds {
@@ -54,7 +65,7 @@ pub fn advise(current: Table, sample: [[u8]], budget: Int = 4096, least_saving: 
   if sample.size < min_advice_sample { fail SampleTooSmall { size: sample.size } }
   if not (0 <= least_saving <= 100) { fail NotAPercentage { least_saving } }
   (held_out, rest) = hold_out(sample.size)
-  candidate = train(rest.map(at => sample[at]), budget)
+  candidate = train(rest.map(at => sample[at]), budget, prefixes)
   keys = held_out.map(at => sample[at])
   (current_bytes, candidate_bytes) = (current.encoded_size(keys), candidate.encoded_size(keys))
   Advice {

@@ -1,4 +1,4 @@
-import ./core/samples { event, new_events, old_events, views }
+import ./core/samples { event, new_event_prefixes, new_events, old_events, views }
 
 fn events(year: Int, count: Size) -> List<List<u8>> { List.filled_by(count, n => event(year, n)) }
 
@@ -96,4 +96,44 @@ test "a small sample, a bad percentage and a small budget are refused, in that o
   expect "{SampleTooSmall { size: 99 }}" == "advice needs at least 100 keys, but the sample has 99"
   expect "{NotAPercentage { least_saving: 101 }}"
     == "the least saving has to be from 0 to 100, but it's 101"
+}
+
+test "named prefixes go to the candidate, and change nothing else about advice" {
+  (keys, names) = (old_events(), new_event_prefixes())
+  table = train(views(keys), 4096)
+  advice = advise(table, views(keys), 4096, prefixes: views(names))
+  expect advice.held_out.size == 4000 and advice.held_out == advise(table, views(keys)).held_out
+  expect advice.plain_bytes == 160_000 and advice.current_bytes == 17_609
+
+  is_held_out = Set.of(advice.held_out)
+  var rest = List<[u8]>()
+  for at, key in keys {
+    if not is_held_out.has(at) { rest.push(key) }
+  }
+
+  candidate = train(rest, 4096, views(names))
+  expect advice.candidate.to_bytes() == candidate.to_bytes()
+  expect advice.candidate_bytes == advice.held_out.sum(at => candidate.encode(keys[at]).size)
+  expect names.all(name => advice.candidate.encode(name).size <= 4)
+
+  // No held-out key has a named prefix, so what they'll save isn't counted.
+  expect advice.verdict == :keep
+}
+
+test "advice refuses the named prefixes that training does, after its other checks" {
+  (keys, names) = (old_events(), new_event_prefixes())
+  table = train(views(keys))
+  long = [copy "a".bytes, List.filled(256, u8('x')), List.filled(300, u8('y'))]
+  expect advise(table, views(keys), prefixes: views(long)) fails PrefixTooLong { position: 1 }
+  expect advise(table, views(keys), 335, prefixes: views(names)) fails TooManyPrefixes {
+    needed: 336,
+    allowed: 335,
+  }
+
+  expect advise(table, [], prefixes: views(long)) fails SampleTooSmall { size: 0 }
+  expect advise(table, views(keys), 4096, 101, views(long)) fails NotAPercentage {
+    least_saving: 101,
+  }
+
+  expect advise(table, views(keys), 255, 10, views(long)) fails BudgetTooSmall { budget: 255 }
 }

@@ -31,6 +31,25 @@ pub BudgetTooSmall is Shown {
   }
 }
 
+pub const max_prefix_size = ranges.max_start_size
+
+pub data PrefixTooLong { position: Size }
+
+pub PrefixTooLong is Shown {
+  fn text(self) -> Text {
+    "the prefix at position {@position} has over {max_prefix_size} bytes"
+  }
+}
+
+// `allowed` is the budget, or 2^20 if that's less.
+pub data TooManyPrefixes { needed: Size, allowed: Int }
+
+pub TooManyPrefixes is Shown {
+  fn text(self) -> Text {
+    "a table with these prefixes needs {@needed} entries, but it can only have {@allowed}"
+  }
+}
+
 pub data NotAKey {}
 
 pub NotAKey is Shown {
@@ -55,14 +74,33 @@ spec fn Table.encodes(self, key: [u8], bytes: [u8]) -> Bool { @format().encodes(
 // needn't be sorted, but its order can change the table. A key that's repeated counts for more, and
 // may be learned whole, at the cost of keys that aren't in the sample. Whatever the budget, a table
 // has at most 2^20 entries.
-pub fn train(sample: [[u8]], budget: Int = 4096) -> Table fails BudgetTooSmall {
-  claim fails == (budget < 256)
+//
+// Each of the named `prefixes` is learned, even if no key in the sample has it. So a key that
+// starts with one takes at most four bytes, and four for each byte after it. Each needs up to two
+// entries, on top of the 256 that every table has.
+pub fn train(sample: [[u8]], budget: Int = 4096, prefixes: [[u8]] = []) -> Table
+    fails BudgetTooSmall | PrefixTooLong | TooManyPrefixes {
+  claim fails == (budget < 256 or not can_learn(prefixes, budget))
   claim if succeeds { result.entry_count() <= budget }
 
   if budget < min_budget { fail BudgetTooSmall { budget } }
-  plan = training.plan(sample, ranges.divide([], min_budget), min(budget, ranges.max_count))
+  if prefixes.find_where(prefix => prefix.size > max_prefix_size) is some(position) {
+    fail PrefixTooLong { position }
+  }
+
+  // With no budget, no prefix is left out.
+  fixed = ranges.divide(prefixes.map(prefix => copy prefix), Int.max_value())
+  allowed = min(budget, ranges.max_count)
+  if fixed.size > allowed { fail TooManyPrefixes { needed: fixed.size, allowed } }
+  plan = training.plan(sample, fixed, allowed)
   coder = Coder(plan.starts, plan.lengths) else panic("training gives the depths of a tree")
   Table { coder }
+}
+
+// Whether a table within the budget can give each prefix ranges of its own.
+spec fn can_learn(prefixes: [[u8]], budget: Int) -> Bool {
+  (every prefix in prefixes { prefix.size <= 255 })
+    and ranges.needed_starts(prefixes).size() <= min(budget, 1 << 20)
 }
 
 // Returns how many ranges the table has.

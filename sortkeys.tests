@@ -1,8 +1,12 @@
 import codec
 
-import ./core/samples { Letter, all_keys, new_events, old_events, spell }
+import ./core/samples {
+  Letter, all_keys, keys_of, new_event_prefixes, new_events, old_events, spell, views,
+}
 
-fn train_on(keys: [List<u8>], budget: Int) -> Table { train(keys.map(key => key[..]), budget) }
+fn train_on(keys: [List<u8>], budget: Int, prefixes: [List<u8>] = []) -> Table {
+  train(views(keys), budget, views(prefixes))
+}
 
 fn address(n: Int) -> List<u8> {
   copy "https://example.com/{["books", "music", "tools"][n % 3]}/item-{n * 7}".bytes
@@ -215,4 +219,116 @@ test "tables that only differ in their codes have different fingerprints" {
   tables = List.filled_by(20, n => train_on([List.filled(9, u8(10 * n))], 256))
   expect Set.of(tables.map(table => table.coder.plan().starts)).size == 1
   expect Set.of(tables.map(table => table.fingerprint())).size == 20
+}
+
+test "with nothing named, training gives the table that it gave before prefixes could be named" {
+  for table in [train(views(old_events())), train_on(old_events(), 4096, keys_of([""]))] {
+    expect codec.hex(table.fingerprint()) == "f6379c26ac676aac"
+    expect new_event_prefixes().all(prefix => table.encode(prefix).size >= 23)
+  }
+}
+
+test "naming next year's prefixes shortens its keys, and this year's stay short" {
+  table = train_on(old_events(), 4096, new_event_prefixes())
+  expect new_event_prefixes().all(prefix => table.encode(prefix).size <= 4)
+  expect table.encoded_size(views(new_events())) < 20 * 20_000
+  expect table.encoded_size(views(old_events())) < 6 * 20_000
+}
+
+test "the order of named prefixes, their repeats and the empty one don't matter" {
+  names = new_event_prefixes()
+  var jumbled = names.reversed().flat_map(name => [name, name])
+  jumbled.insert(17, [])
+  expect train_on(old_events(), 4096, jumbled).fingerprint()
+    == train_on(old_events(), 4096, names).fingerprint()
+}
+
+fn archive_prefixes() -> List<List<u8>> {
+  keys_of(["archive/2027/", "archive/"]) + [List.filled(9, u8(0xff)), List.filled(255, u8('x'))]
+}
+
+test "named prefixes are learned with no sample, and are saved with the table" {
+  trained = train_on([], 4096, archive_prefixes())
+  for table in [trained, Table.from_bytes(trained.to_bytes())] {
+    expect archive_prefixes().all(prefix => table.encode(prefix).size <= 4)
+    expect table.encode("archive/2027/q").size <= 8
+  }
+}
+
+test "keys around named prefixes keep their order, come back and are found" {
+  table = train_on([], 4096, archive_prefixes())
+  keys = keys_of([
+    "archive",
+    "archive/",
+    "archive/2027",
+    "archive/2027/",
+    "archive/2027/q",
+    "archive/2028",
+    "archive0",
+  ])
+
+  expect keys.is_sorted()
+  expect_kept(table, keys)
+  span = table.span_with_prefix("archive/2027")
+  expect keys.filter(key => span.has(table.encode(key))) == keys[2..5]
+}
+
+test "any named prefixes are learned, in any order, on any budget that they fit" (
+  sample: List<List<Letter>>,
+  names: List<List<Letter>>,
+  spare: u8,
+) {
+  keys = sample.first_items(20).map(word => spell(word.first_items(20)))
+  named = names.first_items(6).map(word => spell(word.first_items(12)))
+    + keys.first_items(2).map(key => copy key.first_items(spare % 11))
+  needed = train_on([], 4096, named).entry_count()
+  budget = needed + Int(spare) % 16
+  table = train_on(keys.repeat(4), budget, named)
+  expect table.entry_count() <= budget
+  expect train_on(keys.repeat(4), budget, named.sorted() + named).to_bytes() == table.to_bytes()
+
+  var tried = copy keys
+  for prefix in named {
+    for rest in all_keys(2) {
+      expect table.encode(prefix + rest).size <= 4 + 4 * rest.size
+      tried.push(prefix + rest)
+    }
+  }
+
+  expect_kept(table, tried.sorted())
+}
+
+test "the first named prefix that's too long is refused" {
+  names = [copy "a".bytes, List.filled(256, u8('x')), List.filled(300, u8('y'))]
+  expect train_on(old_events(), 4096, names) fails PrefixTooLong { position: 1 }
+  expect train_on([], 4096, keys_of(["", "a", "a"]) + names) fails PrefixTooLong { position: 4 }
+  expect "{PrefixTooLong { position: 1 }}" == "the prefix at position 1 has over 255 bytes"
+}
+
+test "named prefixes are refused just if they don't fit in the budget" {
+  // Each needs an entry where its keys start and one where they end, unless that's there already.
+  for (names, needed) in [
+    (keys_of(["ab"]), 258),
+    (keys_of(["ab", "ab", "", "a"]), 258),
+    (keys_of(["ab", "ac"]), 259),
+    (keys_of(["ab", "abc"]), 260),
+    ([['a', 0xff]], 257),
+    ([[0xff, 0xff]], 257),
+    (new_event_prefixes(), 336),
+  ] {
+    keys = List.filled_by(60, n => address(n))
+    table = train_on(keys, needed, names)
+    expect table.entry_count() == needed and names.all(name => table.encode(name).size <= 4)
+    expect train_on(keys, needed - 1, names) fails TooManyPrefixes { needed, allowed: needed - 1 }
+  }
+
+  expect train_on([], 256, keys_of(["", "a", "z"])).entry_count() == 256
+  expect "{TooManyPrefixes { needed: 336, allowed: 300 }}"
+    == "a table with these prefixes needs 336 entries, but it can only have 300"
+}
+
+test "a small budget is reported first, and then a long prefix, before too many" {
+  names = new_event_prefixes() + [List.filled(256, u8('x'))]
+  expect train_on([], 255, names) fails BudgetTooSmall { budget: 255 }
+  expect train_on([], 256, names) fails PrefixTooLong { position: 40 }
 }

@@ -99,6 +99,21 @@ pub spec fn is_sound(starts: [List<u8>]) -> Bool {
     and has_every_byte(starts)
 }
 
+// The first key after all those that start with the prefix. It's empty if they never end.
+pub spec fn end_of(prefix: [u8]) -> [u8] {
+  last = prefix.find_last_where(byte => byte != 0xff) else return []
+  prefix[..last] + [u8(prefix[last] + 1)]
+}
+
+// The starts that it takes for each prefix to have ranges of its own. They're every single byte,
+// and where each prefix's keys begin and end.
+pub spec fn needed_starts(prefixes: [[u8]]) -> SpecSet<List<u8>> {
+  decreases prefixes.size
+
+  last = prefixes.last() else return SpecSet.of(range_list(0, 256).map(byte => [u8(byte)]))
+  needed_starts(prefixes[..prefixes.size - 1]).with_key(last).with_key(end_of(last)).without([])
+}
+
 // Returns the first key after all those that start with the prefix, or none if they never end.
 pub fn prefix_end(prefix: [u8]) -> List<u8>? {
   claim every key: [u8] { key.starts_with(prefix) == is_within(key, prefix, result) } by {

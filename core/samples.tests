@@ -37,3 +37,8 @@ pub fn event(year: Int, n: Int) -> List<u8> {
 pub fn old_events() -> List<List<u8>> { List.filled_by(20_000, n => event(2026, n)) }
 
 pub fn new_events() -> List<List<u8>> { List.filled_by(20_000, n => event(2027, 5_000_000 + n)) }
+
+// How each tenant's events of 2027 begin.
+pub fn new_event_prefixes() -> List<List<u8>> {
+  List.filled_by(40, tenant => copy "tenant/{tenant.zero_pad(4)}/events/2027-".bytes)
+}
