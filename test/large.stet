@@ -54,6 +54,33 @@ fn main() {
   long = List.filled(10_000_000, u8('a'))
   (longer, unfamiliar) = (long + [0], rng.bytes(long.size))
   _ = check(sortkeys.train([long[..]]), [long[..], long[1..], longer[..], unfamiliar[..]])
+
+  // As many named prefixes as the largest table has room for, and then one more.
+  names = List.filled_by((1 << 19) - 128, n => u64(n).be_bytes()[..] + [1])
+  prefixes = names.map(name => name[..])
+  check_named(sortkeys.train(number_keys[..20_000], Int.max_value(), prefixes), prefixes, strangers)
+  if not is_too_many(prefixes + ["ab".bytes]) { panic("it took more prefixes than can fit") }
+
+  // The longest prefixes, in most of the usual budget, with the rest left for a sample.
+  long_names = List.filled_by(1500, _ => rng.bytes(255))
+  long_prefixes = long_names.map(name => name[..])
+  advice = sortkeys.advise(largest, number_keys, prefixes: long_prefixes)
+  check_named(advice.candidate, long_prefixes, strangers)
+}
+
+fn is_too_many(prefixes: [[u8]]) -> Bool {
+  _ = sortkeys.train([], Int.max_value(), prefixes) catch sortkeys.TooManyPrefixes(refusal) {
+    return refusal.needed == (1 << 20) + 2 and refusal.allowed == 1 << 20
+  }
+
+  false
+}
+
+// Panics unless each prefix takes at most four bytes, and passes `check` alone and with an ending.
+fn check_named(table: Table, prefixes: [[u8]], endings: [List<u8>]) {
+  if prefixes.any(prefix => table.encode(prefix).size > 4) { panic("a prefix wasn't learned") }
+  keys = List.filled_by(endings.size, i => prefixes[i * prefixes.size / endings.size] + endings[i])
+  _ = check(table, prefixes + keys.map(key => key[..]))
 }
 
 // Follows the format a bit at a time.
