@@ -57,6 +57,10 @@ pub fn advise(
   claim if succeeds { is_a_fifth(result.held_out, sample.size) }
   claim if succeeds { result.candidate.entry_count() <= budget }
   claim if succeeds {
+    every prefix in prefixes { result.candidate.has_learned(prefix) }
+  }
+
+  claim if succeeds {
     saving = result.current_bytes - result.candidate_bytes
     (result.verdict == :switch)
       == (saving > 0 and 100 * saving >= least_saving * result.current_bytes)

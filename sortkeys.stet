@@ -82,6 +82,9 @@ pub fn train(sample: [[u8]], budget: Int = 4096, prefixes: [[u8]] = []) -> Table
     fails BudgetTooSmall | PrefixTooLong | TooManyPrefixes {
   claim fails == (budget < 256 or not can_learn(prefixes, budget))
   claim if succeeds { result.entry_count() <= budget }
+  claim if succeeds {
+    every prefix in prefixes { result.has_learned(prefix) }
+  }
 
   if budget < min_budget { fail BudgetTooSmall { budget } }
   if prefixes.find_where(prefix => prefix.size > max_prefix_size) is some(position) {
@@ -94,7 +97,42 @@ pub fn train(sample: [[u8]], budget: Int = 4096, prefixes: [[u8]] = []) -> Table
   if fixed.size > allowed { fail TooManyPrefixes { needed: fixed.size, allowed } }
   plan = training.plan(sample, fixed, allowed)
   coder = Coder(plan.starts, plan.lengths) else panic("training gives the depths of a tree")
-  Table { coder }
+  table = Table { coder }
+  prove every prefix in prefixes { table.has_learned(prefix) } by { table.learns(prefix) }
+  table
+}
+
+// Whether a key that starts with the prefix takes at most four bytes, and four for each byte after
+// it, before any padding.
+spec fn Table.has_learned(self, prefix: [u8]) -> Bool {
+  every key: [u8] {
+    every encoded: [u8] {
+      if key.starts_with(prefix) and @encodes(key, encoded) and encoded.last() != 0 {
+        encoded.size <= 4 + 4 * (key.size - prefix.size)
+      }
+    }
+  }
+}
+
+proof fn Table.learns(self, prefix: [u8]) {
+  spec starts = @format().plan.starts
+
+  require prefix.is_empty() or starts.has(prefix)
+  require ranges.end_of(prefix).is_empty() or starts.has(ranges.end_of(prefix))
+
+  claim every key: [u8] {
+    every encoded: [u8] {
+      if key.starts_with(prefix) and @encodes(key, encoded) and encoded.last() != 0 {
+        encoded.size <= 4 + 4 * (key.size - prefix.size)
+      }
+    }
+  } by {
+    if prefix.is_empty() {
+      @format().limits_growth(key, encoded)
+    } else {
+      @format().limits_growth_after(prefix, key, encoded)
+    }
+  }
 }
 
 // Whether a table within the budget can give each prefix ranges of its own.

@@ -116,3 +116,18 @@ pub proof fn Format.limits_growth(self, key: [u8], encoded: [u8]) {
 
   claim encoded.size <= 4 * key.size
 }
+
+// A prefix that has ranges of its own costs no more than one byte does.
+pub proof fn Format.limits_growth_after(self, prefix: [u8], key: [u8], encoded: [u8]) {
+  require @is_sound(), @encodes(key, encoded), encoded.last() != 0, key.starts_with(prefix)
+  require @plan.starts.has(prefix)
+  require ranges.end_of(prefix).is_empty() or @plan.starts.has(ranges.end_of(prefix))
+
+  claim encoded.size <= 4 + 4 * (key.size - prefix.size)
+
+  @first_step(key)
+  symbol = @symbol_of(key)
+  @compare(key, symbol)
+  ranges.prefix_is_consumed(@plan.starts, symbol - 1, prefix, key)
+  prove @bits(key).size <= 32 + 32 * (key.size - prefix.size)
+}

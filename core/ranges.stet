@@ -110,12 +110,24 @@ pub spec fn end_of(prefix: [u8]) -> [u8] {
 pub spec fn needed_starts(prefixes: [[u8]]) -> SpecSet<List<u8>> {
   decreases prefixes.size
 
+  claim result.size() <= 256 + 2 * prefixes.size and not result.has([])
+  claim every prefix in prefixes {
+    (prefix.is_empty() or result.has(prefix))
+      and (end_of(prefix).is_empty() or result.has(end_of(prefix)))
+  }
+
   last = prefixes.last() else return SpecSet.of(range_list(0, 256).map(byte => [u8(byte)]))
   needed_starts(prefixes[..prefixes.size - 1]).with_key(last).with_key(end_of(last)).without([])
 }
 
+// Whether a list has each of a set's starts once, and nothing else.
+pub spec fn is_just(starts: [List<u8>], set: SpecSet<List<u8>>) -> Bool {
+  starts.size == set.size() and every start: List<u8> { starts.has(start) == set.has(start) }
+}
+
 // Returns the first key after all those that start with the prefix, or none if they never end.
 pub fn prefix_end(prefix: [u8]) -> List<u8>? {
+  claim (result else []) == end_of(prefix)
   claim every key: [u8] { key.starts_with(prefix) == is_within(key, prefix, result) } by {
     less_past(key, prefix, common_size(key, prefix))
     if result is some(limit) { less_past(key, limit, common_size(key, limit)) }
@@ -149,6 +161,24 @@ pub proof fn prefix_is_never_empty(starts: [List<u8>], range: Size) {
   claim 1 <= prefix_size(starts, range) <= starts[range].size
 
   if starts[range][0] < 0xff { ends_by_next_byte(starts, range) }
+}
+
+// So a key that starts with a prefix is past it in one step, if it has ranges of its own.
+pub proof fn prefix_is_consumed(starts: [List<u8>], range: Int, prefix: [u8], key: [u8]) {
+  require is_sound(starts), is_in_range(starts, range, key), key.starts_with(prefix)
+  require starts.has(prefix), end_of(prefix).is_empty() or starts.has(end_of(prefix))
+
+  claim prefix.size <= prefix_size(starts, range)
+
+  ends_its_keys(prefix, key)
+  ends_its_keys(prefix, starts[range])
+  is_not_inside(starts, range, key, prefix)
+  if not end_of(prefix).is_empty() { is_not_inside(starts, range, key, end_of(prefix)) }
+  if range + 1 < starts.size {
+    prefix_is_forced(starts[range], starts[range + 1][..], prefix)
+  } else {
+    prefix_is_forced(starts[range], none, prefix)
+  }
 }
 
 // Returns the size of the longest prefix that's shared by all the keys from start up to end.
@@ -212,15 +242,35 @@ pub fn divide(prefixes: [List<u8>], budget: Int) -> List<List<u8>> {
   require budget >= min_count
 
   claim result.size <= budget
-  claim if budget <= max_count { is_sound(result) }
+  claim if result.size <= max_count { is_sound(result) }
 
-  var divider = Divider(List.filled_by(min_count, byte => [u8(byte)]), budget)
-  for prefix in prefixes { divider.add(prefix) }
+  // If there's room for all, it has the starts that they need and no others.
+  claim if budget >= 256 + 2 * prefixes.size { is_just(result, needed_starts(prefixes)) }
+
+  var divider = Divider(single_bytes(), budget)
+  for at, prefix in prefixes {
+    invariant divider.budget == budget
+    invariant if budget >= 256 + 2 * prefixes.size {
+      divider.cuts.size == needed_starts(prefixes[..at]).size() and every start: List<u8> {
+        divider.cuts.has(start) == needed_starts(prefixes[..at]).has(start)
+      }
+    }
+
+    divider.add(prefix)
+  }
+
   divider.starts()
 }
 
+fn single_bytes() -> List<List<u8>> {
+  claim is_sound(result) and result.size == 256
+  claim is_just(result, needed_starts([]))
+
+  List.filled_by(min_count, byte => [u8(byte)])
+}
+
 // Makes a division one prefix at a time.
-pub type Divider { pub readonly budget: Int, cuts: Set<List<u8>> }
+pub type Divider { pub readonly budget: Int, pub readonly cuts: Set<List<u8>> }
   claim @cuts.size <= @budget
   claim every cut in @cuts { 1 <= cut.size <= max_start_size }
   claim every byte in 0..256 { @cuts.has([u8(byte)]) }
@@ -230,7 +280,8 @@ pub fn Divider.new(starts: [List<u8>], budget: Int) -> Divider {
   require starts.size <= budget
   proved require is_sound(starts)
 
-  claim result.budget == budget
+  claim result.budget == budget and result.cuts.size == starts.size
+  claim every start: List<u8> { result.cuts.has(start) == starts.has(start) }
 
   Divider { budget, cuts: Set.of(starts) }
 }
@@ -254,7 +305,9 @@ pub fn Divider.is_full(self) -> Bool { @cuts.size == @budget }
 
 pub fn Divider.starts(self) -> List<List<u8>> {
   claim result.size <= @budget
-  claim if @budget <= max_count { is_sound(result) }
+  claim if result.size <= max_count { is_sound(result) }
+  claim result.size == @cuts.size
+    and every start: List<u8> { result.has(start) == @cuts.has(start) }
 
   starts = @cuts.keys().sorted_by(start => start[..])
   starts

@@ -30,6 +30,7 @@ pub fn plan(sample: [[u8]], fixed: [List<u8>], budget: Int) -> Plan {
 
   claim result.starts.size <= budget
   claim ranges.is_sound(result.starts)
+  claim every start in fixed { result.starts.has(start) }
 
   var starts = copy fixed
   var best = Plan { starts, lengths: [] }, best_cost = F64.infinity()
@@ -146,6 +147,7 @@ fn Survey.next_starts(self, split: Split, fixed: [List<u8>], budget: Int) -> Lis
   proved require ranges.is_sound(fixed)
 
   claim result.size <= budget and ranges.is_sound(result)
+  claim every start in fixed { result.has(start) }
 
   parts = parallel.filled_by(splits.part_count, part => by_class(@candidates(split, part)))
   var divider = Divider(fixed, budget), bytes = List<u8>(), taken = [Size(0); splits.part_count]
@@ -153,7 +155,11 @@ fn Survey.next_starts(self, split: Split, fixed: [List<u8>], budget: Int) -> Lis
   // Most of the candidates are never reached, so they're only sorted a class at a time.
   var batch = List<Candidate>()
   while not divider.is_full() and take_class(parts, edit taken, edit batch) {
+    invariant every start in fixed { divider.cuts.has(start) }
+
     for best in batch {
+      invariant every start in fixed { divider.cuts.has(start) }
+
       bytes.clear()
       bytes.extend(@prefixes[best.first].bytes)
       if best.second is some(second) { bytes.extend(@prefixes[second].bytes) }

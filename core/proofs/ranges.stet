@@ -104,3 +104,41 @@ pub proof fn first_start_is_zero(starts: [List<u8>]) {
 
   claim starts.size > 0 and starts[0] == [0]
 }
+
+proof fn ends_its_keys(prefix: [u8], key: [u8]) {
+  spec end = end_of(prefix)
+  claim key.starts_with(prefix) == (not key.less(prefix) and (end.is_empty() or key.less(end)))
+
+  less_past(key, prefix, common_size(key, prefix))
+  less_past(key, end, common_size(key, end))
+}
+
+// No start is inside a range.
+proof fn is_not_inside(starts: [List<u8>], range: Int, key: [u8], start: [u8]) {
+  require is_sound(starts), is_in_range(starts, range, key), starts.has(start)
+
+  claim if key.less(start) {
+    range + 1 < starts.size and not start.less(starts[range + 1])
+  } else {
+    not starts[range].less(start)
+  }
+
+  at = starts.find_where(other => other == start) else 0
+  if at <= range { starts_ascend(starts, at, range) } else { starts_ascend(starts, range + 1, at) }
+}
+
+// A range that's among a prefix's keys is known to share all of it.
+proof fn prefix_is_forced(start: [u8], end: [u8]?, prefix: [u8]) {
+  require start.starts_with(prefix), is_within(start, start, end)
+  require end_of(prefix).is_empty() or (end is some(limit) and not end_of(prefix).less(limit))
+  decreases prefix.size
+
+  claim prefix.size <= forced_size(start, end)
+
+  if prefix.is_empty() { return }
+  if end is some(limit) and limit[0] == start[0] {
+    prefix_is_forced(start[1..], limit[1..], prefix[1..])
+  } else {
+    prefix_is_forced(start[1..], none, prefix[1..])
+  }
+}
