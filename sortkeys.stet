@@ -81,6 +81,10 @@ spec fn Table.encodes(self, key: [u8], bytes: [u8]) -> Bool { @format().encodes(
 pub fn train(sample: [[u8]], budget: Int = 4096, prefixes: [[u8]] = []) -> Table
     fails BudgetTooSmall | PrefixTooLong | TooManyPrefixes {
   claim fails == (budget < 256 or not can_learn(prefixes, budget))
+  claim if fails PrefixTooLong { position } {
+    prefixes[position].size > 255 and every prefix in prefixes[..position] { prefix.size <= 255 }
+  }
+
   claim if succeeds { result.entry_count() <= budget }
   claim if succeeds {
     every prefix in prefixes { result.has_learned(prefix) }
@@ -139,6 +143,29 @@ proof fn Table.learns(self, prefix: [u8]) {
 spec fn can_learn(prefixes: [[u8]], budget: Int) -> Bool {
   (every prefix in prefixes { prefix.size <= 255 })
     and ranges.needed_starts(prefixes).size() <= min(budget, 1 << 20)
+}
+
+// Only the set of named prefixes matters, and not their order, their repeats or the empty one.
+pub proof fn only_the_set_matters(sample: [[u8]], budget: Int, a: [[u8]], b: [[u8]]) {
+  require every prefix in a { prefix.is_empty() or b.has(prefix) }
+  require every prefix in b { prefix.is_empty() or a.has(prefix) }
+
+  claim if train(sample, budget, a) returns first {
+    if train(sample, budget, b) returns second { first.format().plan == second.format().plan }
+  }
+
+  prove every x: [List<u8>] {
+    every y: [List<u8>] {
+      if ranges.is_sound(x)
+          and ranges.is_sound(y)
+          and ranges.is_just(x, ranges.needed_starts(a))
+          and ranges.is_just(y, ranges.needed_starts(b)) {
+        x == y
+      }
+    }
+  } by {
+    ranges.same_prefixes_need_same_starts(a, b, x, y)
+  }
 }
 
 // Returns how many ranges the table has.

@@ -142,3 +142,29 @@ proof fn prefix_is_forced(start: [u8], end: [u8]?, prefix: [u8]) {
     prefix_is_forced(start[1..], none, prefix[1..])
   }
 }
+
+proof fn is_needed(prefixes: [[u8]], start: List<u8>) {
+  decreases prefixes.size
+
+  claim needed_starts(prefixes).has(start)
+    == (needed_starts([]).has(start)
+      or (not start.is_empty()
+        and any prefix in prefixes { start == prefix or start == end_of(prefix) }))
+
+  if not prefixes.is_empty() { is_needed(prefixes[..prefixes.size - 1], start) }
+}
+
+pub proof fn same_prefixes_need_same_starts(a: [[u8]], b: [[u8]], x: [List<u8>], y: [List<u8>]) {
+  require every prefix in a { prefix.is_empty() or b.has(prefix) }
+  require every prefix in b { prefix.is_empty() or a.has(prefix) }
+  require is_sound(x), is_just(x, needed_starts(a)), is_sound(y), is_just(y, needed_starts(b))
+
+  claim x == y
+
+  prove every start: List<u8> { x.has(start) == y.has(start) } by {
+    is_needed(a, start)
+    is_needed(b, start)
+  }
+
+  same_members_sorted(x, y, (low, high) => low.less(high))
+}
