@@ -142,7 +142,7 @@ proof fn Table.learns(self, prefix: [u8]) {
 // Whether a table within the budget can give each prefix ranges of its own.
 spec fn can_learn(prefixes: [[u8]], budget: Int) -> Bool {
   (every prefix in prefixes { prefix.size <= 255 })
-    and ranges.needed_starts(prefixes).size() <= min(budget, 1 << 20)
+    and ranges.needed_starts(prefixes).size <= min(budget, 1 << 20)
 }
 
 // Only the set of named prefixes matters, and not their order, their repeats or the empty one.

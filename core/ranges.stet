@@ -107,22 +107,26 @@ pub spec fn end_of(prefix: [u8]) -> [u8] {
 
 // The starts that it takes for each prefix to have ranges of its own. They're every single byte,
 // and where each prefix's keys begin and end.
-pub spec fn needed_starts(prefixes: [[u8]]) -> SpecSet<List<u8>> {
+pub spec fn needed_starts(prefixes: [[u8]]) -> [[u8]] {
   decreases prefixes.size
 
-  claim result.size() <= 256 + 2 * prefixes.size and not result.has([])
+  claim result.size <= 256 + 2 * prefixes.size and not result.has([])
   claim every prefix in prefixes {
     (prefix.is_empty() or result.has(prefix))
       and (end_of(prefix).is_empty() or result.has(end_of(prefix)))
   }
 
-  last = prefixes.last() else return SpecSet.of(range_list(0, 256).map(byte => [u8(byte)]))
-  needed_starts(prefixes[..prefixes.size - 1]).with_key(last).with_key(end_of(last)).without([])
+  last = prefixes.last() else return range_list(0, 256).map(byte => [u8(byte)])
+  with_start(with_start(needed_starts(prefixes[..prefixes.size - 1]), last), end_of(last))
 }
 
-// Whether a list has each of a set's starts once, and nothing else.
-pub spec fn is_just(starts: [List<u8>], set: SpecSet<List<u8>>) -> Bool {
-  starts.size == set.size() and every start: List<u8> { starts.has(start) == set.has(start) }
+spec fn with_start(starts: [[u8]], start: [u8]) -> [[u8]] {
+  if start.is_empty() or starts.has(start) { starts } else { starts + [start] }
+}
+
+// Whether these are the needed starts and no others, in any order.
+pub spec fn is_just(starts: [List<u8>], needed: [[u8]]) -> Bool {
+  starts.size == needed.size and every start: List<u8> { starts.has(start) == needed.has(start) }
 }
 
 // Returns the first key after all those that start with the prefix, or none if they never end.
@@ -251,7 +255,7 @@ pub fn divide(prefixes: [List<u8>], budget: Int) -> List<List<u8>> {
   for at, prefix in prefixes {
     invariant divider.budget == budget
     invariant if budget >= 256 + 2 * prefixes.size {
-      divider.cuts.size == needed_starts(prefixes[..at]).size() and every start: List<u8> {
+      divider.cuts.size == needed_starts(prefixes[..at]).size and every start: List<u8> {
         divider.cuts.has(start) == needed_starts(prefixes[..at]).has(start)
       }
     }

@@ -10,6 +10,7 @@ fn main() {
   Console.print("{is_before(table, "ab", "abd")}")
   Console.print("{is_between(table, "abd", "ab", "b")}")
   Console.print("{has_prefix(table, "abd", "ab")}")
+  Console.print("{size_if_named("archive/2027/q", "archive/2027/") <= 8}")
 
   var move = Move(table, advised_table(table, "abd"))
   Console.print(moved(edit move, "abd").utf8_lossy())
@@ -69,6 +70,16 @@ fn has_prefix(table: Table, key: [u8], prefix: [u8]) -> Bool {
   claim result == key.starts_with(prefix)
 
   table.span_with_prefix(prefix).has(table.encode(key))
+}
+
+fn size_if_named(key: [u8], prefix: [u8]) -> Int {
+  require key.starts_with(prefix), prefix.size <= 255
+
+  claim succeeds and result <= 4 + 4 * (key.size - prefix.size)
+
+  // This isn't needed either, and is here so that an importer proves it.
+  proof sortkeys.only_the_set_matters([], 258, [prefix], [prefix, prefix])
+  sortkeys.train([], 258, [prefix]).encode(key).size
 }
 
 fn advised_table(current: Table, key: [u8]) -> Table {

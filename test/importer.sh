@@ -19,6 +19,7 @@ abd
 true
 true
 true
+true
 abd
 true
 true
