@@ -30,7 +30,7 @@ fn main() {
 
 | Call | What it does |
 |-|-|
-| `train(sample, budget = 4096)` | Returns a table of at most `budget` entries. It fails if that's under 256. |
+| `train(sample, budget = 4096, prefixes = [])` | Returns a table of at most `budget` entries, which has learned each of the named `prefixes`. It fails if the budget is under 256, or a prefix is too long, or they don't all fit. |
 | `encode(key)` | Returns the key's encoding. `encode_into(key, edit out)` appends it to a buffer. |
 | `decode(encoded)` | Returns the key. It fails if no key has that encoding. |
 | `decode_trusted_into(encoded, edit out)` | Appends the key to a buffer, and never fails. It's a little faster. |
@@ -59,6 +59,39 @@ demo/main.stet is a small index to start from. Build it with `stet build demo/ma
   10 MB, and a handmade table of that size 25 MB. A table has at most 2^20 entries, whatever the
   budget, and prefixes of at most 255 bytes. Keys can be of any size.
 - **Training uses several cores,** and gives the same table on any number of them.
+
+## Naming prefixes ahead of time
+If you know what's coming before any sample shows it, such as next year's dates or a new tenant, name
+its prefixes. Each is learned even if no key in the sample has it, and the sample decides the rest.
+
+```stet
+import keys/sortkeys
+
+fn event(year: Int, n: Int) -> Text { "tenant/{n % 40}/events/{year}/{n.zero_pad(10)}" }
+
+fn main() {
+  this_year = List.filled_by(5000, n => event(2026, n))
+  next_year = List.filled_by(40, tenant => "tenant/{tenant}/events/2027/")
+  sample = this_year.map(key => key.bytes)
+  unprepared = sortkeys.train(sample)
+  prepared = sortkeys.train(sample, prefixes: next_year.map(prefix => prefix.bytes))
+
+  key = event(2027, 5_000_017)
+  Console.print("{unprepared.encode(key).size} bytes")  // 26 bytes
+  Console.print("{prepared.encode(key).size} bytes")  // 7 bytes
+}
+```
+
+- **A key that starts with a named prefix takes at most four bytes, plus four for each byte after it.**
+  What comes after is only short if it's like the sample, so name as much of a key as you know.
+- The list's order and repeats don't matter, and the empty prefix is ignored. One prefix may start with
+  another.
+- **A prefix can have at most 255 bytes.** `PrefixTooLong` has the `position` of the first that's longer.
+- **Each prefix takes up to two of the budget's entries,** on top of the 256 that every table has, so the
+  usual budget has room for at least 1,920. Leave some for the sample. If they don't all fit, training
+  fails with `TooManyPrefixes`, which has the entries that are `needed` and `allowed`.
+- Long and varied prefixes cost memory. The most that a table can have, 524,160 random ones of 255
+  bytes, took 7 GB and 50 s to train.
 
 ## Moving to a better table
 Tables go stale. Dated event keys of 40 bytes take 4 in the sample's year, and 35 in the next. A
@@ -122,7 +155,7 @@ fn main() {
 |-|-|
 | `Sampler(capacity, seed)` | Holds at most `capacity` keys. It fails if that's under 1. |
 | `offer(key)`, `sample()` | Offer a key, and return those that are held. Every offer is equally likely to be held, and the same seed and offers give the same sample. |
-| `advise(current, sample, budget = 4096, least_saving = 10)` | Holds out a fifth of the sample, and trains a `candidate` on the rest. Returns that, the `held_out` positions, their `plain_bytes`, `current_bytes` and `candidate_bytes`, and a `verdict`. That's `:switch` if the candidate's total is smaller by at least `least_saving` percent, and otherwise `:keep`. It fails for under 100 keys, a percentage outside 0 to 100, or a budget under 256. |
+| `advise(current, sample, budget = 4096, least_saving = 10, prefixes = [])` | Holds out a fifth of the sample, and trains a `candidate` on the rest, with the named `prefixes`. Returns that, the `held_out` positions, their `plain_bytes`, `current_bytes` and `candidate_bytes`, and a `verdict`. That's `:switch` if the candidate's total is smaller by at least `least_saving` percent, and otherwise `:keep`. It fails for under 100 keys, a percentage outside 0 to 100, or a budget or prefixes that `train` refuses. |
 | `Move(old_table, new_table)` | Starts a move, with every key on the old side. You can read its `old_table`, `new_table` and `frontier`. |
 | `step(batch, width = none)` | Takes old encodings in order, padded or not, and returns the new ones, padded with zeros to any width. The last key becomes the frontier. |
 | `finish()` | Puts every key on the new side. |
@@ -141,8 +174,13 @@ A step that's refused changes nothing. Its failure has the first bad `position`,
 - **Save the move in the same transaction as each step's results,** and save the new table before the
   first. If that transaction fails, resume from what was last saved. The saved move has the frontier's
   key in it, not encoded.
-- **Take advice on recent keys, with few repeats.** Keys that the current table was trained on flatter
-  it, and a held-out key that's repeated in the rest of the sample flatters the candidate.
+- **Advice's totals only hold for keys like its sample, but a move recodes the whole index.** On the
+  last 30 days of a year's dated events, advice measured 4 bytes a key, but the whole index took 27
+  under that candidate. So sample all the keys that you'll keep, as the example does, and name the
+  prefixes of those to come. What a named prefix will save on keys that aren't in the sample isn't
+  counted, so the verdict can be `:keep` though the candidate suits them far better.
+- **Take advice on a sample with few repeats.** A held-out key that's repeated in the rest of the sample
+  flatters the candidate, and keys that the current table was trained on flatter that one.
 
 ## Size and speed
 These are means for a million made-up keys of each kind, on one 2.1 GHz core. Each table has 4,096
@@ -176,7 +214,14 @@ These hold for every table, trained or loaded, and for the tuned code that reall
 - An encoding is at most four times its key's size, and never ends in a zero byte.
 - Encoding, decoding and making a span always end, and never panic on any bytes, though they can run
   out of memory. The calls that append leave what's already in the buffer alone.
-- A trained table never has more entries than its budget, and training only refuses a budget under 256.
+- A trained table never has more entries than its budget. Training refuses just a budget under 256, a
+  named prefix of over 255 bytes, or prefixes that need more entries than the budget or 2^20. They need
+  one for each single byte and each place where a prefix's keys begin or end. If it says that a prefix
+  is too long, that's the first that is.
+- **A key that starts with a named prefix takes at most four bytes, plus four for each byte after it,**
+  under any table that training returns, or that advice gives as its candidate.
+- **Tables that are trained with the same sample, budget and set of named prefixes have the same plan,**
+  whatever the list's order, repeats and empty prefixes.
 - Training gives sound ranges: they're in order, and each single byte starts one. Each such range has
   a prefix of at least a byte, which all its keys start with.
 - A table's plan is its ranges and the lengths of their codes. `to_bytes` saves the plan that the table
@@ -212,20 +257,26 @@ So are the indexes and sums in those calls that aren't proved safe.
 
 ## What's only tested
 - **Training, saving and loading end, and don't panic.** They're tried on generated samples, weights and
-  plans, on a table of a million entries, and on a key of ten million bytes.
+  plans, on a table of a million entries, on half a million named prefixes, and on a key of ten million
+  bytes.
 - **A plan's bytes read back as that plan,** which is the one unproved step in saving and loading a
   table. That's tried on generated plans, on one of a million entries, and on a file that the first
   version saved. A saved table that's cut short anywhere, or has a bit changed in any byte, is refused.
 - **Training gives the same table on any number of cores.** test/cores.sh compares 16 tables on 1, 2, 3,
-  4 and 7. It also gives the same tables as a plain trainer with no shortcuts.
+  4 and 7. It also gives the same tables as a plain trainer with no shortcuts, with or without named
+  prefixes.
+- **With nothing named, training gives the table that it gave before prefixes could be named,** as
+  compared with a fixed fingerprint.
+- Which failure training or advice gives for what it refuses, and the numbers in `TooManyPrefixes`.
 - **Keys like the sample get shorter,** given a large sample with few repeats. No claim is about how
   well they compress. test/large.stet has a limit for each kind of key.
 - **A program that imports the package can be released, and can rely on its claims.** test/importer.sh
   proves demo/caller.stet in a project of its own, and that relies on order, round trips, spans, the
-  budget and moves. slow/release.sh releases the examples above, and is run by hand.
+  budget, named prefixes and moves. slow/release.sh releases the examples above, and is run by hand.
 - **Samples are fair, and repeat with their seed.** That's counted over 10,000 seeds. The positions that
   advice holds out are spread evenly over a sorted sample, and over cycles of up to 47 kinds.
-- **Advice's candidate is what training gives on the rest, and its totals are the held-out keys' sizes.**
+- **Advice's candidate is what training gives on the rest with the named prefixes, and its totals are the
+  held-out keys' sizes.**
 - **A table keeps its fingerprint** when it's saved and loaded, and in later versions, as compared with
   a fixed one. That other tables have others rests on SHA-256.
 - **A saved move that's cut short anywhere, or has any bit changed, is refused,** and those that the

@@ -27,6 +27,12 @@ END
 
 run_example 2
 diff - printed <<END
+26 bytes
+7 bytes
+END
+
+run_example 3
+diff - printed <<END
 switch
 1000 + 4000
 2000 + 3000
