@@ -127,7 +127,6 @@ pub proof fn Format.limits_growth_after(self, prefix: [u8], key: [u8], encoded: 
 
   @first_step(key)
   symbol = @symbol_of(key)
-  @compare(key, symbol)
   ranges.prefix_is_consumed(@plan.starts, symbol - 1, prefix, key)
   prove @bits(key).size <= 32 + 32 * (key.size - prefix.size)
 }

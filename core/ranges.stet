@@ -176,8 +176,6 @@ pub proof fn prefix_is_consumed(starts: [List<u8>], range: Int, prefix: [u8], ke
 
   ends_its_keys(prefix, key)
   ends_its_keys(prefix, starts[range])
-  is_not_inside(starts, range, key, prefix)
-  if not end_of(prefix).is_empty() { is_not_inside(starts, range, key, end_of(prefix)) }
   if range + 1 < starts.size {
     prefix_is_forced(starts[range], starts[range + 1][..], prefix)
   } else {
@@ -253,7 +251,6 @@ pub fn divide(prefixes: [List<u8>], budget: Int) -> List<List<u8>> {
 
   var divider = Divider(single_bytes(), budget)
   for at, prefix in prefixes {
-    invariant divider.budget == budget
     invariant if budget >= 256 + 2 * prefixes.size {
       divider.cuts.size == needed_starts(prefixes[..at]).size and every start: List<u8> {
         divider.cuts.has(start) == needed_starts(prefixes[..at]).has(start)

@@ -158,8 +158,6 @@ fn Survey.next_starts(self, split: Split, fixed: [List<u8>], budget: Int) -> Lis
     invariant every start in fixed { divider.cuts.has(start) }
 
     for best in batch {
-      invariant every start in fixed { divider.cuts.has(start) }
-
       bytes.clear()
       bytes.extend(@prefixes[best.first].bytes)
       if best.second is some(second) { bytes.extend(@prefixes[second].bytes) }

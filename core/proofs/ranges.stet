@@ -108,23 +108,6 @@ pub proof fn first_start_is_zero(starts: [List<u8>]) {
 proof fn ends_its_keys(prefix: [u8], key: [u8]) {
   spec end = end_of(prefix)
   claim key.starts_with(prefix) == (not key.less(prefix) and (end.is_empty() or key.less(end)))
-
-  less_past(key, prefix, common_size(key, prefix))
-  less_past(key, end, common_size(key, end))
-}
-
-// No start is inside a range.
-proof fn is_not_inside(starts: [List<u8>], range: Int, key: [u8], start: [u8]) {
-  require is_sound(starts), is_in_range(starts, range, key), starts.has(start)
-
-  claim if key.less(start) {
-    range + 1 < starts.size and not start.less(starts[range + 1])
-  } else {
-    not starts[range].less(start)
-  }
-
-  at = starts.find_where(other => other == start) else 0
-  if at <= range { starts_ascend(starts, at, range) } else { starts_ascend(starts, range + 1, at) }
 }
 
 // A range that's among a prefix's keys is known to share all of it.
