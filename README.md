@@ -8,7 +8,7 @@ what's left of a key, writes its code and consumes its prefix.
 
 ## Using it
 Add this folder to your program with `stet add DIR keys/sortkeys`. Your program proves the claims
-that it depends on again, so its first `stet prove` or release takes about a minute.
+that it depends on again, so its first `stet prove` or release takes a minute or two.
 
 ```stet
 import keys/sortkeys
@@ -270,9 +270,9 @@ So are the indexes and sums in those calls that aren't proved safe.
 - Which failure training or advice gives for what it refuses, and the numbers in `TooManyPrefixes`.
 - **Keys like the sample get shorter,** given a large sample with few repeats. No claim is about how
   well they compress. test/large.stet has a limit for each kind of key.
-- **A program that imports the package can be released, and can rely on its claims.** test/importer.sh
+- **A program that imports the package can be released, and can rely on its claims.** slow/importer.sh
   proves demo/caller.stet in a project of its own, and that relies on order, round trips, spans, the
-  budget, named prefixes and moves. slow/release.sh releases the examples above, and is run by hand.
+  budget, named prefixes and moves. slow/release.sh releases the examples above. Both are run by hand.
 - **Samples are fair, and repeat with their seed.** That's counted over 10,000 seeds. The positions that
   advice holds out are spread evenly over a sorted sample, and over cycles of up to 47 kinds.
 - **Advice's candidate is what training gives on the rest with the named prefixes, and its totals are the

@@ -1,6 +1,7 @@
 #!/bin/sh
 # A program that adds this package can rely on its claims. Such a program proves them again,
 # more strictly than the package does, so only a project of its own can show that.
+# That takes about 90 s the first time. Run it from the package's folder, after any change to a claim.
 set -eu
 
 package=$PWD
