@@ -203,48 +203,58 @@ bench/load.stet times the whole work of four indexes, from training to decoding,
 2.9 s.
 
 ## What's proved
-These hold for every table, trained or loaded, and for the tuned code that really runs.
+These hold for every table, trained or loaded, and for the tuned code that really runs. An encoding may
+be padded with zeros wherever it's compared, decoded or moved.
+
+**Keys and searches**
 - **Any two keys compare the same way before and after encoding,** even if one is a prefix of the
-  other. Different keys stay in order however many zeros their encodings are padded with.
-- **Every key comes back exactly,** from `decode` or `decode_trusted_into`, padded or not.
-- **`decode` refuses all other bytes.** That includes the answers that it settles by the 29 bits after
-  each code, without encoding them again.
-- **A span has exactly the keys between its bounds, or with its prefix,** once they're encoded, padded
-  or not.
-- An encoding is at most four times its key's size, and never ends in a zero byte.
-- Encoding, decoding and making a span always end, and never panic on any bytes, though they can run
-  out of memory. The calls that append leave what's already in the buffer alone.
-- A trained table never has more entries than its budget. Training refuses just a budget under 256, a
-  named prefix of over 255 bytes, or prefixes that need more entries than the budget or 2^20. They need
-  one for each single byte and each place where a prefix's keys begin or end. If it says that a prefix
-  is too long, that's the first that is.
+  other. Equal keys only stay equal if they're padded alike.
+- **Every key comes back exactly,** from `decode` or `decode_trusted_into`.
+- **`decode` refuses all bytes that aren't a key's encoding.**
+- **A span has the encodings of exactly the keys between its bounds, or with its prefix.**
+- Before padding, an encoding is at most four times its key's size, and never ends in a zero byte.
+- The calls that append leave what's already in the buffer alone.
+- Encoding, decoding, making spans, `locate` and `step` always end, and never panic on any bytes, though
+  they can run out of memory.
+
+**Training**
+- **A trained table never has more entries than its budget.**
 - **A key that starts with a named prefix takes at most four bytes, plus four for each byte after it,**
   under any table that training returns, or that advice gives as its candidate.
-- **Tables that are trained with the same sample, budget and set of named prefixes have the same plan,**
-  whatever the list's order, repeats and empty prefixes.
-- Training gives sound ranges: they're in order, and each single byte starts one. Each such range has
-  a prefix of at least a byte, which all its keys start with.
-- A table's plan is its ranges and the lengths of their codes. `to_bytes` saves the plan that the table
-  was made from, and tables with the same plan encode alike. Once `from_bytes` has read a plan, it
-  refuses it just if it's unsound, and otherwise the table has that plan.
-- **At every stage of a move, a search's two spans have exactly its keys, each on its own side alone,**
-  padded or not. That's the side that `locate` gives, with the key's encoding there. Every key on the
-  new side is below every key on the old, and no step puts a key back on the old side.
-- **A step moves all of its keys exactly, or none.** It's refused just if the batch has a bad position,
-  gives the first, and then changes nothing. Otherwise it returns the new table's encodings, at the
-  width, and the last key is the frontier. Steps, lookups and a move's spans always end and never
-  panic, though they can run out of memory.
+- **The order of the named prefixes, their repeats and the empty one don't change how keys are encoded,**
+  given the same sample and budget. That the number of cores doesn't either is only tested.
+- Training only refuses a budget under 256, a named prefix of over 255 bytes, or prefixes that need more
+  entries than the budget or 2^20, and it always refuses those. If it says that a prefix is too long,
+  that's the first that is.
+
+**Saving and loading**
+- A table's *plan* is its ranges and the lengths of their codes. Tables with the same plan encode alike.
+- `to_bytes` saves the table's plan. `from_bytes` gives a table with the plan that it reads, and refuses
+  that plan just if it isn't a valid one. That it reads the same plan as was saved is only tested.
+
+**Moves**
+- **At every stage of a move, a search's two spans have exactly its keys, each on its own side alone.**
+  That's the side that `locate` gives, with the key's encoding there. A move can't see your index, so
+  it's up to you not to skip keys.
+- Every key on the new side is below every key on the old, and no step puts a key back on the old side.
+- **A step moves all of its keys exactly, or none.** It's refused just if some item isn't an old encoding,
+  is out of order, is already moved or is too wide. It then gives the first such position, and changes
+  nothing. Otherwise it returns the new table's encodings, at the width, and the last key is the frontier.
 - **A saved move resumes at the same frontier,** given tables with the same fingerprints, and is refused
-  with any others. A move's answers depend only on its frontier and its tables.
+  if either fingerprint differs. That a fingerprint tells one table from another is only tested.
+
+**Sampling and advice**
 - A sampler holds every offer until it's full, never more than its capacity, and only keys that it was
   offered.
-- Advice holds out a fifth of the positions, rounded down, and its verdict follows from the totals that
-  it returns. It only refuses what's listed above. The totals themselves are only tested.
+- Advice's `held_out` is a fifth of the sample's positions, rounded down, and its verdict follows from
+  the totals that it returns. That the candidate isn't trained on those positions, and that the totals
+  are right, are only tested.
+- Advice only refuses a sample of under 100 keys, a percentage outside 0 to 100, or a budget or prefixes
+  that training refuses.
 
-The claims are in sortkeys.stet, move.stet, sampler.stet and advice.stet, apart from those on ranges
-(core/ranges.stet, core/training.stet) and on the order of padded keys. That one is in
-core/format.stet, which says plainly what a key's encoding is. The automaton, the search and the
-decoder are each proved to follow it, by the lemmas in core/proofs/.
+The claims are in sortkeys.stet, move.stet, sampler.stet and advice.stet, apart from the one on the order
+of padded keys. That's in core/format.stet, which says plainly what a key's encoding is. The encoders and
+the decoder are proved to follow it, by the lemmas in core/proofs/.
 
 ## What's checked as it runs
 The proofs about training, sampling, advice, saving and loading, and starting or resuming a move only
