@@ -1,5 +1,73 @@
 # Reviews
 
+## 2027-01-07, at 56fe435
+**Two bugs found. Both stop an importer's release, and neither gives a wrong encoding.** To see them, run
+`stet new user tool empty`, and in that folder `stet add DIR keys/sortkeys` (stet 20270105-b000e3838).
+
+### Bugs
+1. **A program that keeps its table in a constant can't be proved or released.** This is src/main.stet:
+   ```stet
+   import keys/sortkeys { Table }
+
+   const table: Table = trained()
+
+   fn trained() -> Table { sortkeys.train([]) catch _ { panic("the budget is large enough") } }
+
+   fn main() { Console.print(table.decode(table.encode("abab")).utf8_lossy()) }
+   ```
+   - **The right answer** is a release that prints `abab`. Rule 8 in NOTES.md says that a program that
+     imports the package can be proved and released, and so does README.md.
+   - **What happened:** `stet run` prints `abab`, but `stet prove` and `stet release` fail with "2 claims
+     aren't proved", at the package's core/automaton.stet:55 and core/coder.stet:19. Each says "the prover
+     wasn't run on it, because it leads to code that isn't covered", and that it may be Stet's fault.
+   - A constant that's loaded by `Table.from_bytes` from an embedded file fails in the same way, and that's
+     a natural way to ship a fixed table. That program is released if `main` loads the table. So is one
+     whose constant is of a small type of its own with a claim.
+2. **A module under `must not panic` can't call what README.md says never panics.** This is
+   src/lookup.stet, and `main`, which has no `must` line, calls it with `sortkeys.train([])` and `"abab"`:
+   ```stet
+   must not panic
+
+   import keys/sortkeys { Table }
+
+   pub fn encoded(table: Table, key: [u8]) -> List<u8> { table.encode(key) }
+   ```
+   - **The right answer** is a release. README.md says that encoding is proved never to panic, and that an
+     importer can be released and can rely on the package's claims.
+   - **What happened:** `stet prove` and `stet release` fail with "`encode` may panic", at
+     core/encoder.stet:95 "and 11 other places". `stet prove` also refuses `decode`,
+     `decode_trusted_into`, both kinds of span, `locate` and `step`. I saw no real panic.
+   - With `claim never panics` in the function in place of the `must` line, it's released. With both, it isn't.
+
+### What else I tried
+The last review covered generated cases, names and sizes, so I looked at other callers and other keys.
+- Libraries built for Python, JavaScript and Wasm agree on 60 tables' fingerprints and encodings, and on
+  samples and advice. The package itself can be released. So can libraries for Python and JavaScript, a
+  program under `must only panic explicitly`, and one whose tasks share a move and a sampler.
+- 32 trainings at once, in threads and in tasks, give the same tables as they do alone. So does one after
+  19 that were stopped by a limit on processor time.
+- 30 shapes of key at six budgets kept their order and came back, with saved and loaded tables. They
+  included keys padded with spaces, zeros or 0xff, UTF-16 and UTF-32, packed integers, and shared prefixes
+  of up to 4,000 bytes. So did keys under tables of 65,533 to 65,537 entries.
+- A sample of 255 MB trained in 5 s and 2 GB. 20,000 random keys of 255 bytes, each given twice with no
+  limit on entries, took 31 s. A move with a frontier of 300 MB resumed.
+- A saved move given as a table, a table given as a move, a table given twice, bytes added at the end and
+  a file of zeros are all refused. The benchmark copes with empty, binary, missing and piped files.
+
+### For the owner to decide
+None of these breaks a stated rule. Sizes are means for new keys, after training on 20,000.
+1. **Should training do better on keys with few letters and no pattern?** Random strings of 100 letters
+   from `ACGT` take 41.0 bytes, where 25 would do. The table keeps just its 256 entries at any budget, and
+   with 500,000 keys too. Naming all 256 strings of four letters gives 28.5 bytes, with 768 entries.
+2. **Should a larger budget be able to give a worse table?** Keys of three big-endian 64-bit numbers, at
+   random below 50, 10^5 and 10^9, take 8.1 bytes at a budget of 1,024, 9.2 at the usual one and 10.7 at
+   65,536. The sample's own keys grow too, from 8.0 to 9.0. README.md says "usually shorter".
+3. **What should an index of fixed width do about a key that no longer fits?** Advice gives totals, and
+   not the widest key, and a move has no call to go back. I took 200,000 events of 2027 and the key
+   `tenant/0020/events/2026-01-01/0000000020/attachments/1`, which all fit in 51 bytes under a table trained
+   on 2026's. Advice said `:switch`. The events then need at most 9 bytes, but that key needs 65, which a
+   move at a width of 16 only found after 100,000 keys. README.md doesn't say to measure every key first.
+
 ## 2027-01-07, at d1c4b64
 **No bug found.**
 
