@@ -1,9 +1,7 @@
 # Notes
 
 ## Open questions about the spec
-- **What should happen if the named prefixes don't fit in the budget?** Every one has to be learned, and
-  a table can't exceed its budget or 2^20 entries, so no table would do. Here training and advice fail
-  with `TooManyPrefixes`, which says how many entries they need.
+None.
 
 ## What must always hold
 1. Any two keys compare the same way after encoding as before, even if one is a prefix of the other.
@@ -26,6 +24,8 @@
     plus four for each byte after that prefix.
 16. The same sample, budget and set of named prefixes give the same table. The list's order, its
     repeats and the empty prefix don't matter.
+17. Named prefixes that don't fit in the budget, or in 2^20 entries, are refused, with the entries that
+    are needed and allowed.
 
 ## Other rules
 - Keys and encodings are compared byte by byte, unsigned, and a prefix comes before the keys that

@@ -322,6 +322,9 @@ test "named prefixes are refused just if they don't fit in the budget" {
     expect train_on(keys, needed - 1, names) fails TooManyPrefixes { needed, allowed: needed - 1 }
   }
 
+  pair = keys_of(["ab", "cd"])
+  expect train_on([], 259, pair) fails TooManyPrefixes { needed: 260, allowed: 259 }
+  expect train_on([], 260, pair).entry_count() == 260
   expect train_on([], 256, keys_of(["", "a", "z"])).entry_count() == 256
   expect "{TooManyPrefixes { needed: 336, allowed: 300 }}"
     == "a table with these prefixes needs 336 entries, but it can only have 300"
