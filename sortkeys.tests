@@ -1,7 +1,7 @@
 import codec
 
 import ./core/samples {
-  Letter, all_keys, keys_of, new_event_prefixes, new_events, old_events, spell, views,
+  Letter, all_keys, keys_of, new_event_prefixes, new_events, old_events, orders, spell, views,
 }
 
 fn train_on(keys: [List<u8>], budget: Int, prefixes: [List<u8>] = []) -> Table {
@@ -50,6 +50,43 @@ test "a key sorts before the keys that extend it, even by zeros" {
 test "keys like the sample get shorter" {
   key = address(1000)
   expect shop_table().encode(key).size <= key.size / 4
+}
+
+// Returns the mean size of 10,000 later orders, once they've kept their order and come back.
+fn mean_for_orders(
+  sample: [List<u8>],
+  tenant_count: Size,
+  digits: Size,
+  budget: Int = 4096,
+) -> F64 {
+  table = train_on(sample, budget)
+  later = orders(40_000, 50_000, tenant_count, digits)
+  expect table.entry_count() <= budget
+  expect_kept(table, later.sorted())
+  F64(table.encoded_size(views(later))) / F64(later.size)
+}
+
+test "long tenant ids are learned" {
+  expect orders(1, 2, 1000, 32)
+    == keys_of(["tenant/6b86b273ff34fce19d6b804eff5a3f57/orders/007919"])
+  (tenant_count, digits) = each((1000, 32), (1000, 64), (300, 64))
+  expect mean_for_orders(orders(0, 40_000, tenant_count, digits), tenant_count, digits) < 7.0
+}
+
+test "long tenant ids are learned from a sorted sample" {
+  expect mean_for_orders(orders(0, 40_000, 1000, 64).sorted(), 1000, 64) < 7.0
+}
+
+test "long tenant ids are learned from ten keys each" {
+  expect mean_for_orders(orders(0, 10_000, 1000, 64), 1000, 64) < 7.0
+}
+
+test "tenants that don't all fit still shrink" {
+  expect mean_for_orders(orders(0, 40_000, 5000, 32), 5000, 32) <= 23.8
+}
+
+test "a larger budget has room for more tenants" {
+  expect mean_for_orders(orders(0, 40_000, 5000, 32), 5000, 32, 65_536) < 7.0
 }
 
 test "a budget that can't cover every byte is refused" {

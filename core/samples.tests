@@ -1,5 +1,8 @@
 // Keys for the tests of several modules.
 
+import codec
+import sha256
+
 // Keys that are made of a few bytes often share prefixes. These are the bytes at which something
 // special happens: the padding, the two ends of the order, and their neighbors.
 pub table Letter | byte: u8 {
@@ -41,4 +44,13 @@ pub fn new_events() -> List<List<u8>> { List.filled_by(20_000, n => event(2027, 
 // How each tenant's events of 2027 begin.
 pub fn new_event_prefixes() -> List<List<u8>> {
   List.filled_by(40, tenant => copy "tenant/{tenant.zero_pad(4)}/events/2027-".bytes)
+}
+
+// The orders from `first` up to `end`, of tenants whose ids have this many hex digits.
+pub fn orders(first: Int, end: Int, tenant_count: Size, digits: Size) -> List<List<u8>> {
+  ids = List.filled_by(tenant_count, tenant => codec.hex(sha256.sha256("{tenant}")))
+  List.filled_by(end - first, i => {
+    n = first + i
+    copy "tenant/{ids[n % tenant_count][..digits]}/orders/{(7919 * n % 999_983).zero_pad(6)}".bytes
+  })
 }
