@@ -81,6 +81,43 @@ test "long tenant ids are learned from ten keys each" {
   expect mean_for_orders(orders(0, 10_000, 1000, 64), 1000, 64) < 7.0
 }
 
+table IdKind | letters: Str {
+  bits       | "01"
+  bases      | "ACGT"
+  decimal    | "0123456789"
+  hex        | "0123456789abcdef"
+  mixed      | "\0\t +-./09AZaz~é"
+}
+
+type IdSize = Int where 24 <= it <= 200
+type TenantCount = Int where 1 <= it <= 60
+type KeysEach = Int where 8 <= it <= 20
+
+test "keys that share long beginnings get about as short as if those were named" (
+  kind: IdKind,
+  id_size: IdSize,
+  tenant_count: TenantCount,
+  keys_each: KeysEach,
+  has_lead: Bool,
+  spare: u8,
+  seed: u8,
+) {
+  var rng = random.new(seed)
+  beginnings = List.filled_by(tenant_count, _ => {
+    id = List.filled_by(id_size, _ => kind.letters[rng.below(kind.letters.size)])
+    if has_lead { "tenant/".bytes + id } else { id }
+  })
+
+  sample = List.filled_by(tenant_count * keys_each, n => {
+    beginnings[n % tenant_count] + "{rng.below(10_000)}".bytes
+  })
+
+  // Training needn't find the best table, so it has some room for the shorter prefixes on its way.
+  budget = min_budget + 2 * tenant_count + 16 + Int(spare)
+  expect train_on(sample, budget).encoded_size(views(sample))
+    <= train_on(sample, budget, beginnings).encoded_size(views(sample)) + 2 * sample.size
+}
+
 test "tenants that don't all fit still shrink" {
   expect mean_for_orders(orders(0, 40_000, 5000, 32), 5000, 32) <= 23.8
 }
