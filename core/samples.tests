@@ -3,6 +3,8 @@
 import codec
 import sha256
 
+import ./beginnings { Beginning, min_run }
+
 // Keys that are made of a few bytes often share prefixes. These are the bytes at which something
 // special happens: the padding, the two ends of the order, and their neighbors.
 pub table Letter | byte: u8 {
@@ -53,4 +55,26 @@ pub fn orders(first: Int, end: Int, tenant_count: Size, digits: Size) -> List<Li
     n = first + i
     copy "tenant/{ids[n % tenant_count][..digits]}/orders/{(7919 * n % 999_983).zero_pad(6)}".bytes
   })
+}
+
+// Tries every prefix of every key, and returns the long beginnings in order.
+pub fn plain_beginnings(keys: [List<u8>]) -> List<Beginning> {
+  var counts = Map<[u8], Int>(), found = List<Beginning>()
+  for key in keys {
+    for size in 0..=min(key.size, 255) { counts.increment(key[..size]) }
+  }
+
+  for prefix, count in counts {
+    if count == 1 { continue }
+    sharers = keys.filter_map(key => if key.starts_with(prefix) { key[..] } else { none }).sorted()
+    (key, size) = (sharers[count - 1], prefix.size)
+    goes_on = size < min(key.size, 255) and counts[key[..size + 1]] == count
+    var from = size
+    while from > 0 and counts[key[..from - 1]] == count { from -= 1 }
+    if not goes_on and size - from >= min_run and sharers[0] != key {
+      found.push(Beginning { key, from, size, count })
+    }
+  }
+
+  found.sorted_by(beginning => beginning.bytes())
 }
