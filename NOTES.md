@@ -34,6 +34,8 @@ None.
   table, within one version. Another order or a later version may not, so an index has to save its table
   and not train it again.
 - A prefix has to be named, or come at least twice in the sample, to be learned.
+- A long beginning that different keys share, such as a tenant's id, is looked for and learned whole. That's
+  only done if those that fit in the budget would save about 5%, and more than those that don't fit.
 - Named prefixes get their entries first, and the sample decides the rest of the budget.
 - A named prefix of over 255 bytes is refused. Its position counts repeats and empty prefixes too.
 - Training checks the budget, then each named prefix's size, then whether they all fit, and reports the

@@ -5,9 +5,14 @@
 // The next round's ranges are for the best of those. So prefixes can double in size in each round,
 // and those that longer ones have replaced give their entries back. Some starts can be fixed, such
 // as those of the caller's named prefixes, and every round has them.
+//
+// The pieces of many long beginnings can fill the budget before they're joined, though the whole
+// beginnings would fit. So training looks for those once, and from then on they're candidates too.
 
 import parallel
+import random
 
+import ./beginnings { Beginning }
 import ./codes { Length }
 import ./finder { Finder }
 import ./plans { Plan }
@@ -16,6 +21,12 @@ import ./splits { Split }
 
 // These were chosen by the benchmark, which measures keys that aren't in the sample.
 const rounds = 16
+
+// By now the short prefixes are known, and show what a long beginning would save.
+const looking_round = 5
+
+// Long beginnings make encoding search deeper, so they have to save this share of the cost.
+const least_gain = 0.05
 
 // Each step of encoding counts as this many bits, for its time and for rounding its code's length.
 const step_cost = 1.0
@@ -37,16 +48,31 @@ pub fn plan(sample: [[u8]], fixed: [List<u8>], budget: Int) -> Plan {
 
   // A split begins with a range for each byte, so the first survey has to bring it up to date.
   var split = Split(sample), previous = ranges.divide([], ranges.min_count)
+  var long = List<Offer>(), has_looked = false
   for round in 0..=rounds {
     survey = Survey(starts, sample, previous, edit split)
     (next, lengths) = parallel.both_complete(
-      () => if round < rounds { survey.next_starts(split, fixed, budget) } else { copy starts },
+      () => if round < rounds {
+        survey.next_starts(split, long, fixed, budget)
+      } else {
+        copy starts
+      },
       () => survey.lengths(),
     )
 
-    // The estimates can be wrong, so a round can be worse than an earlier one.
+    // Training that ends early is far quicker than a look at every key, so it tries a few first.
     cost = survey.cost(lengths)
-    is_last = next == starts
+    var is_last = next == starts
+    if not has_looked and (is_last or round == looking_round) {
+      (key_cost, room) = (cost / F64(sample.size), (budget - fixed.size) / 2)
+      if round == looking_round or not survey.missed(few_of(sample), key_cost, room).is_empty() {
+        long = survey.missed(sample, key_cost, room)
+      }
+
+      (has_looked, is_last) = (true, is_last and long.is_empty())
+    }
+
+    // The estimates can be wrong, so a round can be worse than an earlier one.
     previous = replace(edit starts, next)
     if cost < best_cost {
       (best, best_cost) = (Plan { starts: previous, lengths }, cost)
@@ -56,6 +82,13 @@ pub fn plan(sample: [[u8]], fixed: [List<u8>], budget: Int) -> Plan {
   }
 
   best
+}
+
+// Returns about one key in 16, but not under about 1,000. They're drawn at random, since a sample
+// can go round in cycles.
+fn few_of(sample: [[u8]]) -> List<[u8]> {
+  var rng = random.new(1)
+  sample.filter(_ => rng.below((sample.size / 1000).clamp(1, 16)) == 0)
 }
 
 // Several ranges have the same prefix if a longer one cuts its keys in two.
@@ -137,19 +170,64 @@ fn Survey.cost(self, lengths: [Length]) -> F64 {
   F64(bits) + step_cost * F64(@steps)
 }
 
-// A prefix, or two that are joined. Of equal savings, the one with the lowest rank is preferred.
-data Candidate { saving: F64, rank: Int, first: u32, second: u32? }
+// A long beginning, and what it would have saved when it was found. That's never estimated again,
+// so it keeps its entries even if longer prefixes take all its uses. Other keys will still need it.
+data Offer { bytes: List<u8>, saving: F64 }
+
+// Returns the long beginnings of these keys that would save most, given the mean cost of a key and
+// how many there's room for. It returns none of them if they'd save little, or if those with no
+// room would save more, since keys that are left in pieces are then slower to encode.
+fn Survey.missed(self, keys: [[u8]], key_cost: F64, room: Size) -> List<Offer> {
+  if room == 0 { return [] }
+  var offers = beginnings.of(keys).filter_map(beginning => {
+    saving = @saving_on(beginning)
+    if saving > 0.0 { Offer { bytes: copy beginning.bytes(), saving } } else { none }
+  })
+
+  offers.sort_by(offer => (-offer.saving, offer.bytes[..]))
+  left_out = offers.split_off(min(room, offers.size)).sum(offer => offer.saving)
+  gained = offers.sum(offer => offer.saving)
+  if gained < least_gain * key_cost * F64(keys.size) or gained < left_out { [] } else { offers }
+}
+
+// Estimates the bits that are saved if the steps inside a beginning's run are no longer taken. A
+// key's first step is taken in any case.
+fn Survey.saving_on(self, beginning: Beginning) -> F64 {
+  var at = 0, bits = 0.0
+  while at < beginning.size {
+    (range, size) = @finder.find(beginning.key, at)
+    if at >= max(beginning.from, 1) and at + size <= beginning.size {
+      bits += (F64(@steps) / F64(@prefixes[@prefix_ids[range]].uses)).log2() + step_cost
+    }
+
+    at += size
+  }
+
+  bits * F64(beginning.count - chance_uses)
+}
+
+// A prefix, two that are joined, or the position of an offer.
+type Source = kept(u32) | joined(u32, u32) | offered(u32)
+
+// Of equal savings, the one with the lowest rank is preferred.
+data Candidate { saving: F64, rank: Int, source: Source }
 
 // Returns the fixed starts, and those for as many of the best prefixes, old and new, as fit in the
 // budget.
-fn Survey.next_starts(self, split: Split, fixed: [List<u8>], budget: Int) -> List<List<u8>> {
+fn Survey.next_starts(
+  self,
+  split: Split,
+  long: [Offer],
+  fixed: [List<u8>],
+  budget: Int,
+) -> List<List<u8>> {
   require fixed.size <= budget <= ranges.max_count
   proved require ranges.is_sound(fixed)
 
   claim result.size <= budget and ranges.is_sound(result)
   claim every start in fixed { result.has(start) }
 
-  parts = parallel.filled_by(splits.part_count, part => by_class(@candidates(split, part)))
+  parts = parallel.filled_by(splits.part_count, part => by_class(@candidates(split, long, part)))
   var divider = Divider(fixed, budget), bytes = List<u8>(), taken = [Size(0); splits.part_count]
 
   // Most of the candidates are never reached, so they're only sorted a class at a time.
@@ -159,8 +237,15 @@ fn Survey.next_starts(self, split: Split, fixed: [List<u8>], budget: Int) -> Lis
 
     for best in batch {
       bytes.clear()
-      bytes.extend(@prefixes[best.first].bytes)
-      if best.second is some(second) { bytes.extend(@prefixes[second].bytes) }
+      match best.source {
+        :kept(id) => bytes.extend(@prefixes[id].bytes)
+        :joined(first, second) => {
+          bytes.extend(@prefixes[first].bytes)
+          bytes.extend(@prefixes[second].bytes)
+        }
+        :offered(i) => bytes.extend(long[i].bytes)
+      }
+
       divider.add(bytes)
     }
   }
@@ -197,7 +282,7 @@ fn take_class(parts: [List<Candidate>], edit taken: [Size], edit batch: List<Can
 }
 
 // Returns one part of the candidates that seem worth their entries.
-fn Survey.candidates(self, split: Split, part: Size) -> List<Candidate> {
+fn Survey.candidates(self, split: Split, long: [Offer], part: Size) -> List<Candidate> {
   var candidates = List<Candidate>(), parts = List<Int>(), tally = split.new_tally()
   for id in part..@prefixes.size by splits.part_count {
     prefix = @prefixes[id]
@@ -208,7 +293,7 @@ fn Survey.candidates(self, split: Split, part: Size) -> List<Candidate> {
       for edit uses in parts { uses = @prefixes[uses].uses + prefix.uses }
       saving = saving_of(prefix.uses, parts, @steps + prefix.uses * (parts.size - 1))
       if saving > 0.0 {
-        candidates.push(Candidate { saving, rank: id, first: u32(id), second: none })
+        candidates.push(Candidate { saving, rank: id, source: :kept(u32(id)) })
       }
     }
 
@@ -217,8 +302,16 @@ fn Survey.candidates(self, split: Split, part: Size) -> List<Candidate> {
       saving = saving_of(follower.count, [prefix.uses, second.uses], @steps)
       if saving > 0.0 and prefix.bytes.size + second.bytes.size <= ranges.max_start_size {
         rank = @prefixes.size + follower.position
-        candidates.push(Candidate { saving, rank, first: u32(id), second: follower.id })
+        candidates.push(Candidate { saving, rank, source: :joined(u32(id), follower.id) })
       }
+    })
+  }
+
+  for i in part..long.size by splits.part_count {
+    candidates.push(Candidate {
+      saving: long[i].saving,
+      rank: i - long.size,
+      source: :offered(u32(i)),
     })
   }
 

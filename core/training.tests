@@ -1,5 +1,5 @@
 import ../bench/workloads { Kind }
-import ./samples { Letter, keys_of, spell }
+import ./samples { Letter, keys_of, orders, plain_beginnings, spell }
 
 fn plan_for(keys: [List<u8>], budget: Int, named: [List<u8>] = []) -> Plan {
   plan(keys.map(key => key[..]), ranges.divide(named, budget), budget)
@@ -15,6 +15,21 @@ test "a long prefix is learned whole, and the steps toward it are dropped" {
   keys = List.filled_by(50, i => "/usr/share/documents/".bytes + [u8(200 + i)])
   learned = plan_for(keys, 4096).prefixes().filter(prefix => prefix.size > 1)
   expect learned == keys_of(["/usr/share/documents/"])
+}
+
+test "a long beginning is kept, though longer prefixes take all of its uses" {
+  heads = orders(0, 10, 10, 64).map(key => copy key[..71])
+  keys = heads.flat_map(head => [head + ['x'], head + ['y']]).repeat(4)
+  learned = plan_for(keys, 400).prefixes()
+  expect heads.all(head => learned.has(head) and learned.has(head + ['x']))
+}
+
+test "long beginnings are found in a large sample where no pair is worth joining" {
+  var rng = random.new(1)
+  heads = List.filled_by(1000, _ => List.filled_by(40, _ => u8('0') + u8(rng.below(10))))
+  keys = List.filled_by(20_000, n => heads[n % 1000] + "{rng.below(1000).zero_pad(3)}".bytes)
+  expect plan_for(keys.map(key => copy key[..7]), 4096).starts.size == 256
+  expect Set.of(plan_for(keys, 4096).starts).has_all(Set.of(heads))
 }
 
 test "busier ranges get shorter codes" {
@@ -63,11 +78,13 @@ test "a named prefix that the sample uses gets a short code" {
 }
 
 // Trains with no shortcuts. Each round splits every key again, and sorts every candidate. The named
-// prefixes come before all others.
+// prefixes come before all others. It's for samples so small that `few_of` would keep every key.
 fn plain_plan(sample: [List<u8>], budget: Int, named: [List<u8>] = []) -> Plan {
   var starts = ranges.divide(named, budget)
   var best = Plan { starts, lengths: [] }, best_cost = F64.infinity()
-  for _ in 0..=rounds {
+  var offers = List<(List<u8>, F64)>(), has_looked = false
+  room = (budget - starts.size) / 2
+  for round in 0..=rounds {
     all_steps = sample.map(key => plain_steps(starts, key))
     var uses = List.filled(starts.size, 0)
     for range in all_steps.flatten() { uses[range] += 1 }
@@ -76,7 +93,21 @@ fn plain_plan(sample: [List<u8>], budget: Int, named: [List<u8>] = []) -> Plan {
     cost = F64(bits) + step_cost * F64(uses.sum())
     if cost < best_cost { (best, best_cost) = (Plan { starts, lengths }, cost) }
 
-    next = ranges.divide(named + plain_best_prefixes(starts, all_steps), budget)
+    next = ranges.divide(named + plain_best_prefixes(starts, all_steps, offers), budget)
+    if not has_looked and (round == looking_round or next == starts) {
+      all = plain_beginnings(sample)
+        .map(beginning => (copy beginning.bytes(), plain_saving(starts, uses, beginning)))
+        .filter(pair => pair.1 > 0.0)
+        .sorted_by(pair => -pair.1)
+      gained = all.first_items(room).sum(pair => pair.1)
+      if gained >= least_gain * cost and 2.0 * gained >= all.sum(pair => pair.1) {
+        offers = copy all.first_items(room)
+      }
+
+      has_looked = true
+      if next == starts and not offers.is_empty() { continue }
+    }
+
     if next == starts { break }
     starts = next
   }
@@ -95,7 +126,30 @@ fn plain_steps(starts: [List<u8>], key: [u8]) -> List<Size> {
   found
 }
 
-fn plain_best_prefixes(starts: [List<u8>], all_steps: [List<Size>]) -> List<List<u8>> {
+fn plain_saving(starts: [List<u8>], range_uses: [Int], beginning: Beginning) -> F64 {
+  var at = 0, bits = 0.0
+  for range in plain_steps(starts, beginning.key) {
+    prefix = ranges.prefix_of(starts, range)
+    if at > 0 and beginning.from <= at <= beginning.size - prefix.size {
+      var uses = 0
+      for other, count in range_uses {
+        if ranges.prefix_of(starts, other) == prefix { uses += count }
+      }
+
+      bits += (F64(range_uses.sum()) / F64(uses)).log2() + step_cost
+    }
+
+    at += prefix.size
+  }
+
+  bits * F64(beginning.count - chance_uses)
+}
+
+fn plain_best_prefixes(
+  starts: [List<u8>],
+  all_steps: [List<Size>],
+  offers: [(List<u8>, F64)],
+) -> List<List<u8>> {
   prefixes = List.filled_by(starts.size, range => ranges.prefix_of(starts, range))
   var uses = Map.of(prefixes, prefix => (prefix, 0)), pairs = Map<([u8], [u8]), Int>(), total = 0
   for steps in all_steps {
@@ -106,7 +160,7 @@ fn plain_best_prefixes(starts: [List<u8>], all_steps: [List<Size>]) -> List<List
     }
   }
 
-  var savings = List<(List<u8>, F64)>()
+  var savings = copy offers
   for prefix, count in uses {
     if prefix.size == 1 or count <= chance_uses { continue }
     first = plain_steps(starts, prefix[..prefix.size - 1])[0]
@@ -133,6 +187,12 @@ test "training matches a plain version" (words: List<List<Letter>>, picks: List<
 test "training matches a plain version on the benchmark's keys" {
   keys = workloads.keys(each(Kind.all), 150).map(text => copy text.bytes)
   expect plan_for(keys, 500) == plain_plan(keys, 500)
+}
+
+test "training matches a plain version on long tenant ids" {
+  // The budgets have room for all of the tenants, for most, and for few.
+  (keys, budget) = (orders(0, 100, 20, 64), each(400, 286, 266))
+  expect plan_for(keys, budget) == plain_plan(keys, budget)
 }
 
 test "training with named prefixes matches a plain version" (
