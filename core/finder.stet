@@ -223,11 +223,22 @@ pub inline fn Finder.find(self, key: [u8], at: Size) -> (Size, u8) {
     node = @targets[slot]
     spec stem = @slots[slot].stem
     proof @child_is_searchable(slot, word_of(key, depth))
-    slot = search(@words, node.at, node.count, word_at(key, depth))
+    slot = search_below(@words, node.at, node.count, word_at(key, depth))
     proof @slot_is_found(node.at, node.count, stem, slot, key, at)
   }
 
   (@targets[slot].at, @sizes[slot])
+}
+
+// Like `search`, for a node below the root. A long start leads through nodes that only have its own
+// word and one on each side, and keys seldom stray there. So a branch saves waiting for the words.
+inline fn search_below(words: [u64], first: Int, count: Int, word: u64) -> Int {
+  proved require is_searchable(words, first, count, word)
+
+  claim first <= result < first + count and words[result] <= word < words[result + 1]
+
+  if count == 3 and words[first + 1] == word and word < words[first + 2] { return first + 1 }
+  search(words, first, count, word)
 }
 
 // Returns the position of the last of `count` words that isn't above this one.
