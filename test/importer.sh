@@ -10,9 +10,14 @@ trap 'rm -rf "$work"' EXIT
 stet new "$work/user" tool empty
 cd "$work/user"
 stet add "$package" keys/sortkeys
+cp "$package/golden/shop.table" src
 
 cat > src/main.stet <<'END'
 import keys/sortkeys { Table }
+
+const saved: [u8] = embed "shop.table"
+const loaded = Table.from_bytes(saved)
+const trained = sortkeys.train([])
 
 fn round_trip(table: Table, key: [u8]) -> List<u8> {
   claim succeeds and result == key
@@ -23,11 +28,15 @@ fn round_trip(table: Table, key: [u8]) -> List<u8> {
 fn main() {
   table = sortkeys.train([])
   Console.print(round_trip(table, "abab").utf8_lossy())
+  Console.print(round_trip(trained, "abab").utf8_lossy())
+  Console.print(round_trip(loaded, "abab").utf8_lossy())
 }
 END
 
 stet release
 out/main > printed
 diff - printed <<END
+abab
+abab
 abab
 END
