@@ -1,7 +1,5 @@
 // Finds the long beginnings that a sample's keys share, such as those that hold a tenant's id.
 
-import parallel
-
 import ./ranges
 
 // Training soon learns a shorter run than this by joining prefixes.
@@ -19,8 +17,10 @@ data Group { first: Size, size: Int }
 // Returns each beginning that ends with a long run, and goes as far as its keys agree and a prefix
 // can. A key that's only repeated isn't one, since learning it would help no other key.
 pub fn of(sample: [[u8]]) -> List<Beginning> {
-  var keys = copy sample
-  parallel.sort_owned(edit keys, (a, b) => a < b)
+  // The last sort only has to merge the quarters, which are sorted on several cores.
+  var quarters = sample.chunks(sample.size / 4 + 1).map(quarter => copy quarter)
+  quarters.parallel_each((_, edit quarter) => quarter.sort())
+  keys = quarters.flatten().sorted()
 
   // Each open group is inside the one before it, and the first stands for no group.
   var found = List<Beginning>(), open: List<Group> = [Group { first: 0, size: -1 }]

@@ -18,15 +18,16 @@ import ./writer
 pub type Coder { symbols: Symbols, encoder: Encoder, decoder: Decoder }
   claim @encoder.suits(@symbols) and @decoder.suits(@symbols)
 
-// The first length is for the end of a key. Returns none if no alphabetic code has these lengths.
+// The first length is for the end of a key. Returns none unless each range has one too, and they're
+// those of an alphabetic code.
 pub fn Coder.new(starts: [List<u8>], lengths: [Length]) -> Coder? {
-  require lengths.size == starts.size + 1
   proved require ranges.is_sound(starts)
 
-  claim (result is not none) == codes.is_tree(lengths)
+  claim (result is not none) == (lengths.size == starts.size + 1 and codes.is_tree(lengths))
   claim if result is some(coder) { coder.format().plan == Plan { starts, lengths } }
   claim if result is some(coder) { coder.range_count() == starts.size }
 
+  if lengths.size != starts.size + 1 { return none }
   symbols = try Symbols(starts, lengths)
   encoder = Encoder(starts, symbols)
   Coder { decoder: Decoder(symbols, encoder), symbols, encoder }

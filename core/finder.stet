@@ -81,8 +81,7 @@ pub fn Finder.new(starts: [List<u8>]) -> Finder {
 
 // Adds the node for the last group, and has its parent lead there.
 fn add_child(starts: [List<u8>], edit slots: List<Slot>, edit groups: List<Group>) {
-  require not groups.is_empty()
-  proved require ranges.is_sound(starts)
+  proved require ranges.is_sound(starts), not groups.is_empty()
   proved require are_linked(starts, slots, groups), are_waiting(starts, slots, groups)
 
   claim are_linked(starts, slots, groups) and are_waiting(starts, slots, groups)

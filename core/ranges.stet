@@ -214,7 +214,7 @@ pub fn shared_size(start: [u8], end: [u8]?) -> Size {
 
 // Returns the prefix that's shared by the keys of a range.
 pub fn prefix_of(starts: [List<u8>], range: Size) -> [u8] {
-  require range < starts.size
+  proved require range < starts.size
 
   claim never panics
   claim terminates
@@ -241,7 +241,7 @@ pub fn is_division(starts: [List<u8>]) -> Bool {
 // Returns the starts of at most `budget` ranges, in which as many of the prefixes as fit have
 // ranges of their own. Earlier prefixes are preferred.
 pub fn divide(prefixes: [List<u8>], budget: Int) -> List<List<u8>> {
-  require budget >= min_count
+  proved require budget >= min_count
 
   claim result.size <= budget
   claim if result.size <= max_count { is_sound(result) }

@@ -81,14 +81,16 @@ pub fn Split.update(edit self, sample: [[u8]], moves: [Move], prefix_ids: [u32],
 
 // Returns what becomes of each old range, given the sizes of the new ones' prefixes.
 pub fn moves_between(old_starts: [List<u8>], starts: [List<u8>], sizes: [u8]) -> List<Move> {
-  var range = 0
-  List.filled_by(old_starts.size, i => {
+  var range = 0, moves = List<Move>()
+  for i in 0..old_starts.size {
     while range + 1 < starts.size and starts[range + 1] <= old_starts[i] { range += 1 }
     is_whole = range + 1 == starts.size
       or (i + 1 < old_starts.size and old_starts[i + 1] <= starts[range + 1])
     size = u8(ranges.prefix_of(old_starts, i).size)
-    Move { size, to: if is_whole and sizes[range] == size { u32(range) } else { none } }
-  })
+    moves.push(Move { size, to: if is_whole and sizes[range] == size { u32(range) } else { none } })
+  }
+
+  moves
 }
 
 simd fn Part.split(edit self, keys: [[u8]], finder: Finder, range_count: Size) {

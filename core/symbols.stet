@@ -57,8 +57,7 @@ pub proof fn Symbols.unpack(self, i: Int) {
 
 // The first length is for the end of a key. Returns none if no alphabetic code has these lengths.
 pub fn Symbols.new(starts: [List<u8>], lengths: [Length]) -> Symbols? {
-  require lengths.size == starts.size + 1
-  proved require ranges.is_sound(starts)
+  proved require ranges.is_sound(starts), lengths.size == starts.size + 1
 
   claim (result is not none) == codes.is_tree(lengths)
   claim if result is some(symbols) { symbols.all.size == lengths.size }

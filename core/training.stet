@@ -9,7 +9,6 @@
 // The pieces of many long beginnings can fill the budget before they're joined, though the whole
 // beginnings would fit. So training looks for those once, and from then on they're candidates too.
 
-import parallel
 import random
 
 import ./beginnings { Beginning }
@@ -36,8 +35,7 @@ const chance_uses = 1
 
 // Returns a plan that has all the fixed starts. The sample decides the rest of the budget.
 pub fn plan(sample: [[u8]], fixed: [List<u8>], budget: Int) -> Plan {
-  require fixed.size <= budget <= ranges.max_count
-  proved require ranges.is_sound(fixed)
+  proved require ranges.is_sound(fixed), fixed.size <= budget <= ranges.max_count
 
   claim result.starts.size <= budget
   claim ranges.is_sound(result.starts)
@@ -51,14 +49,8 @@ pub fn plan(sample: [[u8]], fixed: [List<u8>], budget: Int) -> Plan {
   var long = List<Offer>(), has_looked = false
   for round in 0..=rounds {
     survey = Survey(starts, sample, previous, edit split)
-    (next, lengths) = parallel.both_complete(
-      () => if round < rounds {
-        survey.next_starts(split, long, fixed, budget)
-      } else {
-        copy starts
-      },
-      () => survey.lengths(),
-    )
+    next = if round < rounds { survey.next_starts(split, long, fixed, budget) } else { copy starts }
+    lengths = survey.lengths()
 
     // Training that ends early is far quicker than a look at every key, so it tries a few first.
     cost = survey.cost(lengths)
@@ -112,13 +104,9 @@ fn Survey.new(
 ) -> Survey {
   proved require ranges.is_sound(starts)
 
-  (finder, (prefix_ids, sizes, moves)) = parallel.both_complete(
-    () => Finder(starts),
-    () => {
-      found = List.filled_by(starts.size, range => u8(ranges.prefix_of(starts, range).size))
-      (number_prefixes(starts, found), found, splits.moves_between(old_starts, starts, found))
-    },
-  )
+  var sizes = List<u8>()
+  for range in 0..starts.size { sizes.push(u8(ranges.prefix_of(starts, range).size)) }
+  (finder, prefix_ids) = (Finder(starts), number_prefixes(starts, sizes))
 
   var prefixes = List<Prefix>()
   for range, id in prefix_ids {
@@ -127,7 +115,10 @@ fn Survey.new(
     }
   }
 
-  if starts != old_starts { split.update(sample, moves, prefix_ids, finder) }
+  if starts != old_starts {
+    split.update(sample, splits.moves_between(old_starts, starts, sizes), prefix_ids, finder)
+  }
+
   for range, count in split.range_uses { prefixes[prefix_ids[range]].uses += count }
   Survey {
     finder,
@@ -142,8 +133,8 @@ fn Survey.new(
 fn number_prefixes(starts: [List<u8>], sizes: [u8]) -> List<u32> {
   // A prefix's keys are all together, so it can only come again while the ranges start with it.
   // `open` has the ids of those that still do, by their sizes.
-  var open = List<u32>(), count = u32(0)
-  List.filled_by(starts.size, range => {
+  var open = List<u32>(), count = u32(0), ids = List<u32>()
+  for range in 0..starts.size {
     if range > 0 {
       open.truncate(starts[range].common_prefix(starts[range - 1]).size + 1)
     }
@@ -151,8 +142,10 @@ fn number_prefixes(starts: [List<u8>], sizes: [u8]) -> List<u32> {
     size = Int(sizes[range])
     open.grow_to(size + 1, no_id)
     if open[size] == no_id { (open[size], count) = (count, count + 1) }
-    open[size]
-  })
+    ids.push(open[size])
+  }
+
+  ids
 }
 
 const no_id = u32.max_value()
@@ -221,13 +214,13 @@ fn Survey.next_starts(
   fixed: [List<u8>],
   budget: Int,
 ) -> List<List<u8>> {
-  require fixed.size <= budget <= ranges.max_count
-  proved require ranges.is_sound(fixed)
+  proved require ranges.is_sound(fixed), fixed.size <= budget <= ranges.max_count
 
   claim result.size <= budget and ranges.is_sound(result)
   claim every start in fixed { result.has(start) }
 
-  parts = parallel.filled_by(splits.part_count, part => by_class(@candidates(split, long, part)))
+  var parts = List.filled(splits.part_count, List<Candidate>())
+  parts.parallel_each((part, edit found) => { found = by_class(@candidates(split, long, part)) })
   var divider = Divider(fixed, budget), bytes = List<u8>(), taken = [Size(0); splits.part_count]
 
   // Most of the candidates are never reached, so they're only sorted a class at a time.
