@@ -87,7 +87,7 @@ simd fn encode_by_search(finder: Finder, symbols: Symbols, key: [u8], edit out: 
 }
 
 inline fn write_code(symbols: Symbols, i: Size, edit writer: Writer, edit buffer: Buffer) {
-  proved require writer.is_stored(buffer), not writer.is_full(), i < symbols.all.size
+  proved require writer.is_stored(buffer), writer.has_room(), i < symbols.all.size
 
   claim writer.is_stored(buffer) and writer.moved == old writer.moved
   claim writer.bits == old writer.bits + symbols.format.code(i)
@@ -302,7 +302,7 @@ inline fn Progress.take_care(
 ) -> Bool {
   require @state < machine.depths.size
   proved require machine.model.format == symbols.format, @is_right(machine, key, buffer)
-  proved require not @writer.is_full()
+  proved require @writer.has_room()
 
   claim if result { @is_done(machine, key, buffer) } else { @is_right(machine, key, buffer) }
   claim @writer.moved == old @writer.moved

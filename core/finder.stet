@@ -18,6 +18,10 @@ const stride = 7
 // A search ends by comparing this many words at once, with no branches.
 const window = 8
 
+// This is above any key's word. Claims use it, so it mustn't be a call, which an importer wouldn't
+// take to return.
+const top_word = u64.max_value()
+
 pub type Finder {
   // For each value of a key's first two bytes, the first of the root's words that it could need.
   root: List<u32>,
@@ -162,7 +166,7 @@ fn add_node(
 
   // A window can reach past the end of its node, where it must find words above any key's.
   spec unpadded = slots
-  slots.grow_by(window - 1, Slot { word: u64.max_value() })
+  slots.grow_by(window - 1, Slot { word: top_word })
   proof node_is_padded(starts, unpadded, slots, groups, old slots.size, stem)
 }
 

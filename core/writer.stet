@@ -31,6 +31,9 @@ pub spec fn Writer.is_stored(self, buffer: Buffer) -> Bool {
   @holds(buffer, @end >> 3)
 }
 
+// Claims use this and not `is_full`, since an importer doesn't take ordinary code to return.
+pub spec fn Writer.has_room(self) -> Bool { @end < 8 * buffer_size }
+
 // Whether `out` is `before`, and then these bits with no zero byte at their end.
 pub spec fn appends(before: [u8], out: [u8], bits: [Bool]) -> Bool {
   out.starts_with(before) and spells(out[before.size..], 0, bits) and out[before.size..].last() != 0
@@ -45,7 +48,7 @@ pub inline fn Writer.land(
   edit buffer: Buffer,
 ) {
   proved require @is_stored(buffer), ends_with(@bits + added, recent)
-  proved require added.size == count <= max_stored_bits, not @is_full()
+  proved require added.size == count <= max_stored_bits, @has_room()
 
   claim @is_stored(buffer) and @bits == old @bits + added and @moved == old @moved
 
@@ -56,7 +59,7 @@ pub inline fn Writer.land(
 
 // Writes the code that's in the high bits of a number.
 pub inline fn Writer.write(edit self, number: u32, length: u8, edit buffer: Buffer) {
-  proved require @is_stored(buffer), not @is_full(), 1 <= length <= 32
+  proved require @is_stored(buffer), @has_room(), 1 <= length <= 32
 
   claim @is_stored(buffer) and @moved == old @moved
   claim @bits == old @bits + low_bits(number >> (32 - Int(length)), length)
@@ -67,7 +70,7 @@ pub inline fn Writer.write(edit self, number: u32, length: u8, edit buffer: Buff
 }
 
 pub inline fn Writer.write_outputs(edit self, first: u32, second: u32, edit buffer: Buffer) {
-  proved require @is_stored(buffer), not @is_full(), is_output(first), is_output(second)
+  proved require @is_stored(buffer), @has_room(), is_output(first), is_output(second)
 
   claim @is_stored(buffer) and @moved == old @moved
   claim @bits == old @bits + output_bits(first) + output_bits(second)
@@ -110,7 +113,7 @@ pub inline fn Writer.make_room(
   proved require @is_stored(buffer), out == front + @moved
 
   claim @is_stored(buffer) and @bits == old @bits and out == front + @moved
-  claim not @is_full()
+  claim @has_room()
 
   if not @is_full() { return }
   out.extend(buffer[8..@end >> 3])

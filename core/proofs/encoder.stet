@@ -35,9 +35,9 @@ spec fn Leap.is_right(self, machine: Automaton) -> Bool {
   @state < root
     or (machine.model.has_read(@trail.key, @trail.to, @state, bits)
       and ends_with(bits, @recent)
-      and @length() == @trail.added.size
+      and u8.wrap(@sum) == @trail.added.size
       and machine.model.work_left(@trail.key, @trail.to, @state) <= @trail.work
-      and @length() <= max_output_bits * (@trail.to - @trail.from))
+      and @trail.added.size <= max_output_bits * (@trail.to - @trail.from))
 }
 
 spec fn Trail.is_after(self, earlier: Trail, count: Int) -> Bool {

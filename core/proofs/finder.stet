@@ -6,7 +6,7 @@ part of finder
 spec fn word_of(key: [u8], at: Int) -> u64 {
   opaque
 
-  claim 1 <= result < u64.max_value()
+  claim 1 <= result < top_word
 
   (u64(byte_at(key, at)) << 56)
     | (u64(byte_at(key, at + 1)) << 48)
@@ -146,7 +146,7 @@ spec fn limit_at(starts: [List<u8>], i: Int, stem: [u8]) -> u64 {
   if 0 <= i < starts.size and extends(starts[i], stem) {
     word_of(starts[i], stem.size)
   } else {
-    u64.max_value()
+    top_word
   }
 }
 
@@ -227,7 +227,7 @@ spec fn Slot.is_right(self, starts: [List<u8>], stem: [u8]) -> Bool {
     and if extends(start, stem) {
       word_of(start, stem.size) + Int(start.size > stem.size + stride) <= @word
     } else {
-      not stem.less(start) and @limit(starts, stem) < u64.max_value()
+      not stem.less(start) and @limit(starts, stem) < top_word
     }
 }
 
@@ -316,10 +316,10 @@ spec fn is_node(starts: [List<u8>], slots: [Slot], first: Int, count: Int, stem:
   }
 
   end = first + count
-  is_chain(starts, slots, first, end, stem, u64.max_value())
+  is_chain(starts, slots, first, end, stem, top_word)
     and count >= 1
     and end + (window - 1) <= slots.size
-    and every i in end..end + (window - 1) { slots[i].word == u64.max_value() }
+    and every i in end..end + (window - 1) { slots[i].word == top_word }
 }
 
 // Whether slots have only been added, or been told where their nodes are.
@@ -368,7 +368,7 @@ proof fn node_stays(
 
   claim is_node(starts, after, first, count, stem)
 
-  chain_stays(starts, before, after, first, first + count, stem, u64.max_value())
+  chain_stays(starts, before, after, first, first + count, stem, top_word)
 }
 
 spec fn is_linked(starts: [List<u8>], slots: [Slot], slot: Slot) -> Bool {
@@ -469,17 +469,17 @@ proof fn node_is_padded(
   stem: [u8],
 ) {
   require are_linked(starts, before, groups), are_waiting(starts, before, groups)
-  require is_chain(starts, before, first, before.size, stem, u64.max_value())
+  require is_chain(starts, before, first, before.size, stem, top_word)
   require before.is_prefix_of(after), after.size == before.size + (window - 1)
   require every i in before.size..after.size {
-    after[i].word == u64.max_value() and after[i].stem.size == 0
+    after[i].word == top_word and after[i].stem.size == 0
   }
 
   claim are_linked(starts, after, groups) and are_waiting(starts, after, groups)
   claim is_node(starts, after, first, before.size - first, stem)
 
   links_stay(starts, before, after, groups)
-  chain_stays(starts, before, after, first, before.size, stem, u64.max_value())
+  chain_stays(starts, before, after, first, before.size, stem, top_word)
 }
 
 proof fn link_is_made(
@@ -587,21 +587,21 @@ spec fn last_not_above(words: [u64], first: Int, count: Int, word: u64) -> Int {
 }
 
 proof fn Finder.node_is_searchable(self, first: Int, count: Int, stem: [u8], word: u64) {
-  require is_node(@starts.all, @slots, first, count, stem), 1 <= word < u64.max_value()
+  require is_node(@starts.all, @slots, first, count, stem), 1 <= word < top_word
 
   claim is_searchable(@words, first, count, word)
 
   end = first + count
-  chain_at(@starts.all, @slots, first, end, stem, u64.max_value(), first)
+  chain_at(@starts.all, @slots, first, end, stem, top_word, first)
   prove every i in first + 1..end + (window - 1) { @words[i - 1] <= @words[i] } by {
     if i < end {
-      chain_at(@starts.all, @slots, first, end, stem, u64.max_value(), i - 1)
+      chain_at(@starts.all, @slots, first, end, stem, top_word, i - 1)
     }
   }
 }
 
 proof fn Finder.root_is_searchable(self, word: u64) {
-  require 1 <= word < u64.max_value()
+  require 1 <= word < top_word
 
   spec high = Int(word >> 48)
   spec first = Int(@root[high])
@@ -616,7 +616,7 @@ proof fn Finder.child_is_searchable(self, slot: Int, word: u64) {
   require 0 <= slot < @slots.size,
     slot < @targets.size,
     @slots[slot].stem.size > 0,
-    1 <= word < u64.max_value()
+    1 <= word < top_word
 
   spec node = @targets[slot]
   claim is_node(@starts.all, @slots, node.at, node.count, @slots[slot].stem)
@@ -655,6 +655,6 @@ proof fn Finder.slot_is_found(
 
   claim @leads_on(slot, key, at, at + stem.size)
 
-  chain_at(@starts.all, @slots, first, first + count, stem, u64.max_value(), slot)
+  chain_at(@starts.all, @slots, first, first + count, stem, top_word, slot)
   @slots[slot].suits(@starts.all, stem, key[at..])
 }
