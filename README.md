@@ -272,7 +272,7 @@ So are the indexes and sums in those calls that aren't proved safe.
 - **A plan's bytes read back as that plan,** which is the one unproved step in saving and loading a
   table. That's tried on generated plans, on one of a million entries, and on a file that the first
   version saved. A saved table that's cut short anywhere, or has a bit changed in any byte, is refused.
-- **Training gives the same table on any number of cores.** test/cores.sh compares 16 tables on 1, 2, 3,
+- **Training gives the same table on any number of cores.** test/cores.sh compares 17 tables on 1, 2, 3,
   4 and 7. It also gives the same tables as a plain trainer with no shortcuts, with or without named
   prefixes.
 - **With nothing named, training gives the table that it gave before prefixes could be named,** as

@@ -50,6 +50,13 @@ fn main() {
 
   _ = check(Table.from_bytes(largest.to_bytes()), sample + strangers.map(key => key[..]))
 
+  // The longest beginnings that a prefix can hold, in most of the usual budget.
+  tenants = List.filled_by(1500, _ => rng.bytes(255))
+  orders = List.filled_by(30_000, n => tenants[n % tenants.size] + rng.bytes(2))
+  order_keys = orders.map(key => key[..])
+  total = check(sortkeys.train(order_keys[..15_000]), order_keys[15_000..])
+  if total > 7 * 15_000 { panic("the tenants' keys took {total} bytes") }
+
   // Keys of ten million bytes, which only differ at their ends.
   long = List.filled(10_000_000, u8('a'))
   (longer, unfamiliar) = (long + [0], rng.bytes(long.size))
