@@ -11,7 +11,9 @@ None.
 5. Bytes that aren't the encoding of a key are refused, and never crash the program.
 6. A table that's saved and loaded encodes every key as it did before.
 7. An encoding is at most four times its key's size, and never ends in a zero byte.
-8. A program that imports the package can be proved and released.
+8. A program that imports the package can be proved and released, even if it keeps a table in a constant,
+   or encodes, decodes, searches and takes steps under `must not panic`. The constant's own code has to
+   avoid what Stet can't yet prove there, which README.md lists.
 9. At every stage of a move, a search's two spans find exactly its keys, each once, and in order if the
    new side is read first. That relies on the caller not skipping keys.
 10. A step moves all of its keys exactly, or none.

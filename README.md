@@ -50,6 +50,11 @@ demo/main.stet is a small index to start from. Build it with `stet build demo/ma
 - **Bytes that you add after an encoding,** such as a row's id, can put it out of order, unless all
   encodings are first padded to one width.
 - **Keys unlike the sample grow,** to at most four times their size.
+- **Long beginnings that many keys share are learned whole,** if the budget has two entries for each of
+  most of them. With 1,000 tenants whose ids have 32 or 64 hex digits, keys take 5 bytes. With 5,000 they
+  take 23, or 5 at a budget of 65,536. A tenant that wasn't in the sample gains nothing, and with 32
+  digits its keys take 64 bytes. A table with many long prefixes can be two or three times as slow to
+  encode other keys.
 - **Leave repeats out of a small sample, unless later keys will be those very ones.** Repeated keys
   are learned whole, at the cost of all others. Trained on 1,000 row keys, a table shrinks new ones to
   17% of their size. With each of the 1,000 given ten times, it's 96%, and some kinds of key grow.
@@ -59,6 +64,26 @@ demo/main.stet is a small index to start from. Build it with `stet build demo/ma
   10 MB, and a handmade table of that size 25 MB. A table has at most 2^20 entries, whatever the
   budget, and prefixes of at most 255 bytes. Keys can be of any size.
 - **Training uses several cores,** and gives the same table on any number of them.
+
+## Shipping a fixed table
+A constant can hold a table, whether it's trained or loaded. And a module under `must not panic` can
+encode, decode, make spans, locate a key and take a step. Training and loading aren't proved never to
+panic, so do those in a constant or in another module.
+
+```stet
+must not panic
+
+import keys/sortkeys { Table }
+
+const saved: [u8] = embed "shop.table"  // This file has what `to_bytes` returned.
+const table = Table.from_bytes(saved)
+
+fn main() { Console.print(table.decode(table.encode("abab")).utf8_lossy()) }  // abab
+```
+
+**Keep your own code for such a constant plain.** Stet can't yet prove one that trains, loads or orders
+bytes inside a function with a `require` or in a `List.filled_by`, or that uses `parallel`. It then says
+that a claim "leads to code that isn't covered". Call `train` or `from_bytes` directly, as above.
 
 ## Naming prefixes ahead of time
 If you know what's coming before any sample shows it, such as next year's dates or a new tenant, name
@@ -84,6 +109,8 @@ fn main() {
 
 - **A key that starts with a named prefix takes at most four bytes, plus four for each byte after it.**
   What comes after is only short if it's like the sample, so name as much of a key as you know.
+- **Keep the list beside the table, and give it to `advise` each time.** A table doesn't remember which
+  prefixes were named, so otherwise advice can say to switch to one that has forgotten them.
 - The list's order and repeats don't matter, and the empty prefix is ignored. One prefix may start with
   another.
 - **A prefix can have at most 255 bytes.** `PrefixTooLong` has the `position` of the first that's longer.
@@ -171,6 +198,10 @@ A step that's refused changes nothing. Its failure has the first bad `position`,
   - Give each step every old key up to its last one. Equal keys have to share a batch.
   - Let no write, lookup or search in between reading a batch and putting its results in the new index.
   - Only finish when the old side has no keys left.
+- **Before a move at a fixed width, measure every key under the new table.** A rare key can grow while the
+  rest shrink, and a move can't go back.
+- **Every result of a step takes up its whole width in memory.** For no limit, give no width.
+- **Another table's encodings often decode as other keys,** and a step can't notice.
 - **Save the move in the same transaction as each step's results,** and save the new table before the
   first. If that transaction fails, resume from what was last saved. The saved move has the frontier's
   key in it, not encoded.
@@ -196,11 +227,13 @@ key that it looks for.
 | Random UUIDs, as text | 36.0 | 20.0 | 90 ns | 110 ns | 105 ns | 680 ns | 830 ns |
 
 Time is always in proportion to a key's size, but a key that keeps just missing a very long prefix
-can take 700 ns a byte. The real paths of a Linux system's files went from 63.4 bytes to 11.7. A
-larger budget usually gives shorter keys and slower encoding. To try your own keys, put one on each
-line of a file, build with `stet build bench/main.stet -o tmp/bench`, and run `tmp/bench 4096 FILE`.
-bench/load.stet times the whole work of four indexes, from training to decoding, which takes about
-2.9 s.
+can take 700 ns a byte. The real paths of a Linux system's files went from 63.4 bytes to 11.7. Keys
+with few letters and no pattern, such as DNA, shrink less than they could.
+
+A larger budget usually gives shorter keys and slower encoding, but **it can give longer keys, so try
+several.** To try your own keys, put one on each line of a file, build with
+`stet build bench/main.stet -o tmp/bench`, and run `tmp/bench 4096 FILE`. bench/load.stet times the
+whole work of four indexes, from training to decoding, which takes about 2.9 s.
 
 ## What's proved
 These hold for every table, trained or loaded, and for the tuned code that really runs. An encoding may
@@ -275,14 +308,20 @@ So are the indexes and sums in those calls that aren't proved safe.
 - **Training gives the same table on any number of cores.** test/cores.sh compares 17 tables on 1, 2, 3,
   4 and 7. It also gives the same tables as a plain trainer with no shortcuts, with or without named
   prefixes.
-- **With nothing named, training gives the table that it gave before prefixes could be named,** as
-  compared with a fixed fingerprint.
+- With nothing named, a sample of dated events gives the table that it gave before prefixes could be
+  named. Other samples may give other tables than they did.
 - Which failure training or advice gives for what it refuses, and the numbers in `TooManyPrefixes`.
 - **Keys like the sample get shorter,** given a large sample with few repeats. No claim is about how
   well they compress. test/large.stet has a limit for each kind of key.
-- **A program that imports the package can be released, and can rely on its claims.** slow/importer.sh
-  proves demo/caller.stet in a project of its own, and that relies on order, round trips, spans, the
-  budget, named prefixes and moves. slow/release.sh releases the examples above. Both are run by hand.
+- **Long beginnings are learned.** That's tried on 300 to 5,000 tenants, and on generated ones, whose keys
+  have to get about as short as if they were named.
+- **A program that imports the package can be released, and can rely on its claims,** within the limit on
+  constants above. test/importer.sh releases one that relies on a round trip, has tables in constants, and
+  searches under `must not panic`. The larger checks in slow/ are run by hand:
+  - importer.sh proves demo/caller.stet, which relies on order, round trips, spans, the budget, named
+    prefixes and moves.
+  - constants.sh makes its constants in every way, and no_panics.sh makes every call that never panics.
+  - release.sh releases the examples above.
 - **Samples are fair, and repeat with their seed.** That's counted over 10,000 seeds. The positions that
   advice holds out are spread evenly over a sorted sample, and over cycles of up to 47 kinds.
 - **Advice's candidate is what training gives on the rest with the named prefixes, and its totals are the

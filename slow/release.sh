@@ -25,13 +25,19 @@ customers/europe/17/orders/2
 true
 END
 
+cp "$package/golden/shop.table" src
 run_example 2
+diff - printed <<END
+abab
+END
+
+run_example 3
 diff - printed <<END
 26 bytes
 7 bytes
 END
 
-run_example 3
+run_example 4
 diff - printed <<END
 switch
 1000 + 4000
