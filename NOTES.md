@@ -1,7 +1,12 @@
 # Notes
 
 ## Open questions about the spec
-None.
+- **Are long beginnings worth learning where that costs time?** Here they are, in two cases.
+  - A sample in which no pair of bytes is worth joining, such as bare decimal ids, takes as long to train
+    as any other, and not a few milliseconds. With 1,000 tenants that's about 50 ms, and keys take 5 bytes
+    where they would take 20.
+  - A table with many long prefixes is searched, which is slower for the keys that have none. With four
+    URLs for each tenant's key, encoding takes 290 ns and not 170, and keys take 11 bytes and not 19.
 
 ## What must always hold
 1. Any two keys compare the same way after encoding as before, even if one is a prefix of the other.
