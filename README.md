@@ -1,6 +1,7 @@
 # sortkeys
 A trained key compressor whose output sorts in the same order as its input, so an ordered index can
-hold and compare its keys without unpacking them. It works on any bytes.
+hold and compare its keys without unpacking them. It works on any bytes. They're compared one by
+one, unsigned, and a prefix comes before the keys that extend it.
 
 From a sample, it divides all byte strings into ranges that share a prefix, and gives the ranges
 alphabetic prefix codes, with shorter codes for busier ones. Encoding repeatedly finds the range of
@@ -42,7 +43,8 @@ fn main() {
 
 demo/main.stet is a small index to start from. Build it with `stet build demo/main.stet -o tmp/demo`.
 
-- **Keep the table with the index.** Encodings from different tables can't be compared. They have no
+- **Keep the table with the index.** Another order of the sample, or a later version, may train another
+  table. Encodings from different tables can't be compared. They have no
   checksum either, so a damaged one may be the encoding of another key.
 - **A prefix's encoding isn't a prefix of its keys' encodings.** Use `span_with_prefix`.
 - **An encoding never ends in a zero byte,** so you can pad them all with zeros to one width. They
@@ -53,8 +55,10 @@ demo/main.stet is a small index to start from. Build it with `stet build demo/ma
 - **Long beginnings that many keys share are learned whole,** if the budget has two entries for each of
   most of them. With 1,000 tenants whose ids have 32 or 64 hex digits, keys take 5 bytes. With 5,000 they
   take 23, or 5 at a budget of 65,536. A tenant that wasn't in the sample gains nothing, and with 32
-  digits its keys take 64 bytes. A table with many long prefixes can be two or three times as slow to
-  encode other keys.
+  digits its keys take 64 bytes.
+- **Learning long beginnings costs time.** A sample of bare ids from 1,000 tenants takes about 50 ms to
+  train, where it would otherwise take a few. And a table with many long prefixes can be two or three
+  times as slow to encode other keys.
 - **Leave repeats out of a small sample, unless later keys will be those very ones.** Repeated keys
   are learned whole, at the cost of all others. Trained on 1,000 row keys, a table shrinks new ones to
   17% of their size. With each of the 1,000 given ten times, it's 96%, and some kinds of key grow.
@@ -192,6 +196,7 @@ fn main() {
 
 A step that's refused changes nothing. Its failure has the first bad `position`, and a `reason`:
 `:not_a_key`, `:out_of_order`, `:already_moved`, or `:too_wide(n)` with the width that this key needs.
+A later key may need more.
 
 - **You mustn't skip keys.** A move can't see your index. A key that's left behind the frontier is
   looked for on the new side, so it's never found again, and a later step refuses it.
