@@ -1,4 +1,4 @@
-import ./core/samples { event, new_event_prefixes, new_events, old_events, views }
+import ./core/samples { event, new_event_prefixes, new_events, old_events, orders, views }
 
 fn events(year: Int, count: Size) -> List<List<u8>> { List.filled_by(count, n => event(year, n)) }
 
@@ -9,6 +9,13 @@ test "the next year's events call for a new table" {
   expect advice.current_bytes > 120_000 and advice.candidate_bytes < 24_000
   expect advice.verdict == :switch
   expect advise(table, views(keys), 4096, least_saving: 100).verdict == :keep
+}
+
+test "the candidate learns long beginnings" {
+  advice = advise(train([]), views(orders(0, 40_000, 1000, 32)))
+  expect advice.held_out.size == 8000
+  expect advice.plain_bytes == 424_000 and advice.current_bytes == 424_000
+  expect advice.candidate_bytes < 6 * 8000 and advice.verdict == :switch
 }
 
 test "a table is kept for the keys that it was trained on" {

@@ -104,6 +104,35 @@ test "a refusal gives the first bad position, and the first reason for it" {
   expect move.frontier == :at(copy "ab".bytes)
 }
 
+// A fresh move whose two tables both encode most keys as themselves.
+fn untrained_move() -> Move { Move(train([]), train([])) }
+
+test "a refusal gives the width of the refused key, though a later key needs more" {
+  var move = untrained_move()
+  keys = keys_of(["a", "ab", "abcd"])
+  expect keys.all(key => move.old_table.encode(key) == key)
+  expect move.step(views(keys), 1) fails StepRefused { position: 1, reason: :too_wide(2) }
+  expect move.step(views(keys), 2) fails StepRefused { position: 2, reason: :too_wide(4) }
+  expect move.side_of("a") == :old
+  expect move.step(views(keys), 4) == keys_of(["a\0\0\0", "ab\0\0", "abcd"])
+}
+
+test "a move to the same table drops the padding, and can be finished twice" {
+  var move = untrained_move()
+  expect move.step(views(keys_of(["a\0\0", "ab\0\0", "abcd\0\0"]))) == keys_of(["a", "ab", "abcd"])
+  move.finish()
+  move.finish()
+  expect move.reloaded().side_of("zz") == :new
+}
+
+test "a skipped key is left behind" {
+  var move = untrained_move()
+  _ = move.step_keys(["b"])
+  expect move.side_of("a") == :new
+  expect not move.spans_between(:unbounded, :unbounded).old.has(move.old_table.encode("a"))
+  expect move.step_keys(["a"]) fails StepRefused { position: 0, reason: :already_moved }
+}
+
 test "a refusal says what's wrong" {
   reasons: List<Reason> = [:not_a_key, :out_of_order, :already_moved, :too_wide(9)]
   expect reasons.map(reason => "{StepRefused { position: 2, reason }}") == [

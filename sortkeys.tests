@@ -126,6 +126,22 @@ test "a larger budget has room for more tenants" {
   expect mean_for_orders(orders(0, 40_000, 5000, 32), 5000, 32, 65_536) < 7.0
 }
 
+// Orders of 40 tenants who come after the first 1,000.
+fn late_orders() -> List<List<u8>> { orders(40_000, 50_000, 40, 32, first_tenant: 1000) }
+
+test "tenants that weren't in the sample keep their order among those that were" {
+  table = train_on(orders(0, 40_000, 1000, 32), 4096)
+  expect_kept(table, (orders(40_000, 50_000, 1000, 32) + late_orders()).sorted())
+  expect table.encoded_size(views(late_orders())) < 66 * 10_000
+}
+
+test "long beginnings are still learned beside named prefixes" {
+  names = late_orders()[..40].map(key => copy key[..key.size - "NNNNNN".size])
+  table = train_on(orders(0, 40_000, 1000, 32), 4096, names)
+  expect table.encoded_size(views(orders(40_000, 50_000, 1000, 32))) < 6 * 10_000
+  expect table.encoded_size(views(late_orders())) < 6 * 10_000
+}
+
 test "a budget that can't cover every byte is refused" {
   expect train([], 255) fails BudgetTooSmall { budget: 255 }
   expect train([], -1) fails BudgetTooSmall { budget: -1 }
@@ -236,6 +252,14 @@ test "a saved table that's cut short or changed anywhere is refused" {
     var changed = copy saved
     changed[at] ^= 1
     expect Table.from_bytes(changed) fails NotATable {}
+  }
+}
+
+test "a saved move, a table with more bytes after it, and zeros aren't tables" {
+  table = train([])
+  saved = table.to_bytes()
+  for other in [Move(table, table).to_bytes(), saved + [0], saved + saved, List.filled(64, u8(0))] {
+    expect Table.from_bytes(other) fails NotATable {}
   }
 }
 

@@ -49,8 +49,14 @@ pub fn new_event_prefixes() -> List<List<u8>> {
 }
 
 // The orders from `first` up to `end`, of tenants whose ids have this many hex digits.
-pub fn orders(first: Int, end: Int, tenant_count: Size, digits: Size) -> List<List<u8>> {
-  ids = List.filled_by(tenant_count, tenant => codec.hex(sha256.sha256("{tenant}")))
+pub fn orders(
+  first: Int,
+  end: Int,
+  tenant_count: Size,
+  digits: Size,
+  first_tenant: Int = 0,
+) -> List<List<u8>> {
+  ids = List.filled_by(tenant_count, i => codec.hex(sha256.sha256("{first_tenant + i}")))
   List.filled_by(end - first, i => {
     n = first + i
     copy "tenant/{ids[n % tenant_count][..digits]}/orders/{(7919 * n % 999_983).zero_pad(6)}".bytes
