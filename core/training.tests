@@ -1,4 +1,5 @@
 import ../bench/workloads { Kind }
+import ./codes { Length }
 import ./samples { Letter, keys_of, orders, plain_beginnings, spell }
 
 fn plan_for(keys: [List<u8>], budget: Int, named: [List<u8>] = []) -> Plan {
@@ -145,6 +146,16 @@ fn plain_saving(starts: [List<u8>], range_uses: [Int], beginning: Beginning) -> 
   bits * F64(beginning.count - chance_uses)
 }
 
+// The bits that are saved if `count` runs of some parts each become one step.
+fn plain_joined_saving(count: Int, part_uses: [Int], steps: Int) -> F64 {
+  fewer_steps = count * (part_uses.size - 1)
+  var bits = plain_n_log_n(steps) - plain_n_log_n(steps - fewer_steps) + plain_n_log_n(count)
+  for uses in part_uses { bits -= plain_n_log_n(uses) - plain_n_log_n(uses - count) }
+  (bits + step_cost * F64(fewer_steps)) * F64(count - chance_uses) / F64(count)
+}
+
+fn plain_n_log_n(n: Int) -> F64 { F64(n) * F64(max(n, 1)).log2() }
+
 fn plain_best_prefixes(
   starts: [List<u8>],
   all_steps: [List<Size>],
@@ -166,12 +177,14 @@ fn plain_best_prefixes(
     first = plain_steps(starts, prefix[..prefix.size - 1])[0]
     parts = [first] + plain_steps(starts, prefix[prefixes[first].size..])
     part_uses = parts.map(range => uses[prefixes[range]] + count)
-    savings.push((copy prefix, saving_of(count, part_uses, total + count * (parts.size - 1))))
+    savings.push(
+      (copy prefix, plain_joined_saving(count, part_uses, total + count * (parts.size - 1)))
+    )
   }
 
   for (first, second), count in pairs {
     if count <= chance_uses or first.size + second.size > ranges.max_start_size { continue }
-    savings.push((first + second, saving_of(count, [uses[first], uses[second]], total)))
+    savings.push((first + second, plain_joined_saving(count, [uses[first], uses[second]], total)))
   }
 
   savings.filter(pair => pair.1 > 0.0).sorted_by(pair => -pair.1).map(pair => pair.0)
