@@ -1,14 +1,16 @@
 // Ranks the prefixes that the next round of training could have, by the bits that they'd save.
 
+import ./beginnings { Offer }
 import ./ranges { Divider }
 import ./splits { Split }
 import ./surveys { Survey, chance_uses, step_cost }
-import ./training { Offer }
 
 // A prefix, two that are joined, or the position of an offer.
 type Source = kept(u32) | joined(u32, u32) | offered(u32)
 
-// Of equal savings, the one with the lowest rank is preferred.
+// Of equal savings, the one with the lowest rank is preferred, however the work was shared out.
+// The offers rank first, then the prefixes that are kept, and then the pairs, by how far into the
+// sample they first come.
 data Candidate { saving: F64, rank: Int, source: Source }
 
 // Returns the fixed starts, and those for as many of the best prefixes, old and new, as fit in the
@@ -40,10 +42,10 @@ pub fn next_starts(
     for best in batch {
       bytes.clear()
       match best.source {
-        :kept(id) => bytes.extend(survey.prefixes[id].bytes)
+        :kept(id) => bytes.extend(survey.prefix_bytes(id))
         :joined(first, second) => {
-          bytes.extend(survey.prefixes[first].bytes)
-          bytes.extend(survey.prefixes[second].bytes)
+          bytes.extend(survey.prefix_bytes(first))
+          bytes.extend(survey.prefix_bytes(second))
         }
         :offered(i) => bytes.extend(offers[i].bytes)
       }
@@ -91,35 +93,32 @@ fn part_of_candidates(
   part: Size,
 ) -> List<Candidate> {
   var candidates = List<Candidate>(), parts = List<Int>(), tally = split.new_tally()
+  (first_kept_rank, first_pair_rank) = (offers.size, offers.size + survey.prefixes.size)
   for id in part..survey.prefixes.size by splits.part_count {
     prefix = survey.prefixes[id]
     if prefix.uses <= chance_uses { continue }
-    if prefix.bytes.size > 1 {
+    if prefix.size > 1 {
       // Without the prefix, its parts would have its uses as well as their own.
-      find_parts(survey, prefix.bytes, edit parts)
+      find_parts(survey, survey.prefix_bytes(id), edit parts)
       for edit uses in parts { uses = survey.prefixes[uses].uses + prefix.uses }
       saving = saving_of(prefix.uses, parts, survey.steps + prefix.uses * (parts.size - 1))
       if saving > 0.0 {
-        candidates.push(Candidate { saving, rank: id, source: :kept(u32(id)) })
+        candidates.push(Candidate { saving, rank: first_kept_rank + id, source: :kept(u32(id)) })
       }
     }
 
     split.each_follower(id, chance_uses, edit tally, follower => {
       second = survey.prefixes[follower.id]
       saving = saving_of(follower.count, [prefix.uses, second.uses], survey.steps)
-      if saving > 0.0 and prefix.bytes.size + second.bytes.size <= ranges.max_start_size {
-        rank = survey.prefixes.size + follower.position
+      if saving > 0.0 and prefix.size + second.size <= ranges.max_start_size {
+        rank = first_pair_rank + follower.position
         candidates.push(Candidate { saving, rank, source: :joined(u32(id), follower.id) })
       }
     })
   }
 
   for i in part..offers.size by splits.part_count {
-    candidates.push(Candidate {
-      saving: offers[i].saving,
-      rank: i - offers.size,
-      source: :offered(u32(i)),
-    })
+    candidates.push(Candidate { saving: offers[i].saving, rank: i, source: :offered(u32(i)) })
   }
 
   candidates
@@ -131,7 +130,7 @@ fn find_parts(survey: Survey, bytes: [u8], edit parts: List<Int>) {
   survey.finder.split(bytes[..bytes.size - 1], range => parts.push(survey.prefix_ids[range]))
   parts.truncate(1)
   survey.finder.split(
-    bytes[survey.prefixes[parts[0]].bytes.size..],
+    bytes[survey.prefixes[parts[0]].size..],
     range => parts.push(survey.prefix_ids[range]),
   )
 }

@@ -12,18 +12,25 @@ pub const step_cost = 1.0
 pub const chance_uses = 1
 
 // Several ranges have the same prefix if a longer one cuts its keys in two.
-pub data Prefix { bytes: [u8], uses: Size = 0 }
+pub data Prefix { bytes_at: Size, size: Size, uses: Size = 0 }
 
 // How the sample is split by one set of ranges.
 pub type Survey {
   pub readonly finder: Finder,
-  range_uses: List<Size>,
   pub readonly prefixes: List<Prefix>,
+  // The prefixes, end to end. That's quicker to read than the starts, which are scattered.
+  bytes: List<u8>,
   // Each range's position in `prefixes`.
   pub readonly prefix_ids: List<u32>,
   pub readonly steps: Size,
+  // The codes that suit the sample.
+  pub readonly lengths: List<Length>,
+  // The sample's bits under those codes plus the cost of its steps, in all and for each key.
+  pub readonly cost: F64,
+  pub readonly mean_key_cost: F64,
 }
 
+// Brings the split up to date, from `old_starts` to `starts`, and surveys it.
 pub fn Survey.new(
   starts: [List<u8>],
   sample: [[u8]],
@@ -36,10 +43,11 @@ pub fn Survey.new(
   for range in 0..starts.size { sizes.push(u8(ranges.prefix_of(starts, range).size)) }
   (finder, prefix_ids) = (Finder(starts), number_prefixes(starts, sizes))
 
-  var prefixes = List<Prefix>()
+  var prefixes = List<Prefix>(), bytes = List<u8>()
   for range, id in prefix_ids {
     if id == prefixes.size {
-      prefixes.push(Prefix { bytes: starts[range][..sizes[range]] })
+      prefixes.push(Prefix { bytes_at: bytes.size, size: sizes[range] })
+      bytes.extend(starts[range][..sizes[range]])
     }
   }
 
@@ -48,13 +56,22 @@ pub fn Survey.new(
   }
 
   for range, count in split.range_uses { prefixes[prefix_ids[range]].uses += count }
+  lengths = lengths_for(split.range_uses)
+  cost = cost_of(split.range_uses, lengths)
   Survey {
     finder,
-    steps: split.range_uses.sum(),
-    range_uses: split.range_uses,
     prefixes,
+    bytes,
     prefix_ids,
+    steps: split.range_uses.sum(),
+    lengths,
+    cost,
+    mean_key_cost: cost / F64(sample.size),
   }
+}
+
+pub fn Survey.prefix_bytes(self, id: Size) -> [u8] {
+  @bytes[@prefixes[id].bytes_at..][..@prefixes[id].size]
 }
 
 // Returns an id for each range's prefix, given their sizes. Each new prefix gets the next id.
@@ -80,13 +97,12 @@ const no_id = u32.max_value()
 
 // A range that the sample never used counts as a quarter of a use, since other keys will need it.
 // The end of a key is never written, so its code can be as long as suits the others.
-pub fn Survey.lengths(self) -> List<Length> {
-  codes.lengths_for([Size(0)] + @range_uses.map(count => Size(4 * count + 1)))
+fn lengths_for(range_uses: [Size]) -> List<Length> {
+  codes.lengths_for([Size(0)] + range_uses.map(count => Size(4 * count + 1)))
 }
 
-// Returns the bits that the sample takes with these codes, and the cost of its steps.
-pub fn Survey.cost(self, lengths: [Length]) -> F64 {
+fn cost_of(range_uses: [Size], lengths: [Length]) -> F64 {
   var bits = 0
-  for range, count in @range_uses { bits += count * lengths[range + 1] }
-  F64(bits) + step_cost * F64(@steps)
+  for range, count in range_uses { bits += count * lengths[range + 1] }
+  F64(bits) + step_cost * F64(range_uses.sum())
 }

@@ -1,31 +1,26 @@
 // Chooses the ranges and the lengths of their codes from a sample of keys.
 //
-// Training goes in rounds. Each splits the sample with the ranges that it has, and estimates how
-// many bits each prefix saves, and how many would be saved by joining two that follow each other.
-// The next round's ranges are for the best of those. So prefixes can double in size in each round,
-// and those that longer ones have replaced give their entries back. Some starts can be fixed, such
-// as those of the caller's named prefixes, and every round has them.
+// Training goes in rounds. Each surveys how its ranges split the sample, and ranks the candidates,
+// which are the prefixes that it has and pairs of them joined. The next round's ranges are for the
+// best of those. So prefixes can double in size in each round, and those that longer ones have
+// replaced give their entries back. Some starts can be fixed, such as those of the caller's named
+// prefixes, and every round has them.
 //
-// The pieces of many long beginnings can fill the budget before they're joined, though the whole
-// beginnings would fit. So training looks for those once, and from then on they're candidates too.
+// After the first few rounds, training looks once for long beginnings. Any that are worth learning
+// are candidates in all the later rounds.
 
-import random
-
-import ./beginnings { Beginning }
+import ./beginnings { Offer }
 import ./candidates
 import ./plans { Plan }
 import ./ranges
 import ./splits { Split }
-import ./surveys { Survey, chance_uses, step_cost }
+import ./surveys { Survey }
 
-// These were chosen by the benchmark, which measures keys that aren't in the sample.
-const rounds = 16
+// Rounds are counted from 0. This was chosen by the benchmark, on keys that aren't in the sample.
+const last_round = 16
 
 // By now the short prefixes are known, and show what a long beginning would save.
 const looking_round = 5
-
-// Long beginnings make encoding search deeper, so they have to save this share of the cost.
-const least_gain = 0.05
 
 // Returns a plan that has all the fixed starts. The sample decides the rest of the budget.
 pub fn plan(sample: [[u8]], fixed: [List<u8>], budget: Int) -> Plan {
@@ -35,86 +30,96 @@ pub fn plan(sample: [[u8]], fixed: [List<u8>], budget: Int) -> Plan {
   claim ranges.is_sound(result.starts)
   claim every start in fixed { result.starts.has(start) }
 
-  var starts = copy fixed
-  var best = Plan { starts, lengths: [] }, best_cost = F64.infinity()
+  var trainer = Trainer(sample, fixed, budget)
+  survey = trainer.run_through(looking_round, [])
+  offers = trainer.look_for_beginnings(survey)
 
-  // A split begins with a range for each byte, so the first survey has to bring it up to date.
-  var split = Split(sample), previous = ranges.divide([], ranges.min_count)
-  var long = List<Offer>(), has_looked = false
-  for round in 0..=rounds {
-    survey = Survey(starts, sample, previous, edit split)
-    next = if round < rounds {
-      candidates.next_starts(survey, split, long, fixed, budget)
-    } else {
-      copy starts
-    }
-
-    lengths = survey.lengths()
-
-    // Training that ends early is far quicker than a look at every key, so it tries a few first.
-    cost = survey.cost(lengths)
-    var is_last = next == starts
-    if not has_looked and (is_last or round == looking_round) {
-      (key_cost, room) = (cost / F64(sample.size), (budget - fixed.size) / 2)
-      if round == looking_round or not missed(survey, few_of(sample), key_cost, room).is_empty() {
-        long = missed(survey, sample, key_cost, room)
-      }
-
-      (has_looked, is_last) = (true, is_last and long.is_empty())
-    }
-
-    // The estimates can be wrong, so a round can be worse than an earlier one.
-    previous = replace(edit starts, next)
-    if cost < best_cost {
-      (best, best_cost) = (Plan { starts: previous, lengths }, cost)
-    }
-
-    if is_last { break }
+  // Offers can change the starts even if they had settled.
+  if not trainer.has_settled() or not offers.is_empty() {
+    _ = trainer.run_through(last_round, offers)
   }
 
-  best
+  trainer.best
 }
 
-// Returns about one key in 16, but not under about 1,000. They're drawn at random, since a sample
-// can go round in cycles.
-fn few_of(sample: [[u8]]) -> List<[u8]> {
-  var rng = random.new(1)
-  sample.filter(_ => rng.below((sample.size / 1000).clamp(1, 16)) == 0)
+type Trainer {
+  sample: [[u8]],
+  fixed: [List<u8>],
+  budget: Int,
+  // The latest round's starts, and how they split the sample.
+  starts: List<List<u8>>,
+  split: Split,
+  next_round: Size = 0,
+  next_starts: List<List<u8>>,
+  // The estimates can be wrong, so a round can be worse than an earlier one.
+  best: Plan,
+  best_cost: F64 = F64.infinity(),
+}
+  claim ranges.is_sound(@fixed) and @fixed.size <= @budget <= ranges.max_count
+  claim are_allowed(@next_starts, @fixed, @budget) and are_allowed(@best.starts, @fixed, @budget)
+
+spec fn are_allowed(starts: [List<u8>], fixed: [List<u8>], budget: Int) -> Bool {
+  ranges.is_sound(starts) and starts.size <= budget and every start in fixed { starts.has(start) }
 }
 
-// A long beginning, and what it would have saved when it was found. That's never estimated again,
-// so it keeps its entries even if longer prefixes take all its uses. Other keys will still need it.
-pub data Offer { bytes: List<u8>, saving: F64 }
+fn Trainer.new(sample: [[u8]], fixed: [List<u8>], budget: Int) -> Trainer {
+  proved require ranges.is_sound(fixed), fixed.size <= budget <= ranges.max_count
 
-// Returns the long beginnings of these keys that would save most, given the mean cost of a key and
-// how many there's room for. It returns none of them if they'd save little, or if those with no
-// room would save more, since keys that are left in pieces are then slower to encode.
-fn missed(survey: Survey, keys: [[u8]], key_cost: F64, room: Size) -> List<Offer> {
-  if room == 0 { return [] }
-  var offers = beginnings.of(keys).filter_map(beginning => {
-    saving = saving_on(survey, beginning)
-    if saving > 0.0 { Offer { bytes: copy beginning.bytes(), saving } } else { none }
-  })
+  claim result.fixed == fixed and result.budget == budget
 
-  offers.sort_by(offer => (-offer.saving, offer.bytes[..]))
-  left_out = offers.split_off(min(room, offers.size)).sum(offer => offer.saving)
-  gained = offers.sum(offer => offer.saving)
-  if gained < least_gain * key_cost * F64(keys.size) or gained < left_out { [] } else { offers }
+  Trainer {
+    sample,
+    fixed,
+    budget,
+    // A split begins with a range for each byte, and the first round brings it up to date.
+    starts: ranges.divide([], ranges.min_count),
+    split: Split(sample),
+    next_starts: copy fixed,
+    best: Plan { starts: copy fixed, lengths: [] },
+  }
 }
 
-// Estimates the bits that are saved if the steps inside a beginning's run are no longer taken. A
-// key's first step is taken in any case.
-fn saving_on(survey: Survey, beginning: Beginning) -> F64 {
-  var at = 0, bits = 0.0
-  while at < beginning.size {
-    (range, size) = survey.finder.find(beginning.key, at)
-    if at >= max(beginning.from, 1) and at + size <= beginning.size {
-      bits += (F64(survey.steps) / F64(survey.prefixes[survey.prefix_ids[range]].uses)).log2()
-        + step_cost
-    }
+// Runs rounds until the starts settle or this round has been run, and returns the latest survey.
+fn Trainer.run_through(edit self, round: Int, offers: [Offer]) -> Survey {
+  claim @fixed == old @fixed and @budget == old @budget
 
-    at += size
+  loop {
+    survey = @run_round(offers)
+    if @has_settled() or @next_round > round { return survey }
+  }
+}
+
+fn Trainer.run_round(edit self, offers: [Offer]) -> Survey {
+  claim @fixed == old @fixed and @budget == old @budget
+
+  survey = Survey(@next_starts, @sample, @starts, edit @split)
+
+  // No round comes after the last, so that one has nothing to choose.
+  chosen = if @next_round < last_round {
+    candidates.next_starts(survey, @split, offers, @fixed, @budget)
+  } else {
+    copy @next_starts
   }
 
-  bits * F64(beginning.count - chance_uses)
+  @starts = replace(edit @next_starts, chosen)
+  @next_round += 1
+  if survey.cost < @best_cost {
+    (@best, @best_cost) = (Plan { starts: @starts, lengths: survey.lengths }, survey.cost)
+  }
+
+  survey
+}
+
+// Whether the latest round chose the starts that it already had.
+fn Trainer.has_settled(self) -> Bool { @next_starts == @starts }
+
+// Returns the long beginnings that are worth learning. A survey can be large, so this takes it, and
+// it isn't kept through the later rounds.
+fn Trainer.look_for_beginnings(self, take survey: Survey) -> List<Offer> {
+  spare_entries = @budget - @fixed.size
+
+  // Training that settles early is far quicker than a look at every key, so it tries a few first.
+  is_early = @next_round <= looking_round
+  if is_early and not beginnings.seem_worth_learning(@sample, survey, spare_entries) { return [] }
+  beginnings.worth_learning(@sample, survey, spare_entries)
 }

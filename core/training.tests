@@ -1,6 +1,9 @@
+import random
 import ../bench/workloads { Kind }
+import ./beginnings { Beginning, least_gain }
 import ./codes { Length }
 import ./samples { Letter, keys_of, orders, plain_beginnings, spell }
+import ./surveys { chance_uses, step_cost }
 
 fn plan_for(keys: [List<u8>], budget: Int, named: [List<u8>] = []) -> Plan {
   plan(keys.map(key => key[..]), ranges.divide(named, budget), budget)
@@ -79,13 +82,14 @@ test "a named prefix that the sample uses gets a short code" {
 }
 
 // Trains with no shortcuts. Each round splits every key again, and sorts every candidate. The named
-// prefixes come before all others. It's for samples so small that `few_of` would keep every key.
+// prefixes come before all others. It's for samples so small that a few of their keys are all of
+// them.
 fn plain_plan(sample: [List<u8>], budget: Int, named: [List<u8>] = []) -> Plan {
   var starts = ranges.divide(named, budget)
   var best = Plan { starts, lengths: [] }, best_cost = F64.infinity()
   var offers = List<(List<u8>, F64)>(), has_looked = false
   room = (budget - starts.size) / 2
-  for round in 0..=rounds {
+  for round in 0..=last_round {
     all_steps = sample.map(key => plain_steps(starts, key))
     var uses = List.filled(starts.size, 0)
     for range in all_steps.flatten() { uses[range] += 1 }
