@@ -1,6 +1,8 @@
 import codec
 
-import ./core/samples { Letter, all_keys, event, keys_of, new_events, old_events, spell, views }
+import ./core/samples {
+  Letter, all_keys, event, golden_table_bytes, keys_of, new_events, old_events, spell, views,
+}
 
 // A fresh move from a table for one year's events to a table for the next year's.
 fn yearly_move() -> Move {
@@ -312,11 +314,9 @@ test "a saved move is refused if it's cut short or has any bit changed" {
   expect "{ResumeRefused.damaged}" == "these bytes aren't a saved move, or they've been damaged"
 }
 
-const shop_table: [u8] = embed "golden/shop.table"
-
 // A move can outlast the program that began it, so these bytes have to go on being read.
 test "a move that the first version saved still resumes" {
-  table = Table.from_bytes(shop_table)
+  table = Table.from_bytes(golden_table_bytes)
   start = "82522bec3082fd2688be4884f8db3188a1940f4884f8db3188a1940f"
   endings = ["c033c261d47e21", "c1ad42426162d7dbca00", "c042db16343173"]
   frontiers = endings.map(ending => {

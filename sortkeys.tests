@@ -1,7 +1,8 @@
 import codec
 
 import ./core/samples {
-  Letter, all_keys, keys_of, new_event_prefixes, new_events, old_events, orders, spell, views,
+  Letter, all_keys, golden_table_bytes, keys_of, new_event_prefixes, new_events, old_events, orders,
+  spell, views,
 }
 
 fn train_on(keys: [List<u8>], budget: Int, prefixes: [List<u8>] = []) -> Table {
@@ -290,12 +291,9 @@ test "an unsound table is refused even if its checksum is right" {
   expect Table.from_bytes(plan.to_bytes()) fails NotATable {}
 }
 
-// Indexes outlive the program that wrote them, so neither this file nor these bytes may change.
-const saved_shop_table: [u8] = embed "golden/shop.table"
-
 test "a table that the first version saved still encodes the same" {
-  table = Table.from_bytes(saved_shop_table)
-  expect table.to_bytes() == saved_shop_table
+  table = Table.from_bytes(golden_table_bytes)
+  expect table.to_bytes() == golden_table_bytes
   expect table.encode("https://example.com/books/item-42") == [0xa0, 0x72, 0x80]
   expect codec.hex(table.encode("https://example.org"))
     == "d4dcdcda9b700070f19bd44dd9b535e303769dae35"
@@ -304,7 +302,7 @@ test "a table that the first version saved still encodes the same" {
 
 test "a table's fingerprint is the same in every version" {
   // `sha256sum golden/shop.table` starts with this.
-  expect codec.hex(Table.from_bytes(saved_shop_table).fingerprint()) == "84f8db3188a1940f"
+  expect codec.hex(Table.from_bytes(golden_table_bytes).fingerprint()) == "84f8db3188a1940f"
 }
 
 test "a table keeps its fingerprint when it's saved and loaded, and another table has another" {

@@ -1,6 +1,7 @@
 import random
 
 import ../bench/workloads { Kind }
+import ../test/models { PlainCoder }
 import ./training
 import ./symbols { block_size }
 import ./samples { Letter, all_keys, keys_of, spell }
@@ -22,58 +23,33 @@ fn Coder.searching(self, starts: [List<u8>]) -> Coder {
 }
 
 // Weights that are powers of two give codes of all lengths, which training seldom would.
-fn coder_for(starts: [List<u8>], powers: [u8]) -> (Coder, List<Length>) {
+fn coders_for(starts: [List<u8>], powers: [u8]) -> (Coder, PlainCoder) {
   lengths = codes.lengths_for(List.filled_by(starts.size + 1, i => {
     if powers.is_empty() { Size(1) } else { Size(1 << (powers[i % powers.size] % 40)) }
   }))
 
-  (Coder(starts, lengths) else panic("the lengths are a tree's"), lengths)
+  coders_of(Plan { starts, lengths })
 }
 
-// Follows the format a bit at a time.
-fn plain_encode(starts: [List<u8>], lengths: [Length], key: [u8]) -> List<u8> {
-  all_bits = codes.assign(lengths) else panic("the lengths are a tree's")
-  var out = List<u8>(), position = 0, rest = key
-  while not rest.is_empty() {
-    symbol = starts.count(start => start <= rest)
-    for i in 0..Int(lengths[symbol]) {
-      if (all_bits[symbol] >> (31 - i)) & 1 == 1 {
-        out.grow_to(position / 8 + 1, 0)
-        out[position / 8] |= u8(0x80) >> (position % 8)
-      }
-
-      position += 1
-    }
-
-    rest = rest[ranges.prefix_of(starts, symbol - 1).size..]
-  }
-
-  out
+fn coders_of(plan: Plan) -> (Coder, PlainCoder) {
+  (Coder(plan.starts, plan.lengths) else panic("the lengths are a tree's"), PlainCoder(plan))
 }
 
-// Returns the codes of any series of symbols, and their prefixes.
-fn plain_series(starts: [List<u8>], lengths: [Length], series: [Int]) -> (List<u8>, List<u8>) {
-  all_bits = codes.assign(lengths) else panic("the lengths are a tree's")
-  var bytes = List<u8>(), position = 0, key = List<u8>()
-  for symbol in series {
-    for i in 0..Int(lengths[symbol]) {
-      if (all_bits[symbol] >> (31 - i)) & 1 == 1 {
-        bytes.grow_to(position / 8 + 1, 0)
-        bytes[position / 8] |= u8(0x80) >> (position % 8)
-      }
-
-      position += 1
-    }
-
-    if symbol > 0 { key.extend(ranges.prefix_of(starts, symbol - 1)) }
-  }
-
-  (bytes, key)
+// The codes of any series of symbols stand for a key, but they may not be that key's encoding.
+fn expect_decoded_if_encoding(coder: Coder, plain: PlainCoder, series: [Int]) {
+  bytes = plain.pack(series)
+  key = series
+    .filter(symbol => symbol > 0)
+    .flat_map(symbol => copy ranges.prefix_of(plain.plan.starts, symbol - 1))
+  expect coder.decode(bytes) == if plain.encode(key) == bytes { key } else { none }
+  var trusted = List<u8>()
+  coder.decode_into(bytes, edit trusted)
+  expect trusted == key
 }
 
 test "codes are only decoded if their key has them" (words: List<List<Letter>>, powers: List<u8>) {
   starts = ranges.divide(words.first_items(4).map(word => spell(word.first_items(5))), 1000)
-  (coder, lengths) = coder_for(starts, powers)
+  (coder, plain) = coders_for(starts, powers)
 
   // These are the end of a key, and the ranges that are next to a learned start.
   var chosen: List<Int> = [0, 1, starts.size]
@@ -85,12 +61,7 @@ test "codes are only decoded if their key has them" (words: List<List<Letter>>, 
   for first in chosen {
     for second in chosen {
       for third in [0, 1, chosen[(first + second) % chosen.size]] {
-        (bytes, key) = plain_series(starts, lengths, [first, second, third])
-        is_encoding = plain_encode(starts, lengths, key) == bytes
-        expect coder.decode(bytes) == if is_encoding { key } else { none }
-        var trusted = List<u8>()
-        coder.decode_into(bytes, edit trusted)
-        expect trusted == key
+        expect_decoded_if_encoding(coder, plain, [first, second, third])
       }
     }
   }
@@ -99,7 +70,7 @@ test "codes are only decoded if their key has them" (words: List<List<Letter>>, 
 test "limits that need more than the checked bits are still exact" {
   prefix = copy "Keys which differ late in a long prefix".bytes
   starts = ranges.divide([prefix], 1000)
-  (coder, lengths) = coder_for(starts, [])
+  (coder, plain) = coders_for(starts, [])
   for size in 1..=prefix.size {
     for change in [0xff, 0, 1] {
       var rest = copy prefix[1..size]
@@ -109,9 +80,7 @@ test "limits that need more than the checked bits are still exact" {
       // Both the range before the prefix and the one after it stand for just its first byte.
       before = starts.count(start => start <= prefix[..1])
       for first in [before, before + 2] {
-        (bytes, key) = plain_series(starts, lengths, [first] + rest_symbols)
-        is_encoding = plain_encode(starts, lengths, key) == bytes
-        expect coder.decode(bytes) == if is_encoding { key } else { none }
+        expect_decoded_if_encoding(coder, plain, [first] + rest_symbols)
       }
     }
   }
@@ -131,7 +100,7 @@ test "the format, worked by hand" {
 
 test "any ranges and codes keep short keys in order" (words: List<List<Letter>>, powers: List<u8>) {
   starts = ranges.divide(words.map(word => spell(word.first_items(3))), 1000)
-  (coder, _) = coder_for(starts, powers)
+  (coder, _) = coders_for(starts, powers)
   keys = all_keys(3)
   encoded = keys.map(key => coder.encode(key))
   for i in 1..keys.size { expect encoded[i - 1] < encoded[i] }
@@ -141,10 +110,10 @@ test "any ranges and codes keep short keys in order" (words: List<List<Letter>>,
 test "encoding matches a plain version" (words: List<List<Letter>>, powers: List<u8>, tail: [u8]) {
   prefixes = words.first_items(8).map(word => spell(word.first_items(40)))
   starts = ranges.divide(prefixes, 1000)
-  (coder, lengths) = coder_for(starts, powers)
-  expect coder.plan() == Plan { starts, lengths }
+  (coder, plain) = coders_for(starts, powers)
+  expect coder.plan() == plain.plan
   key = prefixes.flatten() + tail.first_items(40)
-  expect coder.encode(key) == plain_encode(starts, lengths, key)
+  expect coder.encode(key) == plain.encode(key)
   expect coder.searching(starts).encode(key) == coder.encode(key)
   expect coder.decode(coder.encode(key)) == key
 }
@@ -153,7 +122,7 @@ test "encoding matches a plain version" (words: List<List<Letter>>, powers: List
 // or below it or is foreign, and then go on into a prefix again.
 fn expect_plain_near(prefixes: [List<u8>], powers: [u8]) {
   starts = ranges.divide(prefixes, 1000)
-  (built, lengths) = coder_for(starts, powers)
+  (built, plain) = coders_for(starts, powers)
   coder = built.with_automaton()
   for prefix in prefixes {
     for size, byte in prefix {
@@ -165,7 +134,7 @@ fn expect_plain_near(prefixes: [List<u8>], powers: [u8]) {
         front + [byte -% 1] + prefix[size + 1..],
         front + ['#'] + prefix + ['~', '#'] + front,
       ] {
-        expect coder.encode(key) == plain_encode(starts, lengths, key)
+        expect coder.encode(key) == plain.encode(key)
       }
     }
   }
@@ -199,11 +168,11 @@ test "trained tables match a plain version on the benchmark's keys, and on stran
   texts = workloads.keys(kind, 400)
   keys = texts.map(text => text.bytes)
   plan = training.plan(keys[..300], ranges.divide([], 256), 700)
-  coder = Coder(plan.starts, plan.lengths) else panic("the lengths are a tree's")
+  (coder, plain) = coders_of(plan)
   expect coder.encoder is :machine(_, _)
   others = keys[300..].map(key => copy key) + workloads.strangers(kind, 60)
   for key in others + [others[80..120].flatten() + others[..20].flatten()] {
-    expect coder.encode(key) == plain_encode(plan.starts, plan.lengths, key)
+    expect coder.encode(key) == plain.encode(key)
     expect coder.decode(coder.encode(key)) == key
   }
 }
@@ -211,11 +180,11 @@ test "trained tables match a plain version on the benchmark's keys, and on stran
 test "an automaton that runs out of numbers for its outputs still agrees" {
   pairs = List.filled_by(300, n => copy [u8(n / 256), u8(n % 256)][..])
   starts = ranges.divide(pairs + pairs.map(pair => pair + [7]), 4096)
-  (coder, lengths) = coder_for(starts, [])
+  (coder, plain) = coders_for(starts, [])
   expect coder.encoder is :machine(machine, _) and machine.outputs.size == 1 << 16
   for pair in pairs {
     key = pair + [5] + pair + [200] + pair
-    expect coder.encode(key) == plain_encode(starts, lengths, key)
+    expect coder.encode(key) == plain.encode(key)
   }
 }
 
@@ -223,20 +192,20 @@ test "a table that's too large for an automaton is searched" {
   var rng = random.new(1)
   prefixes = List.filled_by(1000, _ => rng.bytes(7))
   starts = ranges.divide(prefixes, 4096)
-  (coder, lengths) = coder_for(starts, [])
+  (coder, plain) = coders_for(starts, [])
   key = prefixes[..40].flatten() + rng.bytes(40)
   expect coder.encoder is :searching(_)
-  expect coder.encode(key) == plain_encode(starts, lengths, key)
+  expect coder.encode(key) == plain.encode(key)
   expect coder.decode(coder.encode(key)) == key
 }
 
 test "a table of very long prefixes is searched, though an automaton would agree" {
   prefix = List.filled(ranges.max_start_size, u8('a'))
   plan = training.plan([prefix[..]].repeat(200), ranges.divide([], 256), 300)
-  coder = Coder(plan.starts, plan.lengths) else panic("the lengths are a tree's")
+  (coder, plain) = coders_of(plan)
   key = prefix + prefix[1..] + ['b'] + prefix[..100]
   expect coder.encoder is :searching(_)
-  expect coder.encode(key) == plain_encode(plan.starts, plan.lengths, key)
+  expect coder.encode(key) == plain.encode(key)
   expect coder.with_automaton().encode(key) == coder.encode(key)
 }
 
@@ -249,18 +218,18 @@ test "keys of every size, with the longest codes" {
     Length(if i < 25 { min(32, 33 - i) } else if i < 238 { 8 } else { 7 })
   })
 
-  built = Coder(starts, lengths) else panic("the lengths are a tree's")
+  (built, plain) = coders_of(Plan { starts, lengths })
   coder = if each(false, true) { built.searching(starts) } else { built }
   for size in 0..150 {
     for key in [List.filled(size, u8(0)), List.filled_by(size, i => u8(i % 7)) + "aaaaa".bytes] {
-      expect coder.encode(key) == plain_encode(starts, lengths, key)
+      expect coder.encode(key) == plain.encode(key)
       expect coder.decode(coder.encode(key)) == key
     }
   }
 }
 
 test "what's already in the output is left alone" {
-  (coder, _) = coder_for(ranges.divide([], 256), [])
+  (coder, _) = coders_for(ranges.divide([], 256), [])
   var out: List<u8> = [7, 0]
   coder.encode_into("", edit out)
   expect out == [7, 0]
@@ -274,7 +243,7 @@ test "what's already in the output is left alone" {
 test "prefixes around the size of a block, at every place in the buffer" {
   for size in [block_size - 1, block_size, block_size + 1, ranges.max_start_size] {
     prefix = List.filled_by(size, i => u8(i))
-    (coder, _) = coder_for(ranges.divide([prefix], 1000), [])
+    (coder, _) = coders_for(ranges.divide([prefix], 1000), [])
     for lead in 0..decoder.buffer_size + 3 {
       key = List.filled(lead, u8('x')) + prefix + prefix + ['y']
       expect coder.decode(coder.encode(key)) == key
@@ -292,10 +261,8 @@ test "any sound plan makes a table" (
     + others.first_items(4).map(cut => copy cut.first_items(12))
   var starts = (cuts.filter(cut => not cut.is_empty()) + ranges.divide([], 256)).sorted()
   starts.dedup()
-  (coder, lengths) = coder_for(starts, powers)
-  for key in cuts + [cuts.flatten()] {
-    expect coder.encode(key) == plain_encode(starts, lengths, key)
-  }
+  (coder, plain) = coders_for(starts, powers)
+  for key in cuts + [cuts.flatten()] { expect coder.encode(key) == plain.encode(key) }
 }
 
 // The claims would allow a decoder that's never sure, which would encode every key again.
@@ -303,7 +270,7 @@ test "nearly all encodings are accepted by their bits alone" {
   texts = workloads.keys(each(Kind.all), 600)
   keys = texts.map(text => text.bytes)
   plan = training.plan(keys[..300], ranges.divide([], 256), 700)
-  coder = Coder(plan.starts, plan.lengths) else panic("the lengths are a tree's")
+  (coder, _) = coders_of(plan)
   var sure = 0, out = List<u8>()
   for key in keys[300..] {
     sure += Int(coder.decoder.decode_into(coder.symbols, coder.encode(key), edit out))

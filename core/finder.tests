@@ -1,17 +1,7 @@
 import random
 
+import ../test/models { plain_split }
 import ./samples { Letter, spell }
-
-fn plain_split(starts: [List<u8>], key: [u8]) -> List<Size> {
-  var found = List<Size>(), rest = key
-  while not rest.is_empty() {
-    range = starts.partition_point(start => start <= rest) - 1
-    found.push(range)
-    rest = rest[ranges.prefix_of(starts, range).size..]
-  }
-
-  found
-}
 
 // A mistake would show at a start, or at a key that's just to one side of it.
 fn expect_plain_splits(prefixes: [List<u8>]) {

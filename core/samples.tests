@@ -1,9 +1,11 @@
-// Keys for the tests of several modules.
+// Keys and a saved table, for the tests of several modules.
 
 import codec
 import sha256
 
-import ./beginnings { Beginning, min_run }
+// The first version saved this table. Indexes outlive the program that wrote them, so neither the
+// file nor what it encodes a key as may change.
+pub const golden_table_bytes: [u8] = embed "../golden/shop.table"
 
 // Keys that are made of a few bytes often share prefixes. These are the bytes at which something
 // special happens: the padding, the two ends of the order, and their neighbors.
@@ -61,26 +63,4 @@ pub fn orders(
     n = first + i
     copy "tenant/{ids[n % tenant_count][..digits]}/orders/{(7919 * n % 999_983).zero_pad(6)}".bytes
   })
-}
-
-// Tries every prefix of every key, and returns the long beginnings in order.
-pub fn plain_beginnings(keys: [List<u8>]) -> List<Beginning> {
-  var counts = Map<[u8], Int>(), found = List<Beginning>()
-  for key in keys {
-    for size in 0..=min(key.size, 255) { counts.increment(key[..size]) }
-  }
-
-  for prefix, count in counts {
-    if count == 1 { continue }
-    sharers = keys.filter_map(key => if key.starts_with(prefix) { key[..] } else { none }).sorted()
-    (key, size) = (sharers[count - 1], prefix.size)
-    goes_on = size < min(key.size, 255) and counts[key[..size + 1]] == count
-    var from = size
-    while from > 0 and counts[key[..from - 1]] == count { from -= 1 }
-    if not goes_on and size - from >= min_run and sharers[0] != key {
-      found.push(Beginning { key, from, size, count })
-    }
-  }
-
-  found.sorted_by(beginning => beginning.bytes())
 }

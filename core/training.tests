@@ -1,12 +1,13 @@
 import random
 import ../bench/workloads { Kind }
+import ../test/models { plain_beginnings, plain_split }
 import ./beginnings { Beginning, least_gain }
 import ./codes { Length }
-import ./samples { Letter, keys_of, orders, plain_beginnings, spell }
+import ./samples { Letter, keys_of, orders, spell, views }
 import ./surveys { chance_uses, step_cost }
 
 fn plan_for(keys: [List<u8>], budget: Int, named: [List<u8>] = []) -> Plan {
-  plan(keys.map(key => key[..]), ranges.divide(named, budget), budget)
+  plan(views(keys), ranges.divide(named, budget), budget)
 }
 
 fn Plan.prefixes(self) -> List<List<u8>> {
@@ -90,7 +91,7 @@ fn plain_plan(sample: [List<u8>], budget: Int, named: [List<u8>] = []) -> Plan {
   var offers = List<(List<u8>, F64)>(), has_looked = false
   room = (budget - starts.size) / 2
   for round in 0..=last_round {
-    all_steps = sample.map(key => plain_steps(starts, key))
+    all_steps = sample.map(key => plain_split(starts, key))
     var uses = List.filled(starts.size, 0)
     for range in all_steps.flatten() { uses[range] += 1 }
     lengths = codes.lengths_for([Size(0)] + uses.map(count => Size(4 * count + 1)))
@@ -120,20 +121,9 @@ fn plain_plan(sample: [List<u8>], budget: Int, named: [List<u8>] = []) -> Plan {
   best
 }
 
-fn plain_steps(starts: [List<u8>], key: [u8]) -> List<Size> {
-  var found = List<Size>(), rest = key
-  while not rest.is_empty() {
-    range = starts.partition_point(start => start <= rest) - 1
-    found.push(range)
-    rest = rest[ranges.prefix_of(starts, range).size..]
-  }
-
-  found
-}
-
 fn plain_saving(starts: [List<u8>], range_uses: [Int], beginning: Beginning) -> F64 {
   var at = 0, bits = 0.0
-  for range in plain_steps(starts, beginning.key) {
+  for range in plain_split(starts, beginning.key) {
     prefix = ranges.prefix_of(starts, range)
     if at > 0 and beginning.from <= at <= beginning.size - prefix.size {
       var uses = 0
@@ -178,8 +168,8 @@ fn plain_best_prefixes(
   var savings = copy offers
   for prefix, count in uses {
     if prefix.size == 1 or count <= chance_uses { continue }
-    first = plain_steps(starts, prefix[..prefix.size - 1])[0]
-    parts = [first] + plain_steps(starts, prefix[prefixes[first].size..])
+    first = plain_split(starts, prefix[..prefix.size - 1])[0]
+    parts = [first] + plain_split(starts, prefix[prefixes[first].size..])
     part_uses = parts.map(range => uses[prefixes[range]] + count)
     savings.push(
       (copy prefix, plain_joined_saving(count, part_uses, total + count * (parts.size - 1)))

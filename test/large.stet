@@ -4,9 +4,8 @@ import random
 import sortkeys { Table }
 
 import ../bench/workloads { Kind }
-import ../core/codes
 import ../core/plans { Plan }
-import ../core/ranges
+import ./models { PlainCoder }
 
 // The most that each kind's keys may take, as a percentage of their size.
 table max_percent(kind: Kind) -> Int {
@@ -90,35 +89,14 @@ fn check_named(table: Table, prefixes: [[u8]], endings: [List<u8>]) {
   _ = check(table, prefixes + keys.map(key => key[..]))
 }
 
-// Follows the format a bit at a time.
-fn plain_encode(plan: Plan, all_bits: [u32], key: [u8]) -> List<u8> {
-  var out = List<u8>(), position = 0, rest = key
-  while not rest.is_empty() {
-    symbol = plan.starts.partition_point(start => start <= rest)
-    for i in 0..Int(plan.lengths[symbol]) {
-      if (all_bits[symbol] >> (31 - i)) & 1 == 1 {
-        out.grow_to(position / 8 + 1, 0)
-        out[position / 8] |= u8(0x80) >> (position % 8)
-      }
-
-      position += 1
-    }
-
-    rest = rest[ranges.prefix_of(plan.starts, symbol - 1).size..]
-  }
-
-  out
-}
-
 // Panics unless the keys are encoded as the plain version would, keep their order and come back.
 // Returns their total size when encoded.
 fn check(table: Table, keys: [[u8]]) -> Int {
-  plan = Plan.from_bytes(table.to_bytes()) else panic("it was just saved")
-  all_bits = codes.assign(plan.lengths) else panic("the lengths are a tree's")
+  plain = PlainCoder(Plan.from_bytes(table.to_bytes()) else panic("it was just saved"))
   var total = 0, previous_key: [u8] = [], previous = List<u8>()
   for key in keys.sorted() {
     encoded = table.encode(key)
-    if encoded != plain_encode(plan, all_bits, key) { panic("the plain version disagrees") }
+    if encoded != plain.encode(key) { panic("the plain version disagrees") }
     if previous > encoded or (previous == encoded) != (previous_key == key) {
       panic("out of order")
     }
