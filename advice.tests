@@ -1,4 +1,4 @@
-import ./core/samples { event, new_event_prefixes, new_events, old_events, orders, views }
+import ./test/samples { event, new_event_prefixes, new_events, old_events, orders, views }
 
 fn events(year: Int, count: Size) -> List<List<u8>> { List.filled_by(count, n => event(year, n)) }
 

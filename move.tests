@@ -1,6 +1,6 @@
 import codec
 
-import ./core/samples {
+import ./test/samples {
   Letter, all_keys, event, golden_table_bytes, keys_of, new_events, old_events, spell, views,
 }
 

@@ -1,6 +1,6 @@
 import codec
 
-import ./core/samples {
+import ./test/samples {
   Letter, all_keys, golden_table_bytes, keys_of, new_event_prefixes, new_events, old_events, orders,
   spell, views,
 }
@@ -317,7 +317,8 @@ test "tables that only differ in their codes have different fingerprints" {
   expect Set.of(tables.map(table => table.fingerprint())).size == 20
 }
 
-test "with nothing named, training gives the table that it gave before prefixes could be named" {
+// The fingerprint notices any change to what training chooses. Only update it if that was meant.
+test "with nothing named, this year's events give a known table, which lacks next year's prefixes" {
   for table in [train(views(old_events())), train_on(old_events(), 4096, keys_of([""]))] {
     expect codec.hex(table.fingerprint()) == "f6379c26ac676aac"
     expect new_event_prefixes().all(prefix => table.encode(prefix).size >= 23)

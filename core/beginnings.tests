@@ -1,5 +1,5 @@
 import ../test/models { plain_beginnings }
-import ./samples { Letter, keys_of, spell, views }
+import ../test/samples { Letter, keys_of, spell, views }
 
 fn counts_in(keys: [List<u8>]) -> List<(List<u8>, Int)> {
   of(views(keys)).map(beginning => (copy beginning.bytes(), Int(beginning.count))).sorted()

@@ -2,10 +2,10 @@ import random
 
 import ../bench/workloads { Kind }
 import ../test/models { PlainCoder }
-import ./training
-import ./symbols { block_size }
-import ./samples { Letter, all_keys, keys_of, spell }
+import ../test/samples { Letter, all_keys, keys_of, spell }
 import ./finder { Finder }
+import ./symbols { block_size }
+import ./training
 
 fn Coder.encode(self, key: [u8]) -> List<u8> {
   var out = List<u8>()

@@ -1,7 +1,7 @@
 import random
 
 import ../test/models { plain_split }
-import ./samples { Letter, spell }
+import ../test/samples { Letter, spell }
 
 // A mistake would show at a start, or at a key that's just to one side of it.
 fn expect_plain_splits(prefixes: [List<u8>]) {

@@ -1,6 +1,6 @@
+import ../test/samples { keys_of }
 import ./codes
 import ./ranges
-import ./samples { keys_of }
 
 // Gives nearly all the weight to these prefixes.
 fn symbols_for(prefixes: [List<u8>]) -> Symbols {

@@ -1,4 +1,4 @@
-import ./samples { Letter, all_keys, keys_of, spell }
+import ../test/samples { Letter, all_keys, keys_of, spell }
 
 test "where a prefix's keys end" {
   expect prefix_end("cat") == copy "cau".bytes

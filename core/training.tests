@@ -1,9 +1,10 @@
 import random
+
 import ../bench/workloads { Kind }
 import ../test/models { plain_beginnings, plain_split }
+import ../test/samples { Letter, keys_of, orders, spell, views }
 import ./beginnings { Beginning, least_gain }
 import ./codes { Length }
-import ./samples { Letter, keys_of, orders, spell, views }
 import ./surveys { chance_uses, step_cost }
 
 fn plan_for(keys: [List<u8>], budget: Int, named: [List<u8>] = []) -> Plan {

@@ -6,6 +6,7 @@ import sortkeys { Table }
 import ../bench/workloads { Kind }
 import ../core/plans { Plan }
 import ./models { PlainCoder }
+import ./samples { views }
 
 // The most that each kind's keys may take, as a percentage of their size.
 table max_percent(kind: Kind) -> Int {
@@ -16,8 +17,17 @@ table max_percent(kind: Kind) -> Int {
 }
 
 fn main() {
-  var rng = random.new(1)
-  strangers = List.filled_by(20_000, _ => rng.bytes(rng.below(40)))
+  check_benchmark_keys()
+  check_binary_numbers()
+  check_largest_table()
+  check_longest_beginnings()
+  check_huge_keys()
+  check_most_named_prefixes()
+  check_longest_named_prefixes()
+}
+
+fn check_benchmark_keys() {
+  endings = strangers()
   for kind in Kind.all {
     texts = workloads.keys(kind, 250_000)
     keys = texts.map(text => text.bytes)
@@ -27,51 +37,80 @@ fn main() {
     if percent > max_percent(kind) { panic("{kind} took {percent}% of their size") }
 
     // Keys that start as the sample's do, and then go astray.
-    strays = List.filled_by(strangers.size, i => keys[i].first_items(i % 60) + strangers[i])
-    _ = check(table, keys[..20_000] + strays.map(key => key[..]))
+    strays = List.filled_by(endings.size, i => keys[i].first_items(i % 60) + endings[i])
+    _ = check(table, keys[..20_000] + views(strays))
+  }
+}
+
+// Binary numbers have every byte in their prefixes.
+fn check_binary_numbers() {
+  keys = binary_numbers()
+  _ = check(sortkeys.train(views(keys[..20_000]), 8192), views(keys + strangers()))
+}
+
+// Random keys that each come twice make the largest table that there can be.
+fn check_largest_table() {
+  sample = random_keys(400_000, 8).repeat(2)
+  table = sortkeys.train(views(sample), Int.max_value())
+  if not (1_000_000 < table.entry_count() <= 1 << 20) {
+    panic("it has {table.entry_count()} entries")
   }
 
-  // Binary numbers have every byte in their prefixes.
-  numbers = List.filled_by(100_000, _ => copy u64(rng.below(1 << 24)).be_bytes()[..])
-  number_keys = numbers.map(key => key[..])
-  _ = check(
-    sortkeys.train(number_keys[..20_000], 8192),
-    number_keys + strangers.map(key => key[..]),
-  )
+  _ = check(Table.from_bytes(table.to_bytes()), views(sample + strangers()))
 
-  // Random keys that each come twice make the largest table that there can be.
-  noise = List.filled_by(400_000, _ => rng.bytes(8))
-  sample = noise.map(key => key[..]).repeat(2)
-  largest = sortkeys.train(sample, Int.max_value())
-  if not (1_000_000 < largest.entry_count() <= 1 << 20) {
-    panic("it has {largest.entry_count()} entries")
+  // Advice can measure keys under it too.
+  keys = binary_numbers()
+  advice = sortkeys.advise(table, views(keys))
+  if advice.current_bytes != advice.held_out.sum(at => table.encode(keys[at]).size) {
+    panic("advice measured {advice.current_bytes} bytes")
   }
+}
 
-  _ = check(Table.from_bytes(largest.to_bytes()), sample + strangers.map(key => key[..]))
-
-  // The longest beginnings that a prefix can hold, in most of the usual budget.
+// The longest beginnings that a prefix can hold, in most of the usual budget.
+fn check_longest_beginnings() {
+  var rng = random.new(1)
   tenants = List.filled_by(1500, _ => rng.bytes(255))
   orders = List.filled_by(30_000, n => tenants[n % tenants.size] + rng.bytes(2))
-  order_keys = orders.map(key => key[..])
-  total = check(sortkeys.train(order_keys[..15_000]), order_keys[15_000..])
+  total = check(sortkeys.train(views(orders[..15_000])), views(orders[15_000..]))
   if total > 7 * 15_000 { panic("the tenants' keys took {total} bytes") }
+}
 
-  // Keys of ten million bytes, which only differ at their ends.
+// Keys of ten million bytes: three that only differ at their ends, and one that's unlike them.
+fn check_huge_keys() {
   long = List.filled(10_000_000, u8('a'))
-  (longer, unfamiliar) = (long + [0], rng.bytes(long.size))
-  _ = check(sortkeys.train([long[..]]), [long[..], long[1..], longer[..], unfamiliar[..]])
+  keys = [long, copy long[1..], long + [0]] + random_keys(1, long.size)
+  _ = check(sortkeys.train([long[..]]), views(keys))
+}
 
-  // As many named prefixes as the largest table has room for, and then one more.
+// As many named prefixes as the largest table has room for, and then one more.
+fn check_most_named_prefixes() {
   names = List.filled_by((1 << 19) - 128, n => u64(n).be_bytes()[..] + [1])
-  prefixes = names.map(name => name[..])
-  check_named(sortkeys.train(number_keys[..20_000], Int.max_value(), prefixes), prefixes, strangers)
+  (sample, prefixes) = (binary_numbers(), views(names))
+  check_named(sortkeys.train(views(sample[..20_000]), Int.max_value(), prefixes), prefixes)
   if not is_too_many(prefixes + ["ab".bytes]) { panic("it took more prefixes than can fit") }
+}
 
-  // The longest prefixes, in most of the usual budget, with the rest left for a sample.
-  long_names = List.filled_by(1500, _ => rng.bytes(255))
-  long_prefixes = long_names.map(name => name[..])
-  advice = sortkeys.advise(largest, number_keys, prefixes: long_prefixes)
-  check_named(advice.candidate, long_prefixes, strangers)
+// The longest named prefixes, in most of the usual budget, with the rest left for a sample.
+fn check_longest_named_prefixes() {
+  (sample, names) = (binary_numbers(), random_keys(1500, 255))
+  advice = sortkeys.advise(sortkeys.train([]), views(sample), prefixes: views(names))
+  check_named(advice.candidate, views(names))
+}
+
+// Keys that are unlike any sample.
+fn strangers() -> List<List<u8>> {
+  var rng = random.new(2)
+  List.filled_by(20_000, _ => rng.bytes(rng.below(40)))
+}
+
+fn binary_numbers() -> List<List<u8>> {
+  var rng = random.new(3)
+  List.filled_by(100_000, _ => copy u64(rng.below(1 << 24)).be_bytes()[..])
+}
+
+fn random_keys(count: Size, size: Size) -> List<List<u8>> {
+  var rng = random.new(4)
+  List.filled_by(count, _ => rng.bytes(size))
 }
 
 fn is_too_many(prefixes: [[u8]]) -> Bool {
@@ -83,10 +122,11 @@ fn is_too_many(prefixes: [[u8]]) -> Bool {
 }
 
 // Panics unless each prefix takes at most four bytes, and passes `check` alone and with an ending.
-fn check_named(table: Table, prefixes: [[u8]], endings: [List<u8>]) {
+fn check_named(table: Table, prefixes: [[u8]]) {
   if prefixes.any(prefix => table.encode(prefix).size > 4) { panic("a prefix wasn't learned") }
+  endings = strangers()
   keys = List.filled_by(endings.size, i => prefixes[i * prefixes.size / endings.size] + endings[i])
-  _ = check(table, prefixes + keys.map(key => key[..]))
+  _ = check(table, prefixes + views(keys))
 }
 
 // Panics unless the keys are encoded as the plain version would, keep their order and come back.

@@ -1,7 +1,5 @@
 // Slow, plain versions of the package's work, which several tests compare it with. They share code
 // with each other, but mustn't call the code that they check, or one slip would change both.
-//
-// This isn't a .tests file because large.stet, which is a program, uses it too.
 
 import ../core/beginnings { Beginning, min_run }
 import ../core/codes

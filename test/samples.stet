@@ -1,4 +1,4 @@
-// Keys and a saved table, for the tests of several modules.
+// Keys and a saved table, which the tests of several modules and the programs here share.
 
 import codec
 import sha256
