@@ -323,10 +323,10 @@ So are the indexes and sums in those calls that aren't proved safe.
 - **A program that imports the package can be released, and can rely on its claims,** within the limit on
   constants above. test/importer.sh releases one that relies on a round trip, has tables in constants, and
   searches under `must not panic`. The larger checks in slow/ are run by hand:
-  - importer.sh proves demo/caller.stet, which relies on order, round trips, spans, the budget, named
+  - claims.sh proves demo/caller.stet, which relies on order, round trips, spans, the budget, named
     prefixes and moves.
   - constants.sh makes its constants in every way, and no_panics.sh makes every call that never panics.
-  - release.sh releases the examples above.
+  - readme.sh releases the examples above.
 - **Samples are fair, and repeat with their seed.** That's counted over 10,000 seeds. The positions that
   advice holds out are spread evenly over a sorted sample, and over cycles of up to 47 kinds.
 - **Advice's candidate is what training gives on the rest with the named prefixes, and its totals are the

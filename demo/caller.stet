@@ -1,5 +1,5 @@
 // A caller that makes every call, uses every public lemma, and claims what it relies on.
-// slow/importer.sh proves and runs it as a project of its own.
+// slow/claims.sh proves and runs it as a project of its own.
 
 import sortkeys { Move, Sampler, Table }
 

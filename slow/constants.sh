@@ -1,14 +1,7 @@
 #!/bin/sh
-# A program can be released whichever of the package's calls its constants are made by.
-# That takes about a minute the first time. Run it from the package's folder.
+# An importer can be released whichever of the package's calls its constants are made by.
 set -eu
-
-package=$PWD
-work=$(mktemp -d)
-trap 'rm -rf "$work"' EXIT
-stet new "$work/user" tool empty
-cd "$work/user"
-stet add "$package" keys/sortkeys
+. test/project.sh
 
 cat > src/main.stet <<'END'
 import keys/sortkeys { Move, Sampler, Table }
@@ -32,9 +25,7 @@ fn main() {
 }
 END
 
-stet release
-out/main > printed
-diff - printed <<END
+expect_release_prints <<END
 abab
 abab
 abab

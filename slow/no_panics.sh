@@ -1,14 +1,7 @@
 #!/bin/sh
 # A module under `must not panic` can make each call that README.md says never panics.
-# That takes about a minute the first time. Run it from the package's folder.
 set -eu
-
-package=$PWD
-work=$(mktemp -d)
-trap 'rm -rf "$work"' EXIT
-stet new "$work/user" tool empty
-cd "$work/user"
-stet add "$package" keys/sortkeys
+. test/project.sh
 
 cat > src/lookup.stet <<'END'
 must not panic
@@ -56,9 +49,7 @@ fn main() {
 }
 END
 
-stet release
-out/main > printed
-diff - printed <<END
+expect_release_prints <<END
 abab
 abab
 abab

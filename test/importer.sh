@@ -1,15 +1,9 @@
 #!/bin/sh
-# A small program that adds this package can be proved and released. Such a program proves the
-# claims that it needs again, more strictly than the package does, so only a project of its own can
-# show that. The scripts in slow/ have larger ones.
+# A small importer can be released. It relies on a claim, keeps tables in constants, and searches
+# under `must not panic`.
 set -eu
+. test/project.sh
 
-package=$PWD
-work=$(mktemp -d)
-trap 'rm -rf "$work"' EXIT
-stet new "$work/user" tool empty
-cd "$work/user"
-stet add "$package" keys/sortkeys
 cp "$package/golden/shop.table" src
 
 cat > src/lookup.stet <<'END'
@@ -48,9 +42,7 @@ fn main() {
 }
 END
 
-stet release
-out/main > printed
-diff - printed <<END
+expect_release_prints <<END
 abab
 abab
 abab
