@@ -116,9 +116,7 @@ fn output_of(symbols: Symbols, i: Size) -> u32 {
   Symbol { bits, length, .. } = symbols.all[i]
   proof symbols.format.code_is_low_bits(i)
   if length > max_output_bits { return 0 }
-  code = bits >> (32 - Int(length))
-  output = (code << 8) | length
-  output
+  outputs.of(bits >> (32 - Int(length)), length)
 }
 
 data Builder {

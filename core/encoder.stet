@@ -3,11 +3,11 @@
 import ./automaton { Automaton, end_column, stuck }
 import ./finder { Finder }
 import ./heads { Heads }
-import ./outputs { max_output_bits, output_bits }
+import ./outputs { max_output_bits, output_bits, stated_codes, stated_length }
 import ./pending { root }
 import ./ranges
 import ./symbols { Symbols }
-import ./writer { Buffer, Writer, appends, buffer_size, ends_with, max_stored_bits, shift_in }
+import ./writer { Buffer, Writer, appends, ends_with, max_stored_bits, new_buffer, shift_in }
 
 part proofs/encoder
 
@@ -71,7 +71,7 @@ simd fn encode_by_search(finder: Finder, symbols: Symbols, key: [u8], edit out: 
 
   spec format = symbols.format
   front: ProofOnly<List<u8>> = proof_only(out)
-  var buffer: Buffer = [0; 8 + buffer_size + 24], writer = Writer {}, at: Size = 0
+  var buffer = new_buffer(), writer = Writer {}, at: Size = 0
   while at < key.size {
     invariant at <= key.size and format.bits(key) == writer.bits + format.bits(key[at..])
 
@@ -138,7 +138,7 @@ inline fn encode_from(
 
   claim appends(old out, out, symbols.format.bits(key))
 
-  var buffer: Buffer = [0; 8 + buffer_size + 24], progress = Progress { at, state }
+  var buffer = new_buffer(), progress = Progress { at, state }
   if progress.hurry(machine, key, edit buffer) {
     proof symbols.format.bits_end_soon(key)
     front: ProofOnly<List<u8>> = proof_only(out)
@@ -225,7 +225,9 @@ inline fn Progress.hurry(edit self, machine: Automaton, key: [u8], edit buffer: 
   false
 }
 
-// Some transitions that have been taken blindly. The low byte of `sum` adds up their lengths.
+// Some transitions that have been taken blindly. `sum` adds up their whole outputs, which saves
+// masking each. Its low byte is then their length, since a stride has too few bits to overflow
+// that.
 data Leap { state: u16, recent: u64, sum: u32 = 0, trail: ProofOnly<Trail> }
 
 inline fn Leap.step(edit self, machine: Automaton, column: u32) {
@@ -233,7 +235,7 @@ inline fn Leap.step(edit self, machine: Automaton, column: u32) {
   output = machine.outputs[transition.output]
   @state = transition.next
   @sum +%= output
-  @recent = (@recent <<% Int(output & 63)) | (output >> 8)
+  @recent = outputs.shifted_into(@recent, output)
   @trail =
     proof_only(Trail { ..@trail, to: @trail.to + 1, added: @trail.added + output_bits(output) })
 }

@@ -8,9 +8,19 @@ part proofs/writer
 // Bytes are gathered on the stack, and moved to the output once there are more than this.
 pub const buffer_size = 96
 
-// Each store ends at the last byte that has any bits, so the buffer has a word of room before its
-// first byte. It has some after it too, for the codes that are added before it's emptied.
-pub type Buffer = [u8; 8 + buffer_size + 24]
+// Each store is a word that ends at the last byte that has any bits, so there's a word of room
+// before the first byte.
+const room_before = 8
+
+// This is for the codes that are added before a full buffer is emptied, and for `finish`, which
+// reads past the last byte.
+const room_after = 24
+
+const buffer_capacity = room_before + buffer_size + room_after
+
+pub type Buffer = [u8; buffer_capacity]
+
+pub inline fn new_buffer() -> Buffer { [0; buffer_capacity] }
 
 // A store writes a word that ends with a whole byte, so it's only sure to have this many bits.
 pub const max_stored_bits = 57
@@ -78,7 +88,7 @@ pub inline fn Writer.write_outputs(edit self, first: u32, second: u32, edit buff
   recent =
     with_output(with_output(@recent, first, @bits), second, proof_only(@bits + output_bits(first)))
   added: ProofOnly<List<Bool>> = proof_only(output_bits(first) + output_bits(second))
-  @land(recent, (first & 63) + (second & 63), added, edit buffer)
+  @land(recent, outputs.length_of(first) + outputs.length_of(second), added, edit buffer)
 }
 
 // Shifts an output into the word that some bits end with.
@@ -87,8 +97,8 @@ pub inline fn with_output(recent: u64, output: u32, bits: ProofOnly<List<Bool>>)
 
   claim ends_with(bits + output_bits(output), result)
 
-  proof shift_in(bits, recent, output >> 8, output & 63)
-  (recent <<% Int(output & 63)) | (output >> 8)
+  proof shift_in(bits, recent, outputs.stated_codes(output), outputs.stated_length(output))
+  outputs.shifted_into(recent, output)
 }
 
 inline fn Writer.store(self, edit buffer: Buffer) {
@@ -116,8 +126,8 @@ pub inline fn Writer.make_room(
   claim @has_room()
 
   if not @is_full() { return }
-  out.extend(buffer[8..@end >> 3])
-  @moved = proof_only(@moved + buffer[8..@end >> 3])
+  out.extend(buffer[room_before..@end >> 3])
+  @moved = proof_only(@moved + buffer[room_before..@end >> 3])
   @end = 64 + (@end & 7)
   @store(edit buffer)
 }
@@ -134,7 +144,7 @@ pub inline fn Writer.finish(self, buffer: Buffer, edit out: List<u8>, front: Pro
 
   // Sizes are hard to predict, so the copy is rounded up, as an allocation would be anyway.
   total = out.size + size
-  out.extend(buffer[8..8 + ((size + 15) & ~15)])
+  out.extend(buffer[room_before..room_before + ((size + 15) & ~15)])
   out.truncate(total)
   proof bytes_spell_bits(self, buffer, size)
 }

@@ -1,7 +1,7 @@
 // The proofs say nothing of a call that panics, so this fills the buffer as far as it can go.
 test "the longest codes fit, wherever they start in the buffer" {
   for lead in 0..8 * buffer_size + 8 {
-    var buffer: Buffer = [0; 8 + buffer_size + 24], writer = Writer {}, out = List<u8>()
+    var buffer = new_buffer(), writer = Writer {}, out = List<u8>()
     for length in List.filled(lead, u8(1)) + [32] {
       writer.make_room(edit buffer, edit out, proof_only([]))
       writer.write(0xffff_ffff, length, edit buffer)

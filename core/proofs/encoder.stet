@@ -59,11 +59,12 @@ proof fn output_adds_up(leap: Leap, output: u32) {
     ends_with(bits, leap.recent),
     leap.length() <= max_output_bits * stride
 
+  spec recent = (leap.recent <<% Int(stated_length(output))) | stated_codes(output)
   claim bits + output_bits(output) == leap.trail.bits + (leap.trail.added + output_bits(output))
-  claim ends_with(bits + output_bits(output), (leap.recent <<% Int(output & 63)) | (output >> 8))
+  claim ends_with(bits + output_bits(output), recent)
   claim u8.wrap(leap.sum +% output) == leap.length() + output_bits(output).size
   claim output_bits(output).size <= max_output_bits
 
-  shift_in(bits, leap.recent, output >> 8, output & 63)
-  prove u8.wrap(leap.sum +% output) == leap.length() + (output & 63)
+  shift_in(bits, leap.recent, stated_codes(output), stated_length(output))
+  prove u8.wrap(leap.sum +% output) == leap.length() + stated_length(output)
 }
