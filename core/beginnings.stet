@@ -77,7 +77,8 @@ data Group { first: Size, size: Int }
 // Returns each beginning that ends with a long run, and goes as far as its keys agree and a prefix
 // can. A key that's only repeated isn't one, since learning it would help no other key.
 fn of(sample: [[u8]]) -> List<Beginning> {
-  // The last sort only has to merge the quarters, which are sorted on several cores.
+  // Stet can't prove an importer's constant that calls `parallel.sort_owned`. So the quarters are
+  // sorted on several cores by hand, and the last sort only has to merge them.
   var quarters = sample.chunks(sample.size / 4 + 1).map(quarter => copy quarter)
   quarters.parallel_each((_, edit quarter) => quarter.sort())
   keys = quarters.flatten().sorted()

@@ -27,6 +27,7 @@ pub fn next_starts(
   claim result.size <= budget and ranges.is_sound(result)
   claim every start in fixed { result.has(start) }
 
+  // Stet can't prove an importer's constant that calls `parallel.filled_by`.
   var parts = List.filled(splits.part_count, List<Candidate>())
   parts.parallel_each((part, edit found) => {
     found = by_class(part_of_candidates(survey, split, offers, part))

@@ -80,6 +80,9 @@ pub fn Split.update(edit self, sample: [[u8]], moves: [Move], prefix_ids: [u32],
 }
 
 // Returns what becomes of each old range, given the sizes of the new ones' prefixes.
+//
+// It's a loop because Stet can't prove an importer's constant that orders bytes in a
+// `List.filled_by`.
 pub fn moves_between(old_starts: [List<u8>], starts: [List<u8>], sizes: [u8]) -> List<Move> {
   var range = 0, moves = List<Move>()
   for i in 0..old_starts.size {

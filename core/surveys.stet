@@ -39,6 +39,8 @@ pub fn Survey.new(
 ) -> Survey {
   proved require ranges.is_sound(starts)
 
+  // Stet can't prove an importer's constant that finds common prefixes in a `List.filled_by`, or
+  // that calls `parallel.both_complete`. So this is a loop, and the finder isn't made beside it.
   var sizes = List<u8>()
   for range in 0..starts.size { sizes.push(u8(ranges.prefix_of(starts, range).size)) }
   (finder, prefix_ids) = (Finder(starts), number_prefixes(starts, sizes))
@@ -75,6 +77,9 @@ pub fn Survey.prefix_bytes(self, id: Size) -> [u8] {
 }
 
 // Returns an id for each range's prefix, given their sizes. Each new prefix gets the next id.
+//
+// It's a loop because Stet can't prove an importer's constant that finds common prefixes in a
+// `List.filled_by`.
 fn number_prefixes(starts: [List<u8>], sizes: [u8]) -> List<u32> {
   // A prefix's keys are all together, so it can only come again while the ranges start with it.
   // `open` has the ids of those that still do, by their sizes.
