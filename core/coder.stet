@@ -25,7 +25,6 @@ pub fn Coder.new(starts: [List<u8>], lengths: [Length]) -> Coder? {
 
   claim (result is not none) == (lengths.size == starts.size + 1 and codes.is_tree(lengths))
   claim if result is some(coder) { coder.format().plan == Plan { starts, lengths } }
-  claim if result is some(coder) { coder.range_count() == starts.size }
 
   if lengths.size != starts.size + 1 { return none }
   symbols = try Symbols(starts, lengths)

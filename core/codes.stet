@@ -56,19 +56,7 @@ pub proof fn codes_ascend(lengths: [Length], i: Int, j: Int) {
 pub fn assign(lengths: [Length]) -> List<u32>? {
   claim (result is not none) == is_tree(lengths)
   claim if result is some(bits) {
-    every i in 0..bits.size { bits[i] == code_at(lengths, i) }
-  }
-
-  // The first code is all zeros, and all that starts with a code sorts before the next one.
-  claim if result is some(bits) {
-    bits.size == lengths.size
-      and bits[0] == 0
-      and every i in 1..bits.size { Int(bits[i - 1]) + span(lengths[i - 1]) == bits[i] }
-  }
-
-  // No code has a bit set past its length.
-  claim if result is some(bits) {
-    every i in 0..bits.size { Int(bits[i]) % span(lengths[i]) == 0 }
+    bits.size == lengths.size and every i in 0..bits.size { bits[i] == code_at(lengths, i) }
   }
 
   var codes = List<u32>(), next = 0

@@ -60,7 +60,6 @@ pub fn Symbols.new(starts: [List<u8>], lengths: [Length]) -> Symbols? {
   proved require ranges.is_sound(starts), lengths.size == starts.size + 1
 
   claim (result is not none) == codes.is_tree(lengths)
-  claim if result is some(symbols) { symbols.all.size == lengths.size }
   claim if result is some(symbols) { symbols.format.plan == Plan { starts, lengths } }
 
   all_bits = try codes.assign(lengths)

@@ -561,12 +561,6 @@ pub spec fn Model.work_left(self, key: [u8], at: Int, state: Int) -> Int {
   256 * (key.size - at) + 255 * @bytes(state).size
 }
 
-pub proof fn Automaton.can_start(self, key: [u8], state: Int) {
-  require root <= state < @model.count(), state == root or key.starts_with(@model.bytes(state))
-
-  claim @model.has_read(key, @model.bytes(state).size, state, []) and @model.bytes(root).size == 0
-}
-
 pub spec fn Automaton.offset_at(self, key: [u8], at: Int) -> u32 {
   if 0 <= at < key.size { @columns[key[at]] } else { end_column }
 }

@@ -114,19 +114,6 @@ pub spec fn are_numbered(states: [State]) -> Bool {
     and every wanted in Int(root)..root + states.size { position_of(states, wanted) >= 0 }
 }
 
-pub proof fn number_is_found(states: [State], wanted: Int) {
-  require are_numbered(states), root <= wanted < root + states.size
-
-  spec i = position_of(states, wanted)
-  claim 0 <= i < states.size and states[i].number == wanted
-}
-
-pub proof fn number_is_own(states: [State], i: Int) {
-  require are_numbered(states), 0 <= i < states.size
-
-  claim root <= states[i].number < root + states.size and position_of(states, states[i].number) == i
-}
-
 spec fn differ_in_numbers(before: [State], after: [State]) -> Bool {
   before.size == after.size and every i in 0..after.size {
     after[i].from == before[i].from

@@ -109,27 +109,10 @@ proof fn first_difference_decides(a: [u8], b: [u8], at: Int, i: Int) {
   first_difference_decides(a, b, at, i + 1)
 }
 
-// Where the last one is.
-pub spec fn last_one(bytes: [u8]) -> Int {
-  require bytes.size > 0, bytes[bytes.size - 1] != 0
-
-  claim 8 * bytes.size - 8 <= result < 8 * bytes.size and byte_bit(bytes, result)
-
-  zeros = bytes[bytes.size - 1].trailing_zeros()
-  bit_of_byte(bytes, bytes.size - 1, zeros)
-  8 * bytes.size - 1 - zeros
-}
-
 pub proof fn low_bit(value: u64, count: Int, at: Int) {
   require 0 <= at < count
 
   claim low_bits(value, count)[at] == has_bit(value, count - 1 - at)
-}
-
-pub proof fn shifted_left(word: u64, count: Int, k: Int) {
-  require 0 <= count < 64, 0 <= k < 64
-
-  claim has_bit(word <<% count, k) == has_bit(word, k - count) by bits
 }
 
 pub proof fn shifted_right(word: u64, count: Int, k: Int) {
@@ -143,13 +126,6 @@ pub proof fn shifted_in(word: u64, value: u64, count: Int, k: Int) {
 
   claim has_bit((word <<% count) | value, k)
     == if k < count { has_bit(value, k) } else { has_bit(word, k - count) } by bits
-}
-
-pub proof fn lowest_one(word: u64, k: Int) {
-  require word != 0, 0 <= k < 64
-
-  claim word.trailing_zeros() < 64 and has_bit(word, word.trailing_zeros())
-  claim if has_bit(word, k) { word.trailing_zeros() <= k }
 }
 
 pub proof fn byte_of_load(bytes: [u8], at: Int, j: Int) {

@@ -32,18 +32,6 @@ spec fn Writer.holds(self, buffer: Buffer, count: Int) -> Bool {
     and every i in 8..min(8 + count, buffer.size) { is_byte(@bits, @moved.size + i - 8, buffer[i]) }
 }
 
-pub proof fn Writer.starts_stored(self, buffer: Buffer) {
-  require @recent == 0, @end == 7, @bits.size == 0, @moved.size == 0
-
-  claim @is_stored(buffer)
-}
-
-pub proof fn Writer.knows_last_bits(self, buffer: Buffer) {
-  require @is_stored(buffer)
-
-  claim ends_with(@bits, @recent)
-}
-
 proof fn recent_bit(bits: [Bool], word: u64, k: Int) {
   require ends_with(bits, word), k < 64
 
