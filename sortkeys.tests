@@ -177,9 +177,9 @@ test "any bytes can be given to the trusted decoder" (bytes: [u8]) {
   expect key == (table.decode(bytes) catch _ { return })
 }
 
-type Kind = unbounded | including | excluding
+type BoundKind = unbounded | including | excluding
 
-fn Kind.at(self, key: [u8]) -> Bound {
+fn BoundKind.at(self, key: [u8]) -> Bound {
   match self {
     :unbounded => :unbounded
     :including => :including(key)
@@ -193,7 +193,7 @@ test "translated bounds find the same keys" {
   table = letters_table()
   keys = all_keys(3)
   encoded = keys.map(key => table.encode(key))
-  (low_kind, high_kind) = (each(Kind.all), each(Kind.all))
+  (low_kind, high_kind) = (each(BoundKind.all), each(BoundKind.all))
   for low in all_keys(1) + [['a', 0], ['a', 0xff]] {
     for high in all_keys(2) {
       span = table.span_between(low_kind.at(low), high_kind.at(high))

@@ -216,8 +216,8 @@ fn Builder.fill(edit self, symbols: Symbols, alphabet: Alphabet, states: [State]
       done,
       i,
       rest.from - 1,
-      Move.of(settled, earlier),
-      Move.of(step, @outputs[step.output]),
+      Effect.of(settled, earlier),
+      Effect.of(step, @outputs[step.output]),
     )
     @put(state, i, step, proof_only(done))
   }
@@ -235,7 +235,7 @@ inline fn Builder.put(
   proved require @is_filled(done, column),
     @model.states.get(done) == state,
     step.output < @outputs.size
-  proved require @model.is_right(Move.of(step, @outputs[step.output]), state.number, column)
+  proved require @model.is_right(Effect.of(step, @outputs[step.output]), state.number, column)
 
   claim @model == old @model and @outputs == old @outputs and @is_filled(done, column + 1)
 
@@ -274,12 +274,12 @@ fn Builder.settle(
     invariant model.is_shallower(step.next, depth)
 
     // The step is right for the first `depth` bytes of any key with this stem and this symbol.
-    invariant model.begins(Move.of(step, @outputs[step.output]), stem, symbol, depth)
+    invariant model.begins(Effect.of(step, @outputs[step.output]), stem, symbol, depth)
 
     byte = symbols.byte(state.from, depth)
-    spec earlier = Move.of(step, @outputs[step.output])
+    spec earlier = Effect.of(step, @outputs[step.output])
     step = @follow(step, @columns[byte], symbol, place, proof_only(model.alphabet.column_of[byte]))
-    proof model.sequel_begins(earlier, Move.of(step, @outputs[step.output]), stem, symbol, depth)
+    proof model.sequel_begins(earlier, Effect.of(step, @outputs[step.output]), stem, symbol, depth)
   }
 
   step
@@ -305,8 +305,8 @@ inline fn Builder.follow(
   claim @extends(old self) and @is_filled(place.done, place.filled)
   claim result.output < @outputs.size
     and @model.is_sequel(
-      Move.of(step, (old @outputs)[step.output]),
-      Move.of(result, @outputs[result.output]),
+      Effect.of(step, (old @outputs)[step.output]),
+      Effect.of(result, @outputs[result.output]),
       symbol,
       column,
     )
@@ -317,8 +317,8 @@ inline fn Builder.follow(
   if later.next == stuck { return gave_up }
 
   proof @model.shallower_is_filled(@transitions, @outputs, place, step.next, column)
-  spec first = Move.of(step, @outputs[step.output])
-  spec second = Move.of(later, @outputs[later.output])
+  spec first = Effect.of(step, @outputs[step.output])
+  spec second = Effect.of(later, @outputs[later.output])
   var sequel = Transition { next: later.next, output: step.output }
   if later.output != 0 {
     both = join(@outputs[step.output], @outputs[later.output]) else return gave_up
@@ -328,6 +328,12 @@ inline fn Builder.follow(
     @outputs.push(both)
   }
 
-  proof @model.moves_join(first, second, Move.of(sequel, @outputs[sequel.output]), symbol, column)
+  proof @model.effects_join(
+    first,
+    second,
+    Effect.of(sequel, @outputs[sequel.output]),
+    symbol,
+    column,
+  )
   sequel
 }

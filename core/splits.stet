@@ -33,8 +33,9 @@ data Part {
   ends: List<Size> = [],
 }
 
-// The size of an old range's prefix, and the new range that has all its keys and that prefix.
-pub data Move { size: u8, to: u32? }
+// What becomes of an old range: the size of its prefix, and the new range, if any, that has all its
+// keys and that prefix.
+pub data Fate { size: u8, to: u32? }
 
 // There's an id for each range at most, and one for the end of a key.
 const id_bits = 21
@@ -61,7 +62,7 @@ pub fn Split.new(sample: [[u8]]) -> Split {
 }
 
 // Splits the sample by new starts, in place of the old ones.
-pub fn Split.update(edit self, sample: [[u8]], moves: [Move], prefix_ids: [u32], finder: Finder) {
+pub fn Split.update(edit self, sample: [[u8]], fates: [Fate], prefix_ids: [u32], finder: Finder) {
   count = prefix_ids.size
   ids = prefix_ids + [u32(count)]
   @byte_pairs = none
@@ -70,7 +71,7 @@ pub fn Split.update(edit self, sample: [[u8]], moves: [Move], prefix_ids: [u32],
     if part.steps.is_empty() {
       part.split(keys, finder, count)
     } else {
-      part.split_again(keys, moves, finder, count)
+      part.split_again(keys, fates, finder, count)
     }
 
     part.group(ids)
@@ -83,17 +84,17 @@ pub fn Split.update(edit self, sample: [[u8]], moves: [Move], prefix_ids: [u32],
 //
 // It's a loop because Stet can't prove an importer's constant that orders bytes in a
 // `List.filled_by`.
-pub fn moves_between(old_starts: [List<u8>], starts: [List<u8>], sizes: [u8]) -> List<Move> {
-  var range = 0, moves = List<Move>()
+pub fn fates_of(old_starts: [List<u8>], starts: [List<u8>], sizes: [u8]) -> List<Fate> {
+  var range = 0, fates = List<Fate>()
   for i in 0..old_starts.size {
     while range + 1 < starts.size and starts[range + 1] <= old_starts[i] { range += 1 }
     is_whole = range + 1 == starts.size
       or (i + 1 < old_starts.size and old_starts[i + 1] <= starts[range + 1])
     size = u8(ranges.prefix_of(old_starts, i).size)
-    moves.push(Move { size, to: if is_whole and sizes[range] == size { u32(range) } else { none } })
+    fates.push(Fate { size, to: if is_whole and sizes[range] == size { u32(range) } else { none } })
   }
 
-  moves
+  fates
 }
 
 simd fn Part.split(edit self, keys: [[u8]], finder: Finder, range_count: Size) {
@@ -113,7 +114,7 @@ simd fn Part.split(edit self, keys: [[u8]], finder: Finder, range_count: Size) {
 simd fn Part.split_again(
   edit self,
   keys: [[u8]],
-  moves: [Move],
+  fates: [Fate],
   finder: Finder,
   range_count: Size,
 ) {
@@ -124,11 +125,11 @@ simd fn Part.split_again(
   for key in keys {
     var at: Size = 0
     while at < key.size {
-      move = moves[old_steps[passed]]
-      if move.to is some(range) {
+      fate = fates[old_steps[passed]]
+      if fate.to is some(range) {
         steps.push(range)
         uses[range] += 1
-        at += move.size
+        at += fate.size
         passed += 1
         continue
       }
@@ -140,7 +141,7 @@ simd fn Part.split_again(
         uses[range] += 1
         at += size
         while old_at < at {
-          old_at += moves[old_steps[passed]].size
+          old_at += fates[old_steps[passed]].size
           passed += 1
         }
 

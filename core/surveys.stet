@@ -54,7 +54,7 @@ pub fn Survey.new(
   }
 
   if starts != old_starts {
-    split.update(sample, splits.moves_between(old_starts, starts, sizes), prefix_ids, finder)
+    split.update(sample, splits.fates_of(old_starts, starts, sizes), prefix_ids, finder)
   }
 
   for range, count in split.range_uses { prefixes[prefix_ids[range]].uses += count }

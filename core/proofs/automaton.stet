@@ -9,10 +9,10 @@ pub spec data Model { format: Format, alphabet: Alphabet, states: List<State> }
 data Place { done: Size, filled: Size }
 
 // A transition, and the bits of its output.
-spec data Move { next: u16, output: u16, bits: List<Bool> }
+spec data Effect { next: u16, output: u16, bits: List<Bool> }
 
-spec fn Move.of(step: Transition, output: u32) -> Move {
-  Move { next: step.next, output: step.output, bits: output_bits(output) }
+spec fn Effect.of(step: Transition, output: u32) -> Effect {
+  Effect { next: step.next, output: step.output, bits: output_bits(output) }
 }
 
 pub spec fn Model.is_sound(self) -> Bool {
@@ -38,53 +38,53 @@ spec fn Model.is_shallower(self, number: Int, depth: Int) -> Bool {
   number < root or (number < @count() and @bytes(number).size < depth)
 }
 
-// Whether a move does the right thing once `size` of a key's bytes have been read. Its end counts
-// as one.
-spec fn Model.reads(self, move: Move, key: [u8], size: Int) -> Bool {
+// Whether an effect does the right thing once `size` of a key's bytes have been read. Its end
+// counts as one.
+spec fn Model.reads(self, effect: Effect, key: [u8], size: Int) -> Bool {
   opaque
 
-  if move.next == stuck {
-    return key.size > 0 and @format.symbol_of(key) == move.output
+  if effect.next == stuck {
+    return key.size > 0 and @format.symbol_of(key) == effect.output
   }
 
-  left = if move.next == foreign { 1 } else { @bytes(move.next).size }
+  left = if effect.next == foreign { 1 } else { @bytes(effect.next).size }
   0 <= size - left <= key.size
-    and (move.next == foreign or key[size - left..].starts_with(@bytes(move.next)))
-    and @format.bits(key) == move.bits + @format.bits(key[size - left..])
+    and (effect.next == foreign or key[size - left..].starts_with(@bytes(effect.next)))
+    and @format.bits(key) == effect.bits + @format.bits(key[size - left..])
 }
 
 spec fn Model.leads_to(self, key: [u8], stem: [u8], column: Int) -> Bool {
   key.starts_with(stem) and @alphabet.column_at(key, stem.size) == column
 }
 
-spec fn Model.fits(self, move: Move, column: Int) -> Bool {
-  move.next == stuck or (move.next == foreign) == @alphabet.is_foreign(column)
+spec fn Model.fits(self, effect: Effect, column: Int) -> Bool {
+  effect.next == stuck or (effect.next == foreign) == @alphabet.is_foreign(column)
 }
 
-// Whether a move suits every key that comes to this state and column.
-spec fn Model.is_right(self, move: Move, number: Int, column: Int) -> Bool {
+// Whether an effect suits every key that comes to this state and column.
+spec fn Model.is_right(self, effect: Effect, number: Int, column: Int) -> Bool {
   opaque
 
-  if number < root { return move.next < root }
+  if number < root { return effect.next < root }
   stem = @bytes(number)
-  @fits(move, column) and @is_shallower(move.next, stem.size + 2) and every key: [u8] {
-    if @leads_to(key, stem, column) { @reads(move, key, stem.size + 1) }
+  @fits(effect, column) and @is_shallower(effect.next, stem.size + 2) and every key: [u8] {
+    if @leads_to(key, stem, column) { @reads(effect, key, stem.size + 1) }
   }
 }
 
-// Whether a move suits the first `size` bytes of every key that has this stem and this symbol.
-spec fn Model.begins(self, move: Move, stem: [u8], symbol: Int, size: Int) -> Bool {
+// Whether an effect suits the first `size` bytes of every key that has this stem and this symbol.
+spec fn Model.begins(self, effect: Effect, stem: [u8], symbol: Int, size: Int) -> Bool {
   opaque
 
   every key: [u8] {
     if key.size > 0 and key.starts_with(stem) and @format.symbol_of(key) == symbol {
-      @reads(move, key, size)
+      @reads(effect, key, size)
     }
   }
 }
 
 // Whether `sequel` does what `first` does and then reads a column, for keys with this symbol.
-spec fn Model.is_sequel(self, first: Move, sequel: Move, symbol: Int, column: Int) -> Bool {
+spec fn Model.is_sequel(self, first: Effect, sequel: Effect, symbol: Int, column: Int) -> Bool {
   if sequel.next == stuck { return sequel.output == symbol }
   first.next >= root
     and @fits(sequel, column)
@@ -92,13 +92,13 @@ spec fn Model.is_sequel(self, first: Move, sequel: Move, symbol: Int, column: In
     and @goes_on(first, sequel, column)
 }
 
-spec fn Model.goes_on(self, first: Move, sequel: Move, column: Int) -> Bool {
+spec fn Model.goes_on(self, first: Effect, sequel: Effect, column: Int) -> Bool {
   opaque
 
   sequel.bits.size >= first.bits.size
     and sequel.bits[..first.bits.size] == first.bits
     and @is_right(
-      Move { next: sequel.next, output: 0, bits: sequel.bits[first.bits.size..] },
+      Effect { next: sequel.next, output: 0, bits: sequel.bits[first.bits.size..] },
       first.next,
       column,
     )
@@ -158,7 +158,7 @@ spec fn Model.has_cell(
   at = @cell(number, column)
   0 <= at < transitions.size
     and transitions[at].output < outputs.size
-    and @is_right(Move.of(transitions[at], outputs[transitions[at].output]), number, column)
+    and @is_right(Effect.of(transitions[at], outputs[transitions[at].output]), number, column)
 }
 
 spec fn Model.is_due(self, number: Int, column: Int, done: Int, filled: Int) -> Bool {
@@ -229,7 +229,7 @@ spec fn Builder.settles(self, step: Transition, state: State, symbol: Int) -> Bo
   size = @model.format.prefix_size(symbol)
   step.output < @outputs.size
     and @model.begins(
-      Move.of(step, @outputs[step.output]),
+      Effect.of(step, @outputs[step.output]),
       state.bytes(@model.format),
       symbol,
       max(size, state.depth),
@@ -296,7 +296,7 @@ proof fn Model.cell_is_filled(
   require 0 <= at < after.size, after.size == before.size
   require every i in 0..after.size { i == at or after[i] == before[i] }
   require after[at].output < outputs.size,
-    @is_right(Move.of(after[at], outputs[after[at].output]), own, filled)
+    @is_right(Effect.of(after[at], outputs[after[at].output]), own, filled)
 
   claim @is_filled(after, outputs, done, filled + 1)
 
@@ -341,7 +341,7 @@ proof fn Model.shallower_is_filled(
   spec at = column * @count() + number
   claim 0 <= at < transitions.size
     and transitions[at].output < outputs.size
-    and @is_right(Move.of(transitions[at], outputs[transitions[at].output]), number, column)
+    and @is_right(Effect.of(transitions[at], outputs[transitions[at].output]), number, column)
   claim every output in outputs { is_output(output) }
 
   @cell_is_due(transitions, outputs, place.done, place.filled, number, column)
@@ -351,53 +351,74 @@ proof fn Model.code_begins(self, outputs: [u32], step: Transition, stem: [u8], s
   require @is_sound(), @has_outputs(outputs), step.output == symbol < @format.count()
   require step.next == if @format.length(symbol) > max_output_bits { stuck } else { root }
 
-  spec move = Move.of(step, outputs[symbol])
-  claim @begins(move, stem, symbol, @format.prefix_size(symbol))
+  spec effect = Effect.of(step, outputs[symbol])
+  claim @begins(effect, stem, symbol, @format.prefix_size(symbol))
 
   prove every key: [u8] {
     if key.size > 0 and @format.symbol_of(key) == symbol {
-      @reads(move, key, @format.prefix_size(symbol))
+      @reads(effect, key, @format.prefix_size(symbol))
     }
   } by {
     @format.first_step(key)
   }
 }
 
-proof fn Model.right_move_reads(self, move: Move, number: Int, column: Int, key: [u8]) {
-  require @is_right(move, number, column), number >= root, @leads_to(key, @bytes(number), column)
+proof fn Model.right_effect_reads(self, effect: Effect, number: Int, column: Int, key: [u8]) {
+  require @is_right(effect, number, column), number >= root, @leads_to(key, @bytes(number), column)
   require key.size <= 1 << 48
 
-  claim @reads(move, key, @bytes(number).size + 1)
+  claim @reads(effect, key, @bytes(number).size + 1)
 }
 
-proof fn Model.moves_join(self, first: Move, second: Move, sequel: Move, symbol: Int, column: Int) {
+proof fn Model.effects_join(
+  self,
+  first: Effect,
+  second: Effect,
+  sequel: Effect,
+  symbol: Int,
+  column: Int,
+) {
   require first.next >= root, @is_right(second, first.next, column)
   require sequel.next == second.next, second.next != stuck, sequel.bits == first.bits + second.bits
 
   claim @is_sequel(first, sequel, symbol, column)
 }
 
-proof fn Model.sequel_reads(self, first: Move, sequel: Move, key: [u8], size: Int) {
+proof fn Model.sequel_reads(self, first: Effect, sequel: Effect, key: [u8], size: Int) {
   require 0 < key.size <= 1 << 48, @reads(first, key, size)
   require @is_sequel(first, sequel, @format.symbol_of(key), @alphabet.column_at(key, size))
 
   claim @reads(sequel, key, size + 1)
 
   if sequel.next == stuck { return }
-  second = Move { next: sequel.next, output: 0, bits: sequel.bits[first.bits.size..] }
+  second = Effect { next: sequel.next, output: 0, bits: sequel.bits[first.bits.size..] }
   depth = @bytes(first.next).size
   rest = key[size - depth..]
-  @right_move_reads(second, first.next, @alphabet.column_at(key, size), rest)
+  @right_effect_reads(second, first.next, @alphabet.column_at(key, size), rest)
 }
 
-proof fn Model.sequel_begins(self, first: Move, sequel: Move, stem: [u8], symbol: Int, size: Int) {
+proof fn Model.sequel_begins(
+  self,
+  first: Effect,
+  sequel: Effect,
+  stem: [u8],
+  symbol: Int,
+  size: Int,
+) {
   require @begins(first, stem, symbol, size), 0 <= size < stem.size
   require @is_sequel(first, sequel, symbol, @alphabet.column_of[stem[size]])
 
   claim @begins(sequel, stem, symbol, size + 1)
 }
 
-proof fn Model.sequel_is_right(self, i: Int, column: Int, symbol: Int, first: Move, sequel: Move) {
+proof fn Model.sequel_is_right(
+  self,
+  i: Int,
+  column: Int,
+  symbol: Int,
+  first: Effect,
+  sequel: Effect,
+) {
   require @is_sound(), 0 <= i < @states.size
 
   spec stem = @states[i].bytes(@format)
@@ -429,9 +450,9 @@ proof fn Model.settled_is_right(
   spec stem = @states[i].bytes(@format)
 
   require @decides(stem, column, symbol, stem.size + 1), step.next == root or step.next == stuck
-  require @begins(Move.of(step, output), stem, symbol, stem.size + 1)
+  require @begins(Effect.of(step, output), stem, symbol, stem.size + 1)
 
-  claim @is_right(Move.of(step, output), @states[i].number, column)
+  claim @is_right(Effect.of(step, output), @states[i].number, column)
 }
 
 proof fn Model.descent_is_right(self, i: Int, column: Int, child: Int) {
@@ -442,15 +463,15 @@ proof fn Model.descent_is_right(self, i: Int, column: Int, child: Int) {
 
   require @states[child].bytes(@format) == stem + [@alphabet.columns[column].byte]
 
-  spec move = Move.of(Transition { next: @states[child].number }, 0)
-  claim @is_right(move, @states[i].number, column)
+  spec effect = Effect.of(Transition { next: @states[child].number }, 0)
+  claim @is_right(effect, @states[i].number, column)
 }
 
 proof fn Model.foreign_root_is_right(self, i: Int, column: Int) {
   require @is_sound(), 0 <= i < @states.size, @states[i].depth == 0, @alphabet.is_foreign(column)
 
-  spec move = Move.of(Transition { next: foreign }, 0)
-  claim @is_right(move, @states[i].number, column)
+  spec effect = Effect.of(Transition { next: foreign }, 0)
+  claim @is_right(effect, @states[i].number, column)
 }
 
 proof fn Model.single_is_next(self, state: State, byte: u8) {
@@ -577,7 +598,7 @@ proof fn Automaton.transition_is_right(self, key: [u8], at: Int, state: Int) {
 
   spec step = @transition(key, at, state)
   spec column = @model.alphabet.column_at(key, at)
-  claim is_output(@output(step)) and @model.is_right(Move.of(step, @output(step)), state, column)
+  claim is_output(@output(step)) and @model.is_right(Effect.of(step, @output(step)), state, column)
 }
 
 pub proof fn Automaton.traps_hold(self, key: [u8], at: Int, state: Int) {
@@ -604,10 +625,10 @@ proof fn Automaton.reads_rest(self, key: [u8], at: Int, state: Int, bits: [Bool]
   require key.size <= 1 << 48, @model.has_read(key, at, state, bits)
 
   spec step = @transition(key, at, state)
-  spec move = Move.of(step, @output(step))
+  spec effect = Effect.of(step, @output(step))
   spec depth = @model.bytes(state).size
-  claim depth <= at and @model.reads(move, key[at - depth..], depth + 1)
-  claim step.next < @model.count() and @model.fits(move, @model.alphabet.column_at(key, at))
+  claim depth <= at and @model.reads(effect, key[at - depth..], depth + 1)
+  claim step.next < @model.count() and @model.fits(effect, @model.alphabet.column_at(key, at))
   claim is_output(@output(step))
 
   @transition_is_right(key, at, state)
