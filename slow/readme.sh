@@ -1,34 +1,25 @@
 #!/bin/sh
-# The README's examples can be released as a project of their own, and print what they say.
+# Each example in README.md can be released, and prints the block of text that follows it.
 set -eu
 . test/project.sh
 
-# Makes the README's example with this number the project's program.
-use_example() {
-  awk -v wanted="$1" '/^```/ { inside = ($0 == "```stet" && ++count == wanted); next } inside' \
-    "$package/README.md" > src/main.stet
+# Prints the README's block of this language that has this number.
+block() {
+  awk -v opening="\`\`\`$1" -v wanted="$2" \
+    '/^```/ { inside = ($0 == opening && ++count == wanted); next } inside' "$package/README.md"
 }
 
-use_example 1
-expect_release_prints <<END
-2 bytes, in order: true
-customers/europe/17/orders/2
-true
-END
-
+# The example of a fixed table embeds this.
 cp "$package/golden/shop.table" src
-use_example 2
-expect_release_prints <<END
-abab
-END
 
-use_example 3
-expect_release_prints <<END
-26 bytes
-7 bytes
-END
+count=$(grep -c '^```stet$' "$package/README.md")
+for number in $(seq "$count"); do
+  block stet "$number" > src/main.stet
+  block text "$number" | expect_release_prints
+done
 
-use_example 4
+# The example of a move is too long for the page, which points to it.
+sed 's|^import sortkeys|import keys/sortkeys|' "$package/demo/moving.stet" > src/main.stet
 expect_release_prints <<END
 switch
 1000 + 4000
