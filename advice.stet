@@ -98,6 +98,8 @@ fn hold_out(size: Size) -> (List<Int>, List<Int>) {
   var rng = random.new(hold_out_seed), held_out = List<Int>(), rest = List<Int>()
   for at in 0..size {
     invariant 0 <= size / 5 - held_out.size <= size - at
+
+    // So each position that's added is above all the others.
     invariant every earlier in held_out { 0 <= earlier < at }
 
     wanted = size / 5 - held_out.size

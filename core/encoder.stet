@@ -312,6 +312,7 @@ inline fn Progress.take_care(
 
   end = min(key.size, @at + 8 * stride)
   loop {
+    // A stuck transition starts the loop again, with the buffer still right for what's been read.
     invariant @is_right(machine, key, buffer) and @writer.moved == old @writer.moved
     invariant identical(self, old self)
       or @work_left(machine, key) < (old self).work_left(machine, key)

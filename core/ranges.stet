@@ -134,7 +134,6 @@ pub fn prefix_end(prefix: [u8]) -> List<u8>? {
   claim (result else []) == end_of(prefix)
   claim every key: [u8] { key.starts_with(prefix) == is_within(key, prefix, result) } by {
     less_past(key, prefix, common_size(key, prefix))
-    if result is some(limit) { less_past(key, limit, common_size(key, limit)) }
   }
 
   last = try prefix.find_last_where(byte => byte != 0xff)

@@ -70,10 +70,12 @@ pub fn Symbols.new(starts: [List<u8>], lengths: [Length]) -> Symbols? {
   bytes.reserve_exact(starts.sum(start => start.size) + block_size)
   for i, bits in all_bits {
     invariant all.size == i and are_packed(format, all, bytes)
+
+    // No two starts are equal, so a single byte's symbol is never overwritten.
     invariant are_singles(format, singles, i)
 
     start: [u8] = if i == 0 { [] } else { starts[i - 1] }
-    prove every j in 0..i { format.start(j) != start } by { format.starts_ascend(j, i) }
+    prove every j in 0..i { format.start(j) != start }
     all.push(Symbol {
       bits,
       start_at: u32(bytes.size),

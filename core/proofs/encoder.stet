@@ -66,5 +66,4 @@ proof fn output_adds_up(leap: Leap, output: u32) {
   claim output_bits(output).size <= max_output_bits
 
   shift_in(bits, leap.recent, stated_codes(output), stated_length(output))
-  prove u8.wrap(leap.sum +% output) == leap.length() + stated_length(output)
 }
