@@ -5,7 +5,7 @@ import ./streams { low_bits }
 
 const length_bits = 8
 
-pub const max_output_bits = 32 - length_bits
+pub const max_output_bits = 24
 
 // A length always fits in six bits, so this reads the same as a mask for its whole byte would. But
 // a shift by a count under 64 needs no guard, and the processor masks a shift's count this way in
